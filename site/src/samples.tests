@@ -1,4 +1,5 @@
 // Hand-made days for the tests of the rules.
+import ./briefing { Briefing }
 import ./trip { Job, Limits }
 import ./weather { Weather }
 
@@ -23,4 +24,14 @@ pub fn wind_at(hour: Int, speed: Int) -> Weather {
   var day = calm()
   day.wind[hour] = speed
   day
+}
+
+// A forecast for `sample_job`, with so many runs in which both trips work, only the early one
+// does, and only the late one does. Neither works in the rest.
+pub fn forecast(both: Int = 0, only_early: Int = 0, only_late: Int = 0) -> Briefing {
+  runs = List.filled(both, calm())
+    + List.filled(only_early, waves_at(11, 160))
+    + List.filled(only_late, waves_at(2, 160))
+    + List.filled(20 - both - only_early - only_late, wind_at(6, 150))
+  Briefing { job: sample_job, runs }
 }

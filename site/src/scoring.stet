@@ -1,0 +1,84 @@
+// Scores a call twice: on the forecast, which is judgment, and on the weather, which adds luck.
+import ./briefing { Briefing, RunCount, run_count }
+import ./trip { Departure, Job }
+import ./weather { Weather }
+
+pub table Call | departure: Departure? | reward: Int {
+  sail         | :early                | 100
+  delay        | :late                 | 80
+  stay         | none                  | 0
+}
+
+pub const failed_trip_cost = 200
+
+// One run of the forecast moves the worth of sailing by this much. A call that's no further than
+// this from the best one is still sound, so that a near tie isn't marked as a mistake.
+pub const close_call_margin = 15
+
+// A trip comes off if it's workable, and staying comes off if neither trip would have been.
+pub fn Call.comes_off(self, job: Job, weather: Weather) -> Bool {
+  match @departure {
+    some(departure) => job.is_workable(departure, weather)
+    none => not job.is_workable(:early, weather) and not job.is_workable(:late, weather)
+  }
+}
+
+pub fn Call.points(self, job: Job, weather: Weather) -> Int {
+  if self == :stay { return 0 }
+  if @comes_off(job, weather) { @reward } else { -failed_trip_cost }
+}
+
+// How many runs of the forecast the call comes off in.
+pub fn Call.support(self, briefing: Briefing) -> RunCount {
+  briefing.runs.count(run => @comes_off(briefing.job, run))
+}
+
+// The points that the call earns on average, over all the runs of the forecast.
+pub fn Call.worth(self, briefing: Briefing) -> Int {
+  claim result * run_count == briefing.runs.sum(run => @points(briefing.job, run))
+
+  if self == :stay { return 0 }
+  good_runs = @support(briefing)
+  (good_runs * @reward - (run_count - good_runs) * failed_trip_cost) / run_count
+}
+
+// A tie goes to the safer call: staying, and then the delay.
+pub fn best_call(briefing: Briefing) -> Call {
+  claim every other: Call { result.worth(briefing) >= other.worth(briefing) }
+
+  var best = Call.stay
+  if Call.delay.worth(briefing) > best.worth(briefing) { best = :delay }
+  if Call.sail.worth(briefing) > best.worth(briefing) { best = :sail }
+  best
+}
+
+pub data Grade { worth: Int, best: Call, best_worth: Int, support: RunCount }
+
+pub fn Grade.points_given_up(self) -> Int { @best_worth - @worth }
+
+pub fn Grade.is_sound(self) -> Bool { @points_given_up() <= close_call_margin }
+
+// This isn't given the actual weather, so it can't grade with hindsight.
+pub fn grade(briefing: Briefing, call: Call) -> Grade {
+  claim result.worth == call.worth(briefing) and result.support == call.support(briefing)
+  claim result.is_sound()
+    == (every other: Call { other.worth(briefing) - call.worth(briefing) <= 15 })
+
+  // The trainer never praises a trip that fails in two runs out of five, or more.
+  claim if call.departure is some(departure) and briefing.workable_runs(departure) <= 12 {
+    not result.is_sound()
+  }
+
+  // Nor does it praise staying ashore when a trip works in four runs out of five, or more.
+  claim every departure: Departure {
+    if call == :stay and briefing.workable_runs(departure) >= 16 { not result.is_sound() }
+  }
+
+  best = best_call(briefing)
+  Grade {
+    worth: call.worth(briefing),
+    best,
+    best_worth: best.worth(briefing),
+    support: call.support(briefing),
+  }
+}
