@@ -1,0 +1,65 @@
+// Makes a briefing look like another day without changing the decision.
+import ./briefing { Briefing, RunIndex }
+import ./scoring { Call }
+import ./trip { Departure, Job, Limits }
+import ./weather { Weather }
+
+// The readings and their limits all rise by the same amounts, and the runs are renumbered.
+pub data Disguise { extra_waves: Int, extra_wind: Int, first_run: RunIndex }
+
+// A disguised briefing gives every call exactly the grade that the original does.
+pub fn Disguise.apply(self, original: Briefing) -> Briefing {
+  claim every call: Call { scoring.grade(result, call) == scoring.grade(original, call) }
+
+  raised = @raise(original)
+  disguised = renumber(raised, @first_run)
+  prove every call: Call { call.support(disguised) == call.support(original) }
+  disguised
+}
+
+fn Disguise.raise(self, original: Briefing) -> Briefing {
+  claim every call: Call { call.support(result) == call.support(original) }
+
+  job = @raise_limits(original.job)
+  runs = original.runs.map(run => @raise_weather(run))
+  prove every run in original.runs {
+    every call: Call {
+      call.comes_off(job, @raise_weather(run)) == call.comes_off(original.job, run)
+    }
+  } by {
+    raising_keeps_the_outcome(self, original.job, run)
+  }
+
+  Briefing { job, runs }
+}
+
+proof fn raising_keeps_the_outcome(disguise: Disguise, job: Job, run: Weather) {
+  claim every departure: Departure {
+    disguise.raise_limits(job).is_workable(departure, disguise.raise_weather(run))
+      == job.is_workable(departure, run)
+  }
+}
+
+fn renumber(original: Briefing, first_run: RunIndex) -> Briefing {
+  claim every call: Call { call.support(result) == call.support(original) }
+
+  Briefing { ..original, runs: original.runs[first_run..] + original.runs[..first_run] }
+}
+
+fn Disguise.raise_limits(self, job: Job) -> Job {
+  limits = Limits {
+    ..job.limits,
+    transfer_waves: job.limits.transfer_waves + @extra_waves,
+    boat_waves: job.limits.boat_waves + @extra_waves,
+    wind: job.limits.wind + @extra_wind,
+  }
+
+  Job { ..job, limits }
+}
+
+fn Disguise.raise_weather(self, run: Weather) -> Weather {
+  Weather {
+    waves: run.waves.map(height => height + @extra_waves),
+    wind: run.wind.map(speed => speed + @extra_wind),
+  }
+}
