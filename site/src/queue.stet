@@ -1,0 +1,122 @@
+// A fortnight of mornings. A queue's number fixes all of it, the actual weather included.
+import random { Rng }
+import ./briefing { Briefing, RunIndex, run_count }
+import ./disguise { Disguise }
+import ./forecaster { Recipe, make_briefing }
+import ./patterns { Pattern }
+import ./scoring { Call, grade }
+import ./setting { Setting, pick, setting_for }
+import ./trip { Departure }
+
+pub const queue_length = 14
+const repeat_count = 4
+
+// A repeat comes at least this many mornings after its original.
+const repeat_gap = 4
+
+pub type QueueNumber = Int where 1 <= it <= 999_999, "Enter a number from 1 to 999999."
+pub type MorningIndex = Int where 0 <= it < queue_length
+
+// What she's shown before she answers. A morning and its repeat have the same `puzzle`.
+pub data Morning { puzzle: Int, setting: Setting, briefing: Briefing }
+
+type Sealed { morning: Morning, actual_run: RunIndex }
+
+pub type Queue { sealed: List<Sealed> } where sealed.size == queue_length
+  // A repeat is the same decision as its original.
+  claim every a in @sealed {
+    every b in @sealed {
+      every call: Call {
+        if a.morning.puzzle == b.morning.puzzle {
+          grade(a.morning.briefing, call) == grade(b.morning.briefing, call)
+        }
+      }
+    }
+  }
+
+pub fn Queue.morning(self, index: MorningIndex) -> Morning { @sealed[index].morning }
+
+// Every queue has one day from each row, so it has easy calls and close ones of every sort.
+table Lesson            | patterns: List<Pattern>    | departure: Departure | fewest: Int | most: Int {
+  fine_day              | [:swell, :squall]          | :early               | 19          | 20
+  beat_the_sea          | [:building]                | :early               | 16          | 18
+  beat_the_evening      | [:evening_gale, :squall]   | :early               | 15          | 18
+  close_call            | [:swell, :building]        | :early               | 12          | 15
+  wait_for_the_sea      | [:easing]                  | :late                | 17          | 19
+  wait_for_the_wind     | [:morning_wind]            | :late                | 16          | 19
+  waiting_is_not_enough | [:easing, :morning_wind]   | :late                | 9           | 12
+  no_way_home           | [:building, :evening_gale] | :early               | 7           | 11
+  too_windy_to_work     | [:squall]                  | :early               | 4           | 11
+  no_time_to_wait       | [:easing, :morning_wind]   | :early               | 4           | 9
+}
+
+// An undisguised day. Its first showing has this look, and a repeat has the next.
+data Puzzle { pattern: Pattern, briefing: Briefing, look: Int }
+
+pub fn deal(number: QueueNumber) -> Queue {
+  var rng = random.new(number)
+  var lessons = Lesson.all.map(lesson => lesson)
+  rng.shuffle(edit lessons)
+  puzzles = lessons.map(lesson => make_puzzle(lesson, edit rng))
+
+  var sealed = List<Sealed>()
+  for (id, showing) in running_order(puzzles.size, edit rng) {
+    invariant every day in sealed {
+      0 <= day.morning.puzzle < puzzles.size and every call: Call {
+        grade(day.morning.briefing, call) == grade(puzzles[day.morning.puzzle].briefing, call)
+      }
+    }
+
+    morning = dress(id, puzzles[id], showing, rng.below(run_count))
+
+    // A repeat gets a draw of its own, so remembering the weather doesn't help.
+    sealed.push(Sealed { morning, actual_run: rng.below(run_count) })
+  }
+
+  Queue { sealed }
+}
+
+fn make_puzzle(lesson: Lesson, edit rng: Rng) -> Puzzle {
+  recipe = Recipe {
+    pattern: lesson.patterns[rng.below(lesson.patterns.size)],
+    departure: lesson.departure,
+    workable: lesson.fewest + rng.below(lesson.most - lesson.fewest + 1),
+    is_short_shift: lesson == :no_time_to_wait,
+  }
+
+  Puzzle {
+    pattern: recipe.pattern,
+    briefing: make_briefing(recipe, edit rng),
+    look: rng.below(1_000_000),
+  }
+}
+
+// Lists each morning's puzzle, with 0 for its first showing or 1 for its repeat.
+fn running_order(puzzle_count: Size, edit rng: Rng) -> List<(Int, Int)> {
+  var order = List.filled_by(puzzle_count, id => (id, 0))
+  early_enough = List.filled_by(puzzle_count - repeat_gap + 1, id => id)
+  for id in rng.sample(early_enough, repeat_count) {
+    earliest = (order.find((id, 0)) else panic("every puzzle is in the order")) + repeat_gap
+    order.insert(earliest + rng.below(order.size - earliest + 1), (id, 1))
+  }
+
+  order
+}
+
+fn dress(id: Int, puzzle: Puzzle, showing: Int, first_run: RunIndex) -> Morning {
+  claim result.puzzle == id
+  claim every call: Call { grade(result.briefing, call) == grade(puzzle.briefing, call) }
+
+  look = puzzle.look + showing
+  disguise = Disguise {
+    extra_waves: pick([0, 25, 50, 25], look),
+    extra_wind: pick([0, 20, 40], look),
+    first_run,
+  }
+
+  Morning {
+    puzzle: id,
+    setting: setting_for(look, puzzle.pattern),
+    briefing: disguise.apply(puzzle.briefing),
+  }
+}
