@@ -24,7 +24,7 @@ pub fn make_briefing(recipe: Recipe, edit rng: Rng) -> Briefing {
   sketches = List.filled_by(run_count, _ => sketch_run(recipe.pattern, job, edit rng))
 
   // A rougher day never has more workable runs, so the scales can be searched by halves.
-  scales = List.filled_by(1000, step => 0.4 + F64(step) / 800.0)
+  scales = List.filled_by(1000, step => 0.4 + F64(step) / 600.0)
   calm_enough = scales.partition_point(scale => {
     scaled_briefing(job, sketches, scale).workable_runs(recipe.departure) >= recipe.workable
   })

@@ -3,7 +3,9 @@ import random { Rng }
 import ./briefing { Briefing, RunIndex, run_count }
 import ./disguise { Disguise }
 import ./forecaster { Recipe, make_briefing }
+import ./logbook { Answers }
 import ./patterns { Pattern }
+import ./review { Review }
 import ./scoring { Call, grade }
 import ./setting { Setting, pick, setting_for }
 import ./trip { Departure }
@@ -35,6 +37,34 @@ pub type Queue { sealed: List<Sealed> } where sealed.size == queue_length
   }
 
 pub fn Queue.morning(self, index: MorningIndex) -> Morning { @sealed[index].morning }
+
+// This is the only way for another file to learn the actual weather, and it takes an answer.
+pub fn Queue.reviews(self, answers: Answers) -> List<Review> {
+  claim result.size == answers.size
+  claim every index, review in result {
+    review.morning == @morning(index) and review.answer == answers[index]
+  }
+
+  // Whatever she answers, the weather is the one that was dealt.
+  claim every index, review in result { review.actual_run == @sealed[index].actual_run }
+
+  // Whatever the weather, the grade comes from the briefing that she saw and the call she made.
+  claim every index, review in result {
+    review.grade == grade(@morning(index).briefing, answers[index].call)
+  }
+
+  List.filled_by(answers.size, index => {
+    Sealed { morning, actual_run } = @sealed[index]
+    answer = answers[index]
+    Review {
+      number: index + 1,
+      morning,
+      answer,
+      grade: grade(morning.briefing, answer.call),
+      actual_run,
+    }
+  })
+}
 
 // Every queue has one day from each row, so it has easy calls and close ones of every sort.
 table Lesson            | patterns: List<Pattern>    | departure: Departure | fewest: Int | most: Int {

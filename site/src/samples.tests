@@ -1,5 +1,10 @@
 // Hand-made days for the tests of the rules.
 import ./briefing { Briefing }
+import ./logbook { Answer }
+import ./queue { Morning }
+import ./review { Review }
+import ./scoring { Call, grade }
+import ./setting { setting_for }
 import ./trip { Job, Limits }
 import ./weather { Weather }
 
@@ -34,4 +39,20 @@ pub fn forecast(both: Int = 0, only_early: Int = 0, only_late: Int = 0) -> Brief
     + List.filled(only_late, waves_at(2, 160))
     + List.filled(20 - both - only_early - only_late, wind_at(6, 150))
   Briefing { job: sample_job, runs }
+}
+
+pub fn reviewed(
+  briefing: Briefing,
+  call: Call,
+  actual_run: Int,
+  confidence: Int = 70,
+  puzzle: Int = 0,
+) -> Review {
+  Review {
+    number: 1,
+    morning: Morning { puzzle, setting: setting_for(0, :swell), briefing },
+    answer: Answer { call, confidence },
+    grade: grade(briefing, call),
+    actual_run,
+  }
 }
