@@ -12,8 +12,8 @@ const boat_waves = 175
 const wind = 100
 
 // A reading is kept this far from a limit, so that the eye can tell which side it's on.
-const wave_clearance = 4
-const wind_clearance = 3
+const wave_clearance = 2
+const wind_clearance = 2
 
 // A day is scaled until the trip at `departure` works in about `workable` runs. With a short
 // shift, the late trip can't be home in time.

@@ -18,7 +18,7 @@ test "only a short shift rules out the late trip" (seed: Int, is_short_shift: Bo
 
 test "no reading is too close to a limit to read off a chart" (seed: Int, pattern: Pattern) {
   for run in briefing_for(seed, pattern, 10, false).runs {
-    expect run.waves.all(height => (height - 125).abs() >= 4 and (height - 175).abs() >= 4)
-    expect run.wind.all(speed => (speed - 100).abs() >= 3)
+    expect run.waves.all(height => (height - 125).abs() >= 2 and (height - 175).abs() >= 2)
+    expect run.wind.all(speed => (speed - 100).abs() >= 2)
   }
 }

@@ -87,7 +87,11 @@ pub fn deal(number: QueueNumber) -> Queue {
   var rng = random.new(number)
   var lessons = Lesson.all.map(lesson => lesson)
   rng.shuffle(edit lessons)
-  puzzles = lessons.map(lesson => make_puzzle(lesson, edit rng))
+
+  // Looks that are 13 apart give each puzzle a different task.
+  first_look = rng.below(1_000_000)
+  puzzles =
+    List.filled_by(lessons.size, id => make_puzzle(lessons[id], first_look + 13 * id, edit rng))
 
   var sealed = List<Sealed>()
   for (id, showing) in running_order(puzzles.size, edit rng) {
@@ -106,7 +110,7 @@ pub fn deal(number: QueueNumber) -> Queue {
   Queue { sealed }
 }
 
-fn make_puzzle(lesson: Lesson, edit rng: Rng) -> Puzzle {
+fn make_puzzle(lesson: Lesson, look: Int, edit rng: Rng) -> Puzzle {
   recipe = Recipe {
     pattern: lesson.patterns[rng.below(lesson.patterns.size)],
     departure: lesson.departure,
@@ -114,11 +118,7 @@ fn make_puzzle(lesson: Lesson, edit rng: Rng) -> Puzzle {
     is_short_shift: lesson == :no_time_to_wait,
   }
 
-  Puzzle {
-    pattern: recipe.pattern,
-    briefing: make_briefing(recipe, edit rng),
-    look: rng.below(1_000_000),
-  }
+  Puzzle { pattern: recipe.pattern, briefing: make_briefing(recipe, edit rng), look }
 }
 
 // Lists each morning's puzzle, with 0 for its first showing or 1 for its repeat.

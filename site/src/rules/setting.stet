@@ -104,10 +104,10 @@ const remarks: List<Remark> = [
 ]
 
 table outlooks(pattern: Pattern) -> [Str; 2] {
-  :swell        => ["An old swell runs all day, under a slack wind.", "Light airs, with a long swell left by a distant low."]
+  :swell        => ["An old swell runs all day, under a steady wind.", "A distant low has left a long swell behind."]
   :building     => ["The wind freshens and the sea builds through the day.", "A low draws near, and it gets rougher by the hour."]
   :easing       => ["Last night's sea is going down.", "A ridge moves in, and a rough start gives way to calmer water."]
   :squall       => ["A front crosses, with a spell of strong wind.", "A band of squalls passes through, and then clears."]
-  :morning_wind => ["A stiff breeze off the land dies away.", "It blows hard at first, over a fairly flat sea."]
+  :morning_wind => ["A stiff breeze off the land dies away.", "It blows hard at first, and then lets up."]
   :evening_gale => ["A quiet start, with a steep sea arriving later.", "Fair at first, but a deep low is closing fast."]
 }
