@@ -1,0 +1,69 @@
+// The forecast, with the trip at either departure laid over it.
+import widgets/tabs
+import ../rules/queue { Morning }
+import ../rules/trip { Departure }
+import ../rules/weather { last_hour }
+import ./plot { Plot, Quantity, across }
+import ./words
+
+pub view Forecast(morning: Morning, edit departure: Departure) {
+  <section class="panel" aria-label="Forecast">
+    <header>
+      <hgroup>
+        <h2>"Twenty ways the day could go"</h2>
+        <p class="muted">
+          "{morning.setting.outlook} A run fails if it enters the red on either chart."
+        </p>
+      </hgroup>
+      <tabs.Tabs
+        id="departure"
+        aria-label="Trip to show"
+        items={Departure.all}
+        selected={@departure}
+        on.select={@departure = value}
+      >
+        view label(tab) { "Leaving {morning.setting.clock(tab.hour)}" }
+      </tabs.Tabs>
+    </header>
+    <tabs.Panel id="departure">
+      <div class="charts">
+        <Timeline morning={morning} departure={@departure}/>
+        for quantity in Quantity.all {
+          <Plot quantity={quantity} briefing={morning.briefing} departure={@departure}/>
+        }
+        <div class="hours" aria-hidden="true">
+          for hour in 0..=last_hour {
+            <span style.left="{across(F64(hour))}%">
+              {(morning.setting.first_hour + hour).zero_pad(2)}
+            </span>
+          }
+        </div>
+      </div>
+    </tabs.Panel>
+  </section>
+}
+
+view Timeline(morning: Morning, departure: Departure) {
+  live job = morning.briefing.job
+  live setting = morning.setting
+
+  <div class="timeline">
+    for leg in @job.legs(departure) key leg.stage {
+      <span
+        class="leg leg-{leg.stage.name}"
+        style.left="{across(F64(leg.from))}%"
+        style.width="{across(F64(leg.to - leg.from))}%"
+      >
+        {words.stage_name(leg.stage)}
+        <span class="sr-only">" {@setting.clock(leg.from)} to {@setting.clock(leg.to)}"</span>
+      </span>
+    }
+    <span
+      class="deadline"
+      class.is-missed={not @job.is_home_in_time(departure)}
+      style.width="{across(F64(@job.limits.home_by))}%"
+    >
+      "Home by {@setting.clock(@job.limits.home_by)}"
+    </span>
+  </div>
+}

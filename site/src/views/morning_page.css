@@ -1,0 +1,15 @@
+.desk { display: grid; grid-template-columns: minmax(0, 1fr); gap: inherit }
+
+.job {
+  display: grid;
+  grid-template-columns: repeat(3, auto);
+  justify-content: space-between;
+  gap: 0.5rem;
+  padding: 0.75rem 1.25rem;
+  border: 1px solid var(--border);
+  border-radius: 14px;
+  background: var(--panel);
+}
+
+.job dt { color: var(--muted-foreground); font-size: 0.72rem }
+.job dd { font-size: 1.05rem; font-weight: 600 }

@@ -1,0 +1,38 @@
+.plot { position: relative }
+.plot-waves { height: 15.5rem }
+.plot-wind { height: 10.5rem }
+
+svg { display: block; width: 100%; height: 100%; border-radius: 6px; background: light-dark(#f5f9fc, #0e1a24) }
+line, polyline { fill: none; stroke-linejoin: round; vector-effect: non-scaling-stroke }
+
+.grid { stroke: var(--border); stroke-width: 1; opacity: 0.6 }
+.zone { fill: var(--bad); opacity: 0.15 }
+.limit { stroke: var(--bad); stroke-width: 2 }
+.run { stroke: var(--run); stroke-width: 1.2; opacity: 0.6 }
+
+figcaption, .tick, .limit-label {
+  position: absolute;
+  font-size: 0.72rem;
+  line-height: 1.2;
+  white-space: nowrap;
+  pointer-events: none;
+}
+
+figcaption {
+  right: 0.25rem;
+  bottom: 0.25rem;
+  padding: 0.1rem 0.4rem;
+  border-radius: 4px;
+  background: var(--panel);
+  font-weight: 700;
+}
+
+.tick { right: calc(100% + 0.35rem); translate: 0 50%; color: var(--muted-foreground) }
+
+/* The labels hang from the top of their zones, where they hide no line that's near a limit. */
+.limit-label { top: 0.3rem; translate: -50% 0; color: var(--bad); font-weight: 700 }
+
+@media (max-width: 40rem) {
+  .tick { font-size: 0.62rem }
+  .plot-waves .limit-label { font-size: 0.62rem; writing-mode: vertical-rl }
+}
