@@ -5,14 +5,29 @@
 :root {
   --radius: 10px;
   --font-heading: "Iowan Old Style", "Palatino Linotype", Charter, Georgia, serif;
-  --paper: light-dark(#eef3f6, #0b141c);
-  --panel: light-dark(#fff, #13202b);
+  --paper: #eef3f6;
+  --panel: #fff;
+  --chart: #f5f9fc;
+  --water: #cfe2ef;
   --navy: #0d2c45;
   --signal: #ffc233;
-  --run: light-dark(#2b6f9e, #7db8e0);
-  --good: light-dark(#0d7f68, #4fd1b0);
-  --bad: light-dark(#c73a2c, #ff8574);
-  --luck: light-dark(#b26a00, #ffc233);
+  --run: #2b6f9e;
+  --good: #0d7f68;
+  --bad: #c73a2c;
+  --luck: #b26a00;
+}
+
+@media screen and (prefers-color-scheme: dark) {
+  :root {
+    --paper: #0b141c;
+    --panel: #13202b;
+    --chart: #0e1a24;
+    --water: #24445c;
+    --run: #7db8e0;
+    --good: #4fd1b0;
+    --bad: #ff8574;
+    --luck: #ffc233;
+  }
 }
 
 body { background: var(--paper) }

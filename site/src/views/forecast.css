@@ -12,7 +12,7 @@ section :global([role=tabpanel]) { margin: 0; padding: 0 }
   bottom: 0;
   border: 1px solid var(--panel);
   border-radius: 5px;
-  background: light-dark(#cfe2ef, #24445c);
+  background: var(--water);
   line-height: 1.35rem;
   text-align: center;
   transition: left 0.2s;

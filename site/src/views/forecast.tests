@@ -1,5 +1,6 @@
 import test_tabs { BrowserTab, css, open_tab }
 import ../rules/queue { deal }
+import ./playing { heights, make_call }
 
 with test_tabs
 
@@ -8,31 +9,23 @@ fn number_at(tab: BrowserTab, selector: Str, attribute: Str) -> Int {
     else panic("{selector} has no {attribute}")
 }
 
-// Looks only at what's drawn, as a person would.
-fn enters_the_red(tab: BrowserTab, plot: Str, run: Int) -> Bool {
-  line = tab.attribute(css("{plot} .run:nth-of-type({run})"), "points") else panic("no such run")
-  heights =
-    line.split(' ').list().map(point => (point.cut(',').1 else "").to_int() else panic("no height"))
-  for position in 1..=tab.count(css("{plot} .zone")) {
-    zone = "{plot} .zone:nth-of-type({position})"
-    from = number_at(tab, zone, "x")
-    floor = number_at(tab, zone, "y")
-    if heights[from..=from + number_at(tab, zone, "width")].any(height => height > floor) {
-      return true
-    }
-  }
+// Says for each run whether its line enters a red zone, going only by what's drawn.
+fn enters_the_red(tab: BrowserTab, plot: Str) -> List<Bool> {
+  zones = List.filled_by(tab.count(css("{plot} .zone")), index => {
+    zone = "{plot} .zone:nth-of-type({index + 1})"
+    (number_at(tab, zone, "x"), number_at(tab, zone, "width"), number_at(tab, zone, "y"))
+  })
 
-  false
+  List.filled_by(20, index => {
+    line = heights(tab, "{plot} .run:nth-of-type({index + 1})")
+    zones.any(((from, hours, limit)) => line[from..=from + hours].any(height => height > limit))
+  })
 }
 
 fn runs_that_look_workable(tab: BrowserTab) -> Int {
   if tab.count(css(".deadline.is-missed")) > 0 { return 0 }
-  List
-    .filled_by(20, index => index + 1)
-    .count(
-      run => not enters_the_red(tab, ".plot-waves", run)
-        and not enters_the_red(tab, ".plot-wind", run)
-    )
+  (waves, wind) = (enters_the_red(tab, ".plot-waves"), enters_the_red(tab, ".plot-wind"))
+  List.filled_by(20, run => waves[run] or wind[run]).count(is_red => not is_red)
 }
 
 test "the job, its limits and its timetable are shown" {
@@ -52,10 +45,14 @@ test "the job, its limits and its timetable are shown" {
 }
 
 test "the lines that stay out of the red are the runs that the grade counts" {
-  number = each(1..=14)
-  morning = deal(1).morning(number - 1)
-  tab = open_tab("/queues/1/mornings/{number}")
-  expect runs_that_look_workable(tab) == morning.briefing.workable_runs(:early)
-  tab.click("Leaving {morning.setting.clock(3)}")
-  expect runs_that_look_workable(tab) == morning.briefing.workable_runs(:late)
+  set_time_limit(120s)
+  (tab, queue) = (open_tab("/"), deal(1))
+  for index in 0..14 {
+    morning = queue.morning(index)
+    tab.visit("/queues/1/mornings/{index + 1}")
+    expect runs_that_look_workable(tab) == morning.briefing.workable_runs(:early)
+    tab.click("Leaving {morning.setting.clock(3)}")
+    expect runs_that_look_workable(tab) == morning.briefing.workable_runs(:late)
+    make_call(tab, :stay, 50)
+  }
 }

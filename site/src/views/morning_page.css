@@ -1,5 +1,11 @@
 .desk { display: grid; grid-template-columns: minmax(0, 1fr); gap: inherit }
 
+/* On a wide screen, the forecast has the left column to itself. */
+@media (min-width: 62rem) {
+  .desk { grid-template-columns: minmax(0, 1fr) 23rem; grid-template-rows: auto 1fr }
+  .desk > :global(:nth-child(2)) { grid-area: 1 / 1 / 3 / 2 }
+}
+
 .job {
   display: grid;
   grid-template-columns: repeat(3, auto);

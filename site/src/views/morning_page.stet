@@ -1,6 +1,9 @@
 // The screen for one morning.
+import ../desk
 import ../rules/queue { Morning, QueueNumber, deal, queue_length }
+import ../rules/review { Review }
 import ../rules/trip { Departure }
+import ./call_form { CallForm }
 import ./forecast { Forecast }
 import ./frame { Frame }
 import ./words
@@ -11,17 +14,50 @@ view MorningPage(
   queue: QueueNumber,
   number: MorningNumber,
 ) at "/queues/{queue}/mornings/{number}" in Frame {
-  live morning = deal(queue).morning(number - 1)
-  var departure = Departure.early
+  live dealt = deal(queue)
+  live reviews = @dealt.reviews(desk.answers(queue))
+  live due = @reviews.size + 1
 
   <title>"Morning {number} · Sail or Stay Ashore"</title>
   <main class="page">
-    <h1>{@morning.setting.task}</h1>
-    <div class="desk">
-      <JobCard morning={@morning}/>
-      <Forecast morning={@morning} departure={edit @departure}/>
-    </div>
+    if number <= @due {
+      <MorningDesk
+        queue={queue}
+        number={number}
+        morning={@dealt.morning(number - 1)}
+        review={@reviews.get(number - 1)}
+      />
+    } else {
+      <section class="panel empty">
+        <h1>"That morning hasn't dawned yet"</h1>
+        <p>"The mornings come in order."</p>
+        <a class="button primary" href="/queues/{queue}/mornings/{@due}">"Go to morning {@due}"</a>
+      </section>
+    }
   </main>
+}
+
+// Until the morning is answered, there's no review, and so nothing here can show the weather.
+view MorningDesk(queue: QueueNumber, number: MorningNumber, morning: Morning, review: Review?) {
+  var departure = review?.answer.call.departure else Departure.early
+
+  <h1>{morning.setting.task}</h1>
+  <div class="desk">
+    <JobCard morning={morning}/>
+    <Forecast morning={morning} departure={edit @departure}/>
+    if review is some(answered) {
+      <p role="status">"You chose: {words.call_name(answered.answer.call, morning.setting)}"</p>
+    } else {
+      <CallForm
+        setting={morning.setting}
+        on.consider={@departure = value.departure else @departure}
+        on.answer={
+          @departure = value.call.departure else @departure
+          desk.answer(queue, number - 1, value)
+        }
+      />
+    }
+  </div>
 }
 
 view JobCard(morning: Morning) {

@@ -2,7 +2,7 @@
 .plot-waves { height: 15.5rem }
 .plot-wind { height: 10.5rem }
 
-svg { display: block; width: 100%; height: 100%; border-radius: 6px; background: light-dark(#f5f9fc, #0e1a24) }
+svg { display: block; width: 100%; height: 100%; border-radius: 6px; background: var(--chart) }
 line, polyline { fill: none; stroke-linejoin: round; vector-effect: non-scaling-stroke }
 
 .grid { stroke: var(--border); stroke-width: 1; opacity: 0.6 }

@@ -1,0 +1,28 @@
+form { max-width: none }
+fieldset { display: grid; gap: 0.375rem; min-width: 0; margin: 0; padding: 0; border: 0 }
+legend { margin-bottom: 0.5rem; padding: 0; font-size: 0.9rem; font-weight: 600 }
+
+.choice { border: 1px solid var(--border); border-radius: 10px; transition: background 0.1s }
+.choice:hover { background: var(--muted) }
+
+.call { display: flex; align-items: center; gap: 0.75rem; padding: 0.45rem 0.75rem }
+.call > :global(svg) { width: 1.4rem; height: 1.4rem; color: var(--primary-text) }
+.call span { display: grid; line-height: 1.3 }
+.call small { color: var(--muted-foreground); font-weight: 400 }
+.call:has(:checked) { border-color: var(--primary); background: var(--selected); box-shadow: 0 0 0 1px var(--primary) }
+
+.confidences { grid-template-columns: repeat(5, 1fr) }
+.confidences:disabled { opacity: 0.55; pointer-events: none }
+.confidence { display: block; padding: 0.45rem 0; font-size: 0.875rem; text-align: center }
+.confidence:has(:checked) { border-color: var(--primary); background: var(--primary); color: var(--primary-foreground) }
+
+button { width: 100%; min-height: 2.6rem; font-weight: 600 }
+
+.sealed {
+  display: flex;
+  align-items: center;
+  justify-content: center;
+  gap: 0.35rem;
+  color: var(--muted-foreground);
+  font-size: 0.78rem;
+}

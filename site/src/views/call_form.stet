@@ -1,0 +1,84 @@
+// Where she makes her call and says how sure she is.
+import icons { Icon }
+import ../rules/logbook { Answer, Confidence }
+import ../rules/scoring { Call, failed_trip_cost }
+import ../rules/setting { Setting }
+import ./words
+
+const confidences: List<Confidence> = [10, 20, 30, 40, 50, 60, 70, 80, 90, 100]
+
+pub view CallForm(setting: Setting, on.consider: Call, on.answer: Answer) {
+  var call: Call? = none
+  var confidence: Confidence? = none
+
+  // A confidence is about one call, so it doesn't carry over to another.
+  fn choose(chosen: Call) {
+    if @call != chosen { @confidence = none }
+    @call = chosen
+    on.consider(chosen)
+  }
+
+  fn submit() {
+    if @call is some(call) and @confidence is some(confidence) {
+      on.answer(Answer { call, confidence })
+    }
+  }
+
+  <form class="panel" on.submit={submit()}>
+    <fieldset class="calls">
+      <legend><h2>"Your call"</h2></legend>
+      for option in Call.all {
+        <label class="choice call">
+          <input
+            type="radio"
+            name="call"
+            aria-label={words.call_name(option, setting)}
+            checked={@call == option}
+            on.change={choose(option)}
+          />
+          <CallIcon call={option}/>
+          <span>
+            <strong>{words.call_name(option, setting)}</strong><small>{stakes(option)}</small>
+          </span>
+        </label>
+      }
+    </fieldset>
+    <fieldset class="confidences" disabled={@call is none}>
+      <legend>{question(@call, setting)}</legend>
+      for percent in confidences {
+        <label class="choice confidence">
+          <input
+            type="radio"
+            name="confidence"
+            checked={@confidence == percent}
+            on.change={@confidence = percent}
+          />
+          "{percent}%"
+        </label>
+      }
+    </fieldset>
+    <button class="primary" disabled={@call is none or @confidence is none}>"Make the call"</button>
+    <p class="sealed">
+      <Icon name={icons.lock}/>"The weather is already sealed, and a call is final."
+    </p>
+  </form>
+}
+
+view CallIcon(call: Call) {
+  match call {
+    :sail => <Icon name={icons.ship}/>
+    :delay => <Icon name={icons.clock}/>
+    :stay => <Icon name={icons.anchor}/>
+  }
+}
+
+fn stakes(call: Call) -> Text {
+  if call == :stay { return "0 points, whatever the weather" }
+  "{words.signed(call.reward)} if it's workable, {words.signed(-failed_trip_cost)} if not"
+}
+
+fn question(call: Call?, setting: Setting) -> Text {
+  chosen = call else return "Choose a call, then say how sure you are."
+  departure = chosen.departure else return "How sure are you that neither trip works?"
+  "How sure are you that the {setting.clock(departure.hour)} trip works?"
+}

@@ -1,0 +1,54 @@
+import test_tabs { css, open_tab, role }
+import ./playing { make_call }
+
+with test_tabs
+
+test "a call can't be made without a confidence, which is asked again if the call changes" {
+  tab = open_tab("/queues/1/mornings/1")
+  expect tab.is_disabled("Make the call") and tab.is_disabled("80%")
+  tab.click("Sail at 06:00")
+  expect tab.is_visible("How sure are you that the 06:00 trip works?")
+  expect tab.is_disabled("Make the call")
+  tab.click("80%")
+  expect not tab.is_disabled("Make the call")
+  tab.click("Stay ashore")
+  expect tab.is_visible("How sure are you that neither trip works?")
+  expect tab.is_disabled("Make the call") and not tab.is_checked("80%")
+}
+
+test "the stakes are shown before she answers" {
+  expect open_tab("/queues/1/mornings/1").texts(css(".call small")) == [
+    "+100 if it's workable, −200 if not",
+    "+80 if it's workable, −200 if not",
+    "0 points, whatever the weather",
+  ]
+}
+
+test "choosing a trip shows it on the charts, and looking at the other doesn't change the choice" {
+  tab = open_tab("/queues/1/mornings/1")
+  tab.click("Delay to 09:00")
+  expect tab.texts(css(".leg-trip_out")) == ["Out 09:00 to 11:00"]
+  tab.click("Leaving 06:00")
+  expect tab.is_checked("Delay to 09:00")
+  tab.click("50%")
+  tab.click("Make the call")
+  expect tab.texts(css(".leg-trip_out")) == ["Out 09:00 to 11:00"]
+}
+
+test "a call is final, after a reload and in a tab that was left half filled" {
+  (tab, other) = (open_tab("/queues/1/mornings/1"), open_tab("/queues/1/mornings/1"))
+  other.click("Stay ashore")
+  make_call(tab, :sail, 80)
+  tab.reload()
+  expect tab.count(css("form")) == 0 and other.count(css("form")) == 0
+  expect other.stored(:local, "logbook") == `{"queues":[[1,[{"call":"sail","confidence":80}]]]}`
+}
+
+test "a later morning can't be seen before its turn" {
+  tab = open_tab("/queues/1/mornings/2")
+  expect tab.count(css(".run")) == 0
+  tab.click("Go to morning 1")
+  make_call(tab, :sail, 80)
+  tab.visit("/queues/1/mornings/2")
+  expect tab.count(css(".run")) == 40 and tab.is_disabled("Make the call")
+}
