@@ -64,6 +64,11 @@ h1, h2, h3, p, dl, dd, figure, blockquote { margin: 0 }
   text-transform: uppercase;
 }
 
+.verdict-earned { --tone: var(--good) }
+.verdict-unlucky { --tone: var(--run) }
+.verdict-lucky { --tone: var(--luck) }
+.verdict-misjudged { --tone: var(--bad) }
+
 /* A label that's drawn as a button. Its radio stays in place for the keyboard, but isn't seen. */
 .choice { position: relative; cursor: pointer }
 .choice input { position: absolute; inset: 0; width: 100%; height: 100%; margin: 0; opacity: 0; cursor: inherit }

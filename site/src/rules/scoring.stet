@@ -56,6 +56,9 @@ pub data Grade { worth: Int, best: Call, best_worth: Int, support: RunCount }
 
 pub fn Grade.points_given_up(self) -> Int { @best_worth - @worth }
 
+// The chance that the call comes off, in percent.
+pub fn Grade.chance(self) -> Int { @support * 100 / run_count }
+
 pub fn Grade.is_sound(self) -> Bool { @points_given_up() <= close_call_margin }
 
 // This isn't given the actual weather, so it can't grade with hindsight.

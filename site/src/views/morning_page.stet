@@ -4,6 +4,7 @@ import ../rules/queue { Morning, QueueNumber, deal, queue_length }
 import ../rules/review { Review }
 import ../rules/trip { Departure }
 import ./call_form { CallForm }
+import ./debrief { Debrief }
 import ./forecast { Forecast }
 import ./frame { Frame }
 import ./words
@@ -46,7 +47,11 @@ view MorningDesk(queue: QueueNumber, number: MorningNumber, morning: Morning, re
     <JobCard morning={morning}/>
     <Forecast morning={morning} departure={edit @departure}/>
     if review is some(answered) {
-      <p role="status">"You chose: {words.call_name(answered.answer.call, morning.setting)}"</p>
+      <Debrief review={answered}>
+        if number < queue_length {
+          <a class="button primary" href="/queues/{queue}/mornings/{number + 1}">"Next morning"</a>
+        }
+      </Debrief>
     } else {
       <CallForm
         setting={morning.setting}
@@ -54,6 +59,7 @@ view MorningDesk(queue: QueueNumber, number: MorningNumber, morning: Morning, re
         on.answer={
           @departure = value.call.departure else @departure
           desk.answer(queue, number - 1, value)
+          Window.focus("debrief")
         }
       />
     }

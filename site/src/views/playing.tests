@@ -1,11 +1,27 @@
 // Steps that the page tests share. They use queue 1, whose mornings are listed in queue.tests.
-import test_tabs { BrowserTab, css }
+import json
+import test_tabs { BrowserTab, css, open_tab }
 import ../rules/scoring { Call }
 
 pub fn make_call(tab: BrowserTab, call: Call, confidence: Int) {
   tab.click(css(".call:nth-of-type({Int(call) + 1}) input"))
   tab.click("{confidence}%")
   tab.click("Make the call")
+}
+
+// Opens a morning, after staying ashore on those before it.
+pub fn open_morning(number: Int) -> BrowserTab {
+  tab = open_tab("/")
+  save_answers(tab, List.filled(number - 1, (Call.stay, 50)))
+  tab.visit("/queues/1/mornings/{number}")
+  tab
+}
+
+pub fn save_answers(tab: BrowserTab, answers: [(Call, Int)]) {
+  saved = answers.map(
+    ((call, confidence)) => json.fill(`{"call":?,"confidence":?}`, call.name, confidence)
+  )
+  tab.store(:local, "logbook", `{"queues":[[1,[` + saved.join(",") + "]]]}")
 }
 
 // The readings that a line on a chart passes through.

@@ -1,0 +1,57 @@
+import test_tabs { BrowserTab, css }
+import ../rules/scoring { Call }
+import ./playing { make_call, open_morning }
+
+with test_tabs
+
+fn after_call(number: Int, call: Call) -> BrowserTab {
+  tab = open_morning(number)
+  make_call(tab, call, 90)
+  tab
+}
+
+fn headings(tab: BrowserTab) -> List<Text> { tab.texts(css(".debrief h2")) }
+
+test "the debrief sets out all three calls, and splits the points" {
+  tab = after_call(1, :sail)
+  expect tab.is_focused(css(".debrief"))
+  expect headings(tab) == ["The best call", "Earned"]
+  expect tab.texts(css(".debrief .label"))
+    == ["Sail at 06:00 Yours Best", "Delay to 09:00", "Stay ashore"]
+  expect tab.texts(css(".support")) == ["15 of 20", "8 of 20", "5 of 20"]
+  expect tab.count(css(".is-chosen .is-lit")) == 15
+  expect tab.texts(css(".worth")) == ["+25", "−88", "0"]
+  expect tab.is_visible("You were 90% sure, and the forecast gave it 75%.")
+  expect tab.is_visible("The job was done, and the crew was home at 16:00.")
+  expect tab.texts(css(".sum dd")) == ["+25", "+75", "+100"]
+}
+
+test "a good call is still the best one when the weather spoils it" {
+  tab = after_call(10, :sail)
+  expect headings(tab) == ["The best call", "Unlucky"]
+  expect tab.texts(css(".sum dd")) == ["+55", "−255", "−200"]
+}
+
+test "a bad call is still weak when the weather is kind" {
+  tab = after_call(8, :sail)
+  expect headings(tab) == ["A weak call, by 80 points", "Got away with it"]
+  expect tab.texts(css(".sum dd")) == ["−80", "+180", "+100"]
+}
+
+test "a call that's nearly the best is sound" {
+  expect headings(after_call(7, :delay)) == ["Close enough to be sound", "Earned"]
+}
+
+test "staying ashore on a fine day is misjudged" {
+  tab = after_call(5, :stay)
+  expect headings(tab) == ["A weak call, by 100 points", "Misjudged"]
+  expect tab.is_visible("Either trip would have worked.")
+}
+
+test "the next morning starts with an empty form and the early trip" {
+  tab = after_call(1, :delay)
+  tab.click("Next morning")
+  expect tab.address() == "/queues/1/mornings/2"
+  expect not tab.is_checked("Delay to 10:00") and tab.is_disabled("Make the call")
+  expect tab.attribute("Leaving 07:00", "aria-selected") == "true"
+}

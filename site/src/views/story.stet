@@ -1,0 +1,76 @@
+// Puts an answered morning into sentences.
+import ../rules/review { Review, Verdict }
+import ../rules/trip { Breach, Departure, Stage }
+import ./words
+
+pub table verdict_name(verdict: Verdict) -> Str {
+  :earned    => "Earned"
+  :unlucky   => "Unlucky"
+  :lucky     => "Got away with it"
+  :misjudged => "Misjudged"
+}
+
+pub table verdict_meaning(verdict: Verdict) -> Str {
+  :earned    => "A sound call that came off"
+  :unlucky   => "A sound call that didn't come off"
+  :lucky     => "A weak call that came off"
+  :misjudged => "A weak call that didn't come off"
+}
+
+pub fn judgment(review: Review) -> Text {
+  grade = review.grade
+  if grade.points_given_up() == 0 { return "The best call" }
+  if grade.is_sound() {
+    "Close enough to be sound"
+  } else {
+    "A weak call, by {grade.points_given_up()} points"
+  }
+}
+
+pub fn what_happened(review: Review) -> Text {
+  departure = review.answer.call.departure else return day_ashore(review)
+  job = review.morning.briefing.job
+  if job.first_breach(departure, review.weather()) is not some(breach) {
+    return "The job was done, and the crew was home at {review.morning.setting.clock(job.home_at(departure))}."
+  }
+
+  trouble = breach_story(review, departure, breach)
+  if review.is_missed_day() { "{trouble} {trips_that_worked(review)}" } else { trouble }
+}
+
+fn day_ashore(review: Review) -> Text {
+  if review.came_off() {
+    "Neither trip would have worked, so nothing was lost."
+  } else {
+    trips_that_worked(review)
+  }
+}
+
+fn trips_that_worked(review: Review) -> Text {
+  [only] = Departure.all.filter(departure => review.would_have_worked(departure))
+    else return "Either trip would have worked."
+
+  "The {review.morning.setting.clock(only.hour)} trip would have worked."
+}
+
+fn breach_story(review: Review, departure: Departure, breach: Breach) -> Text {
+  (job, setting, weather) = (review.morning.briefing.job, review.morning.setting, review.weather())
+  match breach {
+    :waves(stage, hour) =>
+      "At {setting.clock(hour)} the waves were {words.metres(weather.waves[hour])}, "
+        + "over the limit of {words.metres(job.limits.waves_during(stage))}. {consequence(stage)}"
+    :wind(stage, hour) =>
+      "At {setting.clock(hour)} the wind was {words.wind_speed(weather.wind[hour])}, "
+        + "over the limit of {words.wind_speed(job.limits.wind)}. {consequence(stage)}"
+    :home_too_late => "This trip would end at {setting.clock(job.home_at(departure))}, "
+      + "and the crew had to be home by {setting.clock(job.limits.home_by)}."
+  }
+}
+
+table consequence(stage: Stage) -> Str {
+  :trip_out      => "The skipper called it off."
+  :transfer_up   => "The technicians couldn't step across."
+  :work          => "The job was abandoned."
+  :transfer_down => "The technicians were stuck on the turbine."
+  :trip_home     => "The trip home was dangerously rough."
+}
