@@ -12,6 +12,7 @@
   --navy: #0d2c45;
   --signal: #ffc233;
   --run: #2b6f9e;
+  --trace: #6b35c9;
   --good: #0d7f68;
   --bad: #c73a2c;
   --luck: #b26a00;
@@ -24,6 +25,7 @@
     --chart: #0e1a24;
     --water: #24445c;
     --run: #7db8e0;
+    --trace: #c9a8ff;
     --good: #4fd1b0;
     --bad: #ff8574;
     --luck: #ffc233;

@@ -32,7 +32,7 @@ li.is-chosen { background: var(--selected) }
 
 .sum { display: grid; grid-template-columns: repeat(3, 1fr); gap: 0.375rem; text-align: center }
 .sum div { padding: 0.3rem; border-radius: 8px; background: var(--paper); line-height: 1.25 }
-.sum dt { font-size: 0.72rem }
+.sum dt { color: inherit; font-size: 0.72rem }
 .sum dd { font-size: 1.15rem; font-weight: 700 }
 .sum .luck dd { color: var(--luck) }
 .sum .total { background: var(--navy); color: #fff }

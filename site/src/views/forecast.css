@@ -40,6 +40,7 @@ section :global([role=tabpanel]) { margin: 0; padding: 0 }
   header { flex-direction: column }
   .charts { padding-left: 2.3rem }
   .hours span:nth-child(even) { display: none }
+  .hours { font-size: 0.62rem }
   .leg { font-size: 0.6rem }
   .leg-transfer_up, .leg-transfer_down { letter-spacing: -0.08em }
 }

@@ -1,13 +1,17 @@
 // The forecast, with the trip at either departure laid over it.
 import widgets/tabs
+import ../rules/briefing { RunIndex }
 import ../rules/queue { Morning }
 import ../rules/trip { Departure }
 import ../rules/weather { last_hour }
 import ./plot { Plot, Quantity, across }
+import ./run_picker { RunPicker }
 import ./words
 
-pub view Forecast(morning: Morning, edit departure: Departure) {
-  <section class="panel" aria-label="Forecast">
+pub view Forecast(morning: Morning, actual_run: RunIndex?, edit departure: Departure) {
+  var traced: RunIndex? = none
+
+  <section class="panel" aria-label="Forecast" on.mouseleave={@traced = none}>
     <header>
       <hgroup>
         <h2>"Twenty ways the day could go"</h2>
@@ -29,17 +33,27 @@ pub view Forecast(morning: Morning, edit departure: Departure) {
       <div class="charts">
         <Timeline morning={morning} departure={@departure}/>
         for quantity in Quantity.all {
-          <Plot quantity={quantity} briefing={morning.briefing} departure={@departure}/>
+          <Plot
+            quantity={quantity}
+            briefing={morning.briefing}
+            departure={@departure}
+            actual_run={actual_run}
+            traced={edit @traced}
+          />
         }
         <div class="hours" aria-hidden="true">
           for hour in 0..=last_hour {
-            <span style.left="{across(F64(hour))}%">
-              {(morning.setting.first_hour + hour).zero_pad(2)}
-            </span>
+            <span style.left="{across(F64(hour))}%">{morning.setting.clock(hour)}</span>
           }
         </div>
       </div>
     </tabs.Panel>
+    <RunPicker
+      briefing={morning.briefing}
+      departure={@departure}
+      actual_run={actual_run}
+      traced={edit @traced}
+    />
   </section>
 }
 
@@ -63,6 +77,7 @@ view Timeline(morning: Morning, departure: Departure) {
       class.is-missed={not @job.is_home_in_time(departure)}
       style.width="{across(F64(@job.limits.home_by))}%"
     >
+      if not @job.is_home_in_time(departure) { "This trip ends too late. " }
       "Home by {@setting.clock(@job.limits.home_by)}"
     </span>
   </div>

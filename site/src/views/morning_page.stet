@@ -45,7 +45,7 @@ view MorningDesk(queue: QueueNumber, number: MorningNumber, morning: Morning, re
   <h1>{morning.setting.task}</h1>
   <div class="desk">
     <JobCard morning={morning}/>
-    <Forecast morning={morning} departure={edit @departure}/>
+    <Forecast morning={morning} actual_run={review?.actual_run} departure={edit @departure}/>
     if review is some(answered) {
       <Debrief review={answered}>
         if number < queue_length {

@@ -9,6 +9,16 @@ line, polyline { fill: none; stroke-linejoin: round; vector-effect: non-scaling-
 .zone { fill: var(--bad); opacity: 0.15 }
 .limit { stroke: var(--bad); stroke-width: 2 }
 .run { stroke: var(--run); stroke-width: 1.2; opacity: 0.6 }
+.is-answered .run { stroke: var(--good); opacity: 0.45 }
+.is-answered .run.is-failing { stroke: var(--bad) }
+
+.bold { stroke-width: 2.5; stroke-linecap: round }
+.traced .bold { stroke: var(--trace); stroke-width: 3 }
+.actual .halo { stroke: var(--signal); stroke-width: 6; stroke-linecap: round }
+.actual .bold { stroke: var(--navy) }
+
+/* A line is too thin to point at, so each has a wider one over it that isn't seen. */
+.handles polyline { stroke: transparent; stroke-width: 7; pointer-events: stroke }
 
 figcaption, .tick, .limit-label {
   position: absolute;

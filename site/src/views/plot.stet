@@ -1,6 +1,6 @@
 // A chart of the waves or the wind. The drawing's coordinates are the hours and the readings
 // themselves, and its labels are HTML, so that they stay readable at any width.
-import ../rules/briefing { Briefing }
+import ../rules/briefing { Briefing, RunIndex }
 import ../rules/trip { Departure, Leg, Limits }
 import ../rules/weather { Readings, Weather, last_hour }
 import ./words
@@ -61,11 +61,18 @@ fn points(readings: [Int]) -> Text {
   List.filled_by(readings.size, hour => "{hour},{readings[hour]}").join(" ")
 }
 
-pub view Plot(quantity: Quantity, briefing: Briefing, departure: Departure) {
+// `actual_run` is none until she has answered. Only then are the runs coloured by how they end.
+pub view Plot(
+  quantity: Quantity,
+  briefing: Briefing,
+  departure: Departure,
+  actual_run: RunIndex?,
+  edit traced: RunIndex?,
+) {
   live axis = quantity.axis(briefing)
   live zones = quantity.zones(briefing.job.legs(departure), briefing.job.limits)
 
-  <figure class="plot plot-{quantity.name}">
+  <figure class="plot plot-{quantity.name}" class.is-answered={actual_run is not none}>
     <svg
       viewBox="0 {-@axis.high} {last_hour} {@axis.high - @axis.low}"
       preserveAspectRatio="none"
@@ -75,8 +82,27 @@ pub view Plot(quantity: Quantity, briefing: Briefing, departure: Departure) {
       <g transform="scale(1 -1)">
         <Backdrop axis={@axis} zones={@zones}/>
         for index, run in briefing.runs key index {
-          <polyline class="run" points={points(quantity.readings(run))}/>
+          <polyline
+            class="run"
+            class.is-failing={
+              actual_run is not none and not briefing.job.is_workable(departure, run)
+            }
+            points={points(quantity.readings(run))}
+          />
         }
+        if actual_run is some(index) {
+          <g class="actual"><BoldLine points={points(quantity.readings(briefing.runs[index]))}/></g>
+        }
+        if @traced is some(index) {
+          <g class="traced">
+            <polyline class="bold" points={points(quantity.readings(briefing.runs[index]))}/>
+          </g>
+        }
+        <g class="handles">
+          for index, run in briefing.runs key index {
+            <polyline points={points(quantity.readings(run))} on.pointerenter={@traced = index}/>
+          }
+        </g>
       </g>
     </svg>
     <figcaption>{quantity.title}</figcaption>
@@ -89,6 +115,11 @@ pub view Plot(quantity: Quantity, briefing: Briefing, departure: Departure) {
       </span>
     }
   </figure>
+}
+
+view BoldLine(points: Str) {
+  <polyline class="halo" points={points}/>
+  <polyline class="bold" points={points}/>
 }
 
 view Backdrop(axis: Axis, zones: [Zone]) {

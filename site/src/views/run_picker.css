@@ -1,0 +1,26 @@
+.picker { display: grid; gap: 0.35rem }
+.runs { display: grid; grid-template-columns: 2.7rem repeat(20, 1fr); align-items: center; gap: 3px }
+.caption { font-size: 0.75rem; font-weight: 700 }
+
+.choice {
+  display: block;
+  border-radius: 6px;
+  background: var(--paper);
+  font-size: 0.75rem;
+  line-height: 1.6rem;
+  text-align: center;
+}
+
+.choice[data-outcome=works] { background: var(--success-soft); color: var(--good) }
+.choice[data-outcome=fails] { background: var(--destructive-soft); color: var(--bad); text-decoration: line-through }
+.choice.is-actual { box-shadow: 0 0 0 3px var(--signal); font-weight: 700 }
+.choice:has(:checked) { background: var(--trace); color: var(--panel) }
+
+.readout { color: var(--muted-foreground); font-size: 0.82rem }
+
+@media (max-width: 40rem) {
+  .runs { grid-template-columns: 2.1rem repeat(10, 1fr) }
+  .caption { grid-row: span 2 }
+  .choice { line-height: 2rem }
+  .readout { min-height: 2lh }
+}

@@ -1,0 +1,38 @@
+import test_tabs { css, open_tab }
+import ./playing { heights, make_call }
+
+with test_tabs
+
+test "a traced run is picked out on both charts, with its peaks for the trip that's showing" {
+  tab = open_tab("/queues/1/mornings/1")
+  tab.click("Run 1")
+  expect heights(tab, ".plot-waves .traced .bold")
+    == [106, 105, 104, 103, 108, 118, 133, 148, 162, 176, 188, 197, 198, 198, 196]
+  expect heights(tab, ".plot-wind .traced .bold")
+    == [61, 60, 60, 59, 62, 69, 78, 88, 93, 94, 94, 98, 103, 108, 110]
+  expect tab.texts(css(".readout"))
+    == ["Run 1 peaks at 1.62 m in the transfers, 1.88 m for the boat and 9.3 m/s at the turbine."]
+  tab.click("Leaving 09:00")
+  expect tab.texts(css(".readout"))
+    == ["Run 1 peaks at 1.97 m in the transfers, 1.98 m for the boat and 9.8 m/s at the turbine."]
+}
+
+test "the weather and the runs' outcomes show only after the call" {
+  tab = open_tab("/queues/1/mornings/1")
+  giveaways = [".actual", ".is-actual", ".plot-waves .is-failing", "[data-outcome=works]"]
+  tab.click("Sail at 06:00")
+  expect giveaways.map(selector => tab.count(css(selector))) == [0, 0, 0, 0]
+  make_call(tab, :sail, 70)
+  expect giveaways.map(selector => tab.count(css(selector))) == [2, 1, 5, 15]
+  expect tab.texts(css(".is-actual")) == ["9"]
+  expect heights(tab, ".plot-waves .actual .bold")
+    == [89, 89, 89, 90, 90, 92, 97, 104, 114, 125, 136, 145, 148, 152, 152]
+  tab.click("Leaving 09:00")
+  expect giveaways.map(selector => tab.count(css(selector))) == [2, 1, 12, 8]
+}
+
+test "the weather is the same whatever she calls" {
+  tab = open_tab("/queues/1/mornings/1")
+  make_call(tab, each(:delay, :stay), 20)
+  expect tab.texts(css(".is-actual")) == ["9"]
+}
