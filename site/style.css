@@ -39,10 +39,10 @@ h1, h2, h3, p, dl, dd, figure, blockquote { margin: 0 }
 .page {
   display: grid;
   grid-template-columns: minmax(0, 1fr);
-  gap: 1rem;
+  gap: 0.75rem;
   max-width: 80rem;
   margin: 0 auto;
-  padding: 1rem 1rem 3rem;
+  padding: 0.75rem 1rem 1.5rem;
 }
 
 .panel {

@@ -2,6 +2,9 @@ form { max-width: none }
 fieldset { display: grid; gap: 0.375rem; min-width: 0; margin: 0; padding: 0; border: 0 }
 legend { margin-bottom: 0.5rem; padding: 0; font-size: 0.9rem; font-weight: 600 }
 
+blockquote { padding-left: 0.75rem; border-left: 3px solid var(--signal); color: inherit; font: italic 1rem/1.3 var(--font-heading) }
+blockquote small { display: block; color: var(--muted-foreground); font: 0.75rem/1.5 var(--font-sans) }
+
 .choice { border: 1px solid var(--border); border-radius: 10px; transition: background 0.1s }
 .choice:hover { background: var(--muted) }
 

@@ -25,8 +25,9 @@ pub view CallForm(setting: Setting, on.consider: Call, on.answer: Answer) {
   }
 
   <form class="panel" on.submit={submit()}>
+    <blockquote>"“{setting.remark.words}”" <small>{setting.remark.speaker}</small></blockquote>
     <fieldset class="calls">
-      <legend><h2>"Your call"</h2></legend>
+      <legend class="sr-only">"Your call"</legend>
       for option in Call.all {
         <label class="choice call">
           <input

@@ -2,15 +2,45 @@
 import ../rules/briefing { run_count }
 import ../rules/review { Review }
 import ../rules/scoring { Call }
+import ../rules/weather { last_hour }
 import ./story
+import ./voyage
 import ./words
 
-pub view Debrief(review: Review, children: view()) {
+// The outcome waits until the day has been played back to its end.
+pub view Debrief(review: Review, hour: F64, on.skip, children: view()) {
+  live is_evening = hour >= voyage.end_of_day
+
   <section class="panel debrief" id="debrief" tabindex="-1" aria-label="Debrief">
     <Judgment review={review}/>
-    <div class="part" role="status"><Outcome review={review}/></div>
-    children()
+    <div class="part" role="status">
+      if @is_evening {
+        <Outcome review={review}/>
+      } else {
+        <Instruments review={review} hour={hour}/>
+      }
+    </div>
+    if @is_evening {
+      children()
+    } else {
+      <button on.click={on.skip()}>"Skip to the evening"</button>
+    }
   </section>
+}
+
+// A screen reader would be drowned by these, and hears the outcome instead.
+view Instruments(review: Review, hour: F64) {
+  live whole_hour = hour.floor().to_int_clamped(0, last_hour)
+  live weather = review.weather()
+
+  <div class="part" aria-hidden="true">
+    <p class="eyebrow">"What the weather is doing"</p>
+    <dl class="sum instruments">
+      <div class="total"><dt>"Time"</dt><dd>{review.morning.setting.clock(@whole_hour)}</dd></div>
+      <div><dt>"Waves"</dt><dd>{words.metres(@weather.waves[@whole_hour])}</dd></div>
+      <div><dt>"Wind"</dt><dd>{words.wind_speed(@weather.wind[@whole_hour])}</dd></div>
+    </dl>
+  </div>
 }
 
 view Judgment(review: Review) {

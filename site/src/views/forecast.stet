@@ -6,9 +6,10 @@ import ../rules/trip { Departure }
 import ../rules/weather { last_hour }
 import ./plot { Plot, Quantity, across }
 import ./run_picker { RunPicker }
+import ./voyage
 import ./words
 
-pub view Forecast(morning: Morning, actual_run: RunIndex?, edit departure: Departure) {
+pub view Forecast(morning: Morning, actual_run: RunIndex?, hour: F64, edit departure: Departure) {
   var traced: RunIndex? = none
 
   <section class="panel" aria-label="Forecast" on.mouseleave={@traced = none}>
@@ -38,12 +39,13 @@ pub view Forecast(morning: Morning, actual_run: RunIndex?, edit departure: Depar
             briefing={morning.briefing}
             departure={@departure}
             actual_run={actual_run}
+            hour={hour}
             traced={edit @traced}
           />
         }
         <div class="hours" aria-hidden="true">
-          for hour in 0..=last_hour {
-            <span style.left="{across(F64(hour))}%">{morning.setting.clock(hour)}</span>
+          for tick in 0..=last_hour {
+            <span style.left="{across(F64(tick))}%">{morning.setting.clock(tick)}</span>
           }
         </div>
       </div>
@@ -51,7 +53,7 @@ pub view Forecast(morning: Morning, actual_run: RunIndex?, edit departure: Depar
     <RunPicker
       briefing={morning.briefing}
       departure={@departure}
-      actual_run={actual_run}
+      actual_run={if hour >= voyage.end_of_day { actual_run } else { none }}
       traced={edit @traced}
     />
   </section>

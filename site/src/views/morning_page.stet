@@ -1,13 +1,18 @@
 // The screen for one morning.
 import ../desk
+import ../rules/logbook { Answer }
 import ../rules/queue { Morning, QueueNumber, deal, queue_length }
 import ../rules/review { Review }
 import ../rules/trip { Departure }
+import ./banner { Banner }
 import ./call_form { CallForm }
 import ./debrief { Debrief }
 import ./forecast { Forecast }
 import ./frame { Frame }
+import ./voyage { end_of_day }
 import ./words
+
+const milliseconds_an_hour = 350.0
 
 type MorningNumber = Int where 1 <= it <= queue_length
 
@@ -42,12 +47,44 @@ view MorningPage(
 view MorningDesk(queue: QueueNumber, number: MorningNumber, morning: Morning, review: Review?) {
   var departure = review?.answer.call.departure else Departure.early
 
-  <h1>{morning.setting.task}</h1>
+  // How far the day has been played back. A morning that was answered earlier opens at its end.
+  var hour = end_of_day
+
+  action play_day() {
+    restart if running
+
+    if Window.matches_media("(prefers-reduced-motion: reduce)") { return }
+    @hour = 0.0
+    start = await Window.next_frame()
+    while @hour < end_of_day {
+      now = await Window.next_frame()
+      @hour = ((now - start) / milliseconds_an_hour).clamp(@hour, end_of_day)
+    }
+  }
+
+  fn answer(given: Answer) {
+    @departure = given.call.departure else @departure
+    desk.answer(queue, number - 1, given)
+    play_day()
+    Window.focus("debrief")
+  }
+
+  fn skip_to_evening() {
+    @hour = end_of_day
+    Window.focus("debrief")
+  }
+
+  <Banner number={number} morning={morning} review={review} hour={@hour}/>
   <div class="desk">
     <JobCard morning={morning}/>
-    <Forecast morning={morning} actual_run={review?.actual_run} departure={edit @departure}/>
+    <Forecast
+      morning={morning}
+      actual_run={review?.actual_run}
+      hour={@hour}
+      departure={edit @departure}
+    />
     if review is some(answered) {
-      <Debrief review={answered}>
+      <Debrief review={answered} hour={@hour} on.skip={skip_to_evening()}>
         if number < queue_length {
           <a class="button primary" href="/queues/{queue}/mornings/{number + 1}">"Next morning"</a>
         }
@@ -56,11 +93,7 @@ view MorningDesk(queue: QueueNumber, number: MorningNumber, morning: Morning, re
       <CallForm
         setting={morning.setting}
         on.consider={@departure = value.departure else @departure}
-        on.answer={
-          @departure = value.call.departure else @departure
-          desk.answer(queue, number - 1, value)
-          Window.focus("debrief")
-        }
+        on.answer={answer(value)}
       />
     }
   </div>

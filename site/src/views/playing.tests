@@ -4,6 +4,11 @@ import test_tabs { BrowserTab, css, open_tab }
 import ../rules/scoring { Call }
 
 pub fn make_call(tab: BrowserTab, call: Call, confidence: Int) {
+  make_call_and_watch(tab, call, confidence)
+  tab.click("Skip to the evening")
+}
+
+pub fn make_call_and_watch(tab: BrowserTab, call: Call, confidence: Int) {
   tab.click(css(".call:nth-of-type({Int(call) + 1}) input"))
   tab.click("{confidence}%")
   tab.click("Make the call")

@@ -3,6 +3,7 @@
 import ../rules/briefing { Briefing, RunIndex }
 import ../rules/trip { Departure, Leg, Limits }
 import ../rules/weather { Readings, Weather, last_hour }
+import ./voyage
 import ./words
 
 pub table Quantity | title: Str    | grid_step: Int {
@@ -61,12 +62,20 @@ fn points(readings: [Int]) -> Text {
   List.filled_by(readings.size, hour => "{hour},{readings[hour]}").join(" ")
 }
 
-// `actual_run` is none until she has answered. Only then are the runs coloured by how they end.
+fn points_until(hour: F64, readings: Readings) -> Text {
+  if hour >= voyage.end_of_day { return points(readings) }
+  passed = hour.floor().to_int_clamped(0, last_hour)
+  "{points(readings[..=passed])} {hour},{voyage.reading_at(readings, hour)}"
+}
+
+// `actual_run` is none until she has answered. Only then are the runs coloured by how they end,
+// and the actual one is drawn as far as `hour`.
 pub view Plot(
   quantity: Quantity,
   briefing: Briefing,
   departure: Departure,
   actual_run: RunIndex?,
+  hour: F64,
   edit traced: RunIndex?,
 ) {
   live axis = quantity.axis(briefing)
@@ -91,7 +100,9 @@ pub view Plot(
           />
         }
         if actual_run is some(index) {
-          <g class="actual"><BoldLine points={points(quantity.readings(briefing.runs[index]))}/></g>
+          <g class="actual">
+            <BoldLine points={points_until(hour, quantity.readings(briefing.runs[index]))}/>
+          </g>
         }
         if @traced is some(index) {
           <g class="traced">

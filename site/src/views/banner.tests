@@ -1,0 +1,43 @@
+import test_tabs { css, open_tab, wait }
+import ./playing { make_call, make_call_and_watch, open_morning }
+
+with test_tabs
+
+test "the grade comes at once, and the outcome after the day has played out" {
+  tab = open_tab("/queues/1/mornings/1")
+  expect tab.texts(css("h1")) == ["Repair the service lift"]
+  expect tab.is_visible("Morning 1 of 14 · Thyborøn to Skarvflak, turbine K09")
+  make_call_and_watch(tab, :sail, 80)
+  expect tab.texts(css(".debrief h2")) == ["The best call"]
+
+  wait(2300ms)
+  expect tab.texts(css(".instruments dd")) == ["12:00", "0.97 m", "6.4 m/s"]
+  expect (tab.attribute(css(".berth"), "style") else "").contains("left: 100")
+  expect tab.count(css(".near .is-turning")) == 0
+
+  wait(3s)
+  expect tab.texts(css(".debrief h2")) == ["The best call", "Earned"]
+  expect tab.count(css(".near .is-turning")) == 1 and tab.count(css(".alarm")) == 0
+}
+
+test "a failed trip raises the alarm, and leaves the turbine stopped" {
+  tab = open_morning(10)
+  make_call(tab, :sail, 80)
+  expect tab.count(css(".near .is-turning")) == 0 and tab.count(css(".alarm")) == 1
+}
+
+test "a skipped day stays skipped" {
+  tab = open_tab("/queues/1/mornings/1")
+  make_call(tab, :sail, 80)
+  wait(1s)
+  expect tab.is_visible("Next morning")
+}
+
+test "a reload in the middle of the day keeps the call, and shows its outcome" {
+  tab = open_tab("/queues/1/mornings/1")
+  make_call_and_watch(tab, :delay, 80)
+  wait(1s)
+  tab.reload()
+  expect tab.texts(css(".debrief h2")) == ["A weak call, by 113 points", "Got away with it"]
+  expect tab.attribute("Leaving 09:00", "aria-selected") == "true"
+}
