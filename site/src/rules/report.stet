@@ -1,0 +1,109 @@
+// What a queue's answered mornings add up to.
+import ./review { Review }
+import ./trip { Departure }
+
+pub data Totals { judgment: Int, luck: Int, points: Int, best_judgment: Int, sound_calls: Int }
+
+pub fn totals(reviews: [Review]) -> Totals {
+  claim result.judgment + result.luck == result.points
+
+  Totals {
+    judgment: reviews.sum(review => review.grade.worth),
+    luck: reviews.sum(review => review.luck()),
+    points: reviews.sum(review => review.points()),
+    best_judgment: reviews.sum(review => review.grade.best_worth),
+    sound_calls: reviews.count(review => review.grade.is_sound()),
+  }
+}
+
+// The ways that a call can fall short of the best one.
+pub type Slip = too_bold | too_cautious | wrong_time
+
+fn slip(review: Review) -> Slip {
+  if review.answer.call == :stay { return :too_cautious }
+  if review.grade.best == :stay { :too_bold } else { :wrong_time }
+}
+
+pub fn points_given_up(reviews: [Review], kind: Slip) -> Int {
+  reviews.sum(review => if slip(review) == kind { review.grade.points_given_up() } else { 0 })
+}
+
+pub type Lean = overconfident | underconfident | uneven | well_matched
+
+// These are averages, in percent. `typical_miss` is how far her confidence was from the forecast's
+// chance, in either direction.
+pub data Calibration { said: Int, forecast: Int, came_off: Int, typical_miss: Int }
+
+// Confidence is stated in tens and the forecast comes in fives, so a perfect reader can be 5 out.
+const allowed_gap = 5
+const allowed_miss = 15
+
+// This compares her with the forecast and not with the weather, which over a fortnight is mostly
+// luck.
+pub fn Calibration.lean(self) -> Lean {
+  if @said > @forecast + allowed_gap { return :overconfident }
+  if @said < @forecast - allowed_gap { return :underconfident }
+  if @typical_miss > allowed_miss { :uneven } else { :well_matched }
+}
+
+pub fn calibration(reviews: [Review]) -> Calibration {
+  require not reviews.is_empty()
+
+  Calibration {
+    said: average(reviews, review => review.answer.confidence),
+    forecast: average(reviews, review => review.grade.chance()),
+    came_off: average(reviews, review => if review.came_off() { 100 } else { 0 }),
+    typical_miss: average(
+      reviews,
+      review => (review.answer.confidence - review.grade.chance()).abs(),
+    ),
+  }
+}
+
+// Rounds to the nearest whole number.
+fn average(reviews: [Review], figure: fn(Review) -> Int) -> Int {
+  (2 * reviews.sum(figure) + reviews.size) / (2 * reviews.size)
+}
+
+// What became of a day, given the weather that it had.
+pub type DayUse = worked | missed_on_weak_call | missed_on_sound_call | not_workable
+
+pub fn day_use(review: Review) -> DayUse {
+  spec was_workable = any departure: Departure { review.would_have_worked(departure) }
+  claim (result == :not_workable) == not was_workable
+  claim (result == :worked) == (review.points() > 0)
+
+  // She's never blamed for a day that she lost by a sound call.
+  claim (result == :missed_on_weak_call) == (review.is_missed_day() and not review.grade.is_sound())
+
+  if review.is_missed_day() {
+    return if review.grade.is_sound() { :missed_on_sound_call } else { :missed_on_weak_call }
+  }
+
+  if review.points() > 0 { :worked } else { :not_workable }
+}
+
+pub data Repeat { first: Review, second: Review }
+
+// A repeat is listed only once it's been answered, so the report can't warn her of one to come.
+pub fn repeats(reviews: [Review]) -> List<Repeat> {
+  claim every repeat in result { repeat.first.morning.puzzle == repeat.second.morning.puzzle }
+
+  var found = List<Repeat>()
+  for index, second in reviews {
+    if reviews[..index].first_where(other => other.morning.puzzle == second.morning.puzzle)
+        is some(first) {
+      found.push(Repeat { first, second })
+    }
+  }
+
+  found
+}
+
+pub type Change = same_call | for_the_better | for_the_worse | no_better
+
+pub fn Repeat.change(self) -> Change {
+  if @first.answer.call == @second.answer.call { return :same_call }
+  if @second.grade.worth == @first.grade.worth { return :no_better }
+  if @second.grade.worth > @first.grade.worth { :for_the_better } else { :for_the_worse }
+}
