@@ -1,6 +1,7 @@
 import calls { CallError }
 import ./views/frame { Frame }
 import ./views/morning_page
+import ./views/report_page
 
 view NotFound(error: CallError) at else in Frame {
   <title>"Not found · Sail or Stay Ashore"</title>

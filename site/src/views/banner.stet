@@ -10,7 +10,7 @@ pub view Banner(number: Int, morning: Morning, review: Review?, hour: F64) {
 
   <div class="banner" class.is-playing={hour < voyage.end_of_day}>
     <Seascape scene={@scene}>
-      <p class="place">
+      <p>
         "Morning {number} of {queue_length} · {@setting.port} to {@setting.site}, turbine {@setting.turbine}"
       </p>
       <h1>{@setting.task}</h1>

@@ -1,7 +1,6 @@
 .debrief { outline: none; font-size: 0.875rem }
 .part { display: grid; gap: 0.4rem }
 .part + .part { padding-top: 0.75rem; border-top: 1px solid var(--border) }
-hgroup { display: grid; gap: 0 }
 
 .grade { color: var(--bad) }
 .grade.is-sound { color: var(--good) }

@@ -87,6 +87,8 @@ view MorningDesk(queue: QueueNumber, number: MorningNumber, morning: Morning, re
       <Debrief review={answered} hour={@hour} on.skip={skip_to_evening()}>
         if number < queue_length {
           <a class="button primary" href="/queues/{queue}/mornings/{number + 1}">"Next morning"</a>
+        } else {
+          <a class="button primary" href="/queues/{queue}/report">"See your report"</a>
         }
       </Debrief>
     } else {

@@ -10,6 +10,9 @@
   isolation: isolate;
 }
 
+.seascape > :global(p) { color: #e4eff8; font-size: 0.85rem }
+.seascape > :global(h1) { max-width: 75%; font-size: clamp(1.3rem, 3vw, 1.9rem); line-height: 1.2 }
+
 .art, .art > * { position: absolute }
 .art { inset: 0; z-index: -1; background: linear-gradient(#14375a 15%, #3d5f8a 55%, #e59a72 92%) }
 .noon { inset: 0; background: linear-gradient(#17598f, #4f9fd1 60%, #b5dcf0) }

@@ -1,0 +1,63 @@
+// The part of the report that compares how sure she was with what the forecast supported.
+import ../rules/report { Calibration, calibration }
+import ../rules/review { Review }
+
+pub view ConfidenceCard(reviews: [Review]) {
+  live found = calibration(reviews)
+
+  <section class="panel" id="confidence">
+    <hgroup>
+      <p class="eyebrow">"Confidence"</p>
+      <h2>{finding(@found)}</h2>
+    </hgroup>
+    <figure>
+      <div class="gauges">
+        for percent in [0, 50, 100] {
+          <span class="tick" style.bottom="{percent}%">"{percent}%"</span>
+        }
+        for review in reviews key review.number { <Gauge review={review}/> }
+      </div>
+      <figcaption class="legend">
+        <span class="key-said">"How sure you were"</span>
+        <span class="key-chance">"The forecast's chance"</span>
+        <span class="key-over">"Too sure"</span>
+        <span class="key-under">"Not sure enough"</span>
+      </figcaption>
+    </figure>
+    <dl class="figures">
+      <div><dt>"How sure you were, on average"</dt><dd>"{@found.said}%"</dd></div>
+      <div>
+        <dt>"The chance that the forecast gave your calls"</dt><dd>"{@found.forecast}%"</dd>
+      </div>
+      <div><dt>"How often they came off, luck included"</dt><dd>"{@found.came_off}%"</dd></div>
+    </dl>
+  </section>
+}
+
+pub fn finding(found: Calibration) -> Text {
+  gap = (found.said - found.forecast).abs()
+  match found.lean() {
+    :overconfident => "Overconfident, by {gap} percentage points"
+    :underconfident => "Underconfident, by {gap} percentage points"
+    :uneven => "Right on average, but typically {found.typical_miss} points out"
+    :well_matched => "Your confidence matched the forecast"
+  }
+}
+
+view Gauge(review: Review) {
+  live said = review.answer.confidence
+  live chance = review.grade.chance()
+  live label = "Morning {review.number}: you said {@said}%, and the forecast gave {@chance}%"
+
+  <div class="gauge" role="img" aria-label={@label} data-tip={@label}>
+    <i
+      class="gap"
+      class.is-over={@said > @chance}
+      style.bottom="{min(@said, @chance)}%"
+      style.height="{(@said - @chance).abs()}%"
+    ></i>
+    <i class="chance" style.bottom="{@chance}%"></i>
+    <i class="said" style.bottom="{@said}%"></i>
+    <span>{review.number}</span>
+  </div>
+}

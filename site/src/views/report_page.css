@@ -1,0 +1,6 @@
+.cards { display: grid; grid-template-columns: minmax(0, 1fr); gap: inherit }
+.unfinished { display: flex; flex-wrap: wrap; align-items: center; justify-content: space-between }
+
+@media (min-width: 62rem) {
+  .cards { grid-template-columns: minmax(0, 3fr) minmax(0, 2fr) }
+}

@@ -1,0 +1,82 @@
+import test_tabs { BrowserTab, css, open_tab }
+import ../rules/scoring { Call }
+import ./playing { heights, make_call, save_answers }
+
+with test_tabs
+
+// The figures below were worked out by hand, from queue 1's table in queue.tests.
+//   Morning   1    2   3    4   5   6   7    8   9   10   11  12    13   14
+//   Worth     25   0   55 -155  80   0   0  -80  52   55   52 -60    0  100
+//   Best      25   0   55   52 100   0  25    0  52   55   52   0    0  100
+//   Points   100   0  100 -200  80   0   0  100  80 -200   80 -200   0  100
+//   Chance    75  50   85   15 100  50  25   40  90   85   90  50   50  100
+const fortnight: List<(Call, Int)> = [
+  (:sail, 90), (:stay, 70), (:sail, 90), (:sail, 60), (:delay, 100), (:stay, 80), (:stay, 50),
+  (:sail, 70), (:delay, 80), (:sail, 100), (:delay, 90), (:delay, 60), (:stay, 40), (:sail, 100),
+]
+
+fn report_on(answers: [(Call, Int)]) -> BrowserTab {
+  tab = open_tab("/queues/1/report")
+  save_answers(tab, answers)
+  tab
+}
+
+test "a whole fortnight leads to a report that separates judgment from luck" {
+  set_time_limit(120s)
+  tab = open_tab("/queues/1/mornings/1")
+  for index, (call, confidence) in fortnight {
+    make_call(tab, call, confidence)
+    tab.click(if index < 13 { "Next morning" } else { "See your report" })
+  }
+
+  expect tab.texts(css("h1")) == ["9 sound calls out of 14, and luck cost you 84 points"]
+  expect tab.texts(css("#luck h2")) == ["Your calls were worth +124, of a possible +516"]
+  expect tab.texts(css("#luck dd")) == ["+124", "−84", "+40"]
+  expect tab.count(css(".unfinished")) == 0
+}
+
+test "the chart has the running totals" {
+  tab = report_on(fortnight[..5])
+  expect heights(tab, "polyline.judgment") == [0, 25, 25, 80, -75, 5]
+  expect heights(tab, "polyline.points") == [0, 100, 100, 200, 0, 80]
+  expect heights(tab, "polyline.best") == [0, 25, 25, 80, 132, 232]
+  expect tab.texts(css("h1")) == ["3 sound calls out of 5, and luck gave you 75 points"]
+}
+
+test "each morning is filed by its call and its result, and can be looked at again" {
+  tab = report_on(fortnight)
+  expect tab.texts(css(".verdict-earned a")) == ["1", "2", "3", "6", "9", "11", "14"]
+  expect tab.texts(css(".verdict-unlucky a")) == ["10", "13"]
+  expect tab.texts(css(".verdict-lucky a")) == ["5", "8"]
+  expect tab.texts(css(".verdict-misjudged a")) == ["4", "7", "12"]
+  expect tab.texts(css("#verdicts dt"))
+    == ["Going out on poor odds", "Staying in on good odds", "Leaving at the wrong time"]
+  expect tab.texts(css("#verdicts dd")) == ["140", "25", "227"]
+  tab.click("Look back at morning 10")
+  expect tab.texts(css(".debrief h2")) == ["The best call", "Unlucky"]
+}
+
+test "overconfidence is measured against the forecast" {
+  tab = report_on(fortnight)
+  expect tab.texts(css("#confidence h2")) == ["Overconfident, by 12 percentage points"]
+  expect tab.texts(css("#confidence dd")) == ["77%", "65%", "64%"]
+  expect tab.count(css(".gap.is-over")) == 9
+  styles = [".said", ".chance", ".gap"].map(
+    mark => tab.attribute(css(".gauge:nth-of-type(4) {mark}"), "style") else ""
+  )
+  expect styles == ["bottom: 60%;", "bottom: 15%;", "bottom: 15%; height: 45%;"]
+}
+
+test "the other findings on confidence have their own words" {
+  expect report_on([(:sail, 50)]).is_visible("Underconfident, by 25 percentage points")
+  expect report_on([(:sail, 80)]).is_visible("Your confidence matched the forecast")
+  expect report_on([(:sail, 100), (:stay, 30)])
+    .is_visible("Right on average, but typically 23 points out")
+}
+
+test "a report with no answers leads to the first morning" {
+  tab = open_tab("/queues/1/report")
+  expect tab.texts(css("h1")) == ["Nothing to report yet"]
+  tab.click("Go to morning 1")
+  expect tab.address() == "/queues/1/mornings/1"
+}
