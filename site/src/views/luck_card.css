@@ -1,4 +1,4 @@
-.graph { position: relative; height: 14rem; margin: 0 0.5rem 0 2.6rem }
+.graph { position: relative; height: 16.5rem; margin: 0 0.5rem 0 2.6rem }
 svg { display: block; width: 100%; height: 100%; overflow: visible }
 line, polyline { fill: none; stroke-linejoin: round; vector-effect: non-scaling-stroke }
 line { stroke: var(--border) }

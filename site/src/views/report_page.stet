@@ -4,8 +4,11 @@ import ../rules/queue { QueueNumber, deal, queue_length }
 import ../rules/report { totals }
 import ../rules/review { Review }
 import ./confidence_card { ConfidenceCard }
+import ./days_card { DaysCard }
 import ./frame { Frame }
+import ./log_card { LogCard }
 import ./luck_card { LuckCard, VerdictCard }
+import ./repeats_card { RepeatsCard }
 import ./seascape { Scene, Seascape }
 
 view ReportPage(queue: QueueNumber) at "/queues/{queue}/report" in Frame {
@@ -34,6 +37,9 @@ view ReportPage(queue: QueueNumber) at "/queues/{queue}/report" in Frame {
         <LuckCard reviews={@reviews}/>
         <VerdictCard queue={queue} reviews={@reviews}/>
         <ConfidenceCard reviews={@reviews}/>
+        <DaysCard queue={queue} reviews={@reviews}/>
+        <RepeatsCard queue={queue} reviews={@reviews}/>
+        <LogCard queue={queue} reviews={@reviews}/>
       </div>
     }
   </main>

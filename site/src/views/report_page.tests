@@ -74,6 +74,40 @@ test "the other findings on confidence have their own words" {
     .is_visible("Right on average, but typically 23 points out")
 }
 
+test "missed days are split by whether the call was sound" {
+  tab = report_on(fortnight)
+  expect tab.texts(css("#days h2")) == ["You missed 3 of 10 workable days"]
+  expect tab.texts(css("#days dd")) == ["7", "2", "1", "4"]
+  expect tab.texts(css("a.day-missed_on_weak_call")) == ["4", "7"]
+  expect tab.texts(css("a.day-missed_on_sound_call")) == ["13"]
+  expect tab.has_text(css("#days"), "You sent the crew on 3 trips that failed.")
+}
+
+test "each repeat is set beside its original" {
+  tab = report_on(fortnight)
+  expect tab.texts(css("#repeats h2")) == ["You made the same call on 1 of 4 disguised repeats"]
+  expect tab.texts(css("#repeats h3"))
+    == ["Changed for the better", "Same call", "Changed for the worse", "Changed for the better"]
+  expect tab.texts(css(".showing a")).map(link => Text(link.cut(',').0)).join(" ")
+    == "Morning 4 Morning 9 Morning 3 Morning 10 Morning 2 Morning 12 Morning 5 Morning 14"
+  expect tab.texts(css(".showing strong"))[..2] == ["Sail, 60% sure", "Delay, 80% sure"]
+}
+
+test "the report doesn't give away a repeat that's still to come" {
+  tab = report_on(fortnight[..8])
+  expect tab.texts(css("#repeats h2")) == ["You haven't met a repeat yet"]
+  expect tab.count(css(".showing")) == 0
+}
+
+test "the log has a row for each morning, and sorts by luck" {
+  tab = report_on(fortnight)
+  expect tab.count(css("#log .row-link")) == 14
+  expect tab.texts(css("#log tbody td"))[24..32]
+    == ["Morning 4", "Sail", "Delay", "60%", "15%", "−155", "−45", "Misjudged"]
+  tab.click(css("#log th button", text: "Luck"))
+  expect tab.texts(css("#log .row-link"))[..3] == ["Morning 10", "Morning 12", "Morning 4"]
+}
+
 test "a report with no answers leads to the first morning" {
   tab = open_tab("/queues/1/report")
   expect tab.texts(css("h1")) == ["Nothing to report yet"]

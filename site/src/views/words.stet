@@ -16,6 +16,12 @@ pub fn signed(points: Int) -> Text {
   if points > 0 { "+{points}" } else if points < 0 { "−{-points}" } else { "0" }
 }
 
+pub table call_verb(call: Call) -> Str {
+  :sail  => "Sail"
+  :delay => "Delay"
+  :stay  => "Stay"
+}
+
 pub fn call_name(call: Call, setting: Setting) -> Text {
   match call {
     :sail => "Sail at {setting.clock(Departure.early.hour)}"
