@@ -46,6 +46,7 @@ h1, h2, h3, p, dl, dd, figure, blockquote { margin: 0 }
 }
 
 .panel {
+  --background: var(--panel);
   display: grid;
   grid-template-columns: minmax(0, 1fr);
   align-content: start;
@@ -55,6 +56,9 @@ h1, h2, h3, p, dl, dd, figure, blockquote { margin: 0 }
   border-radius: 14px;
   background: var(--panel);
 }
+
+/* A table's first column is sorted as a number, but reads as a name. */
+.panel table :is(th, td):first-child { text-align: start }
 
 .panel h2 { font-size: 1.25rem }
 

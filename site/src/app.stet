@@ -1,5 +1,6 @@
 import calls { CallError }
 import ./views/frame { Frame }
+import ./views/home_page
 import ./views/morning_page
 import ./views/report_page
 

@@ -1,7 +1,8 @@
 // What the page remembers. Other files can change it only by `answer`.
+import router
 import storage
 import ./rules/logbook { Answer, Answers, Logbook }
-import ./rules/queue { QueueNumber }
+import ./rules/queue { QueueNumber, queue_length }
 
 live saved = storage.slot("logbook", Logbook())
 
@@ -10,4 +11,26 @@ pub fn answers(queue: QueueNumber) -> Answers { @saved.value.answers(queue) }
 // If another tab has answered this morning first, that answer stands, and is the one that's shown.
 pub fn answer(queue: QueueNumber, index: Int, given: Answer) {
   _ = @saved.change(logbook => logbook.record(queue, index, given))
+}
+
+pub live queues_begun = @saved.value.numbers()
+
+// The newest of them that has mornings left.
+pub live unfinished_queue = @queues_begun.first_where(queue => answers(queue).size < queue_length)
+
+// Leads to the next morning that needs an answer, or to the report if there's none.
+pub fn resume_address(queue: QueueNumber) -> Href {
+  answered = answers(queue).size
+  if answered < queue_length {
+    "/queues/{queue}/mornings/{answered + 1}"
+  } else {
+    "/queues/{queue}/report"
+  }
+}
+
+pub fn start_new_queue() {
+  loop {
+    queue: QueueNumber = 100_000 + Random.below(900_000)
+    if answers(queue).is_empty() { return router.push(resume_address(queue)) }
+  }
 }

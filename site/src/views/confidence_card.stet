@@ -34,12 +34,12 @@ pub view ConfidenceCard(reviews: [Review]) {
   </section>
 }
 
-pub fn finding(found: Calibration) -> Text {
+fn finding(found: Calibration) -> Text {
   gap = (found.said - found.forecast).abs()
   match found.lean() {
     :overconfident => "Overconfident, by {gap} percentage points"
     :underconfident => "Underconfident, by {gap} percentage points"
-    :uneven => "Right on average, but typically {found.typical_miss} points out"
+    :uneven => "Right on average, but typically out by {found.typical_miss} percentage points"
     :well_matched => "Your confidence matched the forecast"
   }
 }

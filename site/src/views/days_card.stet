@@ -3,7 +3,7 @@ import ../rules/queue { QueueNumber }
 import ../rules/report { DayUse, day_use }
 import ../rules/review { Review }
 
-pub table use_name(day: DayUse) -> Str {
+table use_name(day: DayUse) -> Str {
   :worked               => "Job done"
   :missed_on_weak_call  => "Missed by a weak call"
   :missed_on_sound_call => "Missed by a sound call"

@@ -2,7 +2,8 @@
 import widgets/tabs
 import ../rules/briefing { RunIndex }
 import ../rules/queue { Morning }
-import ../rules/trip { Departure }
+import ../rules/setting { Setting }
+import ../rules/trip { Departure, Job }
 import ../rules/weather { last_hour }
 import ./plot { Plot, Quantity, across }
 import ./run_picker { RunPicker }
@@ -32,7 +33,7 @@ pub view Forecast(morning: Morning, actual_run: RunIndex?, hour: F64, edit depar
     </header>
     <tabs.Panel id="departure">
       <div class="charts">
-        <Timeline morning={morning} departure={@departure}/>
+        <Timeline job={morning.briefing.job} setting={morning.setting} departure={@departure}/>
         for quantity in Quantity.all {
           <Plot
             quantity={quantity}
@@ -59,28 +60,25 @@ pub view Forecast(morning: Morning, actual_run: RunIndex?, hour: F64, edit depar
   </section>
 }
 
-view Timeline(morning: Morning, departure: Departure) {
-  live job = morning.briefing.job
-  live setting = morning.setting
-
+pub view Timeline(job: Job, setting: Setting, departure: Departure) {
   <div class="timeline">
-    for leg in @job.legs(departure) key leg.stage {
+    for leg in job.legs(departure) key leg.stage {
       <span
         class="leg leg-{leg.stage.name}"
         style.left="{across(F64(leg.from))}%"
         style.width="{across(F64(leg.to - leg.from))}%"
       >
         {words.stage_name(leg.stage)}
-        <span class="sr-only">" {@setting.clock(leg.from)} to {@setting.clock(leg.to)}"</span>
+        <span class="sr-only">" {setting.clock(leg.from)} to {setting.clock(leg.to)}"</span>
       </span>
     }
     <span
       class="deadline"
-      class.is-missed={not @job.is_home_in_time(departure)}
-      style.width="{across(F64(@job.limits.home_by))}%"
+      class.is-missed={not job.is_home_in_time(departure)}
+      style.width="{across(F64(job.limits.home_by))}%"
     >
-      if not @job.is_home_in_time(departure) { "This trip ends too late. " }
-      "Home by {@setting.clock(@job.limits.home_by)}"
+      if not job.is_home_in_time(departure) { "This trip ends too late. " }
+      "Home by {setting.clock(job.limits.home_by)}"
     </span>
   </div>
 }

@@ -71,7 +71,7 @@ test "the other findings on confidence have their own words" {
   expect report_on([(:sail, 50)]).is_visible("Underconfident, by 25 percentage points")
   expect report_on([(:sail, 80)]).is_visible("Your confidence matched the forecast")
   expect report_on([(:sail, 100), (:stay, 30)])
-    .is_visible("Right on average, but typically 23 points out")
+    .is_visible("Right on average, but typically out by 23 percentage points")
 }
 
 test "missed days are split by whether the call was sound" {

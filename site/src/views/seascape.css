@@ -37,7 +37,7 @@ svg { display: block; overflow: visible }
 
 /* The boat's bow is at the turbine when it's at the end of the lane. */
 .lane { right: calc(17% + 4rem); bottom: calc(var(--sea-level) - 0.1rem); left: 8.2rem }
-.berth { position: absolute; bottom: 0; width: 3.75rem }
+.berth { position: absolute; width: 3.75rem }
 .berth.is-homeward { scale: -1 1 }
 .boat { animation: roll 1.6s ease-in-out infinite alternate }
 
@@ -48,10 +48,18 @@ svg { display: block; overflow: visible }
 .back svg { animation-duration: 9s; animation-delay: -4s }
 .front { border-width: calc(var(--sea-level) - 0.2rem); color: #0f4468 }
 
+.seascape[data-size=tall] { --sea-level: 1.75rem; padding-bottom: 6.5rem }
+[data-size=tall] .harbour { bottom: 1.2rem }
+
 @keyframes turn { to { rotate: 360deg } }
 @keyframes blink { to { opacity: 0.35 } }
 @keyframes roll { from { rotate: -2.5deg } to { rotate: 2.5deg; translate: 0 -2px } }
 @keyframes drift { to { translate: -6.25rem 0 } }
+
+@media (max-width: 62rem) {
+  [data-size=tall] .near { height: 7.5rem }
+  [data-size=tall] :is(.far, .farther) { height: 3.5rem }
+}
 
 @media (max-width: 40rem) {
   .seascape { padding-inline: 0.75rem }

@@ -26,6 +26,7 @@ pub view Seascape(scene: Scene, children: view(), ...header) {
           class="berth"
           class.is-homeward={scene.is_homeward}
           style.left="{100.0 * scene.distance}%"
+          style.bottom="{0.25 * scene.wave_metres}rem"
         >
           <Boat is_in_trouble={scene.is_in_trouble}/>
         </div>

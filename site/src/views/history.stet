@@ -1,0 +1,67 @@
+// The queues that she has begun, to carry on with or to compare.
+import fields
+import extra/data_table
+import ../desk
+import ../rules/queue { QueueNumber, deal, queue_length }
+import ../rules/report { calibration, totals }
+import ./words
+
+data Entry {
+  queue: QueueNumber,
+  answered: Int,
+  sound_calls: Int,
+  overconfidence: Int,
+  judgment: Int,
+  luck: Int,
+}
+
+pub Entry is fields.Fields
+
+// Each queue has to be dealt again to be scored, so only the latest are listed.
+const listed = 10
+
+fn entry_for(queue: QueueNumber) -> Entry? {
+  reviews = deal(queue).reviews(desk.answers(queue))
+  if reviews.is_empty() { return none }
+  (sums, found) = (totals(reviews), calibration(reviews))
+  Entry {
+    queue,
+    answered: reviews.size,
+    sound_calls: sums.sound_calls,
+    overconfidence: found.said - found.forecast,
+    judgment: sums.judgment,
+    luck: sums.luck,
+  }
+}
+
+pub view History() {
+  live entries =
+    desk.queues_begun[..min(desk.queues_begun.size, listed)].filter_map(queue => entry_for(queue))
+  live columns = [
+    data_table.column("queue", "Queue"),
+    data_table.column("answered", "Mornings"),
+    data_table.column("sound_calls", "Sound calls"),
+    data_table.column("overconfidence", "Overconfidence"),
+    data_table.column("judgment", "Judgment"),
+    data_table.column("luck", "Luck"),
+  ]
+  live table = data_table.table(@entries, entry => "{entry.queue}", @columns)
+
+  <section class="panel" id="history">
+    <h2>"Your latest queues"</h2>
+    <data_table.Table table={@table} label="Your latest queues">
+      view cell(entry, field) {
+        match field {
+          "queue" => <a class="row-link" href={desk.resume_address(entry.queue)}>
+            "Queue {entry.queue}"
+          </a>
+          "answered" => "{entry.answered} of {queue_length}"
+          "overconfidence" => "{words.signed(entry.overconfidence)}"
+          "judgment" => "{words.signed(entry.judgment)}"
+          "luck" => "{words.signed(entry.luck)}"
+          else => "{@table.cell_text(entry, field)}"
+        }
+      }
+    </data_table.Table>
+  </section>
+}

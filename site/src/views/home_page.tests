@@ -1,0 +1,65 @@
+import test_tabs { css, open_tab }
+import ../rules/scoring { Call }
+import ./playing { make_call, save_answers }
+
+with test_tabs
+
+test "a first visit starts a queue, which can be carried on with later" {
+  tab = open_tab("/")
+  expect tab.count(css("#history")) == 0
+  tab.click("Start a new queue")
+  first_morning = tab.address()
+  expect first_morning.ends_with("/mornings/1")
+  make_call(tab, :stay, 50)
+  tab.visit("/")
+  tab.click("Carry on with morning 2")
+  expect tab.address() == first_morning.replace("/mornings/1", "/mornings/2")
+}
+
+test "starting another queue keeps the first, and both are listed with their scores" {
+  tab = open_tab("/")
+  save_answers(tab, [(:sail, 90), (:stay, 70), (:sail, 90), (:sail, 60)])
+  tab.click("Start a new queue")
+  make_call(tab, :stay, 50)
+  tab.visit("/")
+  expect tab.count(css("#history .row-link")) == 2
+  expect tab.texts(css("#history tbody td"))[6..]
+    == ["Queue 1", "4 of 14", "3", "+22", "−75", "+75"]
+  tab.click("Queue 1")
+  expect tab.address() == "/queues/1/mornings/5"
+}
+
+test "a queue that's been finished opens at its report, and can't be played again" {
+  tab = open_tab("/")
+  save_answers(tab, List.filled(14, (Call.stay, 50)))
+  tab.type("A friend's queue number", "1")
+  tab.click("Open it")
+  expect tab.address() == "/queues/1/report"
+}
+
+test "a queue number that isn't one goes nowhere" {
+  tab = open_tab("/")
+  tab.type("A friend's queue number", each("", "0", "1000000", "north"))
+  tab.click("Open it")
+  expect tab.address() == "/"
+}
+
+test "a damaged logbook doesn't stop the page" {
+  tab = open_tab("/")
+  tab.store(
+    :local,
+    "logbook",
+    each("nonsense", `{"queues":[[1,[]]]}`, `{"queues":[[1,[{"call":"sail","confidence":900}]]]}`),
+  )
+  tab.reload()
+  tab.click("Start a new queue")
+  make_call(tab, :stay, 50)
+  expect tab.is_visible("Next morning")
+}
+
+test "the example's words match its chart" {
+  tab = open_tab("/")
+  expect tab.count(css(".example .is-failing")) == 4
+  expect tab.count(css(".example .run")) == 20
+  expect tab.has_text(css(".example"), "4 of the 20 runs")
+}
