@@ -1,11 +1,12 @@
 import calls { CallError }
-import ./views/frame { Frame }
 import ./views/home_page
 import ./views/morning_page
 import ./views/report_page
+import ./views/top_bar { TopBar }
 
-view NotFound(error: CallError) at else in Frame {
+view NotFound(error: CallError) at else {
   <title>"Not found · Sail or Stay Ashore"</title>
+  <TopBar/>
   <main class="page">
     <section class="panel empty">
       <h1>"That's off the chart"</h1>

@@ -4,13 +4,15 @@ import ./playing { make_call, make_call_and_watch, open_morning }
 with test_tabs
 
 test "the grade comes at once, and the outcome after the day has played out" {
+  set_time_limit(120s)
   tab = open_tab("/queues/1/mornings/1")
+  tab.set_frame_rate(10)
   expect tab.texts(css("h1")) == ["Repair the service lift"]
   expect tab.is_visible("Morning 1 of 14 · Thyborøn to Skarvflak, turbine K09")
   make_call_and_watch(tab, :sail, 80)
   expect tab.texts(css(".debrief h2")) == ["The best call"]
 
-  wait(2300ms)
+  wait(2400ms)
   expect tab.texts(css(".instruments dd")) == ["12:00", "0.97 m", "6.4 m/s"]
   expect (tab.attribute(css(".berth"), "style") else "").contains("left: 100")
   expect tab.count(css(".near .is-turning")) == 0

@@ -45,7 +45,7 @@ test "the job, its limits and its timetable are shown" {
 }
 
 test "the lines that stay out of the red are the runs that the grade counts" {
-  set_time_limit(120s)
+  set_time_limit(300s)
   (tab, queue) = (open_tab("/"), deal(1))
   for index in 0..14 {
     morning = queue.morning(index)

@@ -3,12 +3,13 @@ import router
 import ../desk
 import ../rules/queue { QueueNumber, queue_length }
 import ./example { Example }
-import ./frame { Frame }
 import ./history { History }
 import ./seascape { Scene, Seascape }
+import ./top_bar { TopBar }
 
-view HomePage() at "/" in Frame {
+view HomePage() at "/" {
   <title>"Sail or Stay Ashore"</title>
+  <TopBar/>
   <main class="page">
     <Seascape scene={Scene { distance: 0.55, wave_metres: 1.3, daytime: 0.08 }} data-size="tall">
       <div class="pitch">

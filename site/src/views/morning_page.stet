@@ -8,7 +8,7 @@ import ./banner { Banner }
 import ./call_form { CallForm }
 import ./debrief { Debrief }
 import ./forecast { Forecast }
-import ./frame { Frame }
+import ./top_bar { QueueLinks, TopBar }
 import ./voyage { end_of_day }
 import ./words
 
@@ -16,15 +16,13 @@ const milliseconds_an_hour = 350.0
 
 type MorningNumber = Int where 1 <= it <= queue_length
 
-view MorningPage(
-  queue: QueueNumber,
-  number: MorningNumber,
-) at "/queues/{queue}/mornings/{number}" in Frame {
+view MorningPage(queue: QueueNumber, number: MorningNumber) at "/queues/{queue}/mornings/{number}" {
   live dealt = deal(queue)
   live reviews = @dealt.reviews(desk.answers(queue))
   live due = @reviews.size + 1
 
   <title>"Morning {number} · Sail or Stay Ashore"</title>
+  <TopBar><QueueLinks queue={queue} reviews={@reviews} current={number}/></TopBar>
   <main class="page">
     if number <= @due {
       <MorningDesk

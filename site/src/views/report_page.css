@@ -1,6 +1,6 @@
 .cards { display: grid; grid-template-columns: minmax(0, 1fr); gap: inherit }
 .cards :global(.whole-row) { grid-column: 1 / -1 }
-.unfinished { display: flex; flex-wrap: wrap; align-items: center; justify-content: space-between }
+.next-step { display: flex; flex-wrap: wrap; align-items: center; justify-content: space-between }
 
 @media (min-width: 62rem) {
   .cards { grid-template-columns: minmax(0, 3fr) minmax(0, 2fr) }

@@ -1,29 +1,34 @@
 // The report on a queue, which covers the mornings that have been answered so far.
+import browser
+import widgets/tooltips
 import ../desk
 import ../rules/queue { QueueNumber, deal, queue_length }
 import ../rules/report { totals }
 import ../rules/review { Review }
 import ./confidence_card { ConfidenceCard }
 import ./days_card { DaysCard }
-import ./frame { Frame }
 import ./log_card { LogCard }
 import ./luck_card { LuckCard, VerdictCard }
 import ./repeats_card { RepeatsCard }
 import ./seascape { Scene, Seascape }
+import ./top_bar { QueueLinks, TopBar }
 
-view ReportPage(queue: QueueNumber) at "/queues/{queue}/report" in Frame {
+view ReportPage(queue: QueueNumber) at "/queues/{queue}/report" {
   live dealt = deal(queue)
   live reviews = @dealt.reviews(desk.answers(queue))
   live is_finished = @reviews.size == queue_length
 
   <title>"Report · Sail or Stay Ashore"</title>
+  <TopBar><QueueLinks queue={queue} reviews={@reviews} current={none}/></TopBar>
   <main class="page">
     <Seascape scene={Scene { daytime: 0.5, is_mended: true }}>
       <p>"Queue {queue} · {@reviews.size} of {queue_length} mornings"</p>
       <h1>{headline(@reviews)}</h1>
     </Seascape>
-    if not @is_finished {
-      <div class="panel unfinished">
+    if @is_finished {
+      <WhatNext queue={queue}/>
+    } else {
+      <div class="panel next-step">
         <p>
           "The report fills in as you go, and says most once all {queue_length} mornings are done."
         </p>
@@ -43,6 +48,30 @@ view ReportPage(queue: QueueNumber) at "/queues/{queue}/report" in Frame {
       </div>
     }
   </main>
+  <tooltips.Tooltips/>
+}
+
+view WhatNext(queue: QueueNumber) {
+  var notice = "Anyone who opens queue {queue} gets the same mornings and the same weather."
+
+  action copy_link() {
+    skip if running
+
+    link = "{window.origin}/queues/{queue}/mornings/1"
+    @notice = if await Clipboard.write(link) {
+      "The link is copied."
+    } else {
+      "Send them this link: {link}"
+    }
+  }
+
+  <div class="panel next-step">
+    <p role="status">{@notice}</p>
+    <div class="row">
+      <button on.click={copy_link()}>"Copy a link for a friend"</button>
+      <button class="primary" on.click={desk.start_new_queue()}>"Start a new queue"</button>
+    </div>
+  </div>
 }
 
 fn headline(reviews: [Review]) -> Text {

@@ -32,7 +32,7 @@ test "a whole fortnight leads to a report that separates judgment from luck" {
   expect tab.texts(css("h1")) == ["9 sound calls out of 14, and luck cost you 84 points"]
   expect tab.texts(css("#luck h2")) == ["Your calls were worth +124, of a possible +516"]
   expect tab.texts(css("#luck dd")) == ["+124", "−84", "+40"]
-  expect tab.count(css(".unfinished")) == 0
+  expect tab.is_visible("Start a new queue")
 }
 
 test "the chart has the running totals" {
@@ -106,6 +106,17 @@ test "the log has a row for each morning, and sorts by luck" {
     == ["Morning 4", "Sail", "Delay", "60%", "15%", "−155", "−45", "Misjudged"]
   tab.click(css("#log th button", text: "Luck"))
   expect tab.texts(css("#log .row-link"))[..3] == ["Morning 10", "Morning 12", "Morning 4"]
+}
+
+test "a friend who follows the link starts the same queue, without her answers" {
+  tab = report_on(fortnight)
+  tab.click("Copy a link for a friend")
+  expect tab.is_visible("The link is copied.")
+  link = tab.copied() else ""
+  expect link.starts_with("http") and link.ends_with("/queues/1/mornings/1")
+  friend = open_tab("/queues/1/mornings/1", browser: "friend")
+  expect friend.texts(css("h1")) == ["Repair the service lift"]
+    and friend.is_disabled("Make the call")
 }
 
 test "a report with no answers leads to the first morning" {

@@ -1,0 +1,38 @@
+// The rules, in a dialog so that a half-made call isn't lost by looking them up.
+import widgets/dialog
+
+pub view Guide(on.close) {
+  <dialog.Dialog class="guide" aria-label="The rules" on.close={on.close()}>
+    <h2 tabindex="-1" autofocus>"The rules"</h2>
+    <h3>"A workable day"</h3>
+    <p>
+      "The boat goes out, the technicians transfer up to the turbine, do the job and transfer down, and the boat comes home. "
+      "The waves must be within the boat's limit all the way, and within a lower one for both transfers. "
+      "The wind must be within its limit from the first transfer to the second, and the crew must be home in time. "
+      "Touching a limit is allowed."
+    </p>
+    <h3>"The weather"</h3>
+    <p>
+      "The forecast has 20 runs. One of them was drawn to be the actual weather when the queue was dealt, and each is as likely as any other. "
+      "A delay brings no fresh forecast. It commits the crew to leaving three hours later."
+    </p>
+    <h3>"Points"</h3>
+    <p>
+      "A workable trip earns 100, or 80 after a delay. A trip that fails costs 200, and staying ashore scores 0. "
+      <strong>
+        "So sailing beats staying if it works in 14 of the 20 runs, and a delay needs 15."
+      </strong>
+    </p>
+    <h3>"Judgment and luck"</h3>
+    <p>
+      "Judgment is what your call scores on average over all 20 runs, and luck is the rest. "
+      "A call is sound if its judgment is within 15 points of the best call's. What your colleagues say never counts."
+    </p>
+    <h3>"Confidence"</h3>
+    <p>
+      "Say how likely your call is to come off. A trip comes off if it's workable, and staying comes off if neither trip is. "
+      "It doesn't change your points. The report compares it with the share of runs in which your call comes off."
+    </p>
+    <button class="primary" on.click={on.close()}>"Back to it"</button>
+  </dialog.Dialog>
+}

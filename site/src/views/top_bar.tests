@@ -1,0 +1,27 @@
+import test_tabs { css, open_tab }
+import ./playing { save_answers }
+
+with test_tabs
+
+test "the bar marks each morning's judgment, and links no further than the next one" {
+  tab = open_tab("/queues/1/report")
+  save_answers(tab, [(:stay, 50), (:stay, 50)])
+  expect tab.texts(css("nav a")) == ["1", "2", "3", "Report"]
+  tab.click("Morning 1, weak")
+  expect tab.texts(css(".grade")) == ["A weak call, by 25 points"]
+  tab.click("Morning 2, sound")
+  expect tab.texts(css("nav [aria-current]")) == ["2"]
+  tab.click("Morning 3, unanswered")
+  expect tab.is_disabled("Make the call")
+}
+
+test "looking up the rules doesn't lose a half-made call" {
+  tab = open_tab("/queues/1/mornings/1")
+  tab.click("Stay ashore")
+  tab.click("60%")
+  tab.click("The rules")
+  expect tab.is_visible("A workable day")
+  tab.click("Back to it")
+  expect not tab.is_visible("A workable day")
+  expect tab.is_checked("Stay ashore") and tab.is_checked("60%")
+}
