@@ -9,6 +9,7 @@
   --panel: #fff;
   --chart: #f5f9fc;
   --water: #cfe2ef;
+  --zone-opacity: 0.15;
   --navy: #0d2c45;
   --signal: #ffc233;
   --run: #2b6f9e;
@@ -24,6 +25,7 @@
     --panel: #13202b;
     --chart: #0e1a24;
     --water: #24445c;
+    --zone-opacity: 0.28;
     --run: #7db8e0;
     --trace: #c9a8ff;
     --good: #4fd1b0;

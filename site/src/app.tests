@@ -1,7 +1,75 @@
 import test_tabs { css, open_tab }
+import ./rules/scoring { Call }
+import ./views/playing { make_call, save_answers }
 
-test "an address that isn't a morning leads back to the start" with test_tabs {
+with test_tabs
+
+test "an address that isn't a morning leads back to the start" {
   for address in ["/nowhere", "/queues/0/mornings/1", "/queues/1/mornings/15"] {
     expect open_tab(address).texts(css("h1")) == ["That's off the chart"]
   }
+}
+
+test "a double click on the button makes one call" {
+  tab = open_tab("/queues/1/mornings/1")
+  tab.click("Stay ashore")
+  tab.click("50%")
+  tab.double_click("Make the call")
+  expect tab.stored(:local, "logbook") == `{"queues":[[1,[{"call":"stay","confidence":50}]]]}`
+  expect tab.address() == "/queues/1/mornings/1"
+}
+
+test "going back shows the debrief, and not a second chance" {
+  tab = open_tab("/queues/1/mornings/1")
+  make_call(tab, :stay, 50)
+  tab.click("Next morning")
+  tab.back()
+  expect tab.texts(css(".debrief h2")) == ["A weak call, by 25 points", "Misjudged"]
+  expect tab.count(css("form")) == 0
+}
+
+test "two tabs on different queues both keep their answers" {
+  (one, two) = (open_tab("/queues/1/mornings/1"), open_tab("/queues/2/mornings/1"))
+  make_call(one, :stay, 50)
+  make_call(two, :sail, 60)
+  one.visit("/")
+  expect one.texts(css("#history .row-link")) == ["Queue 2", "Queue 1"]
+}
+
+test "a queue can be played when the browser won't save" {
+  tab = open_tab("/queues/1/mornings/1")
+  tab.set_storage_full(true)
+  make_call(tab, :stay, 50)
+  tab.click("Next morning")
+  make_call(tab, :stay, 50)
+  tab.click("Report")
+  expect tab.is_visible("Queue 1 · 2 of 14 mornings")
+}
+
+test "with reduced motion, the outcome comes at once" {
+  set_time_limit(120s)
+  tab = open_tab("/queues/1/mornings/1")
+  tab.set_reduced_motion(true)
+  tab.click("Stay ashore")
+  tab.click("50%")
+  tab.click("Make the call")
+  expect tab.is_visible("Next morning")
+}
+
+test "every screen fits a small phone" {
+  set_time_limit(120s)
+  tab = open_tab("/")
+  tab.resize(340, 700)
+  save_answers(tab, List.filled(13, (Call.delay, 50)))
+  for address in ["/", "/queues/1/mornings/6", "/queues/1/mornings/14", "/queues/1/report"] {
+    tab.visit(address)
+    expect not tab.overflows_horizontally(css("html"))
+  }
+}
+
+test "clicking about at random breaks nothing" {
+  set_time_limit(120s)
+  tab = open_tab(each("/", "/queues/1/mornings/9", "/queues/1/report"))
+  save_answers(tab, List.filled(8, (Call.sail, 50)))
+  tab.run_random_steps(60)
 }

@@ -19,6 +19,8 @@ blockquote small { display: block; color: var(--muted-foreground); font: 0.75rem
 .confidence { display: block; padding: 0.45rem 0; font-size: 0.875rem; text-align: center }
 .confidence:has(:checked) { border-color: var(--primary); background: var(--primary); color: var(--primary-foreground) }
 
+.hint { color: var(--muted-foreground); font-size: 0.78rem }
+
 button { width: 100%; min-height: 2.6rem; font-weight: 600 }
 
 .sealed {

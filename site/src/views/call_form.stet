@@ -43,6 +43,7 @@ pub view CallForm(setting: Setting, on.consider: Call, on.answer: Answer) {
           </span>
         </label>
       }
+      <p class="hint">"Sailing pays if 14 of the 20 runs work. A delay needs 15."</p>
     </fieldset>
     <fieldset class="confidences" disabled={@call is none}>
       <legend>{question(@call, setting)}</legend>

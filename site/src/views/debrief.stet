@@ -86,7 +86,10 @@ view Outcome(review: Review) {
     <p class="eyebrow">"What the weather did"</p>
     <h2 class="verdict verdict-{@verdict.name}">{story.verdict_name(@verdict)}</h2>
   </hgroup>
-  <p class="story">{story.what_happened(review)}</p>
+  <p>
+    <span>{story.what_happened(review)}</span>
+    if review.answer.call == :stay { <span class="muted">" Staying scores 0 either way."</span> }
+  </p>
   <PointsSum judgment={review.grade.worth} luck={review.luck()}/>
 }
 

@@ -27,14 +27,14 @@ pub view Example() {
         quantity={:waves}
         briefing={@briefing}
         departure={:early}
-        actual_run={0}
+        actual_run={4}
         hour={end_of_day}
         traced={edit @traced}
       />
     </div>
     <p>
       "The sea builds, and {run_count - @workable} of the {run_count} runs go over a limit before the crew is home. "
-      "The other {@workable} make it worth sailing, whichever one turns out to be true."
+      "The other {@workable} make it worth sailing, whichever one turns out to be true. This time it was the yellow one."
     </p>
   </div>
 }

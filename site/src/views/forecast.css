@@ -42,5 +42,10 @@ section :global([role=tabpanel]) { margin: 0; padding: 0 }
   .hours span:nth-child(even) { display: none }
   .hours { font-size: 0.62rem }
   .leg { font-size: 0.6rem }
-  .leg-transfer_up, .leg-transfer_down { letter-spacing: -0.08em }
+  .deadline { font-size: 0.62rem }
+
+  /* An hour is too narrow for a word here, so the transfers are shown as arrows. */
+  .leg-transfer_up, .leg-transfer_down { overflow: hidden; color: transparent; white-space: nowrap }
+  .leg-transfer_up::before, .leg-transfer_down::before { content: "↑" / ""; position: absolute; inset: 0; color: var(--navy); font-size: 0.8rem }
+  .leg-transfer_down::before { content: "↓" / "" }
 }

@@ -28,6 +28,7 @@ li::before {
 footer { display: flex; flex-wrap: wrap; align-items: center; justify-content: space-between; gap: 1rem; padding: 0 0.5rem }
 footer p { max-width: 28rem; font-size: 0.82rem }
 form, label { display: flex; flex-direction: row; align-items: center; gap: 0.5rem }
+form button { border: 1px solid var(--input); background: var(--panel) }
 input { width: 6.5rem }
 
 @media (min-width: 62rem) {

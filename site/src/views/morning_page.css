@@ -17,5 +17,9 @@
   background: var(--panel);
 }
 
+@media (max-width: 40rem) {
+  .job { padding-inline: 0.75rem }
+}
+
 .job dt { color: var(--muted-foreground); font-size: 0.72rem }
 .job dd { font-size: 1.05rem; font-weight: 600 }

@@ -6,7 +6,7 @@ svg { display: block; width: 100%; height: 100%; border-radius: 6px; background:
 line, polyline { fill: none; stroke-linejoin: round; vector-effect: non-scaling-stroke }
 
 .grid { stroke: var(--border); stroke-width: 1; opacity: 0.6 }
-.zone { fill: var(--bad); opacity: 0.15 }
+.zone { fill: #f03e2e; opacity: var(--zone-opacity) }
 .limit { stroke: var(--bad); stroke-width: 2 }
 .run { stroke: var(--run); stroke-width: 1.2; opacity: 0.6 }
 .is-answered .run { stroke: var(--good); opacity: 0.45 }

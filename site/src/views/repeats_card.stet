@@ -50,9 +50,7 @@ view Showing(queue: QueueNumber, review: Review) {
     <a href="/queues/{queue}/mornings/{review.number}">
       "Morning {review.number}, {@setting.site}"
     </a>
-    <small>
-      "Limits of {words.metres(@limits.transfer_waves)} and {words.wind_speed(@limits.wind)}"
-    </small>
+    <small>"≤ {words.metres(@limits.transfer_waves)}, ≤ {words.wind_speed(@limits.wind)}"</small>
     <q>{@setting.remark.words}</q>
     <strong>"{words.call_verb(review.answer.call)}, {review.answer.confidence}% sure"</strong>
   </div>
