@@ -1,6 +1,6 @@
 // Scores a call twice: on the forecast, which is judgment, and on the weather, which adds luck.
 import ./briefing { Briefing, RunCount, run_count }
-import ./trip { Departure, Job }
+import ./trip { Departure, Job, fits_within_limits }
 import ./weather { Weather }
 
 pub table Call | departure: Departure? | reward: Int {
@@ -17,6 +17,14 @@ pub const close_call_margin = 15
 
 // A trip comes off if it's workable, and staying comes off if neither trip would have been.
 pub fn Call.comes_off(self, job: Job, weather: Weather) -> Bool {
+  spec early = fits_within_limits(job, :early, weather)
+  spec late = fits_within_limits(job, :late, weather)
+  claim result == match self {
+    :sail => early
+    :delay => late
+    :stay => not (early or late)
+  }
+
   match @departure {
     some(departure) => job.is_workable(departure, weather)
     none => not job.is_workable(:early, weather) and not job.is_workable(:late, weather)
@@ -24,6 +32,12 @@ pub fn Call.comes_off(self, job: Job, weather: Weather) -> Bool {
 }
 
 pub fn Call.points(self, job: Job, weather: Weather) -> Int {
+  claim result == match self {
+    :sail => if fits_within_limits(job, :early, weather) { 100 } else { -200 }
+    :delay => if fits_within_limits(job, :late, weather) { 80 } else { -200 }
+    :stay => 0
+  }
+
   if self == :stay { return 0 }
   if @comes_off(job, weather) { @reward } else { -failed_trip_cost }
 }
@@ -45,6 +59,10 @@ pub fn Call.worth(self, briefing: Briefing) -> Int {
 // A tie goes to the safer call: staying, and then the delay.
 pub fn best_call(briefing: Briefing) -> Call {
   claim every other: Call { result.worth(briefing) >= other.worth(briefing) }
+
+  // This is the rule of thumb that the page gives her.
+  claim (result == :stay)
+    == (briefing.workable_runs(:early) < 14 and briefing.workable_runs(:late) < 15)
 
   var best = Call.stay
   if Call.delay.worth(briefing) > best.worth(briefing) { best = :delay }
