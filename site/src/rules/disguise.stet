@@ -26,18 +26,9 @@ fn Disguise.raise(self, original: Briefing) -> Briefing {
     every call: Call {
       call.comes_off(job, @raise_weather(run)) == call.comes_off(original.job, run)
     }
-  } by {
-    raising_keeps_the_outcome(self, original.job, run)
   }
 
   Briefing { job, runs }
-}
-
-proof fn raising_keeps_the_outcome(disguise: Disguise, job: Job, run: Weather) {
-  claim every departure: Departure {
-    disguise.raise_limits(job).is_workable(departure, disguise.raise_weather(run))
-      == job.is_workable(departure, run)
-  }
 }
 
 fn renumber(original: Briefing, first_run: RunIndex) -> Briefing {
