@@ -17,6 +17,10 @@ test "the grade comes at once, and the outcome after the day has played out" {
   expect (tab.attribute(css(".berth"), "style") else "").contains("left: 100")
   expect tab.count(css(".near .is-turning")) == 0
 
+  // The line has the readings from 06:00 to 12:00, and the point that it has got to.
+  expect (tab.attribute(css(".plot-waves .actual .bold"), "points") else "").split(' ').list().size == 8
+  expect tab.count(css(".is-actual")) == 0
+
   wait(3s)
   expect tab.texts(css(".debrief h2")) == ["The best call", "Earned"]
   expect tab.count(css(".near .is-turning")) == 1 and tab.count(css(".alarm")) == 0

@@ -56,3 +56,23 @@ test "the lines that stay out of the red are the runs that the grade counts" {
     make_call(tab, :stay, 50)
   }
 }
+
+fn is_near(a: F64, b: F64) -> Bool { (a - b).abs() <= 2.0 }
+
+test "the timeline and the axes line up with the drawing" {
+  set_time_limit(120s)
+  tab = open_tab("/queues/1/mornings/1")
+  zone = tab.bounding_box(css(".plot-waves .zone:nth-of-type(4)"))
+  leg = tab.bounding_box(css(".leg-transfer_down"))
+  expect is_near(leg.x, zone.x) and is_near(leg.width, zone.width)
+
+  one_o_clock = tab.bounding_box(css(".hours span", text: "13:00"))
+  expect is_near(one_o_clock.x + one_o_clock.width / 2.0, zone.x)
+
+  limit = tab.bounding_box(css(".plot-waves .tick", text: "1.50 m"))
+  expect is_near(limit.y + limit.height / 2.0, zone.y + zone.height)
+
+  deadline = tab.bounding_box(css(".deadline"))
+  evening = tab.bounding_box(css(".hours span", text: "20:00"))
+  expect is_near(deadline.x + deadline.width, evening.x + evening.width / 2.0)
+}
