@@ -74,13 +74,29 @@ h1, h2, h3, p, dl, dd, figure, blockquote { margin: 0 }
 
 .panel hgroup { display: grid; gap: 0.1rem }
 
-.legend { display: flex; flex-wrap: wrap; justify-content: center; gap: 0.1rem 1.25rem; margin-top: 0.4rem; font-size: 0.78rem }
+.legend {
+  display: flex;
+  flex-wrap: wrap;
+  justify-content: center;
+  gap: 0.1rem 1.25rem;
+  margin-top: 0.4rem;
+  font-size: 0.78rem;
+}
+
 .legend span { display: flex; align-items: center; gap: 0.4rem }
 .legend span::before { content: ""; width: 1rem; height: 3px; background: var(--key) }
 
 /* A short list of names, each with a number at the end of its line. */
 .figures { display: grid; gap: 0; font-size: 0.9rem }
-.figures div { display: flex; justify-content: space-between; gap: 1rem; padding: 0.3rem 0; border-top: 1px solid var(--border) }
+
+.figures div {
+  display: flex;
+  justify-content: space-between;
+  gap: 1rem;
+  padding: 0.3rem 0;
+  border-top: 1px solid var(--border);
+}
+
 .figures dd { font-weight: 700; white-space: nowrap }
 
 .verdict-earned { --tone: var(--good) }
@@ -90,7 +106,17 @@ h1, h2, h3, p, dl, dd, figure, blockquote { margin: 0 }
 
 /* A label that's drawn as a button. Its radio stays in place for the keyboard, but isn't seen. */
 .choice { position: relative; cursor: pointer }
-.choice input { position: absolute; inset: 0; width: 100%; height: 100%; margin: 0; opacity: 0; cursor: inherit }
+
+.choice input {
+  position: absolute;
+  inset: 0;
+  width: 100%;
+  height: 100%;
+  margin: 0;
+  opacity: 0;
+  cursor: inherit;
+}
+
 .choice:has(:focus-visible) { outline: 2px solid var(--ring); outline-offset: 2px }
 
 @media (max-width: 40rem) {

@@ -1,7 +1,22 @@
 .calendar { display: grid; grid-template-columns: repeat(7, 1fr); gap: 0.3rem }
-.calendar a { border-radius: 8px; font-weight: 600; line-height: 2.6rem; text-align: center; text-decoration: none }
 
-i { display: inline-block; width: 0.85rem; height: 0.85rem; margin-right: 0.5rem; border-radius: 3px; vertical-align: -0.1rem }
+.calendar a {
+  border-radius: 8px;
+  font-weight: 600;
+  line-height: 2.6rem;
+  text-align: center;
+  text-decoration: none;
+}
+
+i {
+  display: inline-block;
+  width: 0.85rem;
+  height: 0.85rem;
+  margin-right: 0.5rem;
+  border-radius: 3px;
+  vertical-align: -0.1rem;
+}
+
 p.muted { font-size: 0.82rem }
 
 .day-worked { background: var(--good); color: var(--panel) }

@@ -6,7 +6,13 @@
 .grade.is-sound { color: var(--good) }
 .verdict { color: var(--tone) }
 
-.headings { display: flex; justify-content: space-between; color: var(--muted-foreground); font-size: 0.72rem }
+.headings {
+  display: flex;
+  justify-content: space-between;
+  color: var(--muted-foreground);
+  font-size: 0.72rem;
+}
+
 ul { display: grid; margin: -0.25rem -0.5rem 0; padding: 0; list-style: none }
 
 li {

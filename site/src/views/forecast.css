@@ -46,6 +46,14 @@ section :global([role=tabpanel]) { margin: 0; padding: 0 }
 
   /* An hour is too narrow for a word here, so the transfers are shown as arrows. */
   .leg-transfer_up, .leg-transfer_down { overflow: hidden; color: transparent; white-space: nowrap }
-  .leg-transfer_up::before, .leg-transfer_down::before { content: "↑" / ""; position: absolute; inset: 0; color: var(--navy); font-size: 0.8rem }
+
+  .leg-transfer_up::before, .leg-transfer_down::before {
+    content: "↑" / "";
+    position: absolute;
+    inset: 0;
+    color: var(--navy);
+    font-size: 0.8rem;
+  }
+
   .leg-transfer_down::before { content: "↓" / "" }
 }

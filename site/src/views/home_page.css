@@ -1,4 +1,10 @@
-.pitch { display: grid; gap: 0.9rem; max-width: 38rem; padding: clamp(0.5rem, 3vw, 2rem) clamp(0rem, 2vw, 1.5rem) 0 }
+.pitch {
+  display: grid;
+  gap: 0.9rem;
+  max-width: 38rem;
+  padding: clamp(0.5rem, 3vw, 2rem) clamp(0rem, 2vw, 1.5rem) 0;
+}
+
 h1 { font-size: clamp(1.9rem, 4.5vw, 3.2rem); line-height: 1.08 }
 .pitch p { font-size: 1.05rem }
 
@@ -25,7 +31,15 @@ li::before {
   text-align: center;
 }
 
-footer { display: flex; flex-wrap: wrap; align-items: center; justify-content: space-between; gap: 1rem; padding: 0 0.5rem }
+footer {
+  display: flex;
+  flex-wrap: wrap;
+  align-items: center;
+  justify-content: space-between;
+  gap: 1rem;
+  padding: 0 0.5rem;
+}
+
 footer p { max-width: 28rem; font-size: 0.82rem }
 form, label { display: flex; flex-direction: row; align-items: center; gap: 0.5rem }
 form button { border: 1px solid var(--input); background: var(--panel) }

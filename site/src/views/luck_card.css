@@ -18,8 +18,33 @@ polygon { fill: var(--signal); opacity: 0.2 }
 
 h3 { font-size: 0.95rem }
 .verdicts { display: grid; grid-template-columns: 1fr 1fr; gap: 0.5rem }
-.verdicts > div { padding: 0.6rem 0.75rem; border-top: 3px solid var(--tone); border-radius: 4px 4px 10px 10px; background: var(--paper) }
+
+.verdicts > div {
+  padding: 0.6rem 0.75rem;
+  border-top: 3px solid var(--tone);
+  border-radius: 4px 4px 10px 10px;
+  background: var(--paper);
+}
+
 .verdicts h3 { color: var(--tone) }
 .verdicts small { display: block; color: var(--muted-foreground); font-size: 0.75rem }
-.verdicts p { display: flex; flex-wrap: wrap; gap: 0.25rem; min-height: 1.7rem; margin-top: 0.4rem; font-size: 0.8rem; line-height: 1.7rem }
-.verdicts a { width: 1.7rem; border-radius: 50%; background: var(--tone); color: var(--panel); font-weight: 600; text-align: center; text-decoration: none }
+
+.verdicts p {
+  display: flex;
+  flex-wrap: wrap;
+  gap: 0.25rem;
+  min-height: 1.7rem;
+  margin-top: 0.4rem;
+  font-size: 0.8rem;
+  line-height: 1.7rem;
+}
+
+.verdicts a {
+  width: 1.7rem;
+  border-radius: 50%;
+  background: var(--tone);
+  color: var(--panel);
+  font-weight: 600;
+  text-align: center;
+  text-decoration: none;
+}

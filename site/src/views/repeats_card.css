@@ -1,7 +1,22 @@
 p.muted { font-size: 0.875rem }
 
-ul { display: grid; grid-template-columns: repeat(auto-fill, minmax(min(28rem, 100%), 1fr)); gap: 0.5rem; margin: 0; padding: 0 }
-li { display: grid; grid-template: auto 1fr / 1fr 1fr; gap: 0.35rem 1rem; margin: 0; padding: 0.75rem; border-radius: 10px; background: var(--paper) }
+ul {
+  display: grid;
+  grid-template-columns: repeat(auto-fill, minmax(min(28rem, 100%), 1fr));
+  gap: 0.5rem;
+  margin: 0;
+  padding: 0;
+}
+
+li {
+  display: grid;
+  grid-template: auto 1fr / 1fr 1fr;
+  gap: 0.35rem 1rem;
+  margin: 0;
+  padding: 0.75rem;
+  border-radius: 10px;
+  background: var(--paper);
+}
 
 h3 { grid-column: span 2; font-size: 0.95rem }
 .change-same_call { color: var(--good) }

@@ -1,5 +1,12 @@
 .picker { display: grid; gap: 0.35rem }
-.runs { display: grid; grid-template-columns: 2.7rem repeat(20, 1fr); align-items: center; gap: 3px }
+
+.runs {
+  display: grid;
+  grid-template-columns: 2.7rem repeat(20, 1fr);
+  align-items: center;
+  gap: 3px;
+}
+
 .caption { font-size: 0.75rem; font-weight: 700 }
 
 .choice {
@@ -12,7 +19,13 @@
 }
 
 .choice[data-outcome=works] { background: var(--success-soft); color: var(--good) }
-.choice[data-outcome=fails] { background: var(--destructive-soft); color: var(--bad); text-decoration: line-through }
+
+.choice[data-outcome=fails] {
+  background: var(--destructive-soft);
+  color: var(--bad);
+  text-decoration: line-through;
+}
+
 .choice.is-actual { box-shadow: 0 0 0 3px var(--signal); font-weight: 700 }
 .choice:has(:checked) { background: var(--trace); color: var(--panel) }
 
