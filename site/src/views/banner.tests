@@ -18,7 +18,8 @@ test "the grade comes at once, and the outcome after the day has played out" {
   expect tab.count(css(".near .is-turning")) == 0
 
   // The line has the readings from 06:00 to 12:00, and the point that it has got to.
-  expect (tab.attribute(css(".plot-waves .actual .bold"), "points") else "").split(' ').list().size == 8
+  expect (tab.attribute(css(".plot-waves .actual .bold"), "points") else "").split(' ').list().size
+    == 8
   expect tab.count(css(".is-actual")) == 0
 
   wait(3s)

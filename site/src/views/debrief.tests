@@ -45,7 +45,8 @@ test "a call that's nearly the best is sound" {
 test "staying ashore on a fine day is misjudged" {
   tab = after_call(5, :stay)
   expect headings(tab) == ["A weak call, by 100 points", "Misjudged"]
-  expect tab.texts(css(".debrief .label")) == ["Sail at 07:00 Best", "Delay to 10:00", "Stay ashore Yours"]
+  expect tab.texts(css(".debrief .label"))
+    == ["Sail at 07:00 Best", "Delay to 10:00", "Stay ashore Yours"]
   expect tab.is_visible("Either trip would have worked.")
 }
 
