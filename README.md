@@ -35,8 +35,12 @@ The brief left these open:
 - Real weather can fall outside a forecast, but here it never does, so the odds shown are exact.
 - A delay brings no fresh forecast.
 - Confidence is the chance that the call *comes off*: that its trip is workable, or for staying,
-  that neither trip is. It scores no points. The report calls you overconfident if your average is
-  more than 5 percentage points above the forecast's.
+  that neither trip is. It scores no points, and is stated in tens from 10% to 100%.
+- The report calls you *overconfident* if your average confidence is more than 5 percentage points
+  above the forecast's average chance for your calls, and *underconfident* if it's more than 5 below.
+  Otherwise you're *right on average, but typically out* if your confidence is more than 15 points
+  from that morning's chance on average, in either direction, and if not, you *matched the forecast*.
+  The finding uses exact averages, which are then shown to the nearest tenth.
 - A day is *missed* if a trip would have worked and the job wasn't done.
 - A repeat has another site, task, clock and remark, with its readings and limits shifted together.
   Its actual weather is drawn afresh.

@@ -30,9 +30,17 @@ pub fn points_given_up(reviews: [Review], kind: Slip) -> Int {
 
 pub type Lean = overconfident | underconfident | uneven | well_matched
 
-// These are averages, in percent. `typical_miss` is how far her confidence was from the forecast's
-// chance, in either direction.
-pub data Calibration { said: Int, forecast: Int, came_off: Int, typical_miss: Int }
+// The figures are averages for showing, in tenths of a percent. `overconfidence` is how far her
+// confidence was above the forecast's chance, and `typical_miss` is how far it was in either
+// direction.
+pub data Calibration {
+  lean: Lean,
+  said: Int,
+  forecast: Int,
+  came_off: Int,
+  overconfidence: Int,
+  typical_miss: Int,
+}
 
 // Confidence is stated in tens and the forecast comes in fives, so a perfect reader can be 5 out.
 const allowed_gap = 5
@@ -40,29 +48,36 @@ const allowed_miss = 15
 
 // This compares her with the forecast and not with the weather, which over a fortnight is mostly
 // luck.
-pub fn Calibration.lean(self) -> Lean {
-  if @said > @forecast + allowed_gap { return :overconfident }
-  if @said < @forecast - allowed_gap { return :underconfident }
-  if @typical_miss > allowed_miss { :uneven } else { :well_matched }
-}
-
 pub fn calibration(reviews: [Review]) -> Calibration {
   require not reviews.is_empty()
 
+  count = reviews.size
+  said = reviews.sum(review => review.answer.confidence)
+  forecast = reviews.sum(review => review.grade.chance())
+  miss = reviews.sum(review => (review.answer.confidence - review.grade.chance()).abs())
   Calibration {
-    said: average(reviews, review => review.answer.confidence),
-    forecast: average(reviews, review => review.grade.chance()),
-    came_off: average(reviews, review => if review.came_off() { 100 } else { 0 }),
-    typical_miss: average(
-      reviews,
-      review => (review.answer.confidence - review.grade.chance()).abs(),
-    ),
+    lean: lean(said - forecast, miss, count),
+    said: average(said, count),
+    forecast: average(forecast, count),
+    came_off: average(100 * reviews.count(review => review.came_off()), count),
+    overconfidence: average(said - forecast, count),
+    typical_miss: average(miss, count),
   }
 }
 
-// Rounds to the nearest whole number.
-fn average(reviews: [Review], figure: fn(Review) -> Int) -> Int {
-  (2 * reviews.sum(figure) + reviews.size) / (2 * reviews.size)
+// This takes sums over the mornings, since rounding an average could move it across a threshold.
+fn lean(gap: Int, miss: Int, count: Size) -> Lean {
+  if gap > allowed_gap * count { return :overconfident }
+  if gap < -allowed_gap * count { return :underconfident }
+  if miss > allowed_miss * count { :uneven } else { :well_matched }
+}
+
+// Rounds to the nearest tenth, with a half going away from zero.
+fn average(sum: Int, count: Size) -> Int {
+  require count > 0
+
+  tenths = (20 * sum.abs() + count) / (2 * count)
+  if sum < 0 { -tenths } else { tenths }
 }
 
 // What became of a day, given the weather that it had.

@@ -21,7 +21,7 @@ test "the totals keep judgment and luck apart" {
 test "confidence is judged against the forecast, whatever the weather did" {
   run = each(0, 19)
   expect [84, 85, 95, 96].map(
-    said => calibration([good_day(:sail, run: run, confidence: said)]).lean()
+    said => calibration([good_day(:sail, run: run, confidence: said)]).lean
   ) == [:underconfident, :well_matched, :well_matched, :overconfident]
 }
 
@@ -31,8 +31,37 @@ test "misses that cancel out aren't taken for good calibration" {
     poor_day(:sail, confidence: 80),
     good_day(:sail, run: 19),
   ])
-  expect found == Calibration { said: 77, forecast: 77, came_off: 67, typical_miss: 20 }
-  expect found.lean() == :uneven
+  expect found == Calibration {
+    lean: :uneven,
+    said: 767,
+    forecast: 767,
+    came_off: 667,
+    overconfidence: 0,
+    typical_miss: 200,
+  }
+}
+
+// Each morning's forecast gives her call 50%.
+fn calibration_of(confidences: [Int]) -> Calibration {
+  calibration(confidences.map(said => poor_day(:sail, confidence: said)))
+}
+
+test "an average that's only just over a threshold isn't rounded back under it" {
+  over = calibration_of(List.filled(13, 55) + [56])
+  expect (over.lean, over.overconfidence) == (:overconfident, 51)
+  under = calibration_of(List.filled(13, 45) + [44])
+  expect (under.lean, under.overconfidence) == (:underconfident, -51)
+  uneven = calibration_of(List.filled(7, 35) + List.filled(6, 65) + [66])
+  expect (uneven.lean, uneven.typical_miss) == (:uneven, 151)
+}
+
+test "an average that's exactly on a threshold is allowed" {
+  expect calibration_of(each([50, 60], [50, 40], [35, 65])).lean == :well_matched
+}
+
+test "leaning one way is reported ahead of being uneven" {
+  expect [calibration_of([100, 20]).lean, calibration_of([0, 80]).lean]
+    == [:overconfident, :underconfident]
 }
 
 test "a missed day is put down to the call only if that was weak" {

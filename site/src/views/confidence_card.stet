@@ -1,6 +1,7 @@
 // The part of the report that compares how sure she was with what the forecast supported.
 import ../rules/report { Calibration, calibration }
 import ../rules/review { Review }
+import ./words
 
 pub view ConfidenceCard(reviews: [Review]) {
   live found = calibration(reviews)
@@ -25,21 +26,26 @@ pub view ConfidenceCard(reviews: [Review]) {
       </figcaption>
     </figure>
     <dl class="figures">
-      <div><dt>"How sure you were, on average"</dt><dd>"{@found.said}%"</dd></div>
+      <div><dt>"How sure you were, on average"</dt><dd>"{words.decimal(@found.said)}%"</dd></div>
       <div>
-        <dt>"The chance that the forecast gave your calls"</dt><dd>"{@found.forecast}%"</dd>
+        <dt>"The chance that the forecast gave your calls"</dt>
+        <dd>"{words.decimal(@found.forecast)}%"</dd>
       </div>
-      <div><dt>"How often they came off, luck included"</dt><dd>"{@found.came_off}%"</dd></div>
+      <div>
+        <dt>"How often they came off, luck included"</dt>
+        <dd>"{words.decimal(@found.came_off)}%"</dd>
+      </div>
     </dl>
   </section>
 }
 
 fn finding(found: Calibration) -> Text {
-  gap = (found.said - found.forecast).abs()
-  match found.lean() {
+  gap = words.decimal(found.overconfidence.abs())
+  miss = words.decimal(found.typical_miss)
+  match found.lean {
     :overconfident => "Overconfident, by {gap} percentage points"
     :underconfident => "Underconfident, by {gap} percentage points"
-    :uneven => "Right on average, but typically out by {found.typical_miss} percentage points"
+    :uneven => "Right on average, but typically out by {miss} percentage points"
     :well_matched => "Your confidence matched the forecast"
   }
 }

@@ -28,7 +28,7 @@ fn entry_for(queue: QueueNumber) -> Entry? {
     queue,
     answered: reviews.size,
     sound_calls: sums.sound_calls,
-    overconfidence: found.said - found.forecast,
+    overconfidence: found.overconfidence,
     judgment: sums.judgment,
     luck: sums.luck,
   }
@@ -56,7 +56,7 @@ pub view History() {
             "Queue {entry.queue}"
           </a>
           "answered" => "{entry.answered} of {queue_length}"
-          "overconfidence" => "{words.signed(entry.overconfidence)}"
+          "overconfidence" => "{words.signed_decimal(entry.overconfidence)}"
           "judgment" => "{words.signed(entry.judgment)}"
           "luck" => "{words.signed(entry.luck)}"
           else => "{@table.cell_text(entry, field)}"

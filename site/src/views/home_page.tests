@@ -24,7 +24,7 @@ test "starting another queue keeps the first, and both are listed with their sco
   tab.visit("/")
   expect tab.count(css("#history .row-link")) == 2
   expect tab.texts(css("#history tbody td"))[6..]
-    == ["Queue 1", "4 of 14", "3", "+22", "−75", "+75"]
+    == ["Queue 1", "4 of 14", "3", "+21.3", "−75", "+75"]
   tab.click("Queue 1")
   expect tab.address() == "/queues/1/mornings/5"
 }

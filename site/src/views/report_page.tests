@@ -58,8 +58,8 @@ test "each morning is filed by its call and its result, and can be looked at aga
 
 test "overconfidence is measured against the forecast" {
   tab = report_on(fortnight)
-  expect tab.texts(css("#confidence h2")) == ["Overconfident, by 12 percentage points"]
-  expect tab.texts(css("#confidence dd")) == ["77%", "65%", "64%"]
+  expect tab.texts(css("#confidence h2")) == ["Overconfident, by 12.5 percentage points"]
+  expect tab.texts(css("#confidence dd")) == ["77.1%", "64.6%", "64.3%"]
   expect tab.count(css(".gap.is-over")) == 9
   styles = [".said", ".chance", ".gap"].map(
     mark => tab.attribute(css(".gauge:nth-of-type(4) {mark}"), "style") else ""
@@ -67,11 +67,23 @@ test "overconfidence is measured against the forecast" {
   expect styles == ["bottom: 60%;", "bottom: 15%;", "bottom: 15%; height: 45%;"]
 }
 
+// She says 1070 in all against the forecast's 990. Whole percents would be 76 and 71, only 5 apart.
+test "an average that's 5.7 points above the forecast's is overconfident" {
+  tab = report_on([
+    (:sail, 80), (:stay, 60), (:sail, 90), (:delay, 90), (:sail, 100), (:stay, 60), (:stay, 40),
+    (:stay, 60), (:delay, 90), (:sail, 90), (:delay, 100), (:stay, 60), (:stay, 50), (:sail, 100),
+  ])
+  expect tab.texts(css("#confidence h2")) == ["Overconfident, by 5.7 percentage points"]
+  expect tab.texts(css("#confidence dd"))[..2] == ["76.4%", "70.7%"]
+  tab.visit("/")
+  expect tab.texts(css("#history tbody td"))[3] == "+5.7"
+}
+
 test "the other findings on confidence have their own words" {
   expect report_on([(:sail, 50)]).is_visible("Underconfident, by 25 percentage points")
   expect report_on([(:sail, 80)]).is_visible("Your confidence matched the forecast")
   expect report_on([(:sail, 100), (:stay, 30)])
-    .is_visible("Right on average, but typically out by 23 percentage points")
+    .is_visible("Right on average, but typically out by 22.5 percentage points")
 }
 
 test "missed days are split by whether the call was sound" {

@@ -7,13 +7,20 @@ pub fn metres(centimetres: Int) -> Text {
   "{centimetres / 100}.{(centimetres % 100).zero_pad(2)} m"
 }
 
-pub fn wind_speed(tenths: Int) -> Text {
-  if tenths % 10 == 0 { "{tenths / 10} m/s" } else { "{tenths / 10}.{tenths % 10} m/s" }
+pub fn wind_speed(tenths: Int) -> Text { "{decimal(tenths)} m/s" }
+
+// A whole number is written without its ".0".
+pub fn decimal(tenths: Size) -> Text {
+  if tenths % 10 == 0 { "{tenths / 10}" } else { "{tenths / 10}.{tenths % 10}" }
 }
 
 // Points are written with a true minus sign, which is as wide as a plus.
-pub fn signed(points: Int) -> Text {
-  if points > 0 { "+{points}" } else if points < 0 { "−{-points}" } else { "0" }
+pub fn signed(points: Int) -> Text { "{sign(points)}{points.abs()}" }
+
+pub fn signed_decimal(tenths: Int) -> Text { "{sign(tenths)}{decimal(tenths.abs())}" }
+
+fn sign(number: Int) -> Str {
+  if number > 0 { "+" } else if number < 0 { "−" } else { "" }
 }
 
 pub table call_verb(call: Call) -> Str {
@@ -40,3 +47,5 @@ pub table stage_name(stage: Stage) -> Str {
 
 expect [metres(105), metres(80), wind_speed(120), wind_speed(93)]
   == ["1.05 m", "0.80 m", "12 m/s", "9.3 m/s"]
+
+expect [57, -4, 120, 0].map(signed_decimal) == ["+5.7", "−0.4", "+12", "0"]
