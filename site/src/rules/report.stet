@@ -1,10 +1,15 @@
 // What a queue's answered mornings add up to.
+import ./queue { queue_length }
 import ./review { Review }
 import ./trip { Departure }
 
 pub data Totals { judgment: Int, luck: Int, points: Int, best_judgment: Int, sound_calls: Int }
 
 pub fn totals(reviews: [Review]) -> Totals {
+  claim result.judgment == reviews.sum(review => review.grade.worth)
+  claim result.points == reviews.sum(review => review.points())
+  claim result.best_judgment == reviews.sum(review => review.grade.best_worth)
+  claim result.sound_calls == reviews.count(review => review.grade.is_sound())
   claim result.judgment + result.luck == result.points
 
   Totals {
@@ -26,6 +31,14 @@ fn slip(review: Review) -> Slip {
 
 pub fn points_given_up(reviews: [Review], kind: Slip) -> Int {
   reviews.sum(review => if slip(review) == kind { review.grade.points_given_up() } else { 0 })
+}
+
+// Every point of judgment that she gave up is put down to exactly one slip.
+pub proof fn slips_add_up(reviews: [Review]) {
+  claim points_given_up(reviews, :too_bold)
+      + points_given_up(reviews, :too_cautious)
+      + points_given_up(reviews, :wrong_time)
+    == totals(reviews).best_judgment - totals(reviews).judgment
 }
 
 pub type Lean = overconfident | underconfident | uneven | well_matched
@@ -50,6 +63,32 @@ const allowed_miss = 15
 // luck.
 pub fn calibration(reviews: [Review]) -> Calibration {
   require not reviews.is_empty()
+  spec mornings = reviews.size
+  spec all_said = reviews.sum(review => review.answer.confidence)
+  spec all_chances = reviews.sum(review => review.grade.chance())
+  spec all_misses = reviews.sum(review => (review.answer.confidence - review.grade.chance()).abs())
+  spec excess = all_said - all_chances
+  claim (result.lean == :overconfident) == (excess > 5 * mornings)
+  claim (result.lean == :underconfident) == (excess < -5 * mornings)
+  claim (result.lean == :uneven) == (excess.abs() <= 5 * mornings and all_misses > 15 * mornings)
+
+  claim is_average(result.said, all_said, mornings)
+  claim is_average(result.forecast, all_chances, mornings)
+  claim is_average(result.came_off, 100 * reviews.count(review => review.came_off()), mornings)
+  claim is_average(result.overconfidence, excess, mornings)
+  claim is_average(result.typical_miss, all_misses, mornings)
+
+  // The figure that she's shown never contradicts the finding.
+  claim if mornings <= queue_length {
+    (result.lean == :overconfident) == (result.overconfidence > 50)
+      and (result.lean == :underconfident) == (result.overconfidence < -50)
+      and (if result.lean == :uneven { result.typical_miss > 150 })
+  }
+
+  // She's never faulted if she was within 5 points of the forecast on every morning.
+  claim if reviews.all(review => -5 <= review.answer.confidence - review.grade.chance() <= 5) {
+    result.lean == :well_matched
+  }
 
   count = reviews.size
   said = reviews.sum(review => review.answer.confidence)
@@ -63,6 +102,11 @@ pub fn calibration(reviews: [Review]) -> Calibration {
     overconfidence: average(said - forecast, count),
     typical_miss: average(miss, count),
   }
+}
+
+// `tenths` is within half a tenth of the exact average.
+spec fn is_average(tenths: Int, sum: Int, count: Int) -> Bool {
+  -count <= 2 * (tenths * count - 10 * sum) <= count
 }
 
 // This takes sums over the mornings, since rounding an average could move it across a threshold.
@@ -103,6 +147,20 @@ pub data Repeat { first: Review, second: Review }
 // A repeat is listed only once it's been answered, so the report can't warn her of one to come.
 pub fn repeats(reviews: [Review]) -> List<Repeat> {
   claim every repeat in result { repeat.first.morning.puzzle == repeat.second.morning.puzzle }
+  claim every repeat in result {
+    any later in 0..reviews.size {
+      repeat.second == reviews[later] and reviews[..later].has(repeat.first)
+    }
+  }
+
+  // No repeat is left out.
+  claim every later in 0..reviews.size {
+    every earlier in 0..later {
+      if reviews[earlier].morning.puzzle == reviews[later].morning.puzzle {
+        result.any(repeat => repeat.second == reviews[later])
+      }
+    }
+  }
 
   var found = List<Repeat>()
   for index, second in reviews {
@@ -118,6 +176,12 @@ pub fn repeats(reviews: [Review]) -> List<Repeat> {
 pub type Change = same_call | for_the_better | for_the_worse | no_better
 
 pub fn Repeat.change(self) -> Change {
+  claim (result == :same_call) == (@first.answer.call == @second.answer.call)
+  claim if result != :same_call {
+    (result == :for_the_better) == (@second.grade.worth > @first.grade.worth)
+      and (result == :for_the_worse) == (@second.grade.worth < @first.grade.worth)
+  }
+
   if @first.answer.call == @second.answer.call { return :same_call }
   if @second.grade.worth == @first.grade.worth { return :no_better }
   if @second.grade.worth > @first.grade.worth { :for_the_better } else { :for_the_worse }

@@ -44,6 +44,15 @@ pub fn Call.points(self, job: Job, weather: Weather) -> Int {
 
 // How many runs of the forecast the call comes off in.
 pub fn Call.support(self, briefing: Briefing) -> RunCount {
+  spec job = briefing.job
+  claim result == match self {
+    :sail => briefing.workable_runs(:early)
+    :delay => briefing.workable_runs(:late)
+    :stay => briefing.runs.count(
+      run => not fits_within_limits(job, :early, run) and not fits_within_limits(job, :late, run)
+    )
+  }
+
   briefing.runs.count(run => @comes_off(briefing.job, run))
 }
 
@@ -70,18 +79,26 @@ pub fn best_call(briefing: Briefing) -> Call {
   best
 }
 
-pub data Grade { worth: Int, best: Call, best_worth: Int, support: RunCount }
+pub type Worth = Int where -failed_trip_cost <= it <= 100
+
+pub data Grade { worth: Worth, best: Call, best_worth: Worth, support: RunCount }
 
 pub fn Grade.points_given_up(self) -> Int { @best_worth - @worth }
 
 // The chance that the call comes off, in percent.
-pub fn Grade.chance(self) -> Int { @support * 100 / run_count }
+pub fn Grade.chance(self) -> Int {
+  claim result == 5 * @support
+
+  @support * 100 / run_count
+}
 
 pub fn Grade.is_sound(self) -> Bool { @points_given_up() <= close_call_margin }
 
 // This isn't given the actual weather, so it can't grade with hindsight.
 pub fn grade(briefing: Briefing, call: Call) -> Grade {
   claim result.worth == call.worth(briefing) and result.support == call.support(briefing)
+  claim result.best_worth == result.best.worth(briefing)
+  claim every other: Call { other.worth(briefing) <= result.best_worth }
   claim result.is_sound()
     == (every other: Call { other.worth(briefing) - call.worth(briefing) <= 15 })
 

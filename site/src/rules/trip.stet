@@ -6,6 +6,9 @@ pub table Departure | hour: Hour {
   late              | 3
 }
 
+// A delay is three hours. The rule below reads these hours from the table too.
+claim Departure.early.hour == 0 and Departure.late.hour == 3
+
 // The limits are in the same units as the weather. A reading that equals its limit is allowed.
 pub data Limits { transfer_waves: Int, boat_waves: Int, wind: Int, home_by: Hour }
   where transfer_waves <= boat_waves
