@@ -42,11 +42,17 @@ pub fn Queue.morning(self, index: MorningIndex) -> Morning { @sealed[index].morn
 pub fn Queue.reviews(self, answers: Answers) -> List<Review> {
   claim result.size == answers.size
   claim every index, review in result {
-    review.morning == @morning(index) and review.answer == answers[index]
+    review.number == index + 1
+      and review.morning == @morning(index)
+      and review.answer == answers[index]
   }
 
-  // Whatever she answers, the weather is the one that was dealt.
-  claim every index, review in result { review.actual_run == @sealed[index].actual_run }
+  // Whatever she answers, the weather that's shown and scored is the one that was dealt.
+  claim every index, review in result {
+    dealt = @sealed[index]
+    review.actual_run == dealt.actual_run
+      and review.is_scored_on(dealt.morning.briefing.runs[dealt.actual_run])
+  }
 
   // Whatever the weather, the grade comes from the briefing that she saw and the call she made.
   claim every index, review in result {
@@ -55,14 +61,7 @@ pub fn Queue.reviews(self, answers: Answers) -> List<Review> {
 
   List.filled_by(answers.size, index => {
     Sealed { morning, actual_run } = @sealed[index]
-    answer = answers[index]
-    Review {
-      number: index + 1,
-      morning,
-      answer,
-      grade: grade(morning.briefing, answer.call),
-      actual_run,
-    }
+    Review(index + 1, morning, answers[index], actual_run)
   })
 }
 

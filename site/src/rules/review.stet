@@ -3,15 +3,28 @@ import ./briefing { RunIndex }
 import ./logbook { Answer }
 import ./queue { Morning }
 import ./scoring { Grade }
-import ./trip { Departure }
+import ./trip { Departure, fits_within_limits }
 import ./weather { Weather }
 
-pub data Review {
+// A screen can read a review, but can neither make one nor change one.
+pub type Review {
+  pub readonly number: Int,
+  pub readonly morning: Morning,
+  pub readonly answer: Answer,
+  pub readonly grade: Grade,
+  pub readonly actual_run: RunIndex,
+}
+  // Whatever the weather and her confidence, the grade comes from the briefing and the call.
+  claim @grade == scoring.grade(@morning.briefing, @answer.call)
+
+internal fn Review.new(
   number: Int,
-  morning: Morning,
+  take morning: Morning,
   answer: Answer,
-  grade: Grade,
   actual_run: RunIndex,
+) -> Review {
+  grade = scoring.grade(morning.briefing, answer.call)
+  Review { number, morning, answer, grade, actual_run }
 }
 
 pub fn Review.weather(self) -> Weather { @morning.briefing.runs[@actual_run] }
@@ -24,6 +37,19 @@ pub fn Review.luck(self) -> Int { @points() - @grade.worth }
 
 pub fn Review.would_have_worked(self, departure: Departure) -> Bool {
   @morning.briefing.job.is_workable(departure, @weather())
+}
+
+// All that a review says about the day follows from this weather.
+pub spec fn Review.is_scored_on(self, day: Weather) -> Bool {
+  (job, call) = (@morning.briefing.job, @answer.call)
+
+  @weather() == day
+    and @came_off() == call.comes_off(job, day)
+    and @points() == call.points(job, day)
+    and @luck() == call.points(job, day) - call.worth(@morning.briefing)
+    and every departure: Departure {
+      @would_have_worked(departure) == fits_within_limits(job, departure, day)
+    }
 }
 
 // The job could have been done and wasn't, because she stayed in or picked the wrong time.

@@ -3,7 +3,7 @@ import ./briefing { Briefing }
 import ./logbook { Answer }
 import ./queue { Morning }
 import ./review { Review }
-import ./scoring { Call, grade }
+import ./scoring { Call }
 import ./setting { setting_for }
 import ./trip { Job, Limits }
 import ./weather { Weather }
@@ -48,11 +48,6 @@ pub fn reviewed(
   confidence: Int = 70,
   puzzle: Int = 0,
 ) -> Review {
-  Review {
-    number: 1,
-    morning: Morning { puzzle, setting: setting_for(0, :swell), briefing },
-    answer: Answer { call, confidence },
-    grade: grade(briefing, call),
-    actual_run,
-  }
+  morning = Morning { puzzle, setting: setting_for(0, :swell), briefing }
+  Review(1, morning, Answer { call, confidence }, actual_run)
 }
