@@ -1,8 +1,26 @@
 import calls { CallError }
+import ./desk
+import ./rules/logbook { Logbook }
+import ./rules/queue { Queue }
+import ./rules/review { Review }
+import ./views/call_form { CallForm }
 import ./views/home_page
 import ./views/morning_page
 import ./views/report_page
 import ./views/top_bar { TopBar }
+
+// These cover every screen, including any that's added later.
+
+// A morning's weather comes only by way of the saved answers.
+claim never uses Queue.reviews except [desk.reviews]
+claim never uses Review.new except [Queue.reviews]
+
+// The saved answers change only by recording one.
+claim never uses Storage.set except [desk.answer]
+
+// An answer is recorded only if the form holds that very call and confidence.
+claim before desk.answer(_, _, given) { CallForm.filled_in returned some(given) }
+claim before Logbook.record(_, _, _, given) { CallForm.filled_in returned some(given) }
 
 view NotFound(error: CallError) at else {
   <title>"Not found · Sail or Stay Ashore"</title>

@@ -2,11 +2,19 @@
 import router
 import storage
 import ./rules/logbook { Answer, Answers, Logbook }
-import ./rules/queue { QueueNumber, queue_length }
+import ./rules/queue { Queue, QueueNumber, queue_length }
+import ./rules/review { Review }
 
 live saved = storage.slot("logbook", Logbook())
 
 pub fn answers(queue: QueueNumber) -> Answers { @saved.value.answers(queue) }
+
+// The screens learn the weather here, and only for the mornings that have a saved answer.
+pub fn reviews(dealt: Queue) -> List<Review> {
+  claim result == dealt.reviews(@saved.value.answers(dealt.number))
+
+  dealt.reviews(answers(dealt.number))
+}
 
 // If another tab has answered this morning first, that answer stands, and is the one that's shown.
 pub fn answer(queue: QueueNumber, index: Int, given: Answer) {

@@ -12,6 +12,11 @@ pub data Answer { call: Call, confidence: Confidence }
 pub type Answers = List<Answer> where it.size <= queue_length
 
 pub type Logbook { queues: Map<QueueNumber, Answers> = Map() }
+  // No method changes or drops an answer that's been given.
+  claim every method {
+    every number: QueueNumber { @answers(number).starts_with((old self).answers(number)) }
+  }
+
 pub Logbook is Json
 
 pub fn Logbook.new() -> Logbook { Logbook {} }

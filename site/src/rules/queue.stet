@@ -24,7 +24,8 @@ pub data Morning { puzzle: Int, setting: Setting, briefing: Briefing }
 
 type Sealed { morning: Morning, actual_run: RunIndex }
 
-pub type Queue { sealed: List<Sealed> } where sealed.size == queue_length
+pub type Queue { pub readonly number: QueueNumber, sealed: List<Sealed> }
+  where sealed.size == queue_length
   // A repeat is the same decision as its original.
   claim every a in @sealed {
     every b in @sealed {
@@ -83,6 +84,8 @@ table Lesson            | patterns: List<Pattern>    | departure: Departure | fe
 data Puzzle { pattern: Pattern, briefing: Briefing, look: Int }
 
 pub fn deal(number: QueueNumber) -> Queue {
+  claim result.number == number
+
   var rng = random.new(number)
   var lessons = Lesson.all.map(lesson => lesson)
   rng.shuffle(edit lessons)
@@ -106,7 +109,7 @@ pub fn deal(number: QueueNumber) -> Queue {
     sealed.push(Sealed { morning, actual_run: rng.below(run_count) })
   }
 
-  Queue { sealed }
+  Queue { number, sealed }
 }
 
 fn make_puzzle(lesson: Lesson, look: Int, edit rng: Rng) -> Puzzle {

@@ -1,13 +1,21 @@
 // Where she makes her call and says how sure she is.
 import icons { Icon }
+import ../desk
 import ../rules/logbook { Answer, Confidence }
+import ../rules/queue { QueueNumber }
 import ../rules/scoring { Call, failed_trip_cost }
 import ../rules/setting { Setting }
 import ./words
 
 const confidences: List<Confidence> = [10, 20, 30, 40, 50, 60, 70, 80, 90, 100]
 
-pub view CallForm(setting: Setting, on.consider: Call, on.answer: Answer) {
+pub view CallForm(
+  queue: QueueNumber,
+  index: Int,
+  setting: Setting,
+  on.consider: Call,
+  on.answer: Answer,
+) {
   var call: Call? = none
   var confidence: Confidence? = none
 
@@ -18,10 +26,12 @@ pub view CallForm(setting: Setting, on.consider: Call, on.answer: Answer) {
     on.consider(chosen)
   }
 
+  fn filled_in() -> Answer? { Answer { call: try @call, confidence: try @confidence } }
+
   fn submit() {
-    if @call is some(call) and @confidence is some(confidence) {
-      on.answer(Answer { call, confidence })
-    }
+    given = filled_in() else return
+    desk.answer(queue, index, given)
+    on.answer(given)
   }
 
   <form class="panel" on.submit={submit()}>

@@ -21,7 +21,7 @@ pub Entry is fields.Fields
 const listed = 10
 
 fn entry_for(queue: QueueNumber) -> Entry? {
-  reviews = deal(queue).reviews(desk.answers(queue))
+  reviews = desk.reviews(deal(queue))
   if reviews.is_empty() { return none }
   (sums, found) = (totals(reviews), calibration(reviews))
   Entry {

@@ -18,7 +18,7 @@ type MorningNumber = Int where 1 <= it <= queue_length
 
 view MorningPage(queue: QueueNumber, number: MorningNumber) at "/queues/{queue}/mornings/{number}" {
   live dealt = deal(queue)
-  live reviews = @dealt.reviews(desk.answers(queue))
+  live reviews = desk.reviews(@dealt)
   live due = @reviews.size + 1
 
   <title>"Morning {number} · Sail or Stay Ashore"</title>
@@ -62,7 +62,6 @@ view MorningDesk(queue: QueueNumber, number: MorningNumber, morning: Morning, re
 
   fn answer(given: Answer) {
     @departure = given.call.departure else @departure
-    desk.answer(queue, number - 1, given)
     play_day()
     Window.focus("debrief")
   }
@@ -91,6 +90,8 @@ view MorningDesk(queue: QueueNumber, number: MorningNumber, morning: Morning, re
       </Debrief>
     } else {
       <CallForm
+        queue={queue}
+        index={number - 1}
         setting={morning.setting}
         on.consider={@departure = value.departure else @departure}
         on.answer={answer(value)}

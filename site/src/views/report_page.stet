@@ -15,7 +15,7 @@ import ./top_bar { QueueLinks, TopBar }
 
 view ReportPage(queue: QueueNumber) at "/queues/{queue}/report" {
   live dealt = deal(queue)
-  live reviews = @dealt.reviews(desk.answers(queue))
+  live reviews = desk.reviews(@dealt)
   live is_finished = @reviews.size == queue_length
 
   <title>"Report · Sail or Stay Ashore"</title>

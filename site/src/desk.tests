@@ -1,0 +1,55 @@
+import json
+import test_tabs { css, open_tab }
+import ./rules/scoring { Call }
+import ./views/playing { make_call }
+
+with test_tabs
+
+const sailed_in_queue_1 = `{"queues":[[1,[{"call":"sail","confidence":80}]]]}`
+
+test "an answer that this tab hadn't heard of stands, and is the one that's shown" {
+  tab = open_tab("/queues/1/mornings/1")
+  tab.store(:local, "logbook", sailed_in_queue_1, is_heard: false)
+  make_call(tab, :stay, 50)
+  expect tab.stored(:local, "logbook") == sailed_in_queue_1
+  expect tab.texts(css(".is-chosen .label")) == ["Sail at 06:00 Yours Best"]
+}
+
+test "an answer is added to the newest logbook, and not to the one that this tab last saw" {
+  tab = open_tab("/queues/2/mornings/1")
+  tab.store(:local, "logbook", sailed_in_queue_1, is_heard: false)
+  make_call(tab, :stay, 50)
+  expect tab.stored(:local, "logbook")
+    == `{"queues":[[1,[{"call":"sail","confidence":80}]],[2,[{"call":"stay","confidence":50}]]]}`
+}
+
+test "every choice on the form is saved as it was made, for the morning that was showing" {
+  set_time_limit(120s)
+  tab = open_tab("/queues/654321/mornings/1")
+  var made = List<Text>()
+  for morning in 1..=10 {
+    call = Call.all[morning % 3]
+    make_call(tab, call, 10 * morning)
+    made.push(json.fill(`{"call":?,"confidence":?}`, call.name, 10 * morning))
+    expect tab.stored(:local, "logbook") == `{"queues":[[654321,[` + made.join(",") + "]]]}"
+    tab.click("Next morning")
+  }
+}
+
+test "nothing is saved, and no weather is shown, until the button is pressed" {
+  tab = open_tab("/queues/1/mornings/1")
+  for target in ["Delay to 09:00", "70%", "Run 9", "Leaving 06:00", "Sail at 06:00", "80%"] {
+    tab.click(target)
+    expect tab.stored(:local, "logbook") is none and tab.count(css(".actual")) == 0
+  }
+
+  tab.click("Make the call")
+  expect tab.stored(:local, "logbook") == sailed_in_queue_1 and tab.count(css(".actual")) == 2
+}
+
+test "an answer in one queue doesn't unseal the same morning of another" {
+  tab = open_tab("/queues/1/mornings/1")
+  make_call(tab, :sail, 80)
+  tab.visit("/queues/2/mornings/1")
+  expect tab.count(css(".actual")) == 0 and tab.is_disabled("Make the call")
+}
