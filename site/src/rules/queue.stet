@@ -86,6 +86,11 @@ data Puzzle { pattern: Pattern, briefing: Briefing, look: Int }
 pub fn deal(number: QueueNumber) -> Queue {
   claim result.number == number
 
+  // Every draw comes from the whole of that number, and from nothing else.
+  claim before random.new(seed) { seed == number }
+  claim never uses Random
+  claim never uses Clock
+
   var rng = random.new(number)
   var lessons = Lesson.all.map(lesson => lesson)
   rng.shuffle(edit lessons)

@@ -1,3 +1,5 @@
+import codec
+import sha256
 import ./scoring { best_call }
 
 fn Queue.mornings(self) -> List<Morning> { @sealed.map(day => day.morning) }
@@ -12,6 +14,9 @@ test "four mornings come back later, looking different" (number: QueueNumber) {
     repeats += 1
     expect later - earlier >= 4
     expect original.setting.site != repeat.setting.site
+    expect original.setting.task != repeat.setting.task
+    expect original.setting.first_hour != repeat.setting.first_hour
+    expect original.setting.remark != repeat.setting.remark
     expect original.briefing.job.limits.transfer_waves != repeat.briefing.job.limits.transfer_waves
     expect original.briefing.job.limits.wind != repeat.briefing.job.limits.wind
   }
@@ -35,8 +40,66 @@ test "each run is about as likely as any other to be the actual weather" {
   expect times_drawn.all(times => 45 <= times <= 95)
 }
 
+// A disguise shifts every reading alike, so a run can be known by its changes from hour to hour.
+fn Sealed.actual_shape(self) -> List<Int> {
+  waves = @morning.briefing.runs[@actual_run].waves
+  waves.map(height => height - waves[0])
+}
+
+test "remembering a morning's weather doesn't help with its repeat" {
+  set_time_limit(120s)
+  var same_weather = 0, same_number = 0
+  for number in 500_001..=500_100 {
+    days = deal(number).sealed
+    for later, repeat in days {
+      original =
+        days[..later].first_where(day => day.morning.puzzle == repeat.morning.puzzle) else continue
+      if original.actual_shape() == repeat.actual_shape() { same_weather += 1 }
+      if original.actual_run == repeat.actual_run { same_number += 1 }
+    }
+  }
+
+  // Of 400 repeats, each is due to happen in 20, give or take 4.
+  expect 7 <= same_weather <= 33 and 7 <= same_number <= 33
+}
+
+// Covers all that an answer is graded and scored on. It leaves out the story, whose words can be
+// mended without changing what an answer means.
+fn fingerprint(numbers: [QueueNumber]) -> Text {
+  var figures = List<Int>()
+  for number in numbers {
+    for day in deal(number).sealed {
+      Briefing { job, runs } = day.morning.briefing
+      limits = job.limits
+      figures.extend([day.morning.puzzle, day.actual_run, job.passage_hours, job.work_hours])
+      figures.extend([limits.transfer_waves, limits.boat_waves, limits.wind, limits.home_by])
+      for run in runs { figures.extend(run.waves + run.wind) }
+    }
+  }
+
+  codec.hex(sha256.sha256(figures.map(figure => "{figure}").join(" "))[..8])
+}
+
+test "two numbers deal two different queues" (one: QueueNumber, other: QueueNumber) {
+  set_time_limit(120s)
+  expect (fingerprint([one]) == fingerprint([other])) == (one == other)
+}
+
 // Saved answers mean something only while a number deals the same mornings, so a change that
-// breaks this test needs a new key for the logbook. The page tests' figures are worked out from it.
+// breaks any test from here on needs a new key for the logbook, and not just new figures.
+test "the queues at the ends of the ranges are the same as they have always been" {
+  expect [1, 4711, 99_999, 100_000, 100_001, 999_999].map(number => fingerprint([number])) == [
+    "fd686652a90564f5", "2a37553a611ac392", "a41fa5ac285289d8", "9b98a6b4f44b8215",
+    "65ceb73216ac14e6", "ae08f19e057c7c7c",
+  ]
+}
+
+test "a hundred queues from all over the range are the same as they have always been" {
+  set_time_limit(120s)
+  expect fingerprint(List.filled_by(100, step => 9_973 * (step + 1))) == "6a9d28358a58a22a"
+}
+
+// The page tests' figures are worked out from this table.
 test "queue 1 is the same as it has always been" {
   rows = deal(1).sealed.map(day => {
     briefing = day.morning.briefing
