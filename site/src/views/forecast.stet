@@ -1,11 +1,12 @@
 // The forecast, with the trip at either departure laid over it.
 import widgets/tabs
 import ../rules/briefing { RunIndex }
+import ../rules/chart { Quantity }
 import ../rules/queue { Morning }
 import ../rules/setting { Setting }
 import ../rules/trip { Departure, Job }
 import ../rules/weather { last_hour }
-import ./plot { Plot, Quantity, across }
+import ./plot { Plot, across }
 import ./run_picker { RunPicker }
 import ./voyage
 import ./words

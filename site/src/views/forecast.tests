@@ -1,4 +1,5 @@
-import test_tabs { BrowserTab, css, open_tab }
+import test_tabs { BoundingBox, BrowserTab, css, open_tab }
+import ../rules/logbook { Answer }
 import ../rules/queue { deal }
 import ./playing { heights, make_call }
 
@@ -75,4 +76,54 @@ test "the timeline and the axes line up with the drawing" {
   deadline = tab.bounding_box(css(".deadline"))
   evening = tab.bounding_box(css(".hours span", text: "20:00"))
   expect is_near(deadline.x + deadline.width, evening.x + evening.width / 2.0)
+}
+
+// The page deals in JavaScript and this test doesn't, so it also shows that the two agree.
+test "a six-digit queue's charts have the dealt readings, and its morning has the dealt weather" {
+  set_time_limit(120s)
+  number = each(100_000, 999_999)
+  tab = open_tab("/queues/{number}/mornings/1")
+  review = deal(number).reviews([Answer { call: :sail, confidence: 20 }])[0]
+  for index, run in review.morning.briefing.runs {
+    expect heights(tab, ".plot-waves .run:nth-of-type({index + 1})") == run.waves
+    expect heights(tab, ".plot-wind .run:nth-of-type({index + 1})") == run.wind
+  }
+
+  make_call(tab, :sail, 20)
+  expect heights(tab, ".plot-waves .actual .bold") == review.weather().waves
+  expect heights(tab, ".plot-wind .actual .bold") == review.weather().wind
+}
+
+// A line's box takes in its stroke, which may hang over the edge.
+fn is_inside(part: BoundingBox, whole: BoundingBox) -> Bool {
+  whole.x - 2.0 <= part.x
+    and part.x + part.width <= whole.x + whole.width + 2.0
+    and whole.y - 2.0 <= part.y
+    and part.y + part.height <= whole.y + whole.height + 2.0
+}
+
+// On this morning, every run's wind is far below the limit.
+const calm_wind = "/queues/4711/mornings/1"
+
+test "every run and every limit lands within its chart, on a desktop and on a phone" {
+  set_time_limit(120s)
+  tab = open_tab(calm_wind)
+  for width in [1280, 340] {
+    tab.resize(width, 800)
+    for (plot, limits) in [(".plot-waves", 5), (".plot-wind", 1)] {
+      chart = tab.bounding_box(css("{plot} svg"))
+      expect chart.height >= 150.0 and chart.x >= 0.0 and chart.x + chart.width <= F64(width)
+      for (part, count) in [
+        (".run", 20),
+        (".limit", limits),
+        (".zone", limits),
+        (".limit-label", limits),
+      ] {
+        boxes = tab.bounding_boxes(css("{plot} {part}"))
+        expect boxes.size == count and boxes.all(box => is_inside(box, chart))
+      }
+
+      expect tab.bounding_boxes(css("{plot} .zone")).all(zone => zone.height >= 10.0)
+    }
+  }
 }

@@ -1,59 +1,24 @@
 // A chart of the waves or the wind. The drawing's coordinates are the hours and the readings
 // themselves, and its labels are HTML, so that they stay readable at any width.
 import ../rules/briefing { Briefing, RunIndex }
-import ../rules/trip { Departure, Leg, Limits }
-import ../rules/weather { Readings, Weather, last_hour }
+import ../rules/chart { Axis, Quantity, Zone }
+import ../rules/trip { Departure }
+import ../rules/weather { Readings, last_hour }
 import ./voyage
 import ./words
 
-pub table Quantity | title: Str    | grid_step: Int {
-  waves            | "Wave height" | 50
-  wind             | "Wind speed"  | 40
+fn reading_text(quantity: Quantity, reading: Int) -> Text {
+  if quantity == :waves { words.metres(reading) } else { words.wind_speed(reading) }
 }
 
-fn Quantity.readings(self, weather: Weather) -> Readings {
-  if self == :waves { weather.waves } else { weather.wind }
+fn grid_lines(axis: Axis) -> List<Int> {
+  List
+    .filled_by(axis.high / axis.step + 1, line => line * axis.step)
+    .filter(value => value > axis.low)
 }
 
-fn Quantity.text(self, reading: Int) -> Text {
-  if self == :waves { words.metres(reading) } else { words.wind_speed(reading) }
-}
-
-// A stretch of hours that has one limit.
-data Zone { from: Int, to: Int, limit: Int }
-
-fn Quantity.zones(self, legs: [Leg], limits: Limits) -> List<Zone> {
-  if self == :waves {
-    return legs.map(leg => Zone {
-      from: leg.from,
-      to: leg.to,
-      limit: limits.waves_during(leg.stage),
-    })
-  }
-
-  at_turbine = legs.filter(leg => leg.stage.is_at_turbine)
-  [Zone { from: at_turbine[0].from, to: at_turbine[at_turbine.size - 1].to, limit: limits.wind }]
-}
-
-data Axis { low: Int, high: Int, step: Int }
-
-// The axis takes in every run, and leaves room above the highest limit for its label.
-fn Quantity.axis(self, briefing: Briefing) -> Axis {
-  limit = if self == :waves { briefing.job.limits.boat_waves } else { briefing.job.limits.wind }
-  values = briefing.runs.flat_map(run => @readings(run)) + [limit + @grid_step / 2]
-  margin = @grid_step / 10
-  Axis {
-    low: (values.min() else 0) - margin,
-    high: (values.max() else 0) + margin,
-    step: @grid_step,
-  }
-}
-
-fn Axis.grid_lines(self) -> List<Int> {
-  List.filled_by(@high / @step + 1, line => line * @step).filter(value => value > @low)
-}
-
-fn Axis.percent(self, value: Int) -> F64 { 100.0 * F64(value - @low) / F64(@high - @low) }
+// How far up a chart a reading is.
+fn up(axis: Axis, value: Int) -> F64 { 100.0 * F64(value - axis.low) / F64(axis.high - axis.low) }
 
 // How far across a chart an hour is.
 pub fn across(hour: F64) -> F64 { 100.0 * hour / F64(last_hour) }
@@ -79,7 +44,7 @@ pub view Plot(
   edit traced: RunIndex?,
 ) {
   live axis = quantity.axis(briefing)
-  live zones = quantity.zones(briefing.job.legs(departure), briefing.job.limits)
+  live zones = quantity.zones(briefing.job, departure)
 
   <figure class="plot plot-{quantity.name}" class.is-answered={actual_run is not none}>
     <svg
@@ -117,12 +82,12 @@ pub view Plot(
       </g>
     </svg>
     <figcaption>{quantity.title}</figcaption>
-    for value in @axis.grid_lines() {
-      <span class="tick" style.bottom="{@axis.percent(value)}%">{quantity.text(value)}</span>
+    for value in grid_lines(@axis) {
+      <span class="tick" style.bottom="{up(@axis, value)}%">{reading_text(quantity, value)}</span>
     }
     for index, zone in @zones key index {
       <span class="limit-label" style.left="{across(F64(zone.from + zone.to) / 2.0)}%">
-        {quantity.text(zone.limit)}
+        {reading_text(quantity, zone.limit)}
       </span>
     }
   </figure>
@@ -137,7 +102,7 @@ view Backdrop(axis: Axis, zones: [Zone]) {
   for hour in 0..=last_hour {
     <line class="grid" x1={hour} x2={hour} y1={axis.low} y2={axis.high}/>
   }
-  for value in axis.grid_lines() {
+  for value in grid_lines(axis) {
     <line class="grid" x1="0" x2={last_hour} y1={value} y2={value}/>
   }
   for index, zone in zones key index {
