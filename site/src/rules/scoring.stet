@@ -65,6 +65,16 @@ pub fn Call.worth(self, briefing: Briefing) -> Int {
   (good_runs * @reward - (run_count - good_runs) * failed_trip_cost) / run_count
 }
 
+// The page's rule of thumb is how many workable runs each trip needs, to beat staying ashore.
+pub const runs_to_sail = 14
+pub const runs_to_delay = 15
+
+pub proof fn the_rule_of_thumb_is_exact(briefing: Briefing) {
+  spec staying = Call.stay.worth(briefing)
+  claim (Call.sail.worth(briefing) > staying) == (briefing.workable_runs(:early) >= runs_to_sail)
+  claim (Call.delay.worth(briefing) > staying) == (briefing.workable_runs(:late) >= runs_to_delay)
+}
+
 // A tie goes to the safer call: staying, and then the delay.
 pub fn best_call(briefing: Briefing) -> Call {
   claim every other: Call { result.worth(briefing) >= other.worth(briefing) }

@@ -1,9 +1,10 @@
 // Where she makes her call and says how sure she is.
 import icons { Icon }
 import ../desk
+import ../rules/briefing { run_count }
 import ../rules/logbook { Answer, Confidence }
 import ../rules/queue { QueueNumber }
-import ../rules/scoring { Call, failed_trip_cost }
+import ../rules/scoring { Call, failed_trip_cost, runs_to_delay, runs_to_sail }
 import ../rules/setting { Setting }
 import ./words
 
@@ -53,7 +54,9 @@ pub view CallForm(
           </span>
         </label>
       }
-      <p class="hint">"Sailing pays if 14 of the 20 runs work. A delay needs 15."</p>
+      <p class="hint">
+        "Sailing pays if {runs_to_sail} of the {run_count} runs work. A delay needs {runs_to_delay}."
+      </p>
     </fieldset>
     <fieldset class="confidences" disabled={@call is none}>
       <legend>{question(@call, setting)}</legend>

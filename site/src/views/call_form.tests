@@ -24,6 +24,17 @@ test "the stakes are shown before she answers" {
   ]
 }
 
+test "the hint beside the call gives the rule of thumb" {
+  expect open_tab("/queues/1/mornings/1").texts(css(".calls .hint"))
+    == ["Sailing pays if 14 of the 20 runs work. A delay needs 15."]
+}
+
+test "the question about confidence names the trip that was chosen" {
+  tab = open_tab("/queues/1/mornings/1")
+  tab.click("Delay to 09:00")
+  expect tab.is_visible("How sure are you that the 09:00 trip works?")
+}
+
 test "choosing a trip shows it on the charts, and looking at the other doesn't change the choice" {
   tab = open_tab("/queues/1/mornings/1")
   tab.click("Delay to 09:00")
