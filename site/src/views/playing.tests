@@ -22,11 +22,11 @@ pub fn open_morning(number: Int) -> BrowserTab {
   tab
 }
 
-pub fn save_answers(tab: BrowserTab, answers: [(Call, Int)]) {
+pub fn save_answers(tab: BrowserTab, answers: [(Call, Int)], queue: Int = 1) {
   saved = answers.map(
     ((call, confidence)) => json.fill(`{"call":?,"confidence":?}`, call.name, confidence)
   )
-  tab.store(:local, "logbook", `{"queues":[[1,[` + saved.join(",") + "]]]}")
+  tab.store(:local, "logbook", `{"queues":[[` + "{queue},[" + saved.join(",") + "]]]}")
 }
 
 // The readings that a line on a chart passes through.
