@@ -53,3 +53,30 @@ test "an answer in one queue doesn't unseal the same morning of another" {
   tab.visit("/queues/2/mornings/1")
   expect tab.count(css(".actual")) == 0 and tab.is_disabled("Make the call")
 }
+
+test "a long history is kept whole, and its latest ten queues are listed" {
+  set_time_limit(120s)
+  begun = List.filled_by(300, index => "[{index + 1}," + `[{"call":"sail","confidence":80}]]`)
+  tab = open_tab("/queues/777777/mornings/1")
+  tab.store(:local, "logbook", `{"queues":[` + begun.join(",") + "]}")
+  make_call(tab, :stay, 50)
+  expect tab.stored(:local, "logbook")
+    == `{"queues":[` + begun.join(",") + `,[777777,[{"call":"stay","confidence":50}]]]}`
+  tab.visit("/")
+  expect tab.texts(css("#history .row-link"))
+    == [777777, 300, 299, 298, 297, 296, 295, 294, 293, 292].map(number => "Queue {number}")
+}
+
+test "each new queue has a six-digit number of its own" {
+  set_time_limit(120s)
+  tab = open_tab("/")
+  var addresses = Set<Text>()
+  for _ in 0..8 {
+    tab.click("Start a new queue")
+    expect tab.address().size == "/queues/123456/mornings/1".size
+    addresses.add(tab.address())
+    tab.back()
+  }
+
+  expect addresses.size == 8
+}

@@ -39,7 +39,11 @@ test "a bad call is still weak when the weather is kind" {
 }
 
 test "a call that's nearly the best is sound" {
-  expect headings(after_call(7, :delay)) == ["Close enough to be sound", "Earned"]
+  tab = after_call(7, :delay)
+  expect headings(tab) == ["Close enough to be sound", "Earned"]
+  expect tab.texts(css(".debrief .label")).map(label => label.ends_with("Best"))
+    == [true, false, false]
+  expect tab.is_visible("Morning 7, sound")
 }
 
 test "staying ashore on a fine day is misjudged" {

@@ -1,7 +1,7 @@
 import test_tabs { BoundingBox, BrowserTab, css, open_tab }
 import ../rules/logbook { Answer }
 import ../rules/queue { deal }
-import ./playing { heights, make_call }
+import ./playing { heights, make_call, open_morning }
 
 with test_tabs
 
@@ -45,6 +45,23 @@ test "the job, its limits and its timetable are shown" {
   expect tab.is_visible("Home by 20:00")
 }
 
+test "each morning's card and labels have that morning's own job and limits" {
+  set_time_limit(120s)
+  queue = deal(1)
+  for index in 0..14 {
+    Morning { setting, briefing, .. } = queue.morning(index)
+    Job { passage_hours, work_hours, limits } = briefing.job
+    (transfer, boat) = (words.metres(limits.transfer_waves), words.metres(limits.boat_waves))
+    (wind, home_by) = (words.wind_speed(limits.wind), setting.clock(limits.home_by))
+    tab = open_morning(index + 1)
+    expect tab.texts(css(".job dd"))
+      == ["{work_hours} h", "{passage_hours} h", "≤ {transfer}", "≤ {boat}", "≤ {wind}", home_by]
+    expect tab.texts(css(".limit-label")) == [boat, transfer, boat, transfer, boat, wind]
+    expect tab.texts(css(".deadline"))[0].ends_with("Home by {home_by}")
+    tab.close()
+  }
+}
+
 test "the lines that stay out of the red are the runs that the grade counts" {
   set_time_limit(300s)
   (tab, queue) = (open_tab("/"), deal(1))
@@ -72,6 +89,11 @@ test "the timeline and the axes line up with the drawing" {
 
   limit = tab.bounding_box(css(".plot-waves .tick", text: "1.50 m"))
   expect is_near(limit.y + limit.height / 2.0, zone.y + zone.height)
+
+  wind_zone = tab.bounding_box(css(".plot-wind .zone"))
+  ticks = ["8 m/s", "12 m/s"].map(text => tab.bounding_box(css(".plot-wind .tick", text: text)))
+  ten_metres_a_second = (ticks[0].y + ticks[1].y + ticks[0].height) / 2.0
+  expect is_near(ten_metres_a_second, wind_zone.y + wind_zone.height)
 
   deadline = tab.bounding_box(css(".deadline"))
   evening = tab.bounding_box(css(".hours span", text: "20:00"))
@@ -123,7 +145,12 @@ test "every run and every limit lands within its chart, on a desktop and on a ph
         expect boxes.size == count and boxes.all(box => is_inside(box, chart))
       }
 
-      expect tab.bounding_boxes(css("{plot} .zone")).all(zone => zone.height >= 10.0)
+      // Each limit's line runs along the foot of a red zone that's tall enough to see.
+      lines = tab.bounding_boxes(css("{plot} .limit"))
+      for index, zone in tab.bounding_boxes(css("{plot} .zone")) {
+        line = lines[index]
+        expect zone.height >= 10.0 and is_near(line.y + line.height / 2.0, zone.y + zone.height)
+      }
     }
   }
 }

@@ -85,6 +85,12 @@ fn confidence_finding(rows: [Row]) -> Text {
   "Right on average, but typically out by {average(miss, rows)} percentage points"
 }
 
+fn days_finding(rows: [Row]) -> Text {
+  (missed, workable) = (rows.count(row => row.is_missed()), rows.count(row => row.was_workable))
+  if workable == 0 { return "No day has been workable yet" }
+  "You missed {missed} of {workable} workable {if workable == 1 { "day" } else { "days" }}"
+}
+
 fn verdict(row: Row) -> Str {
   if row.is_sound() {
     return if row.came_off { "Earned" } else { "Unlucky" }
@@ -143,6 +149,7 @@ fn expect_the_plain_report(queue: QueueNumber, answers: [(Call, Int)]) {
       rows.count(row => not row.was_workable),
     ].map(days => "{days}")
 
+  expect tab.texts(css("#days h2")) == [days_finding(rows)]
   expect tab.texts(css("#repeats h3")) == changes_of_mind(rows)
 
   cells = tab.texts(css("#log tbody td"))

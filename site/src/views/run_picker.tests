@@ -35,4 +35,5 @@ test "the weather is the same whatever she calls" {
   tab = open_tab("/queues/1/mornings/1")
   make_call(tab, each(:delay, :stay), 20)
   expect tab.texts(css(".is-actual")) == ["9"]
+  expect tab.texts(css(".readout"))[0].starts_with("Run 9, in yellow, is what happened.")
 }

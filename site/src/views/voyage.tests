@@ -30,6 +30,15 @@ test "the boat turns back at a breach, unless that strands the technicians" {
   expect not is_mended(spoiled, 14.0)
 }
 
+test "a trip that can't be home in time turns back in trouble, with the job undone" {
+  var job = sample_job
+  job.limits.home_by = 12
+  late = reviewed(Briefing { job, runs: List.filled(20, calm()) }, :delay, 0)
+  expect [9.9, 10.0].map(hour => is_in_trouble(late, hour)) == [false, true]
+  expect [10.0, 12.0].map(hour => distance_out(late, hour)) == [1.0, 0.0]
+  expect not is_mended(late, 14.0)
+}
+
 test "the weather runs straight between readings" {
   expect [2.0, 2.5, 3.0, 14.0].map(hour => reading_at(waves_at(3, 180).waves, hour))
     == [80.0, 130.0, 180.0, 80.0]
