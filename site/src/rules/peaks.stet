@@ -12,6 +12,17 @@ pub fn peaks(job: Job, departure: Departure, weather: Weather) -> Peaks {
       and result.boat_waves <= job.limits.boat_waves
       and result.wind <= job.limits.wind)
 
+  // Each number is the tightest limit that the run would pass, whatever the crew's limits are.
+  claim every other: Job {
+    if other.passage_hours == job.passage_hours and other.work_hours == job.work_hours {
+      other.is_workable(departure, weather)
+        == (other.is_home_in_time(departure)
+          and result.transfer_waves <= other.limits.transfer_waves
+          and result.boat_waves <= other.limits.boat_waves
+          and result.wind <= other.limits.wind)
+    }
+  }
+
   [out, up, _, down, home] = job.legs(departure)
   Peaks {
     transfer_waves: max(

@@ -86,12 +86,27 @@ pub fn Job.is_workable(self, departure: Departure, weather: Weather) -> Bool {
 
 // A trip that can't be home in time is ruled out before the weather is looked at.
 pub fn Job.first_breach(self, departure: Departure, weather: Weather) -> Breach? {
+  // The debrief never blames a reading that was within its limit, or outside the stage it names.
+  claim match result {
+    none => true
+    some(:home_too_late) => @home_at(departure) > @limits.home_by
+    some(:waves(stage, hour)) =>
+      @is_during(departure, stage, hour) and weather.waves[hour] > @limits.waves_during(stage)
+    some(:wind(stage, hour)) => @is_during(departure, stage, hour)
+      and stage.is_at_turbine
+      and weather.wind[hour] > @limits.wind
+  }
+
   if not @is_home_in_time(departure) { return :home_too_late }
   for leg in @legs(departure) {
     if breach_during(leg, @limits, weather) is some(breach) { return breach }
   }
 
   none
+}
+
+spec fn Job.is_during(self, departure: Departure, stage: Stage, hour: Hour) -> Bool {
+  any leg in @legs(departure) { leg.stage == stage and leg.from <= hour <= leg.to }
 }
 
 fn breach_during(leg: Leg, limits: Limits, weather: Weather) -> Breach? {
