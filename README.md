@@ -49,31 +49,59 @@ The brief left these open:
 
 ## What's proved
 
-These hold for every input. The claims are in site/src/rules.
+These hold for every input. The claims are in site/src/rules, and are about values, so they stop
+short of the text and the drawing on the screen.
 
 - A trip is called workable exactly when it meets rule 2, which is written out apart from the code.
+  A reading that's blamed for a failed trip was over its limit, in the stage that's named.
 - A call's points and its judgment are as in rule 1, and its grade comes from that morning's
   forecast, job and limits alone.
 - No call is worth more than the one that's named best. A trip that works in 12 runs or fewer is
-  never sound, and nor is staying when a trip works in 16 or more.
-- Whatever you answer, the weather that's scored is the run that was dealt. A morning has a review
-  only once it has an answer.
-- Recording an answer succeeds only for the next unanswered morning, and changes no other answer.
+  never sound, and nor is staying when a trip works in 16 or more. Sailing beats staying exactly
+  when it works in 14 runs or more, and a delay exactly when it works in 15 or more.
+- Whatever you answer, a morning's weather, points and luck, and which trips would have worked, all
+  come from the run that was dealt. A morning has a review only once it has an answer.
+- The dealer's only seed is the queue's number, and it uses no clock and no other randomness.
+- Recording an answer succeeds exactly for the next unanswered morning, and changes no other answer.
 - A repeat gives every call exactly the grade that its original does.
-- A run's three peak readings, with the time to be home by, decide whether its trip is workable.
-- Judgment and luck add up to the points. A day is counted as missed by a weak call exactly when it
-  was missed and the call wasn't sound.
+- The charts' axes take in every reading and every limit. A trip that's home in time works in
+  exactly the runs that stay out of the red zones. A run's three peak readings tell the same.
+- The report's totals are the sums of its mornings, and judgment and luck add up to the points. A
+  day is counted as missed by a weak call exactly when it was missed and the call wasn't sound.
+- The finding on confidence follows the rule above, and its figures are right to the nearest tenth.
+  You're never faulted if you were within 5 points of the forecast on every morning.
+- The report finds every repeat that you've answered, pairs it with an earlier showing of the same
+  morning, and says rightly whether your call changed for the better or the worse.
+
+These hold for every screen, including any that's added later. The claims are in site/src/app.stet
+and desk.stet, and rely on Stet's experimental model of how a page runs.
+
+- A screen gets a review, which has the actual weather, only through `desk.reviews`, and that gives
+  just the reviews of that queue's saved answers. The weather is otherwise private to
+  rules/queue.stet, and no claim would stop a new function there from giving it out.
+- Nothing writes to the browser's storage but `desk.answer`, and an answer is recorded only with the
+  call and confidence that the form holds. It's only tested that this takes a press of the button,
+  that the answer goes to the morning that's showing, and that `desk.answer`, which is one line, does
+  nothing but record it.
+
+Sizes and ranges, such as twenty runs and a confidence of at most 100, are checked at run time
+wherever the compiler can't prove them, and whenever saved answers are read.
 
 ## What's only tested
 
-- All that's drawn. One test counts the lines that stay out of the red on each morning of a queue,
-  and compares that with the count that's graded. Others check that the weather doesn't show early,
-  and compare the report with a fortnight that was worked out by hand.
-- The dealer: that a number always deals the same queue, that each run is about as likely to be
-  drawn, that every call is best on some morning, and that there are four repeats, well spaced.
-- The calibration figures, finding the repeats for the report, and which breach a debrief names.
-- Saving, with reloads, two tabs, and full or damaged storage. The browser has no lock on its
-  storage, so if two tabs answer within a few milliseconds, one answer may be lost.
+- All that's drawn and written. One test counts the lines that stay out of the red on each morning
+  of a queue, and compares that with the count that's graded. Another measures in Chromium that
+  each line and limit lands within its chart, on one morning. Others read back the hint and the
+  rules, and check that the weather doesn't show early. No test looks at colours.
+- The report as it's shown, against a fortnight that was worked out by hand, and against a plain
+  version of the rules on generated queues and answers.
+- The dealer: that 106 numbers from all over the range deal what they always have, that each run is
+  about as likely to be drawn, that every call is best on some morning, and that there are four
+  repeats, well spaced and with fresh weather.
+- That the breach which a debrief names is the earliest, and which kind of slip a weak call is.
+- Saving, with reloads, two tabs, a long history, and full or damaged storage. The browser has no
+  lock on its storage, so if two tabs answer within a few milliseconds, one answer may be lost. A
+  morning whose answer is lost, or couldn't be saved, can be answered again.
 
 ## The code
 
@@ -81,11 +109,13 @@ These hold for every input. The claims are in site/src/rules.
 |-|-|
 | rules/trip, scoring, review, report | Whether a trip works, what a call is worth, and what a queue adds up to |
 | rules/patterns, forecaster, setting, disguise, queue | Making up the mornings, and sealing their weather |
+| rules/chart, peaks | What the charts take in, and a run's worst readings |
 | rules/logbook, desk | The answers, and keeping them in the browser |
 | views | The screens, each with its styles and its page tests |
 
 Only answers are saved, and the mornings are dealt again from the queue's number. So a change to
-what a number deals needs a new storage key in desk.stet. A test of queue 1 is there to notice one.
+what a number deals needs a new storage key in desk.stet. The fingerprints in queue.tests are there
+to notice one.
 
 The page uses Stet's look, tabs, dialog, tooltips, icons and data table. The charts are its own,
 since Stet has no part for them. It leaves out shortcuts, because a call is two radio groups and a
