@@ -61,7 +61,8 @@ short of the text and the drawing on the screen.
   when it works in 14 runs or more, and a delay exactly when it works in 15 or more.
 - Whatever you answer, a morning's weather, points and luck, and which trips would have worked, all
   come from the run that was dealt. A morning has a review only once it has an answer.
-- The dealer's only seed is the queue's number, and it uses no clock and no other randomness.
+- The dealer seeds its generator with the queue's number, and uses neither the clock nor the
+  browser's random numbers.
 - Recording an answer succeeds exactly for the next unanswered morning, and changes no other answer.
 - A repeat gives every call exactly the grade that its original does.
 - The charts' axes take in every reading and every limit. A trip that's home in time works in
@@ -79,10 +80,10 @@ and desk.stet, and rely on Stet's experimental model of how a page runs.
 - A screen gets a review, which has the actual weather, only through `desk.reviews`, and that gives
   just the reviews of that queue's saved answers. The weather is otherwise private to
   rules/queue.stet, and no claim would stop a new function there from giving it out.
-- Nothing writes to the browser's storage but `desk.answer`, and an answer is recorded only with the
-  call and confidence that the form holds. It's only tested that this takes a press of the button,
-  that the answer goes to the morning that's showing, and that `desk.answer`, which is one line, does
-  nothing but record it.
+- A screen writes to the browser's storage only through `desk.answer`, and an answer is recorded
+  only with the call and confidence that the form holds. It's only tested that this takes a press of
+  the button, that the answer goes to the morning that's showing, and that `desk.answer`, which is
+  one line, does nothing but record it.
 
 Sizes and ranges, such as twenty runs and a confidence of at most 100, are checked at run time
 wherever the compiler can't prove them, and whenever saved answers are read.
