@@ -63,3 +63,12 @@ test "a later morning can't be seen before its turn" {
   tab.visit("/queues/1/mornings/2")
   expect tab.count(css(".run")) == 40 and tab.is_disabled("Make the call")
 }
+
+// A trip works in every run of this morning.
+test "she can say that a call has no chance, and isn't then called overconfident" {
+  tab = open_tab("/queues/8/mornings/1")
+  make_call(tab, :stay, 0)
+  expect tab.is_visible("You were 0% sure, and the forecast gave it 0%.")
+  tab.click("Report")
+  expect tab.texts(css("#confidence h2")) == ["Your confidence matched the forecast"]
+}
