@@ -4,11 +4,16 @@ import ../desk
 import ../rules/briefing { run_count }
 import ../rules/logbook { Answer, Confidence }
 import ../rules/queue { QueueNumber }
-import ../rules/scoring { Call, failed_trip_cost, runs_to_delay, runs_to_sail }
+import ../rules/scoring { Call, Grade, failed_trip_cost, runs_to_delay, runs_to_sail }
 import ../rules/setting { Setting }
 import ./words
 
 const confidences: List<Confidence> = [10, 20, 30, 40, 50, 60, 70, 80, 90, 100]
+
+// Whatever chance the forecast gives her call, she can come close enough not to be faulted for it.
+claim every grade: Grade {
+  any percent in confidences { -5 <= percent - grade.chance() <= 5 }
+}
 
 pub view CallForm(
   queue: QueueNumber,
