@@ -35,7 +35,7 @@ The brief left these open:
 - Real weather can fall outside a forecast, but here it never does, so the odds shown are exact.
 - A delay brings no fresh forecast.
 - Confidence is the chance that the call *comes off*: that its trip is workable, or for staying,
-  that neither trip is. It scores no points, and is stated in tens from 10% to 100%.
+  that neither trip is. It scores no points, and is stated in tens from 0% to 100%.
 - The report calls you *overconfident* if your average confidence is more than 5 percentage points
   above the forecast's average chance for your calls, and *underconfident* if it's more than 5 below.
   Otherwise you're *right on average, but typically out* if your confidence is more than 15 points
@@ -70,7 +70,8 @@ short of the text and the drawing on the screen.
 - The report's totals are the sums of its mornings, and judgment and luck add up to the points. A
   day is counted as missed by a weak call exactly when it was missed and the call wasn't sound.
 - The finding on confidence follows the rule above, and its figures are right to the nearest tenth.
-  You're never faulted if you were within 5 points of the forecast on every morning.
+  You're never faulted if you were within 5 points of the forecast on every morning, and the form's
+  list of confidences always has one that's that close.
 - The report finds every repeat that you've answered, pairs it with an earlier showing of the same
   morning, and says rightly whether your call changed for the better or the worse.
 

@@ -27,10 +27,10 @@ test "every choice on the form is saved as it was made, for the morning that was
   set_time_limit(120s)
   tab = open_tab("/queues/654321/mornings/1")
   var made = List<Text>()
-  for morning in 1..=10 {
-    call = Call.all[morning % 3]
-    make_call(tab, call, 10 * morning)
-    made.push(json.fill(`{"call":?,"confidence":?}`, call.name, 10 * morning))
+  for tens in 0..=10 {
+    call = Call.all[tens % 3]
+    make_call(tab, call, 10 * tens)
+    made.push(json.fill(`{"call":?,"confidence":?}`, call.name, 10 * tens))
     expect tab.stored(:local, "logbook") == `{"queues":[[654321,[` + made.join(",") + "]]]}"
     tab.click("Next morning")
   }

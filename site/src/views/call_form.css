@@ -29,7 +29,7 @@ blockquote small {
   box-shadow: 0 0 0 1px var(--primary);
 }
 
-.confidences { grid-template-columns: repeat(5, 1fr) }
+.confidences { grid-template-columns: repeat(6, 1fr) }
 .confidences:disabled { opacity: 0.55; pointer-events: none }
 .confidence { display: block; padding: 0.45rem 0; font-size: 0.875rem; text-align: center }
 

@@ -8,7 +8,7 @@ import ../rules/scoring { Call, Grade, failed_trip_cost, runs_to_delay, runs_to_
 import ../rules/setting { Setting }
 import ./words
 
-const confidences: List<Confidence> = [10, 20, 30, 40, 50, 60, 70, 80, 90, 100]
+const confidences: List<Confidence> = [0, 10, 20, 30, 40, 50, 60, 70, 80, 90, 100]
 
 // Whatever chance the forecast gives her call, she can come close enough not to be faulted for it.
 claim every grade: Grade {

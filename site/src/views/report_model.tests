@@ -12,7 +12,7 @@ import ./playing { save_answers }
 
 with test_tabs
 
-type Tens = Int where 1 <= it <= 10
+type Tens = Int where 0 <= it <= 10
 type Played = List<(Call, Tens)> where 1 <= it.size <= 14
 
 fn points(call: Call, job: Job, day: Weather) -> Int {
