@@ -1,0 +1,20 @@
+#!/usr/bin/env -S python3 -B
+"""Her calls outlast a browser that's killed, so she can't make them again with hindsight."""
+import tempfile
+import time
+
+from chromium import Browser, serve_site
+
+site = serve_site()
+with tempfile.TemporaryDirectory(ignore_cleanup_errors=True) as profile:
+    with Browser(profile) as browser:
+        browser.visit(f"{site}/queues/1/mornings/1")
+        # Chromium puts a site's first save on disk within seconds, and later ones once a minute.
+        for _ in range(3):
+            browser.sail()
+            time.sleep(5)
+            browser.click(".debrief a")
+
+    with Browser(profile) as browser:
+        browser.visit(f"{site}/queues/1/report")
+        browser.wait_for('nav a[aria-label="Morning 4, unanswered"]')
