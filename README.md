@@ -11,7 +11,7 @@ same mornings and the same weather. It's for practice, and not for planning real
 
     stet run --watch    # serves it at http://127.0.0.1:8080
     stet prove          # proves the claims
-    stet test           # runs the tests, some of them in Chromium
+    stet test --scripts # runs the tests, some of them in Chromium
     stet release        # writes the site to site/dist
 
 It's written in Stet, whose pages are experimental, and has been tried only in Chromium. It needs no
@@ -101,9 +101,10 @@ wherever the compiler can't prove them, and whenever saved answers are read.
   about as likely to be drawn, that every call is best on some morning, and that there are four
   repeats, well spaced and with fresh weather.
 - That the breach which a debrief names is the earliest, and which kind of slip a weak call is.
-- Saving, with reloads, two tabs, a long history, and full or damaged storage. The browser has no
-  lock on its storage, so if two tabs answer within a few milliseconds, one answer may be lost. A
-  morning whose answer is lost, or couldn't be saved, can be answered again.
+- Saving, with reloads, a killed browser, two tabs, a long history, an earlier version's answers,
+  and full or damaged storage. The browser has no lock on its storage, so if two tabs answer within
+  a few milliseconds, one answer may be lost. A morning whose answer is lost, or couldn't be saved,
+  can be answered again.
 
 ## The code
 
@@ -114,6 +115,8 @@ wherever the compiler can't prove them, and whenever saved answers are read.
 | rules/chart, peaks | What the charts take in, and a run's worst readings |
 | rules/logbook, desk | The answers, and keeping them in the browser |
 | views | The screens, each with its styles and its page tests |
+
+The scripts in site/test need Python. They drive Chromium directly, for what a page test can't do.
 
 Only answers are saved, and the mornings are dealt again from the queue's number. So a change to
 what a number deals needs a new storage key in desk.stet. The fingerprints in queue.tests are there

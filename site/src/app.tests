@@ -15,7 +15,7 @@ test "a double click on the button makes one call" {
   tab.click("Stay ashore")
   tab.click("50%")
   tab.double_click("Make the call")
-  expect tab.stored(:local, "logbook") == `{"queues":[[1,[{"call":"stay","confidence":50}]]]}`
+  expect tab.stored(:unsent, "logbook") == `{"queues":[[1,[{"call":"stay","confidence":50}]]]}`
   expect tab.address() == "/queues/1/mornings/1"
 }
 

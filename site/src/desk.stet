@@ -5,7 +5,11 @@ import ./rules/logbook { Answer, Answers, Logbook }
 import ./rules/queue { Queue, QueueNumber, queue_length }
 import ./rules/review { Review }
 
-live saved = storage.slot("logbook", Logbook())
+// Earlier versions of the page saved here. Her next answer carries these over.
+live saved_earlier = storage.slot("logbook", Logbook())
+
+// Unlike the usual area, this one outlasts a browser that's killed.
+live saved = storage.slot("logbook", @saved_earlier.value, area: :unsent)
 
 pub fn answers(queue: QueueNumber) -> Answers { @saved.value.answers(queue) }
 

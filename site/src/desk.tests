@@ -1,5 +1,5 @@
 import json
-import test_tabs { css, open_tab }
+import test_tabs { css, open_blank_tab, open_tab }
 import ./rules/scoring { Call }
 import ./views/playing { make_call }
 
@@ -9,18 +9,32 @@ const sailed_in_queue_1 = `{"queues":[[1,[{"call":"sail","confidence":80}]]]}`
 
 test "an answer that this tab hadn't heard of stands, and is the one that's shown" {
   tab = open_tab("/queues/1/mornings/1")
-  tab.store(:local, "logbook", sailed_in_queue_1, is_heard: false)
+  tab.store(:unsent, "logbook", sailed_in_queue_1, is_heard: false)
   make_call(tab, :stay, 50)
-  expect tab.stored(:local, "logbook") == sailed_in_queue_1
+  expect tab.stored(:unsent, "logbook") == sailed_in_queue_1
   expect tab.texts(css(".is-chosen .label")) == ["Sail at 06:00 Yours Best"]
 }
 
 test "an answer is added to the newest logbook, and not to the one that this tab last saw" {
   tab = open_tab("/queues/2/mornings/1")
-  tab.store(:local, "logbook", sailed_in_queue_1, is_heard: false)
+  tab.store(:unsent, "logbook", sailed_in_queue_1, is_heard: false)
   make_call(tab, :stay, 50)
-  expect tab.stored(:local, "logbook")
+  expect tab.stored(:unsent, "logbook")
     == `{"queues":[[1,[{"call":"sail","confidence":80}]],[2,[{"call":"stay","confidence":50}]]]}`
+}
+
+test "answers that an earlier version saved still stand, and are carried over with the next one" {
+  tab = open_blank_tab()
+  tab.store(:local, "logbook", sailed_in_queue_1)
+  tab.visit("/queues/1/mornings/1")
+  expect tab.texts(css(".is-chosen .label")) == ["Sail at 06:00 Yours Best"]
+  tab.click("Next morning")
+  make_call(tab, :stay, 50)
+  expect tab.stored(:unsent, "logbook")
+    == `{"queues":[[1,[{"call":"sail","confidence":80},{"call":"stay","confidence":50}]]]}`
+  expect tab.stored(:local, "logbook") == sailed_in_queue_1
+  tab.reload()
+  expect tab.is_visible("Morning 3, unanswered")
 }
 
 test "every choice on the form is saved as it was made, for the morning that was showing" {
@@ -31,7 +45,7 @@ test "every choice on the form is saved as it was made, for the morning that was
     call = Call.all[tens % 3]
     make_call(tab, call, 10 * tens)
     made.push(json.fill(`{"call":?,"confidence":?}`, call.name, 10 * tens))
-    expect tab.stored(:local, "logbook") == `{"queues":[[654321,[` + made.join(",") + "]]]}"
+    expect tab.stored(:unsent, "logbook") == `{"queues":[[654321,[` + made.join(",") + "]]]}"
     tab.click("Next morning")
   }
 }
@@ -40,11 +54,11 @@ test "nothing is saved, and no weather is shown, until the button is pressed" {
   tab = open_tab("/queues/1/mornings/1")
   for target in ["Delay to 09:00", "70%", "Run 9", "Leaving 06:00", "Sail at 06:00", "80%"] {
     tab.click(target)
-    expect tab.stored(:local, "logbook") is none and tab.count(css(".actual")) == 0
+    expect tab.stored(:unsent, "logbook") is none and tab.count(css(".actual")) == 0
   }
 
   tab.click("Make the call")
-  expect tab.stored(:local, "logbook") == sailed_in_queue_1 and tab.count(css(".actual")) == 2
+  expect tab.stored(:unsent, "logbook") == sailed_in_queue_1 and tab.count(css(".actual")) == 2
 }
 
 test "an answer in one queue doesn't unseal the same morning of another" {
@@ -58,9 +72,9 @@ test "a long history is kept whole, and its latest ten queues are listed" {
   set_time_limit(120s)
   begun = List.filled_by(300, index => "[{index + 1}," + `[{"call":"sail","confidence":80}]]`)
   tab = open_tab("/queues/777777/mornings/1")
-  tab.store(:local, "logbook", `{"queues":[` + begun.join(",") + "]}")
+  tab.store(:unsent, "logbook", `{"queues":[` + begun.join(",") + "]}")
   make_call(tab, :stay, 50)
-  expect tab.stored(:local, "logbook")
+  expect tab.stored(:unsent, "logbook")
     == `{"queues":[` + begun.join(",") + `,[777777,[{"call":"stay","confidence":50}]]]}`
   tab.visit("/")
   expect tab.texts(css("#history .row-link"))

@@ -52,7 +52,7 @@ test "a call is final, after a reload and in a tab that was left half filled" {
   make_call(tab, :sail, 80)
   tab.reload()
   expect tab.count(css("form")) == 0 and other.count(css("form")) == 0
-  expect other.stored(:local, "logbook") == `{"queues":[[1,[{"call":"sail","confidence":80}]]]}`
+  expect other.stored(:unsent, "logbook") == `{"queues":[[1,[{"call":"sail","confidence":80}]]]}`
 }
 
 test "a later morning can't be seen before its turn" {

@@ -47,7 +47,7 @@ test "a queue number that isn't one goes nowhere" {
 test "a damaged logbook doesn't stop the page" {
   tab = open_tab("/")
   tab.store(
-    :local,
+    :unsent,
     "logbook",
     each("nonsense", `{"queues":[[1,[]]]}`, `{"queues":[[1,[{"call":"sail","confidence":900}]]]}`),
   )

@@ -26,7 +26,7 @@ pub fn save_answers(tab: BrowserTab, answers: [(Call, Int)], queue: Int = 1) {
   saved = answers.map(
     ((call, confidence)) => json.fill(`{"call":?,"confidence":?}`, call.name, confidence)
   )
-  tab.store(:local, "logbook", `{"queues":[[` + "{queue},[" + saved.join(",") + "]]]}")
+  tab.store(:unsent, "logbook", `{"queues":[[` + "{queue},[" + saved.join(",") + "]]]}")
 }
 
 // The readings that a line on a chart passes through.
