@@ -1,5 +1,5 @@
 import json
-import test_tabs { css, open_blank_tab, open_tab }
+import test_tabs { css, open_blank_tab, open_tab, role }
 import ./rules/scoring { Call }
 import ./views/playing { make_call }
 
@@ -93,4 +93,17 @@ test "each new queue has a six-digit number of its own" {
   }
 
   expect addresses.size == 8
+}
+
+test "one queue that can't be read doesn't take the others with it" {
+  tab = open_tab("/")
+  tab.store(
+    :unsent,
+    "logbook",
+    `{"queues":[[1,[{"call":"sail","confidence":80}]],[2,[{"call":"sail","confidence":900}]]]}`,
+  )
+  tab.reload()
+  expect tab.texts(css("#history .row-link")) == ["Queue 1"]
+  expect tab.texts(role(:alert))
+    == ["Some of your saved answers couldn't be read, so their queues start again."]
 }
