@@ -107,3 +107,49 @@ test "one queue that can't be read doesn't take the others with it" {
   expect tab.texts(role(:alert))
     == ["Some of your saved answers couldn't be read, so their queues start again."]
 }
+
+table Entry     | text: Str {
+  one_answer    | `[NUMBER,[{"call":"sail","confidence":80}]]`
+  two_answers   | `[NUMBER,[{"call":"stay","confidence":0},{"call":"delay","confidence":100}]]`
+  too_sure      | `[NUMBER,[{"call":"sail","confidence":101}]]`
+  unknown_call  | `[NUMBER,[{"call":"fly","confidence":80},{"call":"sail","confidence":80}]]`
+  no_confidence | `[NUMBER,[{"call":"sail"}]]`
+  no_such_queue | `[-NUMBER,[{"call":"sail","confidence":80}]]`
+  not_a_queue   | `null`
+}
+
+type Entries = List<Entry> where it.size <= 6
+
+fn logbook_text(entries: [Text]) -> Text { `{"queues":[` + entries.join(",") + "]}" }
+
+test "every queue that can be read is kept, and she's told if any can't" (
+  entries: Entries,
+  is_from_an_earlier_version: Bool,
+) {
+  set_time_limit(300s)
+  var stored = List<Text>(), readable = List<Text>()
+  for index, entry in entries {
+    text = entry.text.replace("NUMBER", "{index + 1}")
+    stored.push(text)
+    if entry is :one_answer | :two_answers { readable.push(text) }
+  }
+
+  tab = open_tab("/queues/77/mornings/1")
+  tab.store(
+    if is_from_an_earlier_version { :local } else { :unsent },
+    "logbook",
+    logbook_text(stored),
+  )
+  expect tab.count(role(:alert)) == if readable == stored { 0 } else { 1 }
+  make_call(tab, :stay, 50)
+  expect tab.stored(:unsent, "logbook")
+    == logbook_text(readable + [`[77,[{"call":"stay","confidence":50}]]`])
+  tab.reload()
+  expect tab.count(role(:alert)) == 0
+}
+
+test "she's told if none of the logbook can be read" {
+  tab = open_tab("/")
+  tab.store(each(:local, :unsent), "logbook", each("nonsense", sailed_in_queue_1[..20]))
+  expect tab.count(role(:alert)) == 1
+}
