@@ -44,6 +44,7 @@ The brief left these open:
 - A day is *missed* if a trip would have worked and the job wasn't done.
 - A repeat has another site, task, clock and remark, with its readings and limits shifted together.
   Its actual weather is drawn afresh.
+- A saved queue that can't be read starts again, and a notice says so. The other queues are kept.
 - The weather is hidden from the screen, and not from someone who reads the page's memory or tries
   the queue in another browser first.
 

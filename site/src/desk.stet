@@ -1,15 +1,19 @@
 // What the page remembers. Other files can change it only by `answer`.
 import router
 import storage
-import ./rules/logbook { Answer, Answers, Logbook }
+import ./rules/logbook { Answer, Answers, Logbook, read_logbook }
 import ./rules/queue { Queue, QueueNumber, queue_length }
 import ./rules/review { Review }
 
 // Earlier versions of the page saved here. Her next answer carries these over.
-live saved_earlier = storage.slot("logbook", Logbook())
+live saved_earlier = storage.slot("logbook", Logbook(), from_text: read_logbook)
 
 // Unlike the usual area, this one outlasts a browser that's killed.
-live saved = storage.slot("logbook", @saved_earlier.value, area: :unsent)
+live saved = storage.slot("logbook", @saved_earlier.value, from_text: read_logbook, area: :unsent)
+
+pub live has_lost_answers = @saved.value.was_damaged
+  or @saved.is_unreadable
+  or (@saved.found is none and @saved_earlier.is_unreadable)
 
 pub fn answers(queue: QueueNumber) -> Answers { @saved.value.answers(queue) }
 

@@ -11,15 +11,33 @@ pub data Answer { call: Call, confidence: Confidence }
 // The answers to a queue's first mornings, in order.
 pub type Answers = List<Answer> where it.size <= queue_length
 
-pub type Logbook { queues: Map<QueueNumber, Answers> = Map() }
+pub type Logbook {
+  queues: Map<QueueNumber, Answers> = Map(),
+  // Whether a queue was left out when this was read.
+  pub readonly was_damaged: Bool = false,
+}
   // No method changes or drops an answer that's been given.
   claim every method {
     every number: QueueNumber { @answers(number).starts_with((old self).answers(number)) }
   }
 
-pub Logbook is Json
+pub Logbook is Json { is_saved = true; skip was_damaged }
 
 pub fn Logbook.new() -> Logbook { Logbook {} }
+
+data Unchecked is Json { queues: List<json.RawJson> }
+
+// A damaged queue doesn't take the others with it.
+pub fn read_logbook(text: Str) -> Logbook? {
+  if json.try_decode<Logbook>(text) is some(whole) { return whole }
+  var rescued = Logbook { was_damaged: true }
+  for entry in (try json.try_decode<Unchecked>(text)).queues {
+    alone = json.try_decode<Logbook>(json.fill(`{"queues":[?]}`, entry)) else continue
+    for number, answers in alone.queues { rescued.queues[number] = answers }
+  }
+
+  rescued
+}
 
 pub fn Logbook.answers(self, number: QueueNumber) -> Answers { @queues.get(number) else [] }
 

@@ -48,3 +48,5 @@ a.morning { background: #fff; color: var(--navy) }
   nav { order: 1; justify-content: center; gap: 2px; width: 100% }
   .morning { min-width: 0 }
 }
+
+.alert { justify-content: center; border-radius: 0; text-align: center }

@@ -1,4 +1,5 @@
 // The bar along the top of every screen.
+import ../desk
 import ../rules/queue { QueueNumber, queue_length }
 import ../rules/review { Review }
 import ./guide { Guide }
@@ -11,6 +12,11 @@ pub view TopBar(children: view()) {
     children()
     <button class="plain" on.click={@shows_guide = true}>"The rules"</button>
   </header>
+  if desk.has_lost_answers {
+    <p class="alert warning" role="alert">
+      "Some of your saved answers couldn't be read, so their queues start again."
+    </p>
+  }
   if @shows_guide { <Guide on.close={@shows_guide = false}/> }
 }
 
