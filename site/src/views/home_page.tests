@@ -1,4 +1,4 @@
-import test_tabs { css, open_tab }
+import test_tabs { BrowserTab, css, open_tab }
 import ../rules/scoring { Call }
 import ./playing { make_call, save_answers }
 
@@ -62,4 +62,22 @@ test "the example's words match its chart" {
   expect tab.count(css(".example .is-failing")) == 4
   expect tab.count(css(".example .run")) == 20
   expect tab.has_text(css(".example"), "4 of the 20 runs")
+}
+
+fn save_queues(tab: BrowserTab, mornings_answered: [Int]) {
+  queues = List.filled_by(mornings_answered.size, index => {
+    answers = List.filled(mornings_answered[index], `{"call":"stay","confidence":50}`)
+    "[{index + 1},[{answers.join(",")}]]"
+  })
+
+  tab.store(:unsent, "logbook", `{"queues":[` + queues.join(",") + "]}")
+}
+
+test "her first report can still be found after ten more queues" {
+  set_time_limit(120s)
+  tab = open_tab("/")
+  save_queues(tab, [14] + List.filled(10, 1))
+  tab.click("Earlier queues")
+  tab.click("Queue 1")
+  expect tab.address() == "/queues/1/report"
 }
