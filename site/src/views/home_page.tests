@@ -81,3 +81,16 @@ test "her first report can still be found after ten more queues" {
   tab.click("Queue 1")
   expect tab.address() == "/queues/1/report"
 }
+
+test "every queue that she has begun has one link, to where she left off" {
+  set_time_limit(120s)
+  mornings_answered = List.filled_by(each(1, 9, 10, 11, 12, 40), index => 14 - 3 * index % 14)
+  tab = open_tab("/")
+  save_queues(tab, mornings_answered)
+  for _ in 0..tab.count(css("#history summary")) { tab.click(css("#history summary")) }
+  expect tab.count(css("#history a")) == mornings_answered.size
+  for index, answered in mornings_answered {
+    place = if answered == 14 { "report" } else { "mornings/{answered + 1}" }
+    expect tab.attribute("Queue {index + 1}", "href") == "/queues/{index + 1}/{place}"
+  }
+}
