@@ -17,8 +17,8 @@ data Entry {
 
 pub Entry is fields.Fields
 
-// Each queue has to be dealt again to be scored, so only the latest are listed.
-const listed = 10
+// Each queue has to be dealt again to be scored, so only the latest are, and the rest are just links.
+const scored = 10
 
 fn entry_for(queue: QueueNumber) -> Entry? {
   reviews = desk.reviews(deal(queue))
@@ -36,7 +36,7 @@ fn entry_for(queue: QueueNumber) -> Entry? {
 
 pub view History() {
   live entries =
-    desk.queues_begun[..min(desk.queues_begun.size, listed)].filter_map(queue => entry_for(queue))
+    desk.queues_begun[..min(desk.queues_begun.size, scored)].filter_map(queue => entry_for(queue))
   live columns = [
     data_table.column("queue", "Queue"),
     data_table.column("answered", "Mornings"),
@@ -63,5 +63,15 @@ pub view History() {
         }
       }
     </data_table.Table>
+    if desk.queues_begun.size > scored {
+      <details>
+        <summary>"Earlier queues"</summary>
+        <p class="row">
+          for queue in desk.queues_begun[scored..] {
+            <a href={desk.resume_address(queue)}>"Queue {queue}"</a>
+          }
+        </p>
+      </details>
+    }
   </section>
 }
