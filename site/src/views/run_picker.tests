@@ -37,3 +37,11 @@ test "the weather is the same whatever she calls" {
   expect tab.texts(css(".is-actual")) == ["9"]
   expect tab.texts(css(".readout"))[0].starts_with("Run 9, in yellow, is what happened.")
 }
+
+test "a run that was picked by keyboard can be let go, to read what happened" {
+  tab = open_tab("/queues/1/mornings/1")
+  tab.press_in("Run 3", "space")
+  make_call(tab, :sail, 70)
+  tab.press_in("Run 3 fails", "escape")
+  expect tab.texts(css(".readout"))[0].starts_with("Run 9, in yellow, is what happened.")
+}
