@@ -1,5 +1,5 @@
-import test_tabs { css, open_tab }
-import ./playing { heights, make_call }
+import test_tabs { BrowserTab, css, open_tab }
+import ./playing { heights, make_call, save_answers }
 
 with test_tabs
 
@@ -44,4 +44,27 @@ test "a run that was picked by keyboard can be let go, to read what happened" {
   make_call(tab, :sail, 70)
   tab.press_in("Run 3 fails", "escape")
   expect tab.texts(css(".readout"))[0].starts_with("Run 9, in yellow, is what happened.")
+}
+
+fn trace_shown(tab: BrowserTab) -> (Text?, List<Text>) {
+  line = ".plot-waves .traced .bold"
+  points = if tab.count(css(line)) > 0 { tab.attribute(css(line), "points") } else { none }
+  (points, tab.texts(css(".readout")))
+}
+
+test "on every screen with a chart, the keyboard can trace and untrace as the mouse can" {
+  set_time_limit(120s)
+  tab = open_tab(each("/", "/queues/1/mornings/1", "/queues/1/mornings/2"))
+  save_answers(tab, [(:sail, 70)])
+  untraced = trace_shown(tab)
+  for run in 1..=20 {
+    tab.fire_event(css(".plot-waves .handles polyline:nth-of-type({run})"), "pointerenter")
+    by_mouse = trace_shown(tab)
+    expect by_mouse != untraced
+    radio = css(".runs label:nth-of-type({run}) input")
+    tab.press_in(radio, "escape")
+    expect trace_shown(tab) == untraced
+    tab.press_in(radio, "space")
+    expect trace_shown(tab) == by_mouse
+  }
 }
