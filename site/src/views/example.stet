@@ -5,7 +5,10 @@ import ../rules/forecaster { Recipe, make_briefing }
 import ../rules/setting { setting_for }
 import ./forecast { Timeline }
 import ./plot { Plot }
+import ./run_picker { RunPicker }
 import ./voyage { end_of_day }
+
+const actual_run = 4
 
 fn example_briefing() -> Briefing {
   var rng = random.new(24)
@@ -27,14 +30,20 @@ pub view Example() {
         quantity={:waves}
         briefing={@briefing}
         departure={:early}
-        actual_run={4}
+        actual_run={actual_run}
         hour={end_of_day}
         traced={edit @traced}
       />
     </div>
+    <RunPicker
+      briefing={@briefing}
+      departure={:early}
+      actual_run={actual_run}
+      traced={edit @traced}
+    />
     <p>
       "The sea builds, and {run_count - @workable} of the {run_count} runs go over a limit before the crew is home. "
-      "The other {@workable} make it worth sailing, whichever one turns out to be true. This time it was the yellow one."
+      "The other {@workable} make it worth sailing, whichever one turns out to be true."
     </p>
   </div>
 }

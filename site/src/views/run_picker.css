@@ -29,7 +29,10 @@
 .choice.is-actual { box-shadow: 0 0 0 3px var(--signal); font-weight: 700 }
 .choice:has(:checked) { background: var(--trace); color: var(--panel) }
 
-.readout { color: var(--muted-foreground); font-size: 0.82rem }
+.readout, .keys { color: var(--muted-foreground); font-size: 0.82rem }
+
+/* The hint keeps its room, so that nothing moves under a press that takes the focus away. */
+.picker:not(:has(:focus-visible)) .keys { visibility: hidden }
 
 @media (max-width: 40rem) {
   .runs { grid-template-columns: 2.1rem repeat(10, 1fr) }

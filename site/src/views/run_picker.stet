@@ -11,7 +11,12 @@ pub view RunPicker(
   edit traced: RunIndex?,
 ) {
   <div class="picker">
-    <div class="runs" role="radiogroup" aria-label="Run to trace">
+    <div
+      class="runs"
+      role="radiogroup"
+      aria-label="Run to trace"
+      on.keydown.escape={@traced = none}
+    >
       <span class="caption" aria-hidden="true">"Run"</span>
       for index, run in briefing.runs key index {
         outcome = if briefing.job.is_workable(departure, run) { "works" } else { "fails" }
@@ -43,6 +48,7 @@ pub view RunPicker(
         "One of these runs is today's weather. Pick a line or a number to follow it on both charts."
       }
     </p>
+    <p class="keys">"The arrow keys pick a run, and Escape lets it go."</p>
   </div>
 }
 
