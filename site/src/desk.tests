@@ -15,6 +15,13 @@ test "an answer that this tab hadn't heard of stands, and is the one that's show
   expect tab.texts(css(".is-chosen .label")) == ["Sail at 06:00 Yours Best"]
 }
 
+test "the charts show the trip of the answer that stands, and not of the one that came too late" {
+  tab = open_tab("/queues/1/mornings/1")
+  tab.store(:unsent, "logbook", sailed_in_queue_1, is_heard: false)
+  make_call(tab, :delay, 50)
+  expect tab.texts(css(".leg-trip_out")) == ["Out 06:00 to 08:00"]
+}
+
 test "an answer is added to the newest logbook, and not to the one that this tab last saw" {
   tab = open_tab("/queues/2/mornings/1")
   tab.store(:unsent, "logbook", sailed_in_queue_1, is_heard: false)
