@@ -22,6 +22,31 @@ test "the charts show the trip of the answer that stands, and not of the one tha
   expect tab.texts(css(".leg-trip_out")) == ["Out 06:00 to 08:00"]
 }
 
+type Arrival = made_here | heard_from_another_tab | found_on_answering | found_on_reloading
+
+test "however a morning comes to be answered, its charts show the trip that's graded" {
+  set_time_limit(120s)
+  (graded, considered) = (each(Call.sail, Call.delay), each(Call.sail, Call.delay, Call.stay))
+  arrival = Arrival.all[each(0..4)]
+  elsewhere = json.fill(`{"queues":[[1,[{"call":?,"confidence":80}]]]}`, graded.name)
+  tab = open_tab("/queues/1/mornings/1")
+  tab.click(css(".call:nth-of-type({Int(considered) + 1}) input"))
+  if arrival != :made_here {
+    tab.store(:unsent, "logbook", elsewhere, is_heard: arrival == :heard_from_another_tab)
+  }
+
+  match arrival {
+    :made_here => make_call(tab, graded, 80)
+    :heard_from_another_tab => {}
+    :found_on_answering => make_call(tab, considered, 50)
+    :found_on_reloading => tab.reload()
+  }
+
+  expect tab.texts(css(".leg-trip_out"))
+    == [if graded == :sail { "Out 06:00 to 08:00" } else { "Out 09:00 to 11:00" }]
+  expect tab.count(css("[data-outcome=works]")) == tab.count(css(".is-chosen .is-lit"))
+}
+
 test "an answer is added to the newest logbook, and not to the one that this tab last saw" {
   tab = open_tab("/queues/2/mornings/1")
   tab.store(:unsent, "logbook", sailed_in_queue_1, is_heard: false)
