@@ -27,7 +27,7 @@ type Arrival = made_here | heard_from_another_tab | found_on_answering | found_o
 test "however a morning comes to be answered, its charts show the trip that's graded" {
   set_time_limit(120s)
   (graded, considered) = (each(Call.sail, Call.delay), each(Call.sail, Call.delay, Call.stay))
-  arrival = Arrival.all[each(0..4)]
+  arrival = each(Arrival.all)
   elsewhere = json.fill(`{"queues":[[1,[{"call":?,"confidence":80}]]]}`, graded.name)
   tab = open_tab("/queues/1/mornings/1")
   tab.click(css(".call:nth-of-type({Int(considered) + 1}) input"))

@@ -15,13 +15,7 @@ claim every grade: Grade {
   any percent in confidences { -5 <= percent - grade.chance() <= 5 }
 }
 
-pub view CallForm(
-  queue: QueueNumber,
-  index: Int,
-  setting: Setting,
-  on.consider: Call,
-  on.answer: Answer,
-) {
+pub view CallForm(queue: QueueNumber, index: Int, setting: Setting, on.consider: Call, on.answer) {
   var call: Call? = none
   var confidence: Confidence? = none
 
@@ -37,7 +31,7 @@ pub view CallForm(
   fn submit() {
     given = filled_in() else return
     desk.answer(queue, index, given)
-    on.answer(given)
+    on.answer()
   }
 
   <form class="panel" on.submit={submit()}>

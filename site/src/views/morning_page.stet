@@ -1,6 +1,5 @@
 // The screen for one morning.
 import ../desk
-import ../rules/logbook { Answer }
 import ../rules/queue { Morning, QueueNumber, deal, queue_length }
 import ../rules/review { Review }
 import ../rules/trip { Departure }
@@ -43,7 +42,15 @@ view MorningPage(queue: QueueNumber, number: MorningNumber) at "/queues/{queue}/
 
 // Until the morning is answered, there's no review, and so nothing here can show the weather.
 view MorningDesk(queue: QueueNumber, number: MorningNumber, morning: Morning, review: Review?) {
-  var departure = review?.answer.call.departure else Departure.early
+  live graded_trip = review?.answer.call.departure
+  var departure = @graded_trip else Departure.early
+
+  // This follows the saved answer and not the form, since another tab may answer first.
+  task show_graded_trip {
+    restart on @graded_trip
+
+    @departure = @graded_trip else @departure
+  }
 
   // How far the day has been played back. A morning that was answered earlier opens at its end.
   var hour = end_of_day
@@ -60,8 +67,7 @@ view MorningDesk(queue: QueueNumber, number: MorningNumber, morning: Morning, re
     }
   }
 
-  fn answer(given: Answer) {
-    @departure = given.call.departure else @departure
+  fn show_debrief() {
     play_day()
     Window.focus("debrief")
   }
@@ -94,7 +100,7 @@ view MorningDesk(queue: QueueNumber, number: MorningNumber, morning: Morning, re
         index={number - 1}
         setting={morning.setting}
         on.consider={@departure = value.departure else @departure}
-        on.answer={answer(value)}
+        on.answer={show_debrief()}
       />
     }
   </div>
