@@ -95,7 +95,8 @@ wherever the compiler can't prove them, and whenever saved answers are read.
 - All that's drawn and written. One test counts the lines that stay out of the red on each morning
   of a queue, and compares that with the count that's graded. Another measures in Chromium that
   each line and limit lands within its chart, on one morning. Others read back the hint and the
-  rules, and check that the weather doesn't show early. No test looks at colours.
+  rules, and check that the weather doesn't show early. A script checks the charts' colours, in light and in
+  dark. No test looks at the report's colours.
 - The report as it's shown, against a fortnight that was worked out by hand, and against a plain
   version of the rules on generated queues and answers.
 - The dealer: that 106 numbers from all over the range deal what they always have, that each run is

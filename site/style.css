@@ -14,6 +14,7 @@
   --signal: #ffc233;
   --run: #2b6f9e;
   --trace: #6b35c9;
+  --actual: var(--navy);
   --good: #0d7f68;
   --bad: #c73a2c;
   --luck: #b26a00;
@@ -28,6 +29,7 @@
     --zone-opacity: 0.28;
     --run: #7db8e0;
     --trace: #c9a8ff;
+    --actual: var(--signal);
     --good: #4fd1b0;
     --bad: #ff8574;
     --luck: #ffc233;

@@ -15,7 +15,7 @@ line, polyline { fill: none; stroke-linejoin: round; vector-effect: non-scaling-
 .bold { stroke-width: 2.5; stroke-linecap: round }
 .traced .bold { stroke: var(--trace); stroke-width: 3 }
 .actual .halo { stroke: var(--signal); stroke-width: 6; stroke-linecap: round }
-.actual .bold { stroke: var(--navy) }
+.actual .bold { stroke: var(--actual) }
 
 /* A line is too thin to point at, so each has a wider one over it that isn't seen. */
 .handles polyline { stroke: transparent; stroke-width: 7; pointer-events: stroke }
