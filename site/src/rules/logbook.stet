@@ -21,7 +21,10 @@ pub type Logbook {
     every number: QueueNumber { @answers(number).starts_with((old self).answers(number)) }
   }
 
-pub Logbook is Json { is_saved = true; skip was_damaged }
+pub Logbook is Json {
+  is_saved = true
+  skip was_damaged
+}
 
 pub fn Logbook.new() -> Logbook { Logbook {} }
 

@@ -17,7 +17,8 @@ data Entry {
 
 pub Entry is fields.Fields
 
-// Each queue has to be dealt again to be scored, so only the latest are, and the rest are just links.
+// Each queue has to be dealt again to be scored, so only the latest are, and the rest are just
+// links.
 const scored = 10
 
 fn entry_for(queue: QueueNumber) -> Entry? {
