@@ -73,8 +73,8 @@ short of the text and the drawing on the screen.
 - The finding on confidence follows the rule above, and its figures are right to the nearest tenth.
   You're never faulted if you were within 5 points of the forecast on every morning, and the form's
   list of confidences always has one that's that close.
-- The report finds every repeat that you've answered, pairs it with an earlier showing of the same
-  morning, and says rightly whether your call changed for the better or the worse.
+- The report counts every repeat that you've answered once, pairs it with an earlier showing of the
+  same morning, and says rightly whether your call changed for the better or the worse.
 
 These hold for every screen, including any that's added later. The claims are in site/src/app.stet
 and desk.stet, and rely on Stet's experimental model of how a page runs.

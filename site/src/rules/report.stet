@@ -162,8 +162,13 @@ pub fn repeats(reviews: [Review]) -> List<Repeat> {
     }
   }
 
+  // Nor is one counted twice.
+  claim result.size == repeats_among(reviews, reviews.size)
+
   var found = List<Repeat>()
   for index, second in reviews {
+    invariant found.size == repeats_among(reviews, index)
+
     if reviews[..index].first_where(other => other.morning.puzzle == second.morning.puzzle)
         is some(first) {
       found.push(Repeat { first, second })
@@ -171,6 +176,17 @@ pub fn repeats(reviews: [Review]) -> List<Repeat> {
   }
 
   found
+}
+
+// How many of the first so many mornings have been seen before.
+spec fn repeats_among(reviews: [Review], mornings: Int) -> Int {
+  if not (0 < mornings <= reviews.size) { return 0 }
+  last = mornings - 1
+  is_repeat = any earlier in 0..last {
+    reviews[earlier].morning.puzzle == reviews[last].morning.puzzle
+  }
+
+  repeats_among(reviews, last) + (if is_repeat { 1 } else { 0 })
 }
 
 pub type Change = same_call | for_the_better | for_the_worse | no_better
