@@ -68,8 +68,8 @@ pub fn Quantity.axis(self, briefing: Briefing) -> Axis {
   values = briefing.runs.flat_map(run => @readings(run)) + [lowest, highest + @grid_step / 2]
   margin = @grid_step / 10
   Axis {
-    low: (values.min() else 0) - margin,
-    high: (values.max() else 0) + margin,
+    low: (values.min() else panic("there are limits")) - margin,
+    high: (values.max() else panic("there are limits")) + margin,
     step: @grid_step,
   }
 }

@@ -25,8 +25,8 @@ pub view LuckCard(reviews: [Review]) {
 view RunningTotals(reviews: [Review]) {
   live steps = List.filled_by(reviews.size + 1, count => totals(reviews[..count]))
   live values = @steps.flat_map(step => [step.best_judgment, step.judgment, step.points])
-  live low = (@values.min() else 0) - 30
-  live high = max(@values.max() else 0, 100) + 30
+  live low = (@values.min() else panic("the totals start at 0")) - 30
+  live high = max(@values.max() else panic("the totals start at 0"), 100) + 30
   live judgment = line(@steps, step => step.judgment)
   live points = line(@steps, step => step.points)
 
