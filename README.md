@@ -17,6 +17,21 @@ same mornings and the same weather. It's for practice, and not for planning real
 It's written in Stet, whose pages are experimental, and has been tried only in Chromium. It needs no
 server of its own, but its host has to answer every address with index.html.
 
+## Open questions for the owner
+
+- **Is a repeat disguised enough?** The axes move with the shifted readings, so its charts are the
+  same picture as its original's, with other numbers on them. Its job is as long, too, and the first
+  debrief has given the best call. So the report may be measuring memory as well as consistency.
+  Giving a repeat other lines with the same odds would change what a queue's number deals.
+- **Should a verdict speak of luck where there was none?** A delay on a day when every run works is
+  "Got away with it", and staying can be "Unlucky", though both score 0 for luck. They could have
+  plainer names.
+- **Should consistency count confidence?** "Same call" is said even of 50% and then 100%. Both
+  figures are shown.
+- **Should the weather stay sealed if a call can't be saved?** A notice says so and the queue goes
+  on, but after a reload that morning can be answered again, with hindsight. Refusing would shut out
+  a browser that has no storage.
+
 ## The rules
 
 1. **A call is graded only on what was shown before it.** A workable trip earns 100 points, or 80
@@ -66,8 +81,9 @@ short of the text and the drawing on the screen.
   browser's random numbers.
 - Recording an answer succeeds exactly for the next unanswered morning, and changes no other answer.
 - A repeat gives every call exactly the grade that its original does.
-- The charts' axes take in every reading and every limit. A trip that's home in time works in
-  exactly the runs that stay out of the red zones. A run's three peak readings tell the same.
+- The charts' axes take in every reading and every limit, though no claim keeps them tight. A trip
+  that's home in time works in exactly the runs that stay out of the red zones. A run's three peak
+  readings tell the same.
 - The report's totals are the sums of its mornings, and judgment and luck add up to the points. A
   day is counted as missed by a weak call exactly when it was missed and the call wasn't sound.
 - The finding on confidence follows the rule above, and its figures are right to the nearest tenth.
@@ -95,14 +111,18 @@ wherever the compiler can't prove them, and whenever saved answers are read.
 - All that's drawn and written. One test counts the lines that stay out of the red on each morning
   of a queue, and compares that with the count that's graded. Another measures in Chromium that
   each line and limit lands within its chart, on one morning. Others read back the hint and the
-  rules, and check that the weather doesn't show early. A script checks the charts' colours, in light and in
-  dark. No test looks at the report's colours.
+  rules, and check that the weather doesn't show early. A script checks the charts' colours, in
+  light and in dark. No test looks at the report's colours.
 - The report as it's shown, against a fortnight that was worked out by hand, and against a plain
   version of the rules on generated queues and answers.
 - The dealer: that 106 numbers from all over the range deal what they always have, that each run is
   about as likely to be drawn, that every call is best on some morning, and that there are four
-  repeats, well spaced and with fresh weather.
-- That the breach which a debrief names is the earliest, and which kind of slip a weak call is.
+  repeats, well spaced, with fresh weather and with other details. The proof about repeats would
+  allow no disguise at all.
+- That the breach which a debrief names is the earliest, unless the trip can't be home in time, and
+  which kind of slip a weak call is.
+- That the keyboard can trace each run as the mouse can, and that every queue you've begun has a
+  link on the first screen.
 - Saving, with reloads, a killed browser, two tabs, a long history, an earlier version's answers,
   and full or damaged storage. The browser has no lock on its storage, so if two tabs answer within
   a few milliseconds, one answer may be lost. A morning whose answer is lost, or couldn't be saved,
@@ -121,10 +141,10 @@ wherever the compiler can't prove them, and whenever saved answers are read.
 The scripts in site/test need Python. They drive Chromium directly, for what a page test can't do.
 
 Only answers are saved, and the mornings are dealt again from the queue's number. So a change to
-what a number deals needs a new storage key in desk.stet. The fingerprints in queue.tests are there
-to notice one.
+what a number deals needs a new storage key in desk.stet, with nothing carried over. The
+fingerprints in queue.tests are there to notice one.
 
 The page uses Stet's look, tabs, dialog, tooltips, icons and data table. The charts are its own,
 since Stet has no part for them. It leaves out shortcuts, because a call is two radio groups and a
-button, which already work from the keyboard, and toasts, because its one notice belongs beside the
-button that causes it.
+button, which already work from the keyboard, and toasts, because one of its notices belongs beside
+the button that causes it, and the other has to stay.
