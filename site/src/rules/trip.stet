@@ -30,6 +30,13 @@ pub table Stage | is_transfer: Bool | is_at_turbine: Bool {
 pub data Leg { stage: Stage, from: Hour, to: Hour }
 
 pub fn Job.legs(self, departure: Departure) -> [Leg; 5] {
+  // The stages follow one another in order, from the departure until the crew is home.
+  claim every index, leg in result {
+    Int(leg.stage) == index
+      and leg.from == (if index == 0 { departure.hour } else { result[index - 1].to })
+      and leg.to - leg.from == [@passage_hours, 1, @work_hours, 1, @passage_hours][index]
+  }
+
   arrives = departure.hour + @passage_hours
   finishes = arrives + 1 + @work_hours
   [
