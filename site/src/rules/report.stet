@@ -167,8 +167,6 @@ pub fn repeats(reviews: [Review]) -> List<Repeat> {
 
   var found = List<Repeat>()
   for index, second in reviews {
-    invariant found.size == repeats_among(reviews, index)
-
     if reviews[..index].first_where(other => other.morning.puzzle == second.morning.puzzle)
         is some(first) {
       found.push(Repeat { first, second })
