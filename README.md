@@ -17,21 +17,6 @@ same mornings and the same weather. It's for practice, and not for planning real
 It's written in Stet, whose pages are experimental, and has been tried only in Chromium. It needs no
 server of its own, but its host has to answer every address with index.html.
 
-## Open questions for the owner
-
-- **Is a repeat disguised enough?** The axes move with the shifted readings, so its charts are the
-  same picture as its original's, with other numbers on them. Its job is as long, too, and the first
-  debrief has given the best call. So the report may be measuring memory as well as consistency.
-  Giving a repeat other lines with the same odds would change what a queue's number deals.
-- **Should a verdict speak of luck where there was none?** A delay on a day when every run works is
-  "Got away with it", and staying can be "Unlucky", though both score 0 for luck. They could have
-  plainer names.
-- **Should consistency count confidence?** "Same call" is said even of 50% and then 100%. Both
-  figures are shown.
-- **Should the weather stay sealed if a call can't be saved?** A notice says so and the queue goes
-  on, but after a reload that morning can be answered again, with hindsight. Refusing would shut out
-  a browser that has no storage.
-
 ## The rules
 
 1. **A call is graded only on what was shown before it.** A workable trip earns 100 points, or 80
@@ -44,6 +29,10 @@ server of its own, but its host has to answer every address with index.html.
    must be home in time. A reading that equals its limit is allowed.
 3. **The actual weather is fixed before you answer.** It's one of the twenty runs, drawn when the
    queue is dealt. A call is final, and the mornings come in order.
+4. **A repeat gives every call exactly the grade that its original does,** and never has its job
+   length or its lines.
+5. **A queue that you've answered keeps every grade, every point and every missed day.**
+6. **A trip that's home in time works in exactly the runs that you can see staying out of the red.**
 
 The brief left these open:
 
@@ -57,8 +46,23 @@ The brief left these open:
   from that morning's chance on average, in either direction, and if not, you *matched the forecast*.
   The finding uses exact averages, which are then shown to the nearest tenth.
 - A day is *missed* if a trip would have worked and the job wasn't done.
-- A repeat has another site, task, clock and remark, with its readings and limits shifted together.
-  Its actual weather is drawn afresh.
+- No verdict speaks of luck when luck is 0. A sound call is *Earned* if it came off. If it didn't,
+  it's *Fair caution* for staying, and *Unlucky* for a trip. A weak call is *Misjudged* if it didn't
+  come off. If it did, it's *Too cautious* when its luck is 0, which is staying or a delay that works
+  in all twenty runs, and otherwise it's *Got away with it*.
+- A repeat has another site, task, clock and remark, and other limits. Its job is at least an hour
+  longer or shorter, with a home-by time to suit, and its delay can be home in time exactly when the
+  original's can. Its lines are new ones of the same kind of weather, as natural and as clear of the
+  limits as any other morning's. Each call comes off in as many runs as on the original. Its actual
+  weather is drawn afresh.
+- The same call on a repeat is *much surer* or *much less sure* if your confidence moved by 30
+  percentage points or more. That isn't shown in green, but still counts as the same call.
+- The wave chart ends at most 0.50 m above the boat's limit, and the wind chart at most 4 m/s above
+  its limit. A higher line runs off the top, and tracing it still gives its true readings. Every
+  limit, and every reading below that ceiling, is on the chart.
+- On the report, green means good and red means bad.
+- If a call can't be saved, you're warned and play on. After a reload, that morning can be answered
+  again.
 - A saved queue that can't be read starts again, and a notice says so. The other queues are kept.
 - The weather is hidden from the screen, and not from someone who reads the page's memory or tries
   the queue in another browser first.
