@@ -1,6 +1,8 @@
 #!/usr/bin/env -S python3 -B
-"""The charts' colours can be seen, and are the ones that the page's words name."""
+"""The charts' colours can be seen, and are the ones that the page's words name. On the report,
+green means good and red means bad."""
 import colorsys
+import json
 import re
 import tempfile
 
@@ -8,8 +10,10 @@ from chromium import Browser, serve_site
 
 
 def colour(browser, selector, paint):
-    browser.wait_for(selector)
-    text = browser.evaluate(f"getComputedStyle(document.querySelector({selector!r})).{paint}")
+    element, mark, _ = selector.partition("::before")
+    browser.wait_for(element)
+    text = browser.evaluate(
+        f"getComputedStyle(document.querySelector({element!r}), {mark!r}).{paint}")
     parts = re.fullmatch(r"rgb\((\d+), (\d+), (\d+)\)", text)
     assert parts, f"{selector} has the {paint} {text}"
     return [int(part) / 255 for part in parts.groups()]
@@ -35,13 +39,30 @@ def expect_colours(browser, lines, hues):
     for scheme in ["light", "dark"]:
         feature = {"name": "prefers-color-scheme", "value": scheme}
         browser.call("Emulation.setEmulatedMedia", features=[feature])
-        chart = colour(browser, ".plot svg", "backgroundColor")
         for line in lines:
+            chart = colour(browser, ".plot svg", "backgroundColor")
             seen = contrast(colour(browser, line, "stroke"), chart)
             assert seen >= 3, f"{line} has a contrast of {seen:.1f} in {scheme} mode."
         for selector, paint, name in hues:
             seen = hue_name(colour(browser, selector, paint))
             assert seen == name, f"{selector} is {seen} in {scheme} mode, and not {name}."
+
+
+FORTNIGHT = [
+    ("sail", 80), ("stay", 60), ("sail", 50), ("delay", 90), ("delay", 100), ("stay", 60),
+    ("stay", 40), ("stay", 60), ("delay", 90), ("sail", 90), ("delay", 100), ("stay", 60),
+    ("stay", 50), ("sail", 100),
+]
+
+
+def open_report(browser, changes):
+    """Opens queue 1's report on the fortnight, with other answers for the mornings in `changes`."""
+    answers = [changes.get(number, answer) for number, answer in enumerate(FORTNIGHT, 1)]
+    saved = [{"call": call, "confidence": confidence} for call, confidence in answers]
+    browser.visit(site)
+    browser.wait_for("main")
+    browser.evaluate(f"localStorage.setItem('logbook', {json.dumps({'queues': [[1, saved]]})!r})")
+    browser.visit(f"{site}/queues/1/report")
 
 
 site = serve_site()
@@ -65,3 +86,44 @@ with tempfile.TemporaryDirectory(ignore_cleanup_errors=True) as profile, Browser
         ("[data-outcome=fails]:not(:has(:checked))", "color", "red"),
         ("[data-outcome=works]:not(:has(:checked))", "color", "green"),
     ])
+
+with tempfile.TemporaryDirectory(ignore_cleanup_errors=True) as profile, Browser(profile) as browser:
+    open_report(browser, {})
+    expect_colours(browser, [], [
+        ('[aria-label="Morning 1: Job done"]', "backgroundColor", "green"),
+        ('[aria-label="Morning 7: Missed by a weak call"]', "backgroundColor", "red"),
+        ('[aria-label="Morning 8: Missed by a sound call"]', "backgroundColor", "yellow"),
+        ("#days dt .day-worked", "backgroundColor", "green"),
+        ("#days dt .day-missed_on_weak_call", "backgroundColor", "red"),
+        ("#days dt .day-missed_on_sound_call", "backgroundColor", "yellow"),
+        # She was too sure on morning 1, and not sure enough on morning 3.
+        (".gauge:nth-of-type(1) .chance", "backgroundColor", "green"),
+        (".gauge:nth-of-type(1) .gap", "backgroundColor", "red"),
+        (".gauge:nth-of-type(3) .gap", "backgroundColor", "blue"),
+        (".key-chance::before", "backgroundColor", "green"),
+        (".key-over::before", "backgroundColor", "red"),
+        (".key-under::before", "backgroundColor", "blue"),
+    ])
+
+# These changes give the report a morning with each verdict, and a repeat in each colour.
+with tempfile.TemporaryDirectory(ignore_cleanup_errors=True) as profile, Browser(profile) as browser:
+    open_report(browser, {8: ("sail", 60), 12: ("delay", 60)})
+    verdicts = [
+        (1, "earned", "green"),
+        (10, "unlucky", "blue"),
+        (8, "lucky", "yellow"),
+        (7, "misjudged", "red"),
+    ]
+    expect_colours(browser, [], [
+        *[(f".verdict-{name} h3", "color", hue) for _, name, hue in verdicts],
+        *[(f".verdict-{name} a", "backgroundColor", hue) for _, name, hue in verdicts],
+        (".change-same_call", "color", "green"),
+        (".change-for_the_better", "color", "blue"),
+        (".change-for_the_worse", "color", "red"),
+        ('nav [aria-label="Morning 1, sound"]', "backgroundColor", "green"),
+        ('nav [aria-label="Morning 7, weak"]', "backgroundColor", "red"),
+    ])
+
+    for number, name, hue in verdicts:
+        browser.visit(f"{site}/queues/1/mornings/{number}")
+        expect_colours(browser, [], [(f".debrief .verdict-{name}", "color", hue)])
