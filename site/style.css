@@ -102,8 +102,8 @@ h1, h2, h3, p, dl, dd, figure, blockquote { margin: 0 }
 .figures dd { font-weight: 700; white-space: nowrap }
 
 .verdict-earned { --tone: var(--good) }
-.verdict-unlucky { --tone: var(--run) }
-.verdict-lucky { --tone: var(--luck) }
+.verdict-unlucky, .verdict-fair_caution { --tone: var(--run) }
+.verdict-lucky, .verdict-too_cautious { --tone: var(--luck) }
 .verdict-misjudged { --tone: var(--bad) }
 
 /* A label that's drawn as a button. Its radio stays in place for the keyboard, but isn't seen. */

@@ -113,6 +113,8 @@ with tempfile.TemporaryDirectory(ignore_cleanup_errors=True) as profile, Browser
         (10, "unlucky", "blue"),
         (8, "lucky", "yellow"),
         (7, "misjudged", "red"),
+        (5, "too_cautious", "yellow"),
+        (13, "fair_caution", "blue"),
     ]
     expect_colours(browser, [], [
         *[(f".verdict-{name} h3", "color", hue) for _, name, hue in verdicts],

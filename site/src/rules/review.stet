@@ -68,15 +68,30 @@ pub table Verdict | is_sound: Bool | came_off: Bool {
   unlucky         | true           | false
   lucky           | false          | true
   misjudged       | false          | false
+  too_cautious    | false          | true
+  fair_caution    | true           | false
 }
 
 pub fn Review.verdict(self) -> Verdict {
+  spec call = @answer.call
   claim result.is_sound == @grade.is_sound() and result.came_off == @came_off()
+  claim (result == :fair_caution)
+    == (@grade.is_sound()
+      and call == :stay
+      and any departure: Departure { @would_have_worked(departure) })
+  claim (result == :too_cautious) == (not @grade.is_sound() and @came_off() and @luck() == 0)
+
+  // She's called cautious only for a call that risked nothing.
+  claim if result == :too_cautious { call == :stay or (call == :delay and @grade.support == 20) }
+
+  // A verdict speaks of luck only if there was some, and of that sort.
+  claim if result == :lucky { @luck() > 0 }
+  claim if result == :unlucky { @luck() < 0 }
 
   match (@grade.is_sound(), @came_off()) {
     (true, true) => :earned
-    (true, false) => :unlucky
-    (false, true) => :lucky
+    (true, false) => if @answer.call == :stay { :fair_caution } else { :unlucky }
+    (false, true) => if @luck() == 0 { :too_cautious } else { :lucky }
     (false, false) => :misjudged
   }
 }

@@ -9,8 +9,20 @@ fn good_day(call: Call, actual_run: Int) -> Review {
 
 test "the weather changes a call's luck, and not whether it was sound" {
   expect [good_day(:sail, 0).verdict(), good_day(:sail, 19).verdict()] == [:earned, :unlucky]
-  expect [good_day(:stay, 0).verdict(), good_day(:stay, 19).verdict()] == [:misjudged, :lucky]
+  expect [good_day(:stay, 0).verdict(), good_day(:stay, 19).verdict()]
+    == [:misjudged, :too_cautious]
   expect [good_day(:sail, 0).luck(), good_day(:sail, 19).luck()] == [45, -255]
+}
+
+test "a sound call to stay is fair caution if either trip would have worked" {
+  poor_day = forecast(both: 1, only_early: 1, only_late: 1)
+  expect [0, 1, 2, 3].map(run => reviewed(poor_day, :stay, run).verdict())
+    == [:fair_caution, :fair_caution, :fair_caution, :earned]
+}
+
+test "a weak delay that comes off is lucky only if it could have failed" {
+  expect reviewed(forecast(both: 20), :delay, 0).verdict() == :too_cautious
+  expect reviewed(forecast(both: 19, only_early: 1), :delay, 0).verdict() == :lucky
 }
 
 test "luck cancels out over the runs of a forecast" (call: Call) {

@@ -38,6 +38,12 @@ test "a bad call is still weak when the weather is kind" {
   expect tab.texts(css(".sum dd")) == ["−80", "+180", "+100"]
 }
 
+test "staying in on good odds is too cautious, though no trip worked" {
+  tab = after_call(10, :stay)
+  expect headings(tab) == ["A weak call, by 55 points", "Too cautious"]
+  expect tab.texts(css(".sum dd")) == ["0", "0", "0"]
+}
+
 test "a call that's nearly the best is sound" {
   tab = after_call(7, :delay)
   expect headings(tab) == ["Close enough to be sound", "Earned"]

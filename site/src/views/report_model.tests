@@ -92,6 +92,8 @@ fn days_finding(rows: [Row]) -> Text {
 }
 
 fn verdict(row: Row) -> Str {
+  if row.is_sound() and row.call == :stay and row.was_workable { return "Fair caution" }
+  if not row.is_sound() and row.came_off and row.points == row.judgment { return "Too cautious" }
   if row.is_sound() {
     return if row.came_off { "Earned" } else { "Unlucky" }
   }

@@ -15,6 +15,12 @@ const fortnight: List<(Call, Int)> = [
   (:sail, 70), (:delay, 80), (:sail, 100), (:delay, 90), (:delay, 60), (:stay, 40), (:sail, 100),
 ]
 
+// The figures for this one are the owner's.
+const careful_fortnight: List<(Call, Int)> = [
+  (:sail, 80), (:stay, 60), (:sail, 50), (:delay, 90), (:delay, 100), (:stay, 60), (:stay, 40),
+  (:stay, 60), (:delay, 90), (:sail, 90), (:delay, 100), (:stay, 60), (:stay, 50), (:sail, 100),
+]
+
 fn report_on(answers: [(Call, Int)]) -> BrowserTab {
   tab = open_tab("/queues/1/report")
   save_answers(tab, answers)
@@ -46,14 +52,46 @@ test "the chart has the running totals" {
 test "each morning is filed by its call and its result, and can be looked at again" {
   tab = report_on(fortnight)
   expect tab.texts(css(".verdict-earned a")) == ["1", "2", "3", "6", "9", "11", "14"]
-  expect tab.texts(css(".verdict-unlucky a")) == ["10", "13"]
-  expect tab.texts(css(".verdict-lucky a")) == ["5", "8"]
+  expect tab.texts(css(".verdict-unlucky a")) == ["10"]
+  expect tab.texts(css(".verdict-fair_caution a")) == ["13"]
+  expect tab.texts(css(".verdict-lucky a")) == ["8"]
+  expect tab.texts(css(".verdict-too_cautious a")) == ["5"]
   expect tab.texts(css(".verdict-misjudged a")) == ["4", "7", "12"]
   expect tab.texts(css("#verdicts dt"))
     == ["Going out on poor odds", "Staying in on good odds", "Leaving at the wrong time"]
   expect tab.texts(css("#verdicts dd")) == ["140", "25", "227"]
   tab.click("Look back at morning 10")
   expect tab.texts(css(".debrief h2")) == ["The best call", "Unlucky"]
+}
+
+test "the boxes, the log and each debrief agree on the verdicts" {
+  set_time_limit(120s)
+  tab = report_on(careful_fortnight)
+  boxes: List<(Text, List<Int>)> = [
+    ("Earned", [1, 2, 3, 4, 6, 9, 11, 12, 14]),
+    ("Unlucky", [10]),
+    ("Got away with it", []),
+    ("Misjudged", [7]),
+    ("Too cautious", [5]),
+    ("Fair caution", [8, 13]),
+  ]
+  expect tab.texts(css(".verdicts h3")) == boxes.map(box => box.0)
+  expect tab.texts(css(".verdicts small"))[4..] == [
+    "A weak call that came off, with nothing risked",
+    "A sound call to stay, when a trip would have worked",
+  ]
+  for index, (_, mornings) in boxes {
+    expect tab.texts(css(".verdicts > :nth-child({index + 1}) a"))
+      == mornings.map(number => "{number}")
+  }
+
+  log = tab.texts(css("#log tbody td:last-child"))
+  for (verdict, mornings) in boxes {
+    for number in mornings {
+      tab.visit("/queues/1/mornings/{number}")
+      expect log[number - 1] == verdict and tab.texts(css(".verdict")) == [verdict]
+    }
+  }
 }
 
 test "overconfidence is measured against the forecast" {

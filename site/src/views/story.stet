@@ -8,6 +8,8 @@ pub table verdict_name(verdict: Verdict) -> Str {
   :unlucky   => "Unlucky"
   :lucky     => "Got away with it"
   :misjudged => "Misjudged"
+  :too_cautious => "Too cautious"
+  :fair_caution => "Fair caution"
 }
 
 pub table verdict_meaning(verdict: Verdict) -> Str {
@@ -15,6 +17,8 @@ pub table verdict_meaning(verdict: Verdict) -> Str {
   :unlucky   => "A sound call that didn't come off"
   :lucky     => "A weak call that came off"
   :misjudged => "A weak call that didn't come off"
+  :too_cautious => "A weak call that came off, with nothing risked"
+  :fair_caution => "A sound call to stay, when a trip would have worked"
 }
 
 pub fn judgment(review: Review) -> Text {
