@@ -120,6 +120,7 @@ with tempfile.TemporaryDirectory(ignore_cleanup_errors=True) as profile, Browser
         *[(f".verdict-{name} h3", "color", hue) for _, name, hue in verdicts],
         *[(f".verdict-{name} a", "backgroundColor", hue) for _, name, hue in verdicts],
         (".change-same_call", "color", "green"),
+        (".change-much_surer", "color", "yellow"),
         (".change-for_the_better", "color", "blue"),
         (".change-for_the_worse", "color", "red"),
         ('nav [aria-label="Morning 1, sound"]', "backgroundColor", "green"),
@@ -129,3 +130,7 @@ with tempfile.TemporaryDirectory(ignore_cleanup_errors=True) as profile, Browser
     for number, name, hue in verdicts:
         browser.visit(f"{site}/queues/1/mornings/{number}")
         expect_colours(browser, [], [(f".debrief .verdict-{name}", "color", hue)])
+
+with tempfile.TemporaryDirectory(ignore_cleanup_errors=True) as profile, Browser(profile) as browser:
+    open_report(browser, {10: ("sail", 20)})
+    expect_colours(browser, [], [(".change-much_less_sure", "color", "yellow")])

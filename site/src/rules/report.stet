@@ -187,16 +187,39 @@ spec fn repeats_among(reviews: [Review], mornings: Int) -> Int {
   repeats_among(reviews, last) + (if is_repeat { 1 } else { 0 })
 }
 
-pub type Change = same_call | for_the_better | for_the_worse | no_better
+pub table Change | is_same_call: Bool {
+  same_call      | true
+  much_surer     | true
+  much_less_sure | true
+  for_the_better | false
+  for_the_worse  | false
+  no_better      | false
+}
+
+// Confidence that moves by this many percentage points, or more, is worth pointing out.
+const notable_swing = 30
 
 pub fn Repeat.change(self) -> Change {
-  claim (result == :same_call) == (@first.answer.call == @second.answer.call)
-  claim if result != :same_call {
+  spec said_first = @first.answer.confidence
+  spec said_second = @second.answer.confidence
+  claim result.is_same_call == (@first.answer.call == @second.answer.call)
+  claim if result.is_same_call {
+    (result == :much_surer) == (said_second >= said_first + 30)
+      and (result == :much_less_sure) == (said_second <= said_first - 30)
+      and (result == :same_call) == (said_first - 30 < said_second < said_first + 30)
+  }
+
+  claim if not result.is_same_call {
     (result == :for_the_better) == (@second.grade.worth > @first.grade.worth)
       and (result == :for_the_worse) == (@second.grade.worth < @first.grade.worth)
   }
 
-  if @first.answer.call == @second.answer.call { return :same_call }
+  if @first.answer.call == @second.answer.call {
+    swing = @second.answer.confidence - @first.answer.confidence
+    if swing.abs() < notable_swing { return :same_call }
+    return if swing > 0 { :much_surer } else { :much_less_sure }
+  }
+
   if @second.grade.worth == @first.grade.worth { return :no_better }
   if @second.grade.worth > @first.grade.worth { :for_the_better } else { :for_the_worse }
 }

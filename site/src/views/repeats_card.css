@@ -20,6 +20,7 @@ li {
 
 h3 { grid-column: span 2; font-size: 0.95rem }
 .change-same_call { color: var(--good) }
+.change-much_surer, .change-much_less_sure { color: var(--luck) }
 .change-for_the_better { color: var(--run) }
 .change-for_the_worse { color: var(--bad) }
 

@@ -6,6 +6,8 @@ import ./words
 
 table change_name(change: Change) -> Str {
   :same_call      => "Same call"
+  :much_surer     => "Same call, but much surer"
+  :much_less_sure => "Same call, but much less sure"
   :for_the_better => "Changed for the better"
   :for_the_worse  => "Changed for the worse"
   :no_better      => "Changed to a call that's worth the same"
@@ -38,7 +40,7 @@ pub view RepeatsCard(queue: QueueNumber, reviews: [Review]) {
 
 fn finding(found: [Repeat]) -> Text {
   if found.is_empty() { return "You haven't met a repeat yet" }
-  same = found.count(repeat => repeat.change() == :same_call)
+  same = found.count(repeat => repeat.change().is_same_call)
   "You made the same call on {same} of {found.size.with_noun("disguised repeat", "disguised repeats")}"
 }
 

@@ -107,7 +107,11 @@ fn changes_of_mind(rows: [Row]) -> List<Text> {
     for first in rows[..later] {
       if first.puzzle != second.puzzle { continue }
       changes.push(
-        if first.call == second.call {
+        if first.call == second.call and second.said - first.said >= 30 {
+          "Same call, but much surer"
+        } else if first.call == second.call and first.said - second.said >= 30 {
+          "Same call, but much less sure"
+        } else if first.call == second.call {
           "Same call"
         } else if first.judgment == second.judgment {
           "Changed to a call that's worth the same"

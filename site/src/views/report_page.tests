@@ -144,6 +144,25 @@ test "each repeat is set beside its original" {
   expect tab.texts(css(".showing strong"))[..2] == ["Sail, 60% sure", "Delay, 80% sure"]
 }
 
+test "the same call with a very different confidence is pointed out, and still counts" {
+  (confidence, heading) = each(
+    (90, "Same call, but much surer"),
+    (80, "Same call, but much surer"),
+    (70, "Same call"),
+    (30, "Same call"),
+    (20, "Same call, but much less sure"),
+  )
+
+  // She said 50% on morning 3, which morning 10 repeats. Morning 14 is a changed call.
+  var answers = copy careful_fortnight
+  answers[9] = (:sail, confidence)
+  answers[13] = (:sail, confidence)
+  tab = report_on(answers)
+  expect tab.texts(css("#repeats h2")) == ["You made the same call on 3 of 4 disguised repeats"]
+  expect tab.texts(css("#repeats h3"))
+    == ["Same call", heading, "Same call", "Changed for the better"]
+}
+
 test "the report doesn't give away a repeat that's still to come" {
   tab = report_on(fortnight[..8])
   expect tab.texts(css("#repeats h2")) == ["You haven't met a repeat yet"]

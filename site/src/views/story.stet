@@ -4,19 +4,19 @@ import ../rules/trip { Breach, Departure, Stage }
 import ./words
 
 pub table verdict_name(verdict: Verdict) -> Str {
-  :earned    => "Earned"
-  :unlucky   => "Unlucky"
-  :lucky     => "Got away with it"
-  :misjudged => "Misjudged"
+  :earned       => "Earned"
+  :unlucky      => "Unlucky"
+  :lucky        => "Got away with it"
+  :misjudged    => "Misjudged"
   :too_cautious => "Too cautious"
   :fair_caution => "Fair caution"
 }
 
 pub table verdict_meaning(verdict: Verdict) -> Str {
-  :earned    => "A sound call that came off"
-  :unlucky   => "A sound call that didn't come off"
-  :lucky     => "A weak call that came off"
-  :misjudged => "A weak call that didn't come off"
+  :earned       => "A sound call that came off"
+  :unlucky      => "A sound call that didn't come off"
+  :lucky        => "A weak call that came off"
+  :misjudged    => "A weak call that didn't come off"
   :too_cautious => "A weak call that came off, with nothing risked"
   :fair_caution => "A sound call to stay, when a trip would have worked"
 }
