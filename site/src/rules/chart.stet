@@ -1,12 +1,14 @@
-// What the two charts take in, and where they're red. A call is graded on what's shown, so a limit
-// or a reading that fell off a chart would be unfair.
+// What the two charts take in, and where they're red. A call is graded on what's shown, so only a
+// reading that's far above every limit may be left off a chart.
 import ./briefing { Briefing }
 import ./trip { Departure, Job, fits_within_limits }
 import ./weather { Hour, Readings, Weather }
 
-pub table Quantity | title: Str    | grid_step: Int {
-  waves            | "Wave height" | 50
-  wind             | "Wind speed"  | 40
+// A chart ends at most `headroom` above its highest limit, so that a wild run can't squeeze the
+// rest.
+pub table Quantity | title: Str    | grid_step: Int | headroom: Int {
+  waves            | "Wave height" | 50             | 50
+  wind             | "Wind speed"  | 40             | 40
 }
 
 pub fn Quantity.readings(self, weather: Weather) -> Readings {
@@ -36,7 +38,7 @@ spec fn stays_out_of(zones: [Zone], readings: Readings) -> Bool {
   }
 }
 
-// The page says "A run fails if it enters the red on either chart", and that's the whole truth for
+// The page says "A run fails in or above the red on either chart", and that's the whole truth for
 // a trip that's home in time.
 pub proof fn the_red_is_the_rule(job: Job, departure: Departure, run: Weather) {
   claim fits_within_limits(job, departure, run)
@@ -48,8 +50,16 @@ pub proof fn the_red_is_the_rule(job: Job, departure: Departure, run: Weather) {
 pub data Axis { low: Int, high: Int, step: Int }
 
 pub fn Quantity.axis(self, briefing: Briefing) -> Axis {
+  spec ceiling = match self {
+    :waves => briefing.job.limits.boat_waves + 50
+    :wind => briefing.job.limits.wind + 40
+  }
+
+  claim result.high <= ceiling
   claim every run in briefing.runs {
-    every reading in @readings(run) { result.low < reading < result.high }
+    every reading in @readings(run) {
+      result.low < reading and (if reading < ceiling { reading < result.high })
+    }
   }
 
   // Every limit is on the chart, with enough red above it to be seen and to hold its label.
@@ -69,7 +79,7 @@ pub fn Quantity.axis(self, briefing: Briefing) -> Axis {
   margin = @grid_step / 10
   Axis {
     low: (values.min() else panic("there are limits")) - margin,
-    high: (values.max() else panic("there are limits")) + margin,
+    high: min((values.max() else panic("there are limits")) + margin, highest + @headroom),
     step: @grid_step,
   }
 }

@@ -9,7 +9,14 @@ test "on a calm day, the axes reach up to the limits and no further than their l
   expect axes(calm()) == [(75, 230), (56, 144)]
 }
 
-test "in a storm, the axes reach down to the limits" {
+test "in a storm, the axes reach down to the limits, and up no further than their ceilings" {
   expect axes(Weather { waves: List.filled(15, 300), wind: List.filled(15, 200) })
-    == [(145, 305), (116, 204)]
+    == [(145, 250), (116, 160)]
+}
+
+test "a reading that's just below the ceiling is on the chart" {
+  expect axes(Weather { waves: List.filled(15, 249), wind: List.filled(15, 159) })
+    == [(145, 250), (116, 160)]
+  expect axes(Weather { waves: List.filled(15, 240), wind: List.filled(15, 150) })
+    == [(145, 245), (116, 154)]
 }

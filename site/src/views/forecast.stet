@@ -19,7 +19,7 @@ pub view Forecast(morning: Morning, actual_run: RunIndex?, hour: F64, edit depar
       <hgroup>
         <h2>"Twenty ways the day could go"</h2>
         <p class="muted">
-          "{morning.setting.outlook} A run fails if it enters the red on either chart."
+          "{morning.setting.outlook} A run fails in or above the red on either chart."
         </p>
       </hgroup>
       <tabs.Tabs

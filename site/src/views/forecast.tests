@@ -154,3 +154,44 @@ test "every run and every limit lands within its chart, on a desktop and on a ph
     }
   }
 }
+
+// On this morning, the highest runs reach 4.37 m and 21.5 m/s.
+const wild_evening = "/queues/155/mornings/1"
+
+// The drawing is upside down, so its box starts at minus the top reading.
+fn top_of(tab: BrowserTab, plot: Str) -> Int {
+  box = tab.attribute(css("{plot} svg"), "viewBox") else panic("{plot} has no box")
+  -(box.split(' ').list()[1].to_int() else panic("{box} has no top"))
+}
+
+test "a wild run leaves by the top, and can still be counted and traced" {
+  tab = open_tab(wild_evening)
+  for (plot, top, highest) in [(".plot-waves", 225, 437), (".plot-wind", 160, 215)] {
+    expect top_of(tab, plot) == top
+    lines = List.filled_by(20, index => heights(tab, "{plot} .run:nth-of-type({index + 1})"))
+    wildest = lines.find_where(line => line.max() == highest) else panic("no line is that high")
+    tab.click("Run {wildest + 1}")
+    expect heights(tab, "{plot} .traced .bold") == lines[wildest]
+  }
+
+  expect runs_that_look_workable(tab) == 8
+  make_call(tab, :sail, 40)
+  expect tab.texts(css(".is-chosen .support")) == ["8 of 20"]
+}
+
+test "a traced run's peaks are its true ones, even above the chart" {
+  tab = open_tab(wild_evening)
+  runs = deal(155).morning(0).briefing.runs
+  wildest = runs.find_where(run => run.waves.has(437)) else panic("no run is that high")
+  tab.click("Leaving 10:00")
+  tab.click("Run {wildest + 1}")
+  expect tab.has_text(css(".readout"), "4.37 m for the boat")
+}
+
+test "a tick on the wind chart's top edge keeps clear of any at the foot of the wave chart" {
+  set_time_limit(120s)
+  tab = open_tab(wild_evening)
+  waves = tab.bounding_box(css(".plot-waves svg"))
+  tick = tab.bounding_box(css(".plot-wind .tick", text: "16 m/s"))
+  expect waves.y + waves.height + tick.height / 2.0 <= tick.y
+}
