@@ -77,6 +77,10 @@ fn fingerprint(numbers: [QueueNumber]) -> Text {
     }
   }
 
+  digest(figures)
+}
+
+fn digest(figures: [Int]) -> Text {
   codec.hex(sha256.sha256(figures.map(figure => "{figure}").join(" "))[..8])
 }
 
@@ -97,6 +101,42 @@ test "the queues at the ends of the ranges are the same as they have always been
 test "a hundred queues from all over the range are the same as they have always been" {
   set_time_limit(120s)
   expect fingerprint(List.filled_by(100, step => 9_973 * (step + 1))) == "6a9d28358a58a22a"
+}
+
+// Covers the ten first showings whole, and of a repeat, all that a saved answer's marks rest on.
+fn marks_fingerprint(numbers: [QueueNumber]) -> Text {
+  var figures = List<Int>()
+  for number in numbers {
+    days = deal(number).sealed
+    for index, day in days {
+      Morning { puzzle, briefing, .. } = day.morning
+      (job, limits) = (briefing.job, briefing.job.limits)
+      figures.extend([
+        puzzle,
+        day.actual_run,
+        limits.transfer_waves,
+        limits.boat_waves,
+        limits.wind,
+      ])
+      for call in Call.all {
+        figures.extend([call.support(briefing), call.points(job, briefing.runs[day.actual_run])])
+      }
+
+      if days[..index].any(earlier => earlier.morning.puzzle == puzzle) { continue }
+      figures.extend([job.passage_hours, job.work_hours, limits.home_by])
+      for run in briefing.runs { figures.extend(run.waves + run.wind) }
+    }
+  }
+
+  digest(figures)
+}
+
+// Saved answers mean something only while this holds, so a change that breaks it needs a new key
+// for the logbook, and not just new figures.
+test "an answer earns what it always has, in queues from all over the range" {
+  set_time_limit(120s)
+  expect marks_fingerprint([1, 4711, 99_999, 100_000, 100_001, 999_999]) == "1d572fe61b6adcf5"
+  expect marks_fingerprint(List.filled_by(100, step => 9_973 * (step + 1))) == "0ebcb79167de0b2d"
 }
 
 // The page tests' figures are worked out from this table.

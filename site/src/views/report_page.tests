@@ -41,6 +41,14 @@ test "a whole fortnight leads to a report that separates judgment from luck" {
   expect tab.is_visible("Start a new queue")
 }
 
+test "a fortnight that was saved before repeats had lines of their own keeps its marks" {
+  tab = report_on(careful_fortnight)
+  expect tab.texts(css("h1")) == ["12 sound calls out of 14, and luck cost you 51 points"]
+  expect tab.texts(css("#luck dd")) == ["+471", "−51", "+420"]
+  expect tab.texts(css("#days h2")) == ["You missed 3 of 10 workable days"]
+  expect tab.count(css("[role=alert]")) == 0
+}
+
 test "the chart has the running totals" {
   tab = report_on(fortnight[..5])
   expect heights(tab, "polyline.judgment") == [0, 25, 25, 80, -75, 5]
