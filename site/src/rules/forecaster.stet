@@ -19,9 +19,12 @@ const wind_clearance = 2
 // shift, the late trip can't be home in time.
 pub data Recipe { pattern: Pattern, departure: Departure, workable: Int, is_short_shift: Bool }
 
-pub fn make_briefing(recipe: Recipe, edit rng: Rng) -> Briefing {
+// The pattern and the scale are kept, so that more runs of the same weather can be made.
+pub data Day { pattern: Pattern, scale: F64, briefing: Briefing }
+
+pub fn make_day(recipe: Recipe, edit rng: Rng) -> Day {
   job = make_job(recipe.is_short_shift, edit rng)
-  sketches = List.filled_by(run_count, _ => sketch_run(recipe.pattern, job, edit rng))
+  sketches = List.filled_by(run_count, _ => sketch_run(recipe.pattern, job, draw_quirks(edit rng)))
 
   // A rougher day never has more workable runs, so the scales can be searched by halves.
   scales = List.filled_by(1000, step => 0.4 + F64(step) / 600.0)
@@ -29,7 +32,12 @@ pub fn make_briefing(recipe: Recipe, edit rng: Rng) -> Briefing {
     scaled_briefing(job, sketches, scale).workable_runs(recipe.departure) >= recipe.workable
   })
 
-  scaled_briefing(job, sketches, scales[max(calm_enough - 1, 0)])
+  scale = scales[max(calm_enough - 1, 0)]
+  Day { pattern: recipe.pattern, scale, briefing: scaled_briefing(job, sketches, scale) }
+}
+
+pub fn Day.another_run(self, job: Job, quirks: Quirks) -> Weather {
+  scaled_run(sketch_run(@pattern, job, quirks), @scale)
 }
 
 fn make_job(is_short_shift: Bool, edit rng: Rng) -> Job {
@@ -44,17 +52,29 @@ fn make_job(is_short_shift: Bool, edit rng: Rng) -> Job {
   job
 }
 
+// All that's random in a run: its timing, the bias of its waves and of its wind, and five bends in
+// each of those lines.
+pub type Quirks = List<F64> where it.size == 13
+
+pub fn draw_quirks(edit rng: Rng) -> Quirks { List.filled_by(13, _ => bell(edit rng)) }
+
+pub fn redraw_one(take quirks: Quirks, edit rng: Rng) -> Quirks {
+  index = rng.below(quirks.size)
+  quirks[index] = bell(edit rng)
+  quirks
+}
+
 // A run before it's scaled and rounded, with an entry for each hour.
 type Sketch = List<patterns.Conditions>
 
 // A run differs from the others in its timing and its strength. Its wind mostly errs the way its
 // waves do.
-fn sketch_run(pattern: Pattern, job: Job, edit rng: Rng) -> Sketch {
-  hours_early = 1.1 * bell(edit rng)
-  wave_bias = bell(edit rng)
-  wind_bias = 0.6 * wave_bias + 0.8 * bell(edit rng)
-  wave_errors = errors(wave_bias, edit rng)
-  wind_errors = errors(wind_bias, edit rng)
+fn sketch_run(pattern: Pattern, job: Job, quirks: Quirks) -> Sketch {
+  hours_early = 1.1 * quirks[0]
+  wave_bias = quirks[1]
+  wind_bias = 0.6 * wave_bias + 0.8 * quirks[2]
+  wave_errors = errors(wave_bias, quirks[3..8])
+  wind_errors = errors(wind_bias, quirks[8..])
   List.filled_by(last_hour + 1, hour => {
     middle = pattern.conditions_at(F64(hour) + hours_early, job)
     patterns.Conditions {
@@ -65,8 +85,7 @@ fn sketch_run(pattern: Pattern, job: Job, edit rng: Rng) -> Sketch {
 }
 
 // A run's error at each hour, as a fraction. It wanders round its bias, and grows through the day.
-fn errors(bias: F64, edit rng: Rng) -> List<F64> {
-  bends = List.filled_by(5, _ => bell(edit rng))
+fn errors(bias: F64, bends: [F64]) -> List<F64> {
   List.filled_by(last_hour + 1, hour => {
     var wander = 0.0
     for index, bend in bends { wander += bend * hump(F64(hour), F64(index) * 3.5, 3.5) }
@@ -78,14 +97,16 @@ fn errors(bias: F64, edit rng: Rng) -> List<F64> {
 fn bell(edit rng: Rng) -> F64 { 2.0 * (rng.float() + rng.float() + rng.float()) - 3.0 }
 
 fn scaled_briefing(job: Job, sketches: [Sketch], scale: F64) -> Briefing {
-  runs = sketches.map(sketch => Weather {
+  Briefing { job, runs: sketches.map(sketch => scaled_run(sketch, scale)) }
+}
+
+fn scaled_run(sketch: Sketch, scale: F64) -> Weather {
+  Weather {
     waves: sketch.map(
       at => reading(at.waves * scale, [transfer_waves, boat_waves], wave_clearance)
     ),
     wind: sketch.map(at => reading(at.wind * scale, [wind], wind_clearance)),
-  })
-
-  Briefing { job, runs }
+  }
 }
 
 fn reading(exact: F64, limits: [Int], clearance: Int) -> Int {

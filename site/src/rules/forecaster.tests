@@ -2,7 +2,7 @@ type Target = Int where 1 <= it <= 20
 
 fn briefing_for(seed: Int, pattern: Pattern, workable: Int, is_short_shift: Bool) -> Briefing {
   var rng = random.new(seed)
-  make_briefing(Recipe { pattern, departure: :early, workable, is_short_shift }, edit rng)
+  make_day(Recipe { pattern, departure: :early, workable, is_short_shift }, edit rng).briefing
 }
 
 test "a day comes out close to its recipe" (seed: Int, pattern: Pattern, workable: Target) {
@@ -20,5 +20,18 @@ test "no reading is too close to a limit to read off a chart" (seed: Int, patter
   for run in briefing_for(seed, pattern, 10, false).runs {
     expect run.waves.all(height => (height - 125).abs() >= 2 and (height - 175).abs() >= 2)
     expect run.wind.all(speed => (speed - 100).abs() >= 2)
+  }
+}
+
+test "another run is made just as the day's own were" (seed: Int, pattern: Pattern) {
+  var rng = random.new(seed), replay = random.new(seed)
+  day = make_day(
+    Recipe { pattern, departure: :early, workable: 10, is_short_shift: false },
+    edit rng,
+  )
+  job = make_job(false, edit replay)
+  for run in day.briefing.runs {
+    quirks = draw_quirks(edit replay)
+    expect day.another_run(job, quirks) == run
   }
 }

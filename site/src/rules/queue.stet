@@ -2,7 +2,7 @@
 import random { Rng }
 import ./briefing { Briefing, RunIndex, run_count }
 import ./disguise { Disguise }
-import ./forecaster { Recipe, make_briefing }
+import ./forecaster { Day, Recipe, make_day }
 import ./logbook { Answers }
 import ./patterns { Pattern }
 import ./review { Review }
@@ -81,7 +81,7 @@ table Lesson            | patterns: List<Pattern>    | departure: Departure | fe
 }
 
 // An undisguised day. Its first showing has this look, and a repeat has the next.
-data Puzzle { pattern: Pattern, briefing: Briefing, look: Int }
+data Puzzle { day: Day, look: Int }
 
 pub fn deal(number: QueueNumber) -> Queue {
   claim result.number == number
@@ -104,7 +104,7 @@ pub fn deal(number: QueueNumber) -> Queue {
   for (id, showing) in running_order(puzzles.size, edit rng) {
     invariant every day in sealed {
       0 <= day.morning.puzzle < puzzles.size and every call: Call {
-        grade(day.morning.briefing, call) == grade(puzzles[day.morning.puzzle].briefing, call)
+        grade(day.morning.briefing, call) == grade(puzzles[day.morning.puzzle].day.briefing, call)
       }
     }
 
@@ -125,7 +125,7 @@ fn make_puzzle(lesson: Lesson, look: Int, edit rng: Rng) -> Puzzle {
     is_short_shift: lesson == :no_time_to_wait,
   }
 
-  Puzzle { pattern: recipe.pattern, briefing: make_briefing(recipe, edit rng), look }
+  Puzzle { day: make_day(recipe, edit rng), look }
 }
 
 // Lists each morning's puzzle, with 0 for its first showing or 1 for its repeat.
@@ -142,7 +142,9 @@ fn running_order(puzzle_count: Size, edit rng: Rng) -> List<(Int, Int)> {
 
 fn dress(id: Int, puzzle: Puzzle, showing: Int, first_run: RunIndex) -> Morning {
   claim result.puzzle == id
-  claim every call: Call { grade(result.briefing, call) == grade(puzzle.briefing, call) }
+  claim every call: Call {
+    grade(result.briefing, call) == grade(puzzle.day.briefing, call)
+  }
 
   look = puzzle.look + showing
   disguise = Disguise {
@@ -153,7 +155,7 @@ fn dress(id: Int, puzzle: Puzzle, showing: Int, first_run: RunIndex) -> Morning 
 
   Morning {
     puzzle: id,
-    setting: setting_for(look, puzzle.pattern),
-    briefing: disguise.apply(puzzle.briefing),
+    setting: setting_for(look, puzzle.day.pattern),
+    briefing: disguise.apply(puzzle.day.briefing),
   }
 }

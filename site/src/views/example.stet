@@ -1,7 +1,7 @@
 // A forecast from outside any queue, to show how one is read.
 import random
 import ../rules/briefing { Briefing, RunIndex, run_count }
-import ../rules/forecaster { Recipe, make_briefing }
+import ../rules/forecaster { Recipe, make_day }
 import ../rules/setting { setting_for }
 import ./forecast { Timeline }
 import ./plot { Plot }
@@ -12,10 +12,10 @@ const actual_run = 4
 
 fn example_briefing() -> Briefing {
   var rng = random.new(24)
-  make_briefing(
+  make_day(
     Recipe { pattern: :building, departure: :early, workable: 16, is_short_shift: false },
     edit rng,
-  )
+  ).briefing
 }
 
 pub view Example() {
