@@ -1,0 +1,133 @@
+// Makes the briefing for a repeat: another job and new lines, with exactly the original's odds.
+import random { Rng }
+import ./briefing { Briefing }
+import ./forecaster { Day, draw_quirks, redraw_one }
+import ./peaks { peaks }
+import ./scoring { Call, grade }
+import ./trip { Departure, Job, Limits }
+import ./weather { Readings, Weather, last_hour }
+
+// A run is drawn whole this many times. After that it's steered, for at most this many steps.
+const plain_draws = 60
+const steering_steps = 400
+
+pub fn make_twin(day: Day, edit rng: Rng) -> Briefing {
+  spec original = day.briefing
+  claim every call: Call { grade(result, call) == grade(original, call) }
+  claim result.job.work_hours != original.job.work_hours
+  claim result.job.is_home_in_time(:late) == original.job.is_home_in_time(:late)
+
+  // Whichever run is dealt as the actual weather, an answer scores what it would on the original.
+  claim every index, run in result.runs {
+    ends_alike(result.job, run, original.job, original.runs[index])
+  }
+
+  claim every run in result.runs { has_new_lines(run, original) }
+
+  // An odd run may have no match with one job, so a search that fails starts again with any.
+  loop {
+    if find_runs(day, other_job(day.briefing.job, edit rng), edit rng) is some(twin) { return twin }
+  }
+}
+
+spec fn ends_alike(job: Job, run: Weather, other_job: Job, other_run: Weather) -> Bool {
+  job.is_workable(:early, run) == other_job.is_workable(:early, other_run)
+    and job.is_workable(:late, run) == other_job.is_workable(:late, other_run)
+}
+
+spec fn has_new_lines(run: Weather, original: Briefing) -> Bool {
+  every seen in original.runs {
+    not is_moved(run.waves, seen.waves) and not is_moved(run.wind, seen.wind)
+  }
+}
+
+// One line is the other, moved up or down, or not at all.
+spec fn is_moved(line: Readings, other: Readings) -> Bool {
+  every hour in 0..=last_hour { line[hour] - other[hour] == line[0] - other[0] }
+}
+
+// The length is one that any morning could have, and the home-by time moves with it.
+fn other_job(job: Job, edit rng: Rng) -> Job {
+  claim result.work_hours != job.work_hours
+  claim result.is_home_in_time(:late) == job.is_home_in_time(:late)
+
+  lengths = [2, 3, 4, 5].filter(hours => hours != job.work_hours)
+  work_hours = lengths[rng.below(lengths.size)]
+  home_by = min(job.limits.home_by + work_hours - job.work_hours, last_hour)
+  Job { ..job, work_hours, limits: Limits { ..job.limits, home_by } }
+}
+
+fn find_runs(day: Day, job: Job, edit rng: Rng) -> Briefing? {
+  spec original = day.briefing
+  claim if result is some(twin) {
+    twin.job == job
+      and (every index, run in twin.runs {
+        ends_alike(job, run, original.job, original.runs[index])
+      })
+      and (every run in twin.runs { has_new_lines(run, original) })
+      and (every call: Call { call.support(twin) == call.support(original) })
+  }
+
+  var runs = List<Weather>()
+  for model in day.briefing.runs { runs.push(try find_run(day, job, model, edit rng)) }
+
+  Briefing { job, runs }
+}
+
+// Finds a new run in which the same trips work as in `model`. Plain draws nearly always do, but a
+// few endings come less than once in a million, such as only the early trip working on an easing
+// day. For those, the nearest miss so far has its quirks redrawn one at a time. No reading is ever
+// touched, so every line is one that the forecaster could have drawn for any morning.
+fn find_run(day: Day, job: Job, model: Weather, edit rng: Rng) -> Weather? {
+  claim if result is some(run) {
+    ends_alike(job, run, day.briefing.job, model) and has_new_lines(run, day.briefing)
+  }
+
+  early_works = day.briefing.job.is_workable(:early, model)
+  late_works = day.briefing.job.is_workable(:late, model)
+  var nearest = draw_quirks(edit rng), least_miss = Int.max_value()
+  for step in 0..plain_draws + steering_steps {
+    quirks = if step < plain_draws { draw_quirks(edit rng) } else { redraw_one(nearest, edit rng) }
+    run = day.another_run(job, quirks)
+    miss = miss_by(job, :early, run, early_works) + miss_by(job, :late, run, late_works)
+    if miss == 0
+        and not day.briefing.runs.any(
+          seen => looks_like(run.waves, seen.waves) or looks_like(run.wind, seen.wind)
+        ) {
+      return run
+    }
+
+    if miss <= least_miss {
+      nearest = quirks
+      least_miss = miss
+    }
+  }
+
+  none
+}
+
+// How far the run's readings are from letting the trip work, or from stopping it.
+fn miss_by(job: Job, departure: Departure, run: Weather, should_work: Bool) -> Int {
+  claim result >= 0 and (result == 0) == (job.is_workable(departure, run) == should_work)
+
+  if not job.is_home_in_time(departure) {
+    return if should_work { 1 } else { 0 }
+  }
+
+  (worst, limits) = (peaks(job, departure, run), job.limits)
+  waves_over =
+    max(worst.transfer_waves - limits.transfer_waves, worst.boat_waves - limits.boat_waves)
+  over = max(waves_over, worst.wind - limits.wind)
+  max(if should_work { over } else { 1 - over }, 0)
+}
+
+// Two smooth lines can have the same shape by chance, give or take their rounding.
+fn looks_like(line: Readings, other: Readings) -> Bool {
+  claim if is_moved(line, other) { result }
+
+  for hour in 1..=last_hour {
+    if (line[hour] - line[0] - (other[hour] - other[0])).abs() > 1 { return false }
+  }
+
+  true
+}
