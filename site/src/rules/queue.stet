@@ -9,6 +9,7 @@ import ./review { Review }
 import ./scoring { Call, grade }
 import ./setting { Setting, pick, setting_for }
 import ./trip { Departure }
+import ./twin { make_twin }
 
 pub const queue_length = 14
 const repeat_count = 4
@@ -100,18 +101,23 @@ pub fn deal(number: QueueNumber) -> Queue {
   puzzles =
     List.filled_by(lessons.size, id => make_puzzle(lessons[id], first_look + 13 * id, edit rng))
 
+  order = running_order(puzzles.size, edit rng)
+
+  // A repeat gets a draw of its own, so remembering the weather doesn't help. Saved answers rest on
+  // these draws, so they all come before the search for any repeat's lines.
+  draws = List.filled_by(order.size, _ => (rng.below(run_count), rng.below(run_count)))
+
   var sealed = List<Sealed>()
-  for (id, showing) in running_order(puzzles.size, edit rng) {
+  for index, (id, showing) in order {
     invariant every day in sealed {
       0 <= day.morning.puzzle < puzzles.size and every call: Call {
         grade(day.morning.briefing, call) == grade(puzzles[day.morning.puzzle].day.briefing, call)
       }
     }
 
-    morning = dress(id, puzzles[id], showing, rng.below(run_count))
-
-    // A repeat gets a draw of its own, so remembering the weather doesn't help.
-    sealed.push(Sealed { morning, actual_run: rng.below(run_count) })
+    (first_run, actual_run) = draws[index]
+    morning = dress(id, puzzles[id], showing, first_run, edit rng)
+    sealed.push(Sealed { morning, actual_run })
   }
 
   Queue { number, sealed }
@@ -140,12 +146,13 @@ fn running_order(puzzle_count: Size, edit rng: Rng) -> List<(Int, Int)> {
   order
 }
 
-fn dress(id: Int, puzzle: Puzzle, showing: Int, first_run: RunIndex) -> Morning {
+fn dress(id: Int, puzzle: Puzzle, showing: Int, first_run: RunIndex, edit rng: Rng) -> Morning {
   claim result.puzzle == id
   claim every call: Call {
     grade(result.briefing, call) == grade(puzzle.day.briefing, call)
   }
 
+  briefing = if showing == 0 { puzzle.day.briefing } else { make_twin(puzzle.day, edit rng) }
   look = puzzle.look + showing
   disguise = Disguise {
     extra_waves: pick([0, 25, 50, 25], look),
@@ -156,6 +163,6 @@ fn dress(id: Int, puzzle: Puzzle, showing: Int, first_run: RunIndex) -> Morning 
   Morning {
     puzzle: id,
     setting: setting_for(look, puzzle.day.pattern),
-    briefing: disguise.apply(puzzle.day.briefing),
+    briefing: disguise.apply(briefing),
   }
 }

@@ -4,6 +4,23 @@ import ./scoring { best_call }
 
 fn Queue.mornings(self) -> List<Morning> { @sealed.map(day => day.morning) }
 
+// A line that's moved up or down keeps its shape.
+fn shapes(morning: Morning) -> List<List<Int>> {
+  morning.briefing.runs.flat_map(
+    run => [run.waves, run.wind].map(line => line.map(reading => reading - line[0]))
+  )
+}
+
+fn expect_another_picture(original: Morning, repeat: Morning) {
+  (first, second) = (original.briefing, repeat.briefing)
+  expect first.job.work_hours != second.job.work_hours
+  expect second.job.is_home_in_time(:early)
+  expect first.job.is_home_in_time(:late) == second.job.is_home_in_time(:late)
+  expect Call.all.map(call => call.support(first)) == Call.all.map(call => call.support(second))
+  seen = shapes(original)
+  expect not shapes(repeat).any(shape => seen.has(shape))
+}
+
 test "four mornings come back later, looking different" (number: QueueNumber) {
   set_time_limit(120s)
   mornings = deal(number).mornings()
@@ -13,6 +30,7 @@ test "four mornings come back later, looking different" (number: QueueNumber) {
     original = mornings[earlier]
     repeats += 1
     expect later - earlier >= 4
+    expect_another_picture(original, repeat)
     expect original.setting.site != repeat.setting.site
     expect original.setting.task != repeat.setting.task
     expect original.setting.first_hour != repeat.setting.first_hour
@@ -22,6 +40,17 @@ test "four mornings come back later, looking different" (number: QueueNumber) {
   }
 
   expect repeats == 4
+}
+
+test "queue 1's morning 9 is morning 4 in another picture" {
+  queue = deal(1)
+  expect_another_picture(queue.morning(3), queue.morning(8))
+  expect queue.morning(3).briefing.job.work_hours == 4
+  repeat = queue.morning(8).briefing
+  expect Call.all.map(call => (call.support(repeat), call.worth(repeat)))
+    == [(3, -155), (18, 52), (2, 0)]
+  day = queue.sealed[8]
+  expect day.trips_that_work(day.actual_run) == [false, true]
 }
 
 test "each call is the best one on some morning" (number: QueueNumber) {
@@ -40,27 +69,30 @@ test "each run is about as likely as any other to be the actual weather" {
   expect times_drawn.all(times => 45 <= times <= 95)
 }
 
-// A disguise shifts every reading alike, so a run can be known by its changes from hour to hour.
-fn Sealed.actual_shape(self) -> List<Int> {
-  waves = @morning.briefing.runs[@actual_run].waves
-  waves.map(height => height - waves[0])
+fn Sealed.trips_that_work(self, run: RunIndex) -> List<Bool> {
+  briefing = @morning.briefing
+  Departure.all.map(departure => briefing.job.is_workable(departure, briefing.runs[run]))
 }
 
 test "remembering a morning's weather doesn't help with its repeat" {
   set_time_limit(120s)
-  var same_weather = 0, same_number = 0
+  var same_ending = 0, runs_with_that_ending = 0, same_number = 0
   for number in 500_001..=500_100 {
     days = deal(number).sealed
     for later, repeat in days {
       original =
         days[..later].first_where(day => day.morning.puzzle == repeat.morning.puzzle) else continue
-      if original.actual_shape() == repeat.actual_shape() { same_weather += 1 }
+      remembered = original.trips_that_work(original.actual_run)
+      endings = List.filled_by(20, run => repeat.trips_that_work(run))
+      runs_with_that_ending += endings.count(ending => ending == remembered)
+      if endings[repeat.actual_run] == remembered { same_ending += 1 }
       if original.actual_run == repeat.actual_run { same_number += 1 }
     }
   }
 
-  // Of 400 repeats, each is due to happen in 20, give or take 4.
-  expect 7 <= same_weather <= 33 and 7 <= same_number <= 33
+  // Of 400 repeats, the same ending is due as often as the forecasts say, give or take 8, and the
+  // same number in 20, give or take 4.
+  expect (same_ending - runs_with_that_ending / 20).abs() <= 25 and 7 <= same_number <= 33
 }
 
 // Covers all that an answer is graded and scored on. It leaves out the story, whose words can be
@@ -89,18 +121,17 @@ test "two numbers deal two different queues" (one: QueueNumber, other: QueueNumb
   expect (fingerprint([one]) == fingerprint([other])) == (one == other)
 }
 
-// Saved answers mean something only while a number deals the same mornings, so a change that
-// breaks any test from here on needs a new key for the logbook, and not just new figures.
-test "the queues at the ends of the ranges are the same as they have always been" {
+// These two take in the repeats' lines, which a friend with the same number should see too.
+test "the queues at the ends of the ranges deal the same lines each time" {
   expect [1, 4711, 99_999, 100_000, 100_001, 999_999].map(number => fingerprint([number])) == [
-    "fd686652a90564f5", "2a37553a611ac392", "a41fa5ac285289d8", "9b98a6b4f44b8215",
-    "65ceb73216ac14e6", "ae08f19e057c7c7c",
+    "3d964ba13c9bb411", "35776f346e0d652a", "3f57e5965cc806e7", "b278822c10a162d9",
+    "7c1e5adb80dcd59d", "5a19554478d77713",
   ]
 }
 
-test "a hundred queues from all over the range are the same as they have always been" {
+test "a hundred queues from all over the range deal the same lines each time" {
   set_time_limit(120s)
-  expect fingerprint(List.filled_by(100, step => 9_973 * (step + 1))) == "6a9d28358a58a22a"
+  expect fingerprint(List.filled_by(100, step => 9_973 * (step + 1))) == "31baaec5b997babd"
 }
 
 // Covers the ten first showings whole, and of a repeat, all that a saved answer's marks rest on.

@@ -1,6 +1,6 @@
-import test_tabs { BrowserTab, css }
+import test_tabs { BrowserTab, css, open_tab }
 import ../rules/scoring { Call }
-import ./playing { make_call, open_morning }
+import ./playing { make_call, open_morning, save_answers }
 
 with test_tabs
 
@@ -58,6 +58,21 @@ test "staying ashore on a fine day is misjudged" {
   expect tab.texts(css(".debrief .label"))
     == ["Sail at 07:00 Best", "Delay to 10:00", "Stay ashore Yours"]
   expect tab.is_visible("Either trip would have worked.")
+}
+
+test "a repeat of a short shift has another job, and its delay ends too late as well" {
+  tab = open_tab("/")
+  save_answers(tab, List.filled(6, (Call.stay, 80)), queue: 8)
+  for number in [2, 6] {
+    tab.visit("/queues/8/mornings/{number}")
+    expect (tab.texts(css(".job dd"))[0] == "3 h") == (number == 2)
+    expect tab.texts(css(".support")) == ["4 of 20", "0 of 20", "16 of 20"]
+    expect tab.texts(css(".worth")) == ["−140", "−200", "0"]
+    tab.click(css("[role=tab][aria-selected=false]"))
+    expect tab.has_text(css(".deadline"), "This trip ends too late.")
+  }
+
+  expect headings(tab) == ["The best call", "Fair caution"]
 }
 
 test "the next morning starts with an empty form and the early trip" {

@@ -1,7 +1,8 @@
 import test_tabs { BoundingBox, BrowserTab, css, open_tab }
 import ../rules/logbook { Answer }
 import ../rules/queue { deal }
-import ./playing { heights, make_call, open_morning }
+import ../rules/scoring { Call }
+import ./playing { heights, make_call, open_morning, save_answers }
 
 with test_tabs
 
@@ -114,6 +115,25 @@ test "a six-digit queue's charts have the dealt readings, and its morning has th
   make_call(tab, :sail, 20)
   expect heights(tab, ".plot-waves .actual .bold") == review.weather().waves
   expect heights(tab, ".plot-wind .actual .bold") == review.weather().wind
+}
+
+test "a repeat's charts have the dealt readings too" {
+  set_time_limit(120s)
+  number = each(1, 999_999)
+  (tab, queue) = (open_tab("/"), deal(number))
+  save_answers(tab, List.filled(14, (Call.stay, 50)), queue: number)
+
+  // The last repeat's lines rest on every draw before them.
+  puzzles = List.filled_by(14, index => queue.morning(index).puzzle)
+  last = List
+      .filled_by(14, index => index)
+      .last_where(index => puzzles[..index].has(puzzles[index]))
+    else panic("there are repeats")
+  tab.visit("/queues/{number}/mornings/{last + 1}")
+  for index, run in queue.morning(last).briefing.runs {
+    expect heights(tab, ".plot-waves .run:nth-of-type({index + 1})") == run.waves
+    expect heights(tab, ".plot-wind .run:nth-of-type({index + 1})") == run.wind
+  }
 }
 
 // A line's box takes in its stroke, which may hang over the edge.

@@ -21,7 +21,7 @@ pub view RepeatsCard(queue: QueueNumber, reviews: [Review]) {
       <p class="eyebrow">"Consistency"</p>
       <h2>{finding(@found)}</h2>
       <p class="muted">
-        "Some mornings come twice. The story, the clock and the limits change, but the odds are exactly the same."
+        "Some mornings come twice. The story, the clock, the job's length, the limits and the forecast's lines change, but the odds are exactly the same."
       </p>
     </hgroup>
     if not @found.is_empty() {

@@ -148,6 +148,9 @@ test "each repeat is set beside its original" {
     == ["Changed for the better", "Same call", "Changed for the worse", "Changed for the better"]
   expect tab.texts(css(".showing a")).map(link => Text(link.cut(',').0)).join(" ")
     == "Morning 4 Morning 9 Morning 3 Morning 10 Morning 2 Morning 12 Morning 5 Morning 14"
+  expect tab.texts(css("#repeats p.muted")) == [
+    "Some mornings come twice. The story, the clock, the job's length, the limits and the forecast's lines change, but the odds are exactly the same.",
+  ]
   expect tab.texts(css(".showing small"))[..2] == ["≤ 1.25 m, ≤ 10 m/s", "≤ 1.50 m, ≤ 12 m/s"]
   expect tab.texts(css(".showing strong"))[..2] == ["Sail, 60% sure", "Delay, 80% sure"]
 }
