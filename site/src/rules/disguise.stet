@@ -2,14 +2,24 @@
 import ./briefing { Briefing, RunIndex }
 import ./scoring { Call }
 import ./trip { Departure, Job, Limits }
-import ./weather { Weather }
+import ./weather { Weather, is_moved }
 
 // The readings and their limits all rise by the same amounts, and the runs are renumbered.
 pub data Disguise { extra_waves: Int, extra_wind: Int, first_run: RunIndex }
 
+// The job is as long, and each run is one of the original's with other numbers on it.
+pub spec fn is_same_picture(shown: Briefing, original: Briefing) -> Bool {
+  shown.job.work_hours == original.job.work_hours and every run in shown.runs {
+    any source in original.runs {
+      is_moved(run.waves, source.waves) and is_moved(run.wind, source.wind)
+    }
+  }
+}
+
 // A disguised briefing gives every call exactly the grade that the original does.
 pub fn Disguise.apply(self, original: Briefing) -> Briefing {
   claim every call: Call { scoring.grade(result, call) == scoring.grade(original, call) }
+  claim is_same_picture(result, original)
 
   raised = @raise(original)
   disguised = renumber(raised, @first_run)

@@ -1,7 +1,7 @@
 // A fortnight of mornings. A queue's number fixes all of it, the actual weather included.
 import random { Rng }
 import ./briefing { Briefing, RunIndex, run_count }
-import ./disguise { Disguise }
+import ./disguise { Disguise, is_same_picture }
 import ./forecaster { Day, Recipe, make_day }
 import ./logbook { Answers }
 import ./patterns { Pattern }
@@ -9,7 +9,7 @@ import ./review { Review }
 import ./scoring { Call, grade }
 import ./setting { Setting, pick, setting_for }
 import ./trip { Departure }
-import ./twin { make_twin }
+import ./twin { has_new_lines, make_twin }
 
 pub const queue_length = 14
 const repeat_count = 4
@@ -23,7 +23,23 @@ pub type MorningIndex = Int where 0 <= it < queue_length
 // What she's shown before she answers. A morning and its repeat have the same `puzzle`.
 pub data Morning { puzzle: Int, setting: Setting, briefing: Briefing }
 
-type Sealed { morning: Morning, actual_run: RunIndex }
+type Sealed { morning: Morning, actual_run: RunIndex, is_repeat: Bool }
+
+spec fn Sealed.is_repeat_of(self, original: Sealed) -> Bool {
+  @is_repeat and not original.is_repeat and @morning.puzzle == original.morning.puzzle
+}
+
+spec fn is_another_picture(repeat: Briefing, original: Briefing) -> Bool {
+  repeat.job.work_hours != original.job.work_hours
+    and every run in repeat.runs { has_new_lines(run, original) }
+}
+
+// A repeat is drawn to differ from the undisguised day, but it's the disguised one that she saw.
+proof fn differs_from_its_disguise(repeat: Briefing, shown: Briefing, day: Briefing) {
+  claim if is_another_picture(repeat, day) and is_same_picture(shown, day) {
+    is_another_picture(repeat, shown)
+  }
+}
 
 pub type Queue { pub readonly number: QueueNumber, sealed: List<Sealed> }
   where sealed.size == queue_length
@@ -34,6 +50,14 @@ pub type Queue { pub readonly number: QueueNumber, sealed: List<Sealed> }
         if a.morning.puzzle == b.morning.puzzle {
           grade(a.morning.briefing, call) == grade(b.morning.briefing, call)
         }
+      }
+    }
+  }
+  // A repeat has neither its original's job length nor any of its lines.
+  claim every original in @sealed {
+    every repeat in @sealed {
+      if repeat.is_repeat_of(original) {
+        is_another_picture(repeat.morning.briefing, original.morning.briefing)
       }
     }
   }
@@ -62,7 +86,7 @@ pub fn Queue.reviews(self, answers: Answers) -> List<Review> {
   }
 
   List.filled_by(answers.size, index => {
-    Sealed { morning, actual_run } = @sealed[index]
+    Sealed { morning, actual_run, .. } = @sealed[index]
     Review(index + 1, morning, answers[index], actual_run)
   })
 }
@@ -115,9 +139,28 @@ pub fn deal(number: QueueNumber) -> Queue {
       }
     }
 
+    invariant every day in sealed {
+      (shown, source) = (day.morning.briefing, puzzles[day.morning.puzzle].day.briefing)
+      if day.is_repeat { is_another_picture(shown, source) } else { is_same_picture(shown, source) }
+    }
+
     (first_run, actual_run) = draws[index]
     morning = dress(id, puzzles[id], showing, first_run, edit rng)
-    sealed.push(Sealed { morning, actual_run })
+    sealed.push(Sealed { morning, actual_run, is_repeat: showing != 0 })
+  }
+
+  prove every original in sealed {
+    every repeat in sealed {
+      if repeat.is_repeat_of(original) {
+        is_another_picture(repeat.morning.briefing, original.morning.briefing)
+      }
+    }
+  } by {
+    differs_from_its_disguise(
+      repeat.morning.briefing,
+      original.morning.briefing,
+      puzzles[original.morning.puzzle].day.briefing,
+    )
   }
 
   Queue { number, sealed }
@@ -148,6 +191,8 @@ fn running_order(puzzle_count: Size, edit rng: Rng) -> List<(Int, Int)> {
 
 fn dress(id: Int, puzzle: Puzzle, showing: Int, first_run: RunIndex, edit rng: Rng) -> Morning {
   claim result.puzzle == id
+  claim if showing == 0 { is_same_picture(result.briefing, puzzle.day.briefing) }
+  claim if showing != 0 { is_another_picture(result.briefing, puzzle.day.briefing) }
   claim every call: Call {
     grade(result.briefing, call) == grade(puzzle.day.briefing, call)
   }

@@ -42,6 +42,14 @@ test "four mornings come back later, looking different" (number: QueueNumber) {
   expect repeats == 4
 }
 
+test "a morning is marked as a repeat exactly when it has come before" (number: QueueNumber) {
+  set_time_limit(120s)
+  days = deal(number).sealed
+  for index, day in days {
+    expect day.is_repeat == days[..index].any(other => other.morning.puzzle == day.morning.puzzle)
+  }
+}
+
 test "queue 1's morning 9 is morning 4 in another picture" {
   queue = deal(1)
   expect_another_picture(queue.morning(3), queue.morning(8))

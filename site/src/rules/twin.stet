@@ -5,7 +5,7 @@ import ./forecaster { Day, draw_quirks, redraw_one }
 import ./peaks { peaks }
 import ./scoring { Call, grade }
 import ./trip { Departure, Job, Limits }
-import ./weather { Readings, Weather, last_hour }
+import ./weather { Readings, Weather, is_moved, last_hour }
 
 // A run is drawn whole this many times. After that it's steered, for at most this many steps.
 const plain_draws = 60
@@ -35,15 +35,10 @@ spec fn ends_alike(job: Job, run: Weather, other_job: Job, other_run: Weather) -
     and job.is_workable(:late, run) == other_job.is_workable(:late, other_run)
 }
 
-spec fn has_new_lines(run: Weather, original: Briefing) -> Bool {
+pub spec fn has_new_lines(run: Weather, original: Briefing) -> Bool {
   every seen in original.runs {
     not is_moved(run.waves, seen.waves) and not is_moved(run.wind, seen.wind)
   }
-}
-
-// One line is the other, moved up or down, or not at all.
-spec fn is_moved(line: Readings, other: Readings) -> Bool {
-  every hour in 0..=last_hour { line[hour] - other[hour] == line[0] - other[0] }
 }
 
 // The length is one that any morning could have, and the home-by time moves with it.

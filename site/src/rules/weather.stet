@@ -11,3 +11,8 @@ pub type Readings = List<Int> where it.size == last_hour + 1
 // Waves are in centimetres, and wind is in tenths of a metre a second. Whole numbers keep every
 // comparison with a limit exact.
 pub data Weather { waves: Readings, wind: Readings }
+
+// One line is the other, moved up or down, or not at all.
+pub spec fn is_moved(line: Readings, other: Readings) -> Bool {
+  every hour in 0..=last_hour { line[hour] - other[hour] == line[0] - other[0] }
+}
