@@ -50,6 +50,17 @@ test "a morning is marked as a repeat exactly when it has come before" (number: 
   }
 }
 
+// Of all the queues, the first three take the longest search. In the others, a repeat needs a run
+// in which only the early trip works, though the weather is easing.
+test "the hardest repeats are found too" {
+  set_time_limit(120s)
+  mornings = deal(each(99_552, 78_500, 247_794, 255_152, 509_803, 746_039)).mornings()
+  for later, repeat in mornings {
+    original = mornings[..later].first_where(other => other.puzzle == repeat.puzzle) else continue
+    expect_another_picture(original, repeat)
+  }
+}
+
 test "queue 1's morning 9 is morning 4 in another picture" {
   queue = deal(1)
   expect_another_picture(queue.morning(3), queue.morning(8))
