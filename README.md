@@ -84,17 +84,21 @@ short of the text and the drawing on the screen.
 - The dealer seeds its generator with the queue's number, and uses neither the clock nor the
   browser's random numbers.
 - Recording an answer succeeds exactly for the next unanswered morning, and changes no other answer.
-- A repeat gives every call exactly the grade that its original does.
-- The charts' axes take in every reading and every limit, though no claim keeps them tight. A trip
-  that's home in time works in exactly the runs that stay out of the red zones. A run's three peak
-  readings tell the same.
+- A repeat gives every call exactly the grade that its original does. Its job has another length,
+  and none of its lines is one of the original's, even moved up or down. That a morning's second
+  showing is dealt as a repeat, and that the search for its lines ends, are only tested.
+- The charts end at most 0.50 m and 4 m/s above their highest limits, and take in every limit and
+  every reading below that. A trip that's home in time works in exactly the runs that go neither
+  into the red zones nor above them. A run's three peak readings tell the same.
+- Each verdict follows the rule above. "Got away with it" always has good luck, and "Unlucky" bad.
 - The report's totals are the sums of its mornings, and judgment and luck add up to the points. A
   day is counted as missed by a weak call exactly when it was missed and the call wasn't sound.
 - The finding on confidence follows the rule above, and its figures are right to the nearest tenth.
   You're never faulted if you were within 5 points of the forecast on every morning, and the form's
   list of confidences always has one that's that close.
 - The report counts every repeat that you've answered once, pairs it with an earlier showing of the
-  same morning, and says rightly whether your call changed for the better or the worse.
+  same morning, and says rightly whether your call changed for the better or the worse, or stayed
+  the same with much more or much less confidence.
 
 These hold for every screen, including any that's added later. The claims are in site/src/app.stet
 and desk.stet, and rely on Stet's experimental model of how a page runs.
@@ -114,15 +118,20 @@ wherever the compiler can't prove them, and whenever saved answers are read.
 
 - All that's drawn and written. One test counts the lines that stay out of the red on each morning
   of a queue, and compares that with the count that's graded. Another measures in Chromium that
-  each line and limit lands within its chart, on one morning. Others read back the hint and the
-  rules, and check that the weather doesn't show early. A script checks the charts' colours, in
-  light and in dark. No test looks at the report's colours.
+  each line and limit lands within its chart, on a morning with no line above the ceiling. On one
+  that has some, they keep their true readings and aren't drawn above the chart. Others read back
+  the hint and the rules, and check that the weather doesn't show early. A script checks the colours
+  of the charts and the report, in light and in dark.
 - The report as it's shown, against a fortnight that was worked out by hand, and against a plain
   version of the rules on generated queues and answers.
-- The dealer: that 106 numbers from all over the range deal what they always have, that each run is
-  about as likely to be drawn, that every call is best on some morning, and that there are four
-  repeats, well spaced, with fresh weather and with other details. The proof about repeats would
-  allow no disguise at all.
+- The dealer: that 106 numbers from all over the range deal the ten first showings that they always
+  have, and give every answer the marks that it always had. Also that each run is about as likely to
+  be drawn, that every call is best on some morning, and that there are four repeats, well spaced,
+  with fresh weather and with other details. On average, their lines are as high, as smooth and as
+  near the limits as the originals'.
+- When repeats got their own lines, all 999,999 queues were dealt once and compared with the earlier
+  dealer's. Every search ended, the first showings were the same, and the same trips worked in every
+  run. The slowest queue, 99552, opens in about half a second, and a typical one in a tenth.
 - That the breach which a debrief names is the earliest, unless the trip can't be home in time, and
   which kind of slip a weak call is.
 - That the keyboard can trace each run as the mouse can, and that every queue you've begun has a
@@ -137,7 +146,7 @@ wherever the compiler can't prove them, and whenever saved answers are read.
 | In site/src | What it has |
 |-|-|
 | rules/trip, scoring, review, report | Whether a trip works, what a call is worth, and what a queue adds up to |
-| rules/patterns, forecaster, setting, disguise, queue | Making up the mornings, and sealing their weather |
+| rules/patterns, forecaster, setting, twin, disguise, queue | Making up the mornings, and sealing their weather |
 | rules/chart, peaks | What the charts take in, and a run's worst readings |
 | rules/logbook, desk | The answers, and keeping them in the browser |
 | views | The screens, each with its styles and its page tests |
@@ -145,8 +154,9 @@ wherever the compiler can't prove them, and whenever saved answers are read.
 The scripts in site/test need Python. They drive Chromium directly, for what a page test can't do.
 
 Only answers are saved, and the mornings are dealt again from the queue's number. So a change to
-what a number deals needs a new storage key in desk.stet, with nothing carried over. The
-fingerprints in queue.tests are there to notice one.
+what an answer earns would break rule 5. The fingerprints in queue.tests are there to notice one. A
+repeat's lines are drawn last, each to end as one run of the original does, so they don't affect
+that. After changing how they're found, deal every queue again, to see that each search still ends.
 
 The page uses Stet's look, tabs, dialog, tooltips, icons and data table. The charts are its own,
 since Stet has no part for them. It leaves out shortcuts, because a call is two radio groups and a
