@@ -4,10 +4,12 @@ A practice queue of morning weather calls for offshore wind crews, which tells j
 
 Each of 14 made-up mornings shows twenty runs of a wave and wind forecast, a job and the crew's
 limits. You choose to **sail**, **delay** three hours or **stay** ashore, and say how sure you are.
-The call is graded on the forecast, and then the day plays out. The report shows your
-overconfidence, the working days that you missed, and whether you answered four disguised repeats
-consistently. Answers stay in your browser, and a friend who opens the same queue number gets the
-same mornings and the same weather. It's for practice, and not for planning real work at sea.
+After a delay, a buoy reports which half of the runs the weather is in, and you call again: **go**
+or **stand down**. Each call is graded on what you'd been shown, and then the day plays out. The
+report shows your overconfidence, the working days that you missed, and whether you answered four
+disguised repeats consistently. Answers stay in your browser, and a friend who opens the same queue
+number gets the same mornings and the same weather. It's for practice, and not for planning real
+work at sea.
 
     stet run --watch    # serves it at http://127.0.0.1:8080
     stet prove          # proves the claims
@@ -20,30 +22,59 @@ server of its own, but its host has to answer every address with index.html.
 ## The rules
 
 1. **A call is graded only on what was shown before it.** A workable trip earns 100 points, or 80
-   after a delay. A failed trip costs 200, and staying scores 0. *Judgment* is a call's average over
-   the twenty runs, and *luck* is the rest of its points. A call is *sound* if its judgment is
-   within 15 points of the best call's.
+   after a delay. A failed trip costs 200, staying scores 0, and standing down costs 20. *Judgment*
+   is a call's average over the runs that are still possible, and *luck* is the rest of the points.
+   A first call is *sound* if its judgment is within 15 points of the best call's.
 2. **A trip is workable only if both transfers, the job and the trip home fit within the limits.**
    The waves must be within the boat's limit throughout, and within the transfer limit for both
    transfers. The wind must be within its limit from the first transfer to the second, and the crew
    must be home in time. A reading that equals its limit is allowed.
 3. **The actual weather is fixed before you answer.** It's one of the twenty runs, drawn when the
    queue is dealt. A call is final, and the mornings come in order.
-4. **A repeat gives every call exactly the grade that its original does,** and never has its job
+4. **A repeat gives every first call exactly the grade that its original does,** and never has its job
    length or its lines.
 5. **A queue that you've answered keeps every grade, every point and every missed day.**
 6. **A trip that's home in time works in exactly the runs that you can see staying out of the red.**
+7. **Between your two calls, the page tells you which half the weather is in, and nothing more
+   about it.** Until the second there's no grade, no playback, no entry in the report and no next
+   morning. A reload returns to the second call.
+8. **A morning's luck averages exactly 0 over its twenty runs,** if you always answer the same buoy
+   report in the same way.
 
-The brief left these open:
+### The buoy
+
+- The runs are ranked by wave height at the late departure's hour, and a tie goes to the lower run
+  number as calmer. The first ten are the *calmer half*, and the rest the *rougher half*. You can
+  pick out either on both charts before your first call.
+- Every delay brings the buoy's report and a second call, even if the late trip can't be home in
+  time. The other ten runs fade.
+- A second call's judgment is its average over the ten runs left. Only the better of the two is
+  sound, so going needs 7 of the 10.
+- A delay's judgment is the average of the two halves' better second calls. So it beats staying
+  exactly when the late trip works in 8 or more runs of either half.
+- A delayed morning's judgment is the delay's, less what the second call gave up. The morning is
+  sound only if both calls are, and a day that's missed is put down to a weak call if it wasn't.
+- A weak delay followed by standing down is a *Wasted wait*. Other delayed mornings take the
+  verdicts below, by whether the morning was sound and the second call came off. Standing down
+  counts as staying there, whatever the luck.
+- The report's headline counts sound mornings, its confidence card counts every call, and its
+  repeats compare first calls only. What a second call gave up goes under going out or staying in.
+  What a delay gave up goes under *Waiting on poor odds* if staying was best.
+- **A queue with any answer from before the buoy keeps the old rules to its end,** and says so on
+  its mornings and its report. There a delay commits the crew, and its judgment is the late trip's
+  average over all twenty runs. Its hints, rules, debriefs and report have no halves, and no
+  verdict or row for waiting.
+
+### What the brief left open
 
 - Real weather can fall outside a forecast, but here it never does, so the odds shown are exact.
-- A delay brings no fresh forecast.
-- Confidence is the chance that the call *comes off*: that its trip is workable, or for staying,
-  that neither trip is. It scores no points, and is stated in tens from 0% to 100%.
+- Confidence is the chance that the call *comes off*: that its trip is workable, for staying that
+  neither trip is, and for standing down that the late one isn't. A delay's is over all twenty runs,
+  and a second call's over the ten left. It scores no points, and is stated in tens from 0% to 100%.
 - The report calls you *overconfident* if your average confidence is more than 5 percentage points
   above the forecast's average chance for your calls, and *underconfident* if it's more than 5 below.
   Otherwise you're *right on average, but typically out* if your confidence is more than 15 points
-  from that morning's chance on average, in either direction, and if not, you *matched the forecast*.
+  from that call's chance on average, in either direction, and if not, you *matched the forecast*.
   The finding uses exact averages, which are then shown to the nearest tenth.
 - A day is *missed* if a trip would have worked and the job wasn't done.
 - No verdict speaks of luck when luck is 0. A sound call is *Earned* if it came off. If it didn't,
@@ -53,8 +84,8 @@ The brief left these open:
 - A repeat has another site, task, clock and remark, and other limits. Its job is at least an hour
   longer or shorter, with a home-by time to suit, and its delay can be home in time exactly when the
   original's can. Its lines are new ones of the same kind of weather, as natural and as clear of the
-  limits as any other morning's. Each call comes off in as many runs as on the original. Its actual
-  weather is drawn afresh.
+  limits as any other morning's. Each call comes off in as many runs as on the original, and the
+  late trip works in as many of each half. Its actual weather is drawn afresh.
 - The same call on a repeat is *much surer* or *much less sure* if your confidence moved by 30
   percentage points or more. That isn't shown in green, but still counts as the same call.
 - The wave chart ends at most 0.50 m above the boat's limit, and the wind chart at most 4 m/s above
