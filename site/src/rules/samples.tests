@@ -41,6 +41,15 @@ pub fn forecast(both: Int = 0, only_early: Int = 0, only_late: Int = 0) -> Brief
   Briefing { job: sample_job, runs }
 }
 
+// A forecast whose calmer half is runs 0 to 9. The late trip works in the first so many runs of
+// each half, and the early trip in none.
+pub fn split_forecast(calmer: Int, rougher: Int) -> Briefing {
+  runs = [calmer, rougher].flat_map(
+    workable => List.filled(workable, waves_at(2, 160)) + List.filled(10 - workable, wind_at(6, 150))
+  )
+  Briefing { job: sample_job, runs }
+}
+
 pub fn reviewed(
   briefing: Briefing,
   call: Call,
