@@ -10,9 +10,7 @@ pub const half_size = 10
 pub type HalfCount = Int where 0 <= it <= half_size
 
 // The buoy measures the waves at the late departure's hour.
-pub fn height_at_buoy(briefing: Briefing, run: RunIndex) -> Int {
-  briefing.runs[run].waves[Departure.late.hour]
-}
+pub fn height_at_buoy(weather: Weather) -> Int { weather.waves[Departure.late.hour] }
 
 // The calmest run comes first, and a tie goes to the lower number.
 fn ranking(briefing: Briefing) -> List<RunIndex> {
@@ -20,7 +18,7 @@ fn ranking(briefing: Briefing) -> List<RunIndex> {
 
   runs: List<RunIndex> = List.filled_by(run_count, run => run)
   prove runs == range_list(0, 20)
-  runs.sorted_by(run => (height_at_buoy(briefing, run), run))
+  runs.sorted_by(run => (height_at_buoy(briefing.runs[run]), run))
 }
 
 pub fn Half.runs(self, briefing: Briefing) -> List<RunIndex> {

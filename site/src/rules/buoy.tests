@@ -8,7 +8,7 @@ fn numbers(briefing: Briefing, half: Half) -> List<Int> {
 test "queue 1's morning 2 has a tie at the buoy, which goes to the lower number" {
   briefing = deal(1).morning(1).briefing
   expect numbers(briefing, :calmer) == [4, 5, 6, 9, 10, 11, 12, 14, 15, 16]
-  expect [height_at_buoy(briefing, 10), height_at_buoy(briefing, 17)] == [188, 188]
+  expect [10, 17].map(run => height_at_buoy(briefing.runs[run])) == [188, 188]
   expect [half_of(briefing, 10), half_of(briefing, 17)] == [:calmer, :rougher]
   expect Half.all.map(half => half.workable_runs(briefing)) == [9, 1]
 }

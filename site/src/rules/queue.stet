@@ -1,6 +1,7 @@
 // A fortnight of mornings. A queue's number fixes all of it, the actual weather included.
 import random { Rng }
 import ./briefing { Briefing, RunIndex, run_count }
+import ./buoy { Half }
 import ./disguise { Disguise, is_same_picture }
 import ./forecaster { Day, Recipe, make_day }
 import ./logbook { Answers }
@@ -50,6 +51,14 @@ pub type Queue { pub readonly number: QueueNumber, sealed: List<Sealed> }
         if a.morning.puzzle == b.morning.puzzle {
           grade(a.morning.briefing, call) == grade(b.morning.briefing, call)
         }
+      }
+    }
+  }
+  // Each report from the buoy leaves the same odds on both.
+  claim every a in @sealed {
+    every b in @sealed {
+      if a.morning.puzzle == b.morning.puzzle {
+        has_same_halves(a.morning.briefing, b.morning.briefing)
       }
     }
   }
@@ -131,6 +140,11 @@ pub fn deal(number: QueueNumber) -> Queue {
   // these draws, so they all come before the search for any repeat's lines.
   draws = List.filled_by(order.size, _ => (rng.below(run_count), rng.below(run_count)))
 
+  originals = List.filled_by(puzzles.size, id => {
+    index = order.find((id, 0)) else panic("every puzzle is in the order")
+    show_first(puzzles[id], draws[index].0)
+  })
+
   var sealed = List<Sealed>()
   for index, (id, showing) in order {
     invariant every day in sealed {
@@ -140,12 +154,23 @@ pub fn deal(number: QueueNumber) -> Queue {
     }
 
     invariant every day in sealed {
+      has_same_halves(day.morning.briefing, originals[day.morning.puzzle])
+    }
+
+    invariant every day in sealed {
       (shown, source) = (day.morning.briefing, puzzles[day.morning.puzzle].day.briefing)
       if day.is_repeat { is_another_picture(shown, source) } else { is_same_picture(shown, source) }
     }
 
     (first_run, actual_run) = draws[index]
-    morning = dress(id, puzzles[id], showing, first_run, edit rng)
+    briefing = if showing == 0 {
+      originals[id]
+    } else {
+      show_again(puzzles[id], originals[id], first_run, edit rng)
+    }
+
+    setting = setting_for(puzzles[id].look + showing, puzzles[id].day.pattern)
+    morning = Morning { puzzle: id, setting, briefing }
     sealed.push(Sealed { morning, actual_run, is_repeat: showing != 0 })
   }
 
@@ -189,25 +214,37 @@ fn running_order(puzzle_count: Size, edit rng: Rng) -> List<(Int, Int)> {
   order
 }
 
-fn dress(id: Int, puzzle: Puzzle, showing: Int, first_run: RunIndex, edit rng: Rng) -> Morning {
-  claim result.puzzle == id
-  claim if showing == 0 { is_same_picture(result.briefing, puzzle.day.briefing) }
-  claim if showing != 0 { is_another_picture(result.briefing, puzzle.day.briefing) }
-  claim every call: Call {
-    grade(result.briefing, call) == grade(puzzle.day.briefing, call)
-  }
-
-  briefing = if showing == 0 { puzzle.day.briefing } else { make_twin(puzzle.day, edit rng) }
-  look = puzzle.look + showing
-  disguise = Disguise {
+fn disguise_for(look: Int, first_run: RunIndex) -> Disguise {
+  Disguise {
     extra_waves: pick([0, 25, 50, 25], look),
     extra_wind: pick([0, 20, 40], look),
     first_run,
   }
+}
 
-  Morning {
-    puzzle: id,
-    setting: setting_for(look, puzzle.day.pattern),
-    briefing: disguise.apply(briefing),
+fn show_first(puzzle: Puzzle, first_run: RunIndex) -> Briefing {
+  claim is_same_picture(result, puzzle.day.briefing)
+  claim every call: Call { grade(result, call) == grade(puzzle.day.briefing, call) }
+
+  disguise_for(puzzle.look, first_run).apply(puzzle.day.briefing)
+}
+
+// A tie at the buoy goes by the runs' numbers, which a disguise changes. So the halves that have
+// to match are those of the two mornings as she sees them.
+fn show_again(puzzle: Puzzle, original: Briefing, first_run: RunIndex, edit rng: Rng) -> Briefing {
+  claim is_another_picture(result, puzzle.day.briefing)
+  claim every call: Call { grade(result, call) == grade(puzzle.day.briefing, call) }
+  claim has_same_halves(result, original)
+
+  disguise = disguise_for(puzzle.look + 1, first_run)
+  loop {
+    repeat = disguise.apply(make_twin(puzzle.day, Half.calmer.workable_runs(original), edit rng))
+    if has_same_halves(repeat, original) { return repeat }
   }
+}
+
+fn has_same_halves(one: Briefing, other: Briefing) -> Bool {
+  claim result == every half: Half { half.workable_runs(one) == half.workable_runs(other) }
+
+  Half.all.all(half => half.workable_runs(one) == half.workable_runs(other))
 }

@@ -17,6 +17,10 @@ fn expect_another_picture(original: Morning, repeat: Morning) {
   expect second.job.is_home_in_time(:early)
   expect first.job.is_home_in_time(:late) == second.job.is_home_in_time(:late)
   expect Call.all.map(call => call.support(first)) == Call.all.map(call => call.support(second))
+  for half in Half.all {
+    expect half.workable_runs(first) == half.workable_runs(second)
+  }
+
   seen = shapes(original)
   expect not shapes(repeat).any(shape => seen.has(shape))
 }
@@ -50,11 +54,12 @@ test "a morning is marked as a repeat exactly when it has come before" (number: 
   }
 }
 
-// Of all the queues, the first three take the longest search. In the others, a repeat needs a run
+// Of all the queues, the first five take the longest search. In the others, a repeat needs a run
 // in which only the early trip works, though the weather is easing.
 test "the hardest repeats are found too" {
   set_time_limit(120s)
-  mornings = deal(each(99_552, 78_500, 247_794, 255_152, 509_803, 746_039)).mornings()
+  mornings = deal(each(866_593, 47_979, 95_777, 99_552, 78_500, 247_794, 255_152, 509_803, 746_039))
+    .mornings()
   for later, repeat in mornings {
     original = mornings[..later].first_where(other => other.puzzle == repeat.puzzle) else continue
     expect_another_picture(original, repeat)
@@ -143,14 +148,14 @@ test "two numbers deal two different queues" (one: QueueNumber, other: QueueNumb
 // These two take in the repeats' lines, which a friend with the same number should see too.
 test "the queues at the ends of the ranges deal the same lines each time" {
   expect [1, 4711, 99_999, 100_000, 100_001, 999_999].map(number => fingerprint([number])) == [
-    "3d964ba13c9bb411", "35776f346e0d652a", "3f57e5965cc806e7", "b278822c10a162d9",
+    "022d1caead08f1ed", "5c783af6cba9be5e", "3f57e5965cc806e7", "fed4091213dcf84c",
     "7c1e5adb80dcd59d", "5a19554478d77713",
   ]
 }
 
 test "a hundred queues from all over the range deal the same lines each time" {
   set_time_limit(120s)
-  expect fingerprint(List.filled_by(100, step => 9_973 * (step + 1))) == "31baaec5b997babd"
+  expect fingerprint(List.filled_by(100, step => 9_973 * (step + 1))) == "0491223a12e3eb4b"
 }
 
 // Covers the ten first showings whole, and of a repeat, all that a saved answer's marks rest on.

@@ -1,6 +1,7 @@
 // Makes the briefing for a repeat: another job and new lines, with exactly the original's odds.
 import random { Rng }
 import ./briefing { Briefing }
+import ./buoy { Half, HalfCount, height_at_buoy }
 import ./forecaster { Day, draw_quirks, redraw_one }
 import ./peaks { peaks }
 import ./scoring { Call, grade }
@@ -11,9 +12,14 @@ import ./weather { Readings, Weather, is_moved, last_hour }
 const plain_draws = 60
 const steering_steps = 400
 
-pub fn make_twin(day: Day, edit rng: Rng) -> Briefing {
+// At most this many runs are drawn again, to get a twin's halves right.
+const balancing_steps = 200
+
+// The late trip works in `calmer_workable` runs of the twin's calmer half.
+pub fn make_twin(day: Day, calmer_workable: HalfCount, edit rng: Rng) -> Briefing {
   spec original = day.briefing
   claim every call: Call { grade(result, call) == grade(original, call) }
+  claim Half.calmer.workable_runs(result) == calmer_workable
   claim result.job.work_hours != original.job.work_hours
   claim result.job.is_home_in_time(:late) == original.job.is_home_in_time(:late)
 
@@ -26,7 +32,8 @@ pub fn make_twin(day: Day, edit rng: Rng) -> Briefing {
 
   // An odd run may have no match with one job, so a search that fails starts again with any.
   loop {
-    if find_runs(day, other_job(day.briefing.job, edit rng), edit rng) is some(twin) { return twin }
+    drawn = find_runs(day, other_job(day.briefing.job, edit rng), edit rng) else continue
+    if balance_halves(day, drawn, calmer_workable, edit rng) is some(twin) { return twin }
   }
 }
 
@@ -67,6 +74,31 @@ fn find_runs(day: Day, job: Job, edit rng: Rng) -> Briefing? {
   for model in day.briefing.runs { runs.push(try find_run(day, job, model, edit rng)) }
 
   Briefing { job, runs }
+}
+
+// Draws again one of the runs that a half has too many of, and keeps the new one if it's nearer the
+// other half, or in it.
+fn balance_halves(
+  day: Day,
+  take twin: Briefing,
+  calmer_workable: HalfCount,
+  edit rng: Rng,
+) -> Briefing? {
+  for _ in 0..balancing_steps {
+    surplus = Half.calmer.workable_runs(twin) - calmer_workable
+    if surplus == 0 { return twin }
+
+    half = Half.all[rng.below(2)]
+    has_too_many_workable = (half == :calmer) == (surplus > 0)
+    spare = half.runs(twin)
+      .filter(run => twin.job.is_workable(:late, twin.runs[run]) == has_too_many_workable)
+    index = spare[rng.below(spare.size)]
+    run = find_run(day, twin.job, day.briefing.runs[index], edit rng) else continue
+    is_rougher = height_at_buoy(run) > height_at_buoy(twin.runs[index])
+    if is_rougher == (half == :calmer) { twin.runs[index] = run }
+  }
+
+  none
 }
 
 // Finds a new run in which the same trips work as in `model`. Plain draws nearly always do, but a

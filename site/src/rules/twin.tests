@@ -6,7 +6,7 @@ type Target = Int where 4 <= it <= 20
 fn twins(seed: Int, pattern: Pattern, workable: Int, is_short_shift: Bool) -> (Briefing, Briefing) {
   var rng = random.new(seed)
   day = make_day(Recipe { pattern, departure: :early, workable, is_short_shift }, edit rng)
-  (day.briefing, make_twin(day, edit rng))
+  (day.briefing, make_twin(day, Half.calmer.workable_runs(day.briefing), edit rng))
 }
 
 test "a twin has another job, and the same trips work in each run" (
@@ -23,6 +23,10 @@ test "a twin has another job, and the same trips work in each run" (
   for departure in Departure.all {
     expect twin.runs.map(run => twin.job.is_workable(departure, run))
       == original.runs.map(run => original.job.is_workable(departure, run))
+  }
+
+  for half in Half.all {
+    expect half.workable_runs(twin) == half.workable_runs(original)
   }
 
   for run in twin.runs {
@@ -61,6 +65,20 @@ test "over many days, the twins' lines look like the originals', to within a ten
 
     for index, total in of_originals { expect 10 * (of_twins[index] - total).abs() <= total }
   }
+}
+
+// How far apart the halves are at the buoy, in all.
+fn spread_at_buoy(briefing: Briefing) -> Int {
+  Half.rougher.weathers(briefing).sum(height_at_buoy)
+    - Half.calmer.weathers(briefing).sum(height_at_buoy)
+}
+
+test "balancing the halves neither pushes them apart nor squeezes them, by more than a tenth" {
+  set_time_limit(120s)
+  pattern = each(Pattern.all)
+  days = List.filled_by(85, seed => twins(seed, pattern, 4 + seed % 17, false))
+  of_originals = days.sum(day => spread_at_buoy(day.0))
+  expect 10 * (days.sum(day => spread_at_buoy(day.1)) - of_originals).abs() <= of_originals
 }
 
 test "a line that's moved, and rounded another way, isn't taken for a new one" {
