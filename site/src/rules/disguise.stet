@@ -1,6 +1,6 @@
-// Makes a briefing look like another day without changing the decision.
+// Makes a briefing look like another day without changing how often a call comes off.
 import ./briefing { Briefing, RunIndex }
-import ./scoring { Call }
+import ./scoring { Call, has_same_support }
 import ./trip { Departure, Job, Limits }
 import ./weather { Weather, is_moved }
 
@@ -16,9 +16,9 @@ pub spec fn is_same_picture(shown: Briefing, original: Briefing) -> Bool {
   }
 }
 
-// A disguised briefing gives every call exactly the grade that the original does.
+// Each call comes off in as many runs as on the original.
 pub fn Disguise.apply(self, original: Briefing) -> Briefing {
-  claim every call: Call { scoring.grade(result, call) == scoring.grade(original, call) }
+  claim has_same_support(result, original)
   claim is_same_picture(result, original)
 
   raised = @raise(original)

@@ -7,7 +7,7 @@ import ./forecaster { Day, Recipe, make_day }
 import ./logbook { Answers }
 import ./patterns { Pattern }
 import ./review { Review }
-import ./scoring { Call, grade }
+import ./scoring { Call, Rules, grade, has_same_support }
 import ./setting { Setting, pick, setting_for }
 import ./trip { Departure }
 import ./twin { has_new_lines, make_twin }
@@ -42,23 +42,20 @@ proof fn differs_from_its_disguise(repeat: Briefing, shown: Briefing, day: Brief
   }
 }
 
+// Every first call has the same grade, and each report from the buoy leaves the same odds.
+spec fn is_same_decision(one: Briefing, other: Briefing) -> Bool {
+  has_same_halves(one, other) and every rules: Rules {
+    every call: Call { grade(one, rules, call) == grade(other, rules, call) }
+  }
+}
+
 pub type Queue { pub readonly number: QueueNumber, sealed: List<Sealed> }
   where sealed.size == queue_length
   // A repeat is the same decision as its original.
   claim every a in @sealed {
     every b in @sealed {
-      every call: Call {
-        if a.morning.puzzle == b.morning.puzzle {
-          grade(a.morning.briefing, call) == grade(b.morning.briefing, call)
-        }
-      }
-    }
-  }
-  // Each report from the buoy leaves the same odds on both.
-  claim every a in @sealed {
-    every b in @sealed {
       if a.morning.puzzle == b.morning.puzzle {
-        has_same_halves(a.morning.briefing, b.morning.briefing)
+        is_same_decision(a.morning.briefing, b.morning.briefing)
       }
     }
   }
@@ -91,7 +88,7 @@ pub fn Queue.reviews(self, answers: Answers) -> List<Review> {
 
   // Whatever the weather, the grade comes from the briefing that she saw and the call she made.
   claim every index, review in result {
-    review.grade == grade(@morning(index).briefing, answers[index].call)
+    review.grade == grade(@morning(index).briefing, :before_buoy, answers[index].call)
   }
 
   List.filled_by(answers.size, index => {
@@ -148,9 +145,8 @@ pub fn deal(number: QueueNumber) -> Queue {
   var sealed = List<Sealed>()
   for index, (id, showing) in order {
     invariant every day in sealed {
-      0 <= day.morning.puzzle < puzzles.size and every call: Call {
-        grade(day.morning.briefing, call) == grade(puzzles[day.morning.puzzle].day.briefing, call)
-      }
+      0 <= day.morning.puzzle < puzzles.size
+        and has_same_support(day.morning.briefing, puzzles[day.morning.puzzle].day.briefing)
     }
 
     invariant every day in sealed {
@@ -224,7 +220,7 @@ fn disguise_for(look: Int, first_run: RunIndex) -> Disguise {
 
 fn show_first(puzzle: Puzzle, first_run: RunIndex) -> Briefing {
   claim is_same_picture(result, puzzle.day.briefing)
-  claim every call: Call { grade(result, call) == grade(puzzle.day.briefing, call) }
+  claim has_same_support(result, puzzle.day.briefing)
 
   disguise_for(puzzle.look, first_run).apply(puzzle.day.briefing)
 }
@@ -233,7 +229,7 @@ fn show_first(puzzle: Puzzle, first_run: RunIndex) -> Briefing {
 // to match are those of the two mornings as she sees them.
 fn show_again(puzzle: Puzzle, original: Briefing, first_run: RunIndex, edit rng: Rng) -> Briefing {
   claim is_another_picture(result, puzzle.day.briefing)
-  claim every call: Call { grade(result, call) == grade(puzzle.day.briefing, call) }
+  claim has_same_support(result, puzzle.day.briefing)
   claim has_same_halves(result, original)
 
   disguise = disguise_for(puzzle.look + 1, first_run)

@@ -70,17 +70,31 @@ test "queue 1's morning 9 is morning 4 in another picture" {
   queue = deal(1)
   expect_another_picture(queue.morning(3), queue.morning(8))
   expect queue.morning(3).briefing.job.work_hours == 4
-  repeat = queue.morning(8).briefing
-  expect Call.all.map(call => (call.support(repeat), call.worth(repeat)))
+  (repeat, rules) = (queue.morning(8).briefing, each(Rules.all))
+  expect Call.all.map(call => (call.support(repeat), call.worth(repeat, rules)))
     == [(3, -155), (18, 52), (2, 0)]
   day = queue.sealed[8]
   expect day.trips_that_work(day.actual_run) == [false, true]
 }
 
+test "queue 1's morning 12 has morning 2's grades, and neither trip works on its day" {
+  queue = deal(1)
+  for index in [1, 11] {
+    expect Call.all.map(call => call.worth(queue.morning(index).briefing, :with_buoy))
+      == [-170, 16, 0]
+  }
+
+  day = queue.sealed[11]
+  expect day.trips_that_work(day.actual_run) == [false, false]
+}
+
 test "each call is the best one on some morning" (number: QueueNumber) {
   set_time_limit(120s)
-  best_calls = deal(number).mornings().map(morning => best_call(morning.briefing))
-  for call in Call.all { expect best_calls.has(call) }
+  mornings = deal(number).mornings()
+  for rules in Rules.all {
+    best_calls = mornings.map(morning => best_call(morning.briefing, rules))
+    for call in Call.all { expect best_calls.has(call) }
+  }
 }
 
 test "each run is about as likely as any other to be the actual weather" {

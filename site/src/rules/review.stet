@@ -15,7 +15,7 @@ pub type Review {
   pub readonly actual_run: RunIndex,
 }
   // Whatever the weather and her confidence, the grade comes from the briefing and the call.
-  claim @grade == scoring.grade(@morning.briefing, @answer.call)
+  claim @grade == scoring.grade(@morning.briefing, :before_buoy, @answer.call)
 
 internal fn Review.new(
   number: Int,
@@ -23,7 +23,7 @@ internal fn Review.new(
   answer: Answer,
   actual_run: RunIndex,
 ) -> Review {
-  grade = scoring.grade(morning.briefing, answer.call)
+  grade = scoring.grade(morning.briefing, :before_buoy, answer.call)
   Review { number, morning, answer, grade, actual_run }
 }
 
@@ -46,7 +46,7 @@ pub spec fn Review.is_scored_on(self, day: Weather) -> Bool {
   @weather() == day
     and @came_off() == call.comes_off(job, day)
     and @points() == call.points(job, day)
-    and @luck() == call.points(job, day) - call.worth(@morning.briefing)
+    and @luck() == call.points(job, day) - call.worth(@morning.briefing, :before_buoy)
     and every departure: Departure {
       @would_have_worked(departure) == fits_within_limits(job, departure, day)
     }

@@ -45,7 +45,8 @@ pub fn forecast(both: Int = 0, only_early: Int = 0, only_late: Int = 0) -> Brief
 // each half, and the early trip in none.
 pub fn split_forecast(calmer: Int, rougher: Int) -> Briefing {
   runs = [calmer, rougher].flat_map(
-    workable => List.filled(workable, waves_at(2, 160)) + List.filled(10 - workable, wind_at(6, 150))
+    workable => List.filled(workable, waves_at(2, 160))
+      + List.filled(10 - workable, wind_at(6, 150))
   )
   Briefing { job: sample_job, runs }
 }

@@ -1,5 +1,7 @@
 // Scores a call twice: on the forecast, which is judgment, and on the weather, which adds luck.
 import ./briefing { Briefing, RunCount, run_count }
+import ./buoy { Half }
+import ./second_call { best_second_call }
 import ./trip { Departure, Job, fits_within_limits }
 import ./weather { Weather }
 
@@ -8,6 +10,11 @@ pub table Call | departure: Departure? | reward: Int {
   delay        | :late                 | 80
   stay         | none                  | 0
 }
+
+// In a queue that was begun before the buoy came in, a delay commits the crew blind.
+pub type Rules = before_buoy | with_buoy
+
+pub fn Call.waits_for_buoy(self, rules: Rules) -> Bool { self == :delay and rules == :with_buoy }
 
 pub const failed_trip_cost = 200
 
@@ -31,6 +38,7 @@ pub fn Call.comes_off(self, job: Job, weather: Weather) -> Bool {
   }
 }
 
+// A delay scores this only if the crew then goes.
 pub fn Call.points(self, job: Job, weather: Weather) -> Int {
   claim result == match self {
     :sail => if fits_within_limits(job, :early, weather) { 100 } else { -200 }
@@ -56,36 +64,63 @@ pub fn Call.support(self, briefing: Briefing) -> RunCount {
   briefing.runs.count(run => @comes_off(briefing.job, run))
 }
 
-// The points that the call earns on average, over all the runs of the forecast.
-pub fn Call.worth(self, briefing: Briefing) -> Int {
-  claim result * run_count == briefing.runs.sum(run => @points(briefing.job, run))
+// The points that the call earns on average, over all the runs of the forecast. Waiting for the
+// buoy is worth the average of the two halves' better second calls.
+pub fn Call.worth(self, briefing: Briefing, rules: Rules) -> Int {
+  claim if self == :delay and rules == :with_buoy {
+    2 * result == worth_after(briefing, :calmer) + worth_after(briefing, :rougher)
+  } else {
+    result * run_count == briefing.runs.sum(run => @points(briefing.job, run))
+  }
 
   if self == :stay { return 0 }
+  if @waits_for_buoy(rules) {
+    return (worth_after(briefing, :calmer) + worth_after(briefing, :rougher)) / 2
+  }
+
   good_runs = @support(briefing)
   (good_runs * @reward - (run_count - good_runs) * failed_trip_cost) / run_count
 }
 
-// The page's rule of thumb is how many workable runs each trip needs, to beat staying ashore.
-pub const runs_to_sail = 14
-pub const runs_to_delay = 15
+fn worth_after(briefing: Briefing, half: Half) -> Int {
+  spec workable = half.workable_runs(briefing)
+  claim 10 * result == max(80 * workable - 200 * (10 - workable), 10 * -20)
 
-pub proof fn the_rule_of_thumb_is_exact(briefing: Briefing) {
-  spec staying = Call.stay.worth(briefing)
-  claim (Call.sail.worth(briefing) > staying) == (briefing.workable_runs(:early) >= runs_to_sail)
-  claim (Call.delay.worth(briefing) > staying) == (briefing.workable_runs(:late) >= runs_to_delay)
+  best_second_call(briefing, half).worth(briefing, half)
+}
+
+// The page's rule of thumb is how many workable runs each trip needs, to beat staying ashore. With
+// the buoy, a delay needs them in either half.
+pub const runs_to_sail = 14
+pub const runs_to_delay_blind = 15
+pub const runs_to_wait = 8
+
+pub proof fn the_rule_of_thumb_is_exact(briefing: Briefing, rules: Rules) {
+  spec staying = Call.stay.worth(briefing, rules)
+  claim (Call.sail.worth(briefing, rules) > staying)
+    == (briefing.workable_runs(:early) >= runs_to_sail)
+  claim (Call.delay.worth(briefing, rules) > staying) == match rules {
+    :before_buoy => briefing.workable_runs(:late) >= runs_to_delay_blind
+    :with_buoy => any half: Half { half.workable_runs(briefing) >= runs_to_wait }
+  }
 }
 
 // A tie goes to the safer call: staying, and then the delay.
-pub fn best_call(briefing: Briefing) -> Call {
-  claim every other: Call { result.worth(briefing) >= other.worth(briefing) }
+pub fn best_call(briefing: Briefing, rules: Rules) -> Call {
+  claim every other: Call {
+    result.worth(briefing, rules) >= other.worth(briefing, rules)
+  }
 
   // This is the rule of thumb that the page gives her.
   claim (result == :stay)
-    == (briefing.workable_runs(:early) < 14 and briefing.workable_runs(:late) < 15)
+    == (briefing.workable_runs(:early) < 14 and match rules {
+      :before_buoy => briefing.workable_runs(:late) < 15
+      :with_buoy => every half: Half { half.workable_runs(briefing) < 8 }
+    })
 
   var best = Call.stay
-  if Call.delay.worth(briefing) > best.worth(briefing) { best = :delay }
-  if Call.sail.worth(briefing) > best.worth(briefing) { best = :sail }
+  if Call.delay.worth(briefing, rules) > best.worth(briefing, rules) { best = :delay }
+  if Call.sail.worth(briefing, rules) > best.worth(briefing, rules) { best = :sail }
   best
 }
 
@@ -105,15 +140,21 @@ pub fn Grade.chance(self) -> Int {
 pub fn Grade.is_sound(self) -> Bool { @points_given_up() <= close_call_margin }
 
 // This isn't given the actual weather, so it can't grade with hindsight.
-pub fn grade(briefing: Briefing, call: Call) -> Grade {
-  claim result.worth == call.worth(briefing) and result.support == call.support(briefing)
-  claim result.best_worth == result.best.worth(briefing)
-  claim every other: Call { other.worth(briefing) <= result.best_worth }
-  claim result.is_sound()
-    == (every other: Call { other.worth(briefing) - call.worth(briefing) <= 15 })
+pub fn grade(briefing: Briefing, rules: Rules, call: Call) -> Grade {
+  claim result.worth == call.worth(briefing, rules) and result.support == call.support(briefing)
+  claim result.best_worth == result.best.worth(briefing, rules)
+  claim every other: Call { other.worth(briefing, rules) <= result.best_worth }
+  claim result.is_sound() == (every other: Call {
+    other.worth(briefing, rules) - call.worth(briefing, rules) <= 15
+  })
 
   // The trainer never praises a trip that fails in two runs out of five, or more.
   claim if call.departure is some(departure) and briefing.workable_runs(departure) <= 12 {
+    call.waits_for_buoy(rules) or not result.is_sound()
+  }
+
+  // Nor a wait for the buoy, if she should stand down whatever it reports.
+  claim if call.waits_for_buoy(rules) and (every half: Half { half.workable_runs(briefing) <= 6 }) {
     not result.is_sound()
   }
 
@@ -122,11 +163,16 @@ pub fn grade(briefing: Briefing, call: Call) -> Grade {
     if call == :stay and briefing.workable_runs(departure) >= 16 { not result.is_sound() }
   }
 
-  best = best_call(briefing)
+  best = best_call(briefing, rules)
   Grade {
-    worth: call.worth(briefing),
+    worth: call.worth(briefing, rules),
     best,
-    best_worth: best.worth(briefing),
+    best_worth: best.worth(briefing, rules),
     support: call.support(briefing),
   }
+}
+
+// Each first call comes off in as many runs of one briefing as of the other.
+pub spec fn has_same_support(one: Briefing, other: Briefing) -> Bool {
+  every call: Call { call.support(one) == call.support(other) }
 }

@@ -4,7 +4,7 @@ import ./briefing { Briefing }
 import ./buoy { Half, HalfCount, height_at_buoy }
 import ./forecaster { Day, draw_quirks, redraw_one }
 import ./peaks { peaks }
-import ./scoring { Call, grade }
+import ./scoring { Call, has_same_support }
 import ./trip { Departure, Job, Limits }
 import ./weather { Readings, Weather, is_moved, last_hour }
 
@@ -18,7 +18,7 @@ const balancing_steps = 200
 // The late trip works in `calmer_workable` runs of the twin's calmer half.
 pub fn make_twin(day: Day, calmer_workable: HalfCount, edit rng: Rng) -> Briefing {
   spec original = day.briefing
-  claim every call: Call { grade(result, call) == grade(original, call) }
+  claim has_same_support(result, original)
   claim Half.calmer.workable_runs(result) == calmer_workable
   claim result.job.work_hours != original.job.work_hours
   claim result.job.is_home_in_time(:late) == original.job.is_home_in_time(:late)

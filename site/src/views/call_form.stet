@@ -4,7 +4,7 @@ import ../desk
 import ../rules/briefing { run_count }
 import ../rules/logbook { Answer, Confidence }
 import ../rules/queue { QueueNumber }
-import ../rules/scoring { Call, Grade, failed_trip_cost, runs_to_delay, runs_to_sail }
+import ../rules/scoring { Call, Grade, failed_trip_cost, runs_to_delay_blind, runs_to_sail }
 import ../rules/setting { Setting }
 import ./words
 
@@ -54,7 +54,7 @@ pub view CallForm(queue: QueueNumber, index: Int, setting: Setting, on.consider:
         </label>
       }
       <p class="hint">
-        "Sailing pays if {runs_to_sail} of the {run_count} runs work. A delay needs {runs_to_delay}."
+        "Sailing pays if {runs_to_sail} of the {run_count} runs work. A delay needs {runs_to_delay_blind}."
       </p>
     </fieldset>
     <fieldset class="confidences" disabled={@call is none}>

@@ -63,7 +63,7 @@ view Judgment(review: Review) {
 
 view Alternative(review: Review, call: Call) {
   live support = call.support(review.morning.briefing)
-  live worth = call.worth(review.morning.briefing)
+  live worth = call.worth(review.morning.briefing, :before_buoy)
 
   <li class.is-chosen={call == review.answer.call}>
     <span class="label">

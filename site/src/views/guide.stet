@@ -1,7 +1,7 @@
 // The rules, in a dialog so that a half-made call isn't lost by looking them up.
 import widgets/dialog
 import ../rules/briefing { run_count }
-import ../rules/scoring { runs_to_delay, runs_to_sail }
+import ../rules/scoring { runs_to_delay_blind, runs_to_sail }
 
 pub view Guide(on.close) {
   <dialog.Dialog class="guide" aria-label="The rules" on.close={on.close()}>
@@ -22,7 +22,7 @@ pub view Guide(on.close) {
     <p>
       "A workable trip earns 100, or 80 after a delay. A trip that fails costs 200, and staying ashore scores 0. "
       <strong>
-        "So sailing beats staying if it works in {runs_to_sail} of the {run_count} runs, and a delay needs {runs_to_delay}."
+        "So sailing beats staying if it works in {runs_to_sail} of the {run_count} runs, and a delay needs {runs_to_delay_blind}."
       </strong>
     </p>
     <h3>"Judgment and luck"</h3>
