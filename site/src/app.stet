@@ -20,7 +20,7 @@ claim never uses Storage.set except [desk.answer]
 
 // An answer is recorded only if the form holds that very call and confidence.
 claim before desk.answer(_, _, given) { CallForm.filled_in returned some(given) }
-claim before Logbook.record(_, _, _, given) { CallForm.filled_in returned some(given) }
+claim before Logbook.record(_, _, _, _, given) { CallForm.filled_in returned some(given) }
 
 view NotFound(error: CallError) at else {
   <title>"Not found · Sail or Stay Ashore"</title>

@@ -26,7 +26,7 @@ pub fn reviews(dealt: Queue) -> List<Review> {
 
 // If another tab has answered this morning first, that answer stands, and is the one that's shown.
 pub fn answer(queue: QueueNumber, index: Int, given: Answer) {
-  _ = @saved.change(logbook => logbook.record(queue, index, given))
+  _ = @saved.change(logbook => logbook.record(queue, :before_buoy, index, given))
 }
 
 pub live queues_begun = @saved.value.numbers()

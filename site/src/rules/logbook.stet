@@ -1,24 +1,56 @@
 // Her answers, which are all that's saved. The mornings are dealt again from the queue's number.
 import json { Json }
 import ./queue { QueueNumber, queue_length }
-import ./scoring { Call }
+import ./scoring { Call, Rules }
+import ./second_call { SecondCall }
 
 // How sure she is that the call will come off, in percent.
 pub type Confidence = Int where 0 <= it <= 100
 
-pub data Answer { call: Call, confidence: Confidence }
+pub data SecondAnswer { call: SecondCall, confidence: Confidence }
+
+// A morning's first call, and the second once she has made that.
+pub data Answer { call: Call, confidence: Confidence, second: SecondAnswer? = none }
+
+pub fn Answer.is_waiting(self, rules: Rules) -> Bool {
+  claim result == (rules == :with_buoy and @call == :delay and @second is none)
+
+  @call.waits_for_buoy(rules) and @second is none
+}
 
 // The answers to a queue's first mornings, in order.
 pub type Answers = List<Answer> where it.size <= queue_length
+
+// How far she has got in a queue, and the rules that it's played by.
+pub data Progress { rules: Rules, answers: Answers }
+
+// How many mornings have had all their calls.
+pub fn Progress.finished(self) -> Int {
+  claim 0 <= result <= @answers.size
+  claim every index in 0..result { not @answers[index].is_waiting(@rules) }
+  claim if result < @answers.size { @answers[result].is_waiting(@rules) }
+
+  @answers.find_where(answer => answer.is_waiting(@rules)) else @answers.size
+}
+
+// Whether the next morning has had its delay, and not its second call.
+pub fn Progress.is_waiting(self) -> Bool { @finished() < @answers.size }
+
+// Every call in `before` is still there, as it was made.
+spec fn keeps_calls(now: Answers, before: Answers) -> Bool {
+  before.size <= now.size and every index, was in before {
+    now[index] == was or Answer { ..now[index], second: none } == was
+  }
+}
 
 pub type Logbook {
   queues: Map<QueueNumber, Answers> = Map(),
   // Whether a queue was left out when this was read.
   pub readonly was_damaged: Bool = false,
 }
-  // No method changes or drops an answer that's been given.
+  // No method changes or drops a call that's been made.
   claim every method {
-    every number: QueueNumber { @answers(number).starts_with((old self).answers(number)) }
+    every number: QueueNumber { keeps_calls(@answers(number), (old self).answers(number)) }
   }
 
 pub Logbook is Json {
@@ -49,8 +81,17 @@ pub fn Logbook.numbers(self) -> List<QueueNumber> { @queues.keys().reversed() }
 
 // An answer names its morning, so that a second press or another tab can neither change a call
 // whose weather has been seen, nor spill over on to a morning that hasn't.
-pub fn Logbook.record(edit self, number: QueueNumber, index: Int, answer: Answer) -> Bool {
-  claim result == (index == old @answers(number).size and index < queue_length)
+pub fn Logbook.record(
+  edit self,
+  number: QueueNumber,
+  rules: Rules,
+  index: Int,
+  answer: Answer,
+) -> Bool {
+  claim result
+    == (index == old @answers(number).size
+      and index < queue_length
+      and every earlier in old @answers(number) { not earlier.is_waiting(rules) })
   claim if result { @answers(number) == old @answers(number) + [answer] }
   claim if not result { identical(self, old self) }
   claim every other: QueueNumber {
@@ -59,6 +100,32 @@ pub fn Logbook.record(edit self, number: QueueNumber, index: Int, answer: Answer
 
   earlier = @answers(number)
   if index != earlier.size or index >= queue_length { return false }
+  if earlier.any(other => other.is_waiting(rules)) { return false }
   @queues[number] = earlier + [answer]
+  true
+}
+
+pub fn Logbook.record_second(
+  edit self,
+  number: QueueNumber,
+  index: Int,
+  second: SecondAnswer,
+) -> Bool {
+  spec before = Progress { rules: :with_buoy, answers: old @answers(number) }
+  claim result == (before.is_waiting() and index == before.finished())
+  claim if result {
+    @answers(number)
+      == before.answers.with_item_at(index, Answer { ..before.answers[index], second })
+  }
+
+  claim if not result { identical(self, old self) }
+  claim every other: QueueNumber {
+    other == number or @answers(other) == (old self).answers(other)
+  }
+
+  var progress = Progress { rules: :with_buoy, answers: @answers(number) }
+  if not progress.is_waiting() or index != progress.finished() { return false }
+  progress.answers[index].second = second
+  @queues[number] = progress.answers
   true
 }
