@@ -1,7 +1,7 @@
 // What the page remembers. Other files can change it only by `answer`.
 import router
 import storage
-import ./rules/logbook { Answer, Answers, Logbook, read_logbook }
+import ./rules/logbook { Answer, Answers, Logbook, Progress, read_logbook }
 import ./rules/queue { Queue, QueueNumber, queue_length }
 import ./rules/review { Review }
 
@@ -19,9 +19,10 @@ pub fn answers(queue: QueueNumber) -> Answers { @saved.value.answers(queue) }
 
 // The screens learn the weather here, and only for the mornings that have a saved answer.
 pub fn reviews(dealt: Queue) -> List<Review> {
-  claim result == dealt.reviews(@saved.value.answers(dealt.number))
+  claim result
+    == dealt.reviews(Progress { rules: :before_buoy, answers: @saved.value.answers(dealt.number) })
 
-  dealt.reviews(answers(dealt.number))
+  dealt.reviews(Progress { rules: :before_buoy, answers: answers(dealt.number) })
 }
 
 // If another tab has answered this morning first, that answer stands, and is the one that's shown.

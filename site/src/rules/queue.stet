@@ -1,10 +1,10 @@
 // A fortnight of mornings. A queue's number fixes all of it, the actual weather included.
 import random { Rng }
 import ./briefing { Briefing, RunIndex, run_count }
-import ./buoy { Half }
+import ./buoy { Half, half_of }
 import ./disguise { Disguise, is_same_picture }
 import ./forecaster { Day, Recipe, make_day }
-import ./logbook { Answers }
+import ./logbook { Progress }
 import ./patterns { Pattern }
 import ./review { Review }
 import ./scoring { Call, Rules, grade, has_same_support }
@@ -70,13 +70,15 @@ pub type Queue { pub readonly number: QueueNumber, sealed: List<Sealed> }
 
 pub fn Queue.morning(self, index: MorningIndex) -> Morning { @sealed[index].morning }
 
-// This is the only way for another file to learn the actual weather, and it takes an answer.
-pub fn Queue.reviews(self, answers: Answers) -> List<Review> {
-  claim result.size == answers.size
+// This is the only way for another file to learn the actual weather, and it takes all of a
+// morning's calls.
+pub fn Queue.reviews(self, progress: Progress) -> List<Review> {
+  claim result.size == progress.finished()
   claim every index, review in result {
     review.number == index + 1
       and review.morning == @morning(index)
-      and review.answer == answers[index]
+      and review.rules == progress.rules
+      and review.answer == progress.answers[index]
   }
 
   // Whatever she answers, the weather that's shown and scored is the one that was dealt.
@@ -88,13 +90,26 @@ pub fn Queue.reviews(self, answers: Answers) -> List<Review> {
 
   // Whatever the weather, the grade comes from the briefing that she saw and the call she made.
   claim every index, review in result {
-    review.grade == grade(@morning(index).briefing, :before_buoy, answers[index].call)
+    review.grade == grade(@morning(index).briefing, progress.rules, progress.answers[index].call)
   }
 
-  List.filled_by(answers.size, index => {
+  List.filled_by(progress.finished(), index => {
     Sealed { morning, actual_run, .. } = @sealed[index]
-    Review(index + 1, morning, answers[index], actual_run)
+    Review(index + 1, morning, progress.rules, progress.answers[index], actual_run)
   })
+}
+
+// This is all that another file can learn of a morning's weather between her two calls.
+pub fn Queue.buoy_report(self, progress: Progress) -> Half? {
+  claim (result is not none) == progress.is_waiting()
+  claim if result is some(half) {
+    dealt = @sealed[progress.finished()]
+    half.runs(dealt.morning.briefing).has(dealt.actual_run)
+  }
+
+  if not progress.is_waiting() { return none }
+  Sealed { morning, actual_run, .. } = @sealed[progress.finished()]
+  half_of(morning.briefing, actual_run)
 }
 
 // Every queue has one day from each row, so it has easy calls and close ones of every sort.

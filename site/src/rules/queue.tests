@@ -1,5 +1,6 @@
 import codec
 import sha256
+import ./logbook { Answer, SecondAnswer }
 import ./scoring { best_call }
 
 fn Queue.mornings(self) -> List<Morning> { @sealed.map(day => day.morning) }
@@ -86,6 +87,19 @@ test "queue 1's morning 12 has morning 2's grades, and neither trip works on its
 
   day = queue.sealed[11]
   expect day.trips_that_work(day.actual_run) == [false, false]
+}
+
+test "the buoy reports only between a delay and its second call" {
+  (queue, sail) = (deal(1), Answer { call: :sail, confidence: 50 })
+  delay = Answer { call: :delay, confidence: 50 }
+  called_again = Answer { ..delay, second: SecondAnswer { call: :go, confidence: 50 } }
+  shown = [
+    Progress { rules: :with_buoy, answers: [sail] },
+    Progress { rules: :with_buoy, answers: [sail, delay] },
+    Progress { rules: :with_buoy, answers: [sail, called_again] },
+    Progress { rules: :before_buoy, answers: [sail, delay] },
+  ].map(progress => (queue.reviews(progress).size, queue.buoy_report(progress)))
+  expect shown == [(1, none), (1, :rougher), (2, none), (2, none)]
 }
 
 test "each call is the best one on some morning" (number: QueueNumber) {

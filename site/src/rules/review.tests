@@ -1,4 +1,4 @@
-import ./samples { forecast, reviewed }
+import ./samples { delayed, forecast, reviewed, split_forecast }
 import ./scoring { Call }
 
 // Both trips work in runs 0 to 15, only the early one in 16, only the late one in 17, and neither
@@ -36,4 +36,45 @@ test "a day is missed if a trip would have worked and the job wasn't done" {
     == [false, false, true, false]
   expect [0, 16, 17, 18].map(run => good_day(:delay, run).is_missed_day())
     == [false, true, false, false]
+}
+
+test "a delayed morning's judgment is the delay's, less what the second call gave up" {
+  reviews = SecondCall.all.map(call => delayed(split_forecast(9, 1), call, 12))
+  expect reviews.map(review => (review.judgment(), review.luck(), review.points()))
+    == [(-136, -64, -200), (16, -36, -20)]
+  expect reviews.map(review => review.is_sound()) == [false, true]
+}
+
+test "after a sound delay, standing down counts as staying, whatever the luck" {
+  // The late trip works in runs 0 to 8 of the calmer half, and in run 10 of the rougher.
+  briefing = split_forecast(9, 1)
+  expect [0, 9, 10, 11].map(run => delayed(briefing, :stand_down, run).verdict())
+    == [:misjudged, :too_cautious, :fair_caution, :earned]
+  expect [0, 9, 10, 11].map(run => delayed(briefing, :go, run).verdict())
+    == [:earned, :unlucky, :lucky, :misjudged]
+  expect delayed(briefing, :stand_down, 9).luck() == 36
+}
+
+test "after a weak delay, standing down is a wasted wait, and going is never sound" {
+  // Sailing is worth 70, and the delay 30.
+  briefing = forecast(both: 12, only_early: 6)
+  expect [0, 11, 15, 19].all(run => delayed(briefing, :stand_down, run).verdict() == :wasted_wait)
+  expect [0, 11, 15].map(run => delayed(briefing, :go, run).verdict())
+    == [:lucky, :lucky, :misjudged]
+  expect delayed(forecast(both: 20), :go, 0).verdict() == :too_cautious
+}
+
+test "standing down misses the day if either trip would have worked" {
+  briefing = forecast(both: 1, only_early: 1, only_late: 1)
+  expect [0, 1, 2, 3].map(run => delayed(briefing, :stand_down, run).is_missed_day())
+    == [true, true, true, false]
+}
+
+test "luck cancels out if each report from the buoy always gets the same answer" (
+  calmer: buoy.HalfCount,
+  rougher: buoy.HalfCount,
+  replies: [SecondCall; 2],
+) {
+  briefing = split_forecast(calmer, rougher)
+  expect List.filled_by(20, run => delayed(briefing, replies[run / 10], run).luck()).sum() == 0
 }

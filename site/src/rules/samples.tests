@@ -1,9 +1,10 @@
 // Hand-made days for the tests of the rules.
 import ./briefing { Briefing }
-import ./logbook { Answer }
+import ./logbook { Answer, SecondAnswer }
 import ./queue { Morning }
 import ./review { Review }
 import ./scoring { Call }
+import ./second_call { SecondCall }
 import ./setting { setting_for }
 import ./trip { Job, Limits }
 import ./weather { Weather }
@@ -51,6 +52,7 @@ pub fn split_forecast(calmer: Int, rougher: Int) -> Briefing {
   Briefing { job: sample_job, runs }
 }
 
+// A morning with one call, in a queue from before the buoy.
 pub fn reviewed(
   briefing: Briefing,
   call: Call,
@@ -59,5 +61,12 @@ pub fn reviewed(
   puzzle: Int = 0,
 ) -> Review {
   morning = Morning { puzzle, setting: setting_for(0, :swell), briefing }
-  Review(1, morning, Answer { call, confidence }, actual_run)
+  Review(1, morning, :before_buoy, Answer { call, confidence }, actual_run)
+}
+
+// She's 50% sure of the delay, and 70% sure of the second call.
+pub fn delayed(briefing: Briefing, call: SecondCall, actual_run: Int) -> Review {
+  morning = Morning { puzzle: 0, setting: setting_for(0, :swell), briefing }
+  second = SecondAnswer { call, confidence: 70 }
+  Review(1, morning, :with_buoy, Answer { call: :delay, confidence: 50, second }, actual_run)
 }

@@ -1,5 +1,5 @@
 import test_tabs { BoundingBox, BrowserTab, css, open_tab }
-import ../rules/logbook { Answer }
+import ../rules/logbook { Answer, Progress }
 import ../rules/queue { deal }
 import ../rules/scoring { Call }
 import ./playing { heights, make_call, open_morning, save_answers }
@@ -106,7 +106,8 @@ test "a six-digit queue's charts have the dealt readings, and its morning has th
   set_time_limit(120s)
   number = each(100_000, 999_999)
   tab = open_tab("/queues/{number}/mornings/1")
-  review = deal(number).reviews([Answer { call: :sail, confidence: 20 }])[0]
+  review = deal(number)
+    .reviews(Progress { rules: :with_buoy, answers: [Answer { call: :sail, confidence: 20 }] })[0]
   for index, run in review.morning.briefing.runs {
     expect heights(tab, ".plot-waves .run:nth-of-type({index + 1})") == run.waves
     expect heights(tab, ".plot-wind .run:nth-of-type({index + 1})") == run.wind

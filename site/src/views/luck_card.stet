@@ -2,6 +2,7 @@
 import ../rules/queue { QueueNumber, queue_length }
 import ../rules/report { Slip, Totals, points_given_up, totals }
 import ../rules/review { Review, Verdict }
+import ../rules/scoring { Rules }
 import ./debrief { PointsSum }
 import ./story
 import ./words
@@ -81,14 +82,14 @@ table slip_name(slip: Slip) -> Str {
   :wrong_time   => "Leaving at the wrong time"
 }
 
-pub view VerdictCard(queue: QueueNumber, reviews: [Review]) {
+pub view VerdictCard(queue: QueueNumber, rules: Rules, reviews: [Review]) {
   <section class="panel" id="verdicts">
     <hgroup>
       <p class="eyebrow">"Morning by morning"</p>
       <h2>"A good result isn't a good call"</h2>
     </hgroup>
     <div class="verdicts">
-      for verdict in Verdict.all {
+      for verdict in Verdict.all if verdict != :wasted_wait or rules == :with_buoy {
         <div class="verdict-{verdict.name}">
           <h3>{story.verdict_name(verdict)}</h3>
           <small>{story.verdict_meaning(verdict)}</small>

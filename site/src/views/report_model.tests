@@ -2,7 +2,7 @@
 // answers. Of the real scoring it uses only `is_workable`, which is proved.
 import random
 import test_tabs { css, open_tab }
-import ../rules/logbook { Answer }
+import ../rules/logbook { Answer, Progress }
 import ../rules/queue { QueueNumber, deal }
 import ../rules/review { Review }
 import ../rules/scoring { Call }
@@ -128,7 +128,11 @@ fn changes_of_mind(rows: [Row]) -> List<Text> {
 }
 
 fn expect_the_plain_report(queue: QueueNumber, answers: [(Call, Int)]) {
-  dealt = deal(queue).reviews(List.filled(14, Answer { call: :stay, confidence: 50 }))
+  dealt = deal(queue).reviews(Progress {
+    rules: :with_buoy,
+    answers: List.filled(14, Answer { call: :stay, confidence: 50 }),
+  })
+
   rows = List.filled_by(answers.size, at => row_for(dealt[at], answers[at].0, answers[at].1))
   tab = open_tab("/queues/{queue}/report")
   save_answers(tab, answers, queue: queue)

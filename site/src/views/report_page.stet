@@ -40,7 +40,7 @@ view ReportPage(queue: QueueNumber) at "/queues/{queue}/report" {
     if not @reviews.is_empty() {
       <div class="cards">
         <LuckCard reviews={@reviews}/>
-        <VerdictCard queue={queue} reviews={@reviews}/>
+        <VerdictCard queue={queue} rules={:before_buoy} reviews={@reviews}/>
         <ConfidenceCard reviews={@reviews}/>
         <DaysCard queue={queue} reviews={@reviews}/>
         <RepeatsCard queue={queue} reviews={@reviews}/>

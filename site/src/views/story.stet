@@ -10,6 +10,7 @@ pub table verdict_name(verdict: Verdict) -> Str {
   :misjudged    => "Misjudged"
   :too_cautious => "Too cautious"
   :fair_caution => "Fair caution"
+  :wasted_wait  => "Wasted wait"
 }
 
 pub table verdict_meaning(verdict: Verdict) -> Str {
@@ -19,6 +20,7 @@ pub table verdict_meaning(verdict: Verdict) -> Str {
   :misjudged    => "A weak call that didn't come off"
   :too_cautious => "A weak call that came off, with nothing risked"
   :fair_caution => "A sound call to stay, when a trip would have worked"
+  :wasted_wait  => "A weak delay, and then standing down"
 }
 
 pub fn judgment(review: Review) -> Text {
