@@ -1,36 +1,44 @@
 // What a queue's answered mornings add up to.
 import ./queue { queue_length }
-import ./review { Review }
+import ./review { Estimate, Review }
 import ./trip { Departure }
 
-pub data Totals { judgment: Int, luck: Int, points: Int, best_judgment: Int, sound_calls: Int }
+pub data Totals { judgment: Int, luck: Int, points: Int, best_judgment: Int, sound_mornings: Int }
 
 pub fn totals(reviews: [Review]) -> Totals {
-  claim result.judgment == reviews.sum(review => review.grade.worth)
+  claim result.judgment == reviews.sum(review => review.judgment())
   claim result.points == reviews.sum(review => review.points())
   claim result.best_judgment == reviews.sum(review => review.grade.best_worth)
-  claim result.sound_calls == reviews.count(review => review.grade.is_sound())
+  claim result.sound_mornings == reviews.count(review => review.is_sound())
   claim result.judgment + result.luck == result.points
 
   Totals {
-    judgment: reviews.sum(review => review.grade.worth),
+    judgment: reviews.sum(review => review.judgment()),
     luck: reviews.sum(review => review.luck()),
     points: reviews.sum(review => review.points()),
     best_judgment: reviews.sum(review => review.grade.best_worth),
-    sound_calls: reviews.count(review => review.grade.is_sound()),
+    sound_mornings: reviews.count(review => review.is_sound()),
   }
 }
 
 // The ways that a call can fall short of the best one.
-pub type Slip = too_bold | too_cautious | wrong_time
+pub type Slip = too_bold | too_cautious | wrong_time | poor_wait
 
-fn slip(review: Review) -> Slip {
+fn first_slip(review: Review) -> Slip {
   if review.answer.call == :stay { return :too_cautious }
-  if review.grade.best == :stay { :too_bold } else { :wrong_time }
+  if review.grade.best != :stay { return :wrong_time }
+  if review.second is none { :too_bold } else { :poor_wait }
+}
+
+fn given_up_on(review: Review, kind: Slip) -> Int {
+  first = if first_slip(review) == kind { review.grade.points_given_up() } else { 0 }
+  second = review.second else return first
+  second_slip: Slip = if second.call == :go { :too_bold } else { :too_cautious }
+  first + (if second_slip == kind { second.grade.points_given_up() } else { 0 })
 }
 
 pub fn points_given_up(reviews: [Review], kind: Slip) -> Int {
-  reviews.sum(review => if slip(review) == kind { review.grade.points_given_up() } else { 0 })
+  reviews.sum(review => given_up_on(review, kind))
 }
 
 // Every point of judgment that she gave up is put down to exactly one slip.
@@ -38,6 +46,7 @@ pub proof fn slips_add_up(reviews: [Review]) {
   claim points_given_up(reviews, :too_bold)
       + points_given_up(reviews, :too_cautious)
       + points_given_up(reviews, :wrong_time)
+      + points_given_up(reviews, :poor_wait)
     == totals(reviews).best_judgment - totals(reviews).judgment
 }
 
@@ -59,46 +68,52 @@ pub data Calibration {
 const allowed_gap = 5
 const allowed_miss = 15
 
+// Every call counts, each against its own chance.
+pub fn estimates(reviews: [Review]) -> List<Estimate> {
+  reviews.flat_map(review => review.estimates())
+}
+
 // This compares her with the forecast and not with the weather, which over a fortnight is mostly
 // luck.
-pub fn calibration(reviews: [Review]) -> Calibration {
-  require not reviews.is_empty()
-  spec mornings = reviews.size
-  spec all_said = reviews.sum(review => review.answer.confidence)
-  spec all_chances = reviews.sum(review => review.grade.chance())
-  spec all_misses = reviews.sum(review => (review.answer.confidence - review.grade.chance()).abs())
+pub fn calibration(calls: [Estimate]) -> Calibration {
+  require not calls.is_empty()
+  spec all_said = calls.sum(call => call.said)
+  spec all_chances = calls.sum(call => call.chance)
+  spec all_misses = calls.sum(call => (call.said - call.chance).abs())
   spec excess = all_said - all_chances
-  claim (result.lean == :overconfident) == (excess > 5 * mornings)
-  claim (result.lean == :underconfident) == (excess < -5 * mornings)
-  claim (result.lean == :uneven) == (excess.abs() <= 5 * mornings and all_misses > 15 * mornings)
+  claim (result.lean == :overconfident) == (excess > 5 * calls.size)
+  claim (result.lean == :underconfident) == (excess < -5 * calls.size)
+  claim (result.lean == :uneven)
+    == (excess.abs() <= 5 * calls.size and all_misses > 15 * calls.size)
 
-  claim is_average(result.said, all_said, mornings)
-  claim is_average(result.forecast, all_chances, mornings)
-  claim is_average(result.came_off, 100 * reviews.count(review => review.came_off()), mornings)
-  claim is_average(result.overconfidence, excess, mornings)
-  claim is_average(result.typical_miss, all_misses, mornings)
+  claim is_average(result.said, all_said, calls.size)
+  claim is_average(result.forecast, all_chances, calls.size)
+  claim is_average(result.came_off, 100 * calls.count(call => call.came_off), calls.size)
+  claim is_average(result.overconfidence, excess, calls.size)
+  claim is_average(result.typical_miss, all_misses, calls.size)
 
-  // The figure that she's shown never contradicts the finding.
-  claim if mornings <= queue_length {
+  // The figure that she's shown never contradicts the finding. Past 14 calls, that takes the
+  // figures being in fives, as the form's and the forecast's are.
+  claim if calls.size <= queue_length
+      or (calls.size <= 2 * queue_length
+        and calls.all(call => call.said % 5 == 0 and call.chance % 5 == 0)) {
     (result.lean == :overconfident) == (result.overconfidence > 50)
       and (result.lean == :underconfident) == (result.overconfidence < -50)
       and (if result.lean == :uneven { result.typical_miss > 150 })
   }
 
-  // She's never faulted if she was within 5 points of the forecast on every morning.
-  claim if reviews.all(review => -5 <= review.answer.confidence - review.grade.chance() <= 5) {
-    result.lean == :well_matched
-  }
+  // She's never faulted if she was within 5 points of the forecast on every call.
+  claim if calls.all(call => -5 <= call.said - call.chance <= 5) { result.lean == :well_matched }
 
-  count = reviews.size
-  said = reviews.sum(review => review.answer.confidence)
-  forecast = reviews.sum(review => review.grade.chance())
-  miss = reviews.sum(review => (review.answer.confidence - review.grade.chance()).abs())
+  count = calls.size
+  said = calls.sum(call => call.said)
+  forecast = calls.sum(call => call.chance)
+  miss = calls.sum(call => (call.said - call.chance).abs())
   Calibration {
     lean: lean(said - forecast, miss, count),
     said: average(said, count),
     forecast: average(forecast, count),
-    came_off: average(100 * reviews.count(review => review.came_off()), count),
+    came_off: average(100 * calls.count(call => call.came_off), count),
     overconfidence: average(said - forecast, count),
     typical_miss: average(miss, count),
   }
@@ -109,7 +124,7 @@ spec fn is_average(tenths: Int, sum: Int, count: Int) -> Bool {
   -count <= 2 * (tenths * count - 10 * sum) <= count
 }
 
-// This takes sums over the mornings, since rounding an average could move it across a threshold.
+// This takes sums over the calls, since rounding an average could move it across a threshold.
 fn lean(gap: Int, miss: Int, count: Size) -> Lean {
   if gap > allowed_gap * count { return :overconfident }
   if gap < -allowed_gap * count { return :underconfident }
@@ -132,11 +147,11 @@ pub fn day_use(review: Review) -> DayUse {
   claim (result == :not_workable) == not was_workable
   claim (result == :worked) == (review.points() > 0)
 
-  // She's never blamed for a day that she lost by a sound call.
-  claim (result == :missed_on_weak_call) == (review.is_missed_day() and not review.grade.is_sound())
+  // She's never blamed for a day that she lost on a sound morning.
+  claim (result == :missed_on_weak_call) == (review.is_missed_day() and not review.is_sound())
 
   if review.is_missed_day() {
-    return if review.grade.is_sound() { :missed_on_sound_call } else { :missed_on_weak_call }
+    return if review.is_sound() { :missed_on_sound_call } else { :missed_on_weak_call }
   }
 
   if review.points() > 0 { :worked } else { :not_workable }
@@ -199,6 +214,7 @@ pub table Change | is_same_call: Bool {
 // Confidence that moves by this many percentage points, or more, is worth pointing out.
 const notable_swing = 30
 
+// Only the first calls are compared, since the buoy may report otherwise on the two mornings.
 pub fn Repeat.change(self) -> Change {
   spec said_first = @first.answer.confidence
   spec said_second = @second.answer.confidence

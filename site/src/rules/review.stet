@@ -99,6 +99,39 @@ pub fn Review.would_have_worked(self, departure: Departure) -> Bool {
   @morning.briefing.job.is_workable(departure, @weather())
 }
 
+// How sure she was of one call, and the chance that it had, both in percent.
+pub data Estimate { said: Confidence, chance: Int, came_off: Bool }
+
+// There's one for each call. A delay comes off if the late trip works, whatever she then does.
+pub fn Review.estimates(self) -> List<Estimate> {
+  claim result.size == if @second is none { 1 } else { 2 }
+  claim result[0] == Estimate {
+    said: @answer.confidence,
+    chance: 5 * @answer.call.support(@morning.briefing),
+    came_off: @answer.call.comes_off(@morning.briefing.job, @weather()),
+  }
+
+  claim if @second is some(second) {
+    result[1] == Estimate {
+      said: second.confidence,
+      chance: 10 * second.call.support(@morning.briefing, second.half),
+      came_off: second.call.comes_off(@morning.briefing.job, @weather()),
+    }
+  }
+
+  first = Estimate {
+    said: @answer.confidence,
+    chance: @grade.chance(),
+    came_off: @answer.call.comes_off(@morning.briefing.job, @weather()),
+  }
+
+  second = @second else return [first]
+  [
+    first,
+    Estimate { said: second.confidence, chance: second.grade.chance(), came_off: @came_off() },
+  ]
+}
+
 // All that a review says about the day follows from this weather.
 pub spec fn Review.is_scored_on(self, day: Weather) -> Bool {
   job = @morning.briefing.job

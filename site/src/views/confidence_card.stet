@@ -1,10 +1,10 @@
 // The part of the report that compares how sure she was with what the forecast supported.
-import ../rules/report { Calibration, calibration }
+import ../rules/report { Calibration, calibration, estimates }
 import ../rules/review { Review }
 import ./words
 
 pub view ConfidenceCard(reviews: [Review]) {
-  live found = calibration(reviews)
+  live found = calibration(estimates(reviews))
 
   <section class="panel" id="confidence">
     <hgroup>

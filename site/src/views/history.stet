@@ -3,7 +3,7 @@ import fields
 import extra/data_table
 import ../desk
 import ../rules/queue { QueueNumber, deal, queue_length }
-import ../rules/report { calibration, totals }
+import ../rules/report { calibration, estimates, totals }
 import ./words
 
 data Entry {
@@ -24,11 +24,11 @@ const scored = 10
 fn entry_for(queue: QueueNumber) -> Entry? {
   reviews = desk.reviews(deal(queue))
   if reviews.is_empty() { return none }
-  (sums, found) = (totals(reviews), calibration(reviews))
+  (sums, found) = (totals(reviews), calibration(estimates(reviews)))
   Entry {
     queue,
     answered: reviews.size,
-    sound_calls: sums.sound_calls,
+    sound_calls: sums.sound_mornings,
     overconfidence: found.overconfidence,
     judgment: sums.judgment,
     luck: sums.luck,

@@ -80,6 +80,7 @@ table slip_name(slip: Slip) -> Str {
   :too_bold     => "Going out on poor odds"
   :too_cautious => "Staying in on good odds"
   :wrong_time   => "Leaving at the wrong time"
+  :poor_wait    => "Waiting on poor odds"
 }
 
 pub view VerdictCard(queue: QueueNumber, rules: Rules, reviews: [Review]) {
@@ -111,7 +112,7 @@ pub view VerdictCard(queue: QueueNumber, rules: Rules, reviews: [Review]) {
     </div>
     <h3>"Points of judgment that you gave up"</h3>
     <dl class="figures">
-      for slip in Slip.all {
+      for slip in Slip.all if slip != :poor_wait or rules == :with_buoy {
         <div><dt>{slip_name(slip)}</dt><dd>{points_given_up(reviews, slip)}</dd></div>
       }
     </dl>

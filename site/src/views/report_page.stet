@@ -83,5 +83,5 @@ fn headline(reviews: [Review]) -> Text {
     loss => "luck cost you {-loss} points"
   }
 
-  "{sums.sound_calls.with_noun("sound call", "sound calls")} out of {reviews.size}, and {luck}"
+  "{sums.sound_mornings.with_noun("sound call", "sound calls")} out of {reviews.size}, and {luck}"
 }
