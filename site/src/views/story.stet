@@ -34,7 +34,7 @@ pub fn judgment(review: Review) -> Text {
 }
 
 pub fn what_happened(review: Review) -> Text {
-  departure = review.answer.call.departure else return day_ashore(review)
+  departure = review.departure() else return day_ashore(review)
   job = review.morning.briefing.job
   if job.first_breach(departure, review.weather()) is not some(breach) {
     return "The job was done, and the crew was home at {review.morning.setting.clock(job.home_at(departure))}."
@@ -45,11 +45,13 @@ pub fn what_happened(review: Review) -> Text {
 }
 
 fn day_ashore(review: Review) -> Text {
-  if review.came_off() {
-    "Neither trip would have worked, so nothing was lost."
-  } else {
-    trips_that_worked(review)
+  if not review.came_off() { return trips_that_worked(review) }
+  if not review.has_stood_down() {
+    return "Neither trip would have worked, so nothing was lost."
   }
+
+  if not review.is_missed_day() { return "Neither trip would have worked." }
+  "The {review.morning.setting.clock(Departure.late.hour)} trip would have failed. {trips_that_worked(review)}"
 }
 
 fn trips_that_worked(review: Review) -> Text {

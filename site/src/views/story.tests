@@ -1,5 +1,5 @@
 import ../rules/briefing { Briefing }
-import ../rules/samples { calm, reviewed, sample_job, waves_at, wind_at }
+import ../rules/samples { calm, delayed, reviewed, sample_job, waves_at, wind_at }
 import ../rules/scoring { Call }
 import ../rules/weather { Weather }
 
@@ -28,4 +28,15 @@ test "a day ashore says what was missed" {
   expect told(:stay, calm()) == "Either trip would have worked."
   expect told(:stay, waves_at(2, 160)) == "The 09:00 trip would have worked."
   expect told(:stay, wind_at(6, 134)) == "Neither trip would have worked, so nothing was lost."
+}
+
+test "standing down says whether the late trip would have worked, and what was missed" {
+  days = [calm(), waves_at(2, 160), waves_at(11, 160), wind_at(6, 134)]
+  briefing = Briefing { job: sample_job, runs: List.filled_by(20, run => days[run % 4]) }
+  expect [0, 1, 2, 3].map(run => what_happened(delayed(briefing, :stand_down, run))) == [
+    "Either trip would have worked.",
+    "The 09:00 trip would have worked.",
+    "The 09:00 trip would have failed. The 06:00 trip would have worked.",
+    "Neither trip would have worked.",
+  ]
 }

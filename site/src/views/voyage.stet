@@ -12,7 +12,7 @@ pub fn reading_at(readings: Readings, hour: F64) -> F64 {
 
 // This is 0 at the quay and 1 at the turbine.
 pub fn distance_out(review: Review, hour: F64) -> F64 {
-  departure = review.answer.call.departure else return 0.0
+  departure = review.departure() else return 0.0
   job = review.morning.briefing.job
   turns = F64(turning_hour(job, departure, job.first_breach(departure, review.weather())))
   passage = F64(job.passage_hours)
@@ -32,7 +32,7 @@ fn turning_hour(job: Job, departure: Departure, breach: Breach?) -> Int {
 }
 
 pub fn is_in_trouble(review: Review, hour: F64) -> Bool {
-  departure = review.answer.call.departure else return false
+  departure = review.departure() else return false
   job = review.morning.briefing.job
   match job.first_breach(departure, review.weather()) else return false {
     :waves(_, since) | :wind(_, since) => hour >= F64(since)
@@ -42,7 +42,7 @@ pub fn is_in_trouble(review: Review, hour: F64) -> Bool {
 
 // The turbine starts again once the technicians have left it.
 pub fn is_mended(review: Review, hour: F64) -> Bool {
-  departure = review.answer.call.departure else return false
+  departure = review.departure() else return false
   job = review.morning.briefing.job
   review.came_off() and hour >= F64(job.home_at(departure) - job.passage_hours)
 }

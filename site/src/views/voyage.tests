@@ -1,5 +1,5 @@
 import ../rules/briefing { Briefing }
-import ../rules/samples { calm, reviewed, sample_job, waves_at, wind_at }
+import ../rules/samples { calm, delayed, reviewed, sample_job, waves_at, wind_at }
 import ../rules/scoring { Call }
 import ../rules/weather { Weather }
 
@@ -37,6 +37,19 @@ test "a trip that can't be home in time turns back in trouble, with the job undo
   expect [9.9, 10.0].map(hour => is_in_trouble(late, hour)) == [false, true]
   expect [10.0, 12.0].map(hour => distance_out(late, hour)) == [1.0, 0.0]
   expect not is_mended(late, 14.0)
+}
+
+test "after the buoy's report, the boat leaves only if she says go" {
+  briefing = Briefing {
+    job: sample_job,
+    runs: List.filled(10, calm()) + List.filled(10, wind_at(6, 130)),
+  }
+
+  going = delayed(briefing, :go, 0)
+  expect distance_out(going, 6.0) == 1.0 and is_mended(going, 14.0)
+  standing_down = delayed(briefing, :stand_down, each(0, 10))
+  expect distance_out(standing_down, 6.0) == 0.0
+  expect not is_mended(standing_down, 14.0) and not is_in_trouble(standing_down, 14.0)
 }
 
 test "the weather runs straight between readings" {
