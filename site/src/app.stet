@@ -3,7 +3,7 @@ import ./desk
 import ./rules/logbook { Logbook }
 import ./rules/queue { Queue }
 import ./rules/review { Review }
-import ./views/call_form { CallForm }
+import ./views/call_form { CallForm, SecondCallForm }
 import ./views/home_page
 import ./views/morning_page
 import ./views/report_page
@@ -14,13 +14,16 @@ import ./views/top_bar { TopBar }
 // A morning's weather comes only by way of the saved answers.
 claim never uses Queue.reviews except [desk.reviews]
 claim never uses Review.new except [Queue.reviews]
+claim never uses Queue.buoy_report except [desk.buoy_report]
 
 // The saved answers change only by recording one.
-claim never uses Storage.set except [desk.answer]
+claim never uses Storage.set except [desk.answer, desk.answer_again]
 
 // An answer is recorded only if the form holds that very call and confidence.
 claim before desk.answer(_, _, given) { CallForm.filled_in returned some(given) }
 claim before Logbook.record(_, _, _, _, given) { CallForm.filled_in returned some(given) }
+claim before desk.answer_again(_, _, given) { SecondCallForm.filled_in returned some(given) }
+claim before Logbook.record_second(_, _, _, given) { SecondCallForm.filled_in returned some(given) }
 
 view NotFound(error: CallError) at else {
   <title>"Not found · Sail or Stay Ashore"</title>

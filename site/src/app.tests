@@ -1,6 +1,5 @@
 import test_tabs { css, open_tab }
-import ./rules/scoring { Call }
-import ./views/playing { make_call, save_answers }
+import ./views/playing { called, delay, make_call, save_answers, waited }
 
 with test_tabs
 
@@ -15,7 +14,8 @@ test "a double click on the button makes one call" {
   tab.click("Stay ashore")
   tab.click("50%")
   tab.double_click("Make the call")
-  expect tab.stored(:unsent, "logbook") == `{"queues":[[1,[{"call":"stay","confidence":50}]]]}`
+  expect tab.stored(:unsent, "logbook-with-buoy")
+    == `{"queues":[[1,[{"call":"stay","confidence":50}]]]}`
   expect tab.address() == "/queues/1/mornings/1"
 }
 
@@ -60,16 +60,20 @@ test "every screen fits a small phone" {
   set_time_limit(120s)
   tab = open_tab("/")
   tab.resize(340, 700)
-  save_answers(tab, List.filled(13, (Call.delay, 50)))
+  save_answers(tab, List.filled(13, waited(50, :stand_down, 50)))
   for address in ["/", "/queues/1/mornings/6", "/queues/1/mornings/14", "/queues/1/report"] {
     tab.visit(address)
     expect not tab.overflows_horizontally(css("html"))
   }
+
+  tab.visit("/queues/2/mornings/1")
+  delay(tab, 50)
+  expect not tab.overflows_horizontally(css("html"))
 }
 
 test "clicking about at random breaks nothing" {
   set_time_limit(120s)
   tab = open_tab(each("/", "/queues/1/mornings/9", "/queues/1/report"))
-  save_answers(tab, List.filled(8, (Call.sail, 50)))
+  save_answers(tab, List.filled(8, called(:sail, 50)) + List.filled(each(0, 1), called(:delay, 50)))
   tab.run_random_steps(60)
 }

@@ -1,45 +1,93 @@
-// What the page remembers. Other files can change it only by `answer`.
+// What the page remembers. Other files can change it only by `answer` and `answer_again`.
+import json
 import router
 import storage
-import ./rules/logbook { Answer, Answers, Logbook, Progress, read_logbook }
+import ./rules/buoy { Half }
+import ./rules/logbook { Answer, Logbook, Progress, SecondAnswer, progress_in, read_logbook }
 import ./rules/queue { Queue, QueueNumber, queue_length }
 import ./rules/review { Review }
 
-// Earlier versions of the page saved here. Her next answer carries these over.
-live saved_earlier = storage.slot("logbook", Logbook(), from_text: read_logbook)
+// The first versions of the page saved here. Her next answer in such a queue carries them over.
+live saved_earliest = storage.slot("logbook", Logbook(), from_text: read_logbook)
 
-// Unlike the usual area, this one outlasts a browser that's killed.
-live saved = storage.slot("logbook", @saved_earlier.value, from_text: read_logbook, area: :unsent)
+// The queues that were begun before the buoy. Unlike the usual area, this one outlasts a browser
+// that's killed.
+live saved_before_buoy =
+  storage.slot("logbook", @saved_earliest.value, from_text: read_logbook, area: :unsent)
 
-pub live has_lost_answers = @saved.value.was_damaged
-  or @saved.is_unreadable
-  or (@saved.found is none and @saved_earlier.is_unreadable)
+// The other queues have a key of their own, since a tab that still has the old page would drop
+// their second calls when it saved.
+live saved = storage.slot("logbook-with-buoy", Logbook(), from_text: read_logbook, area: :unsent)
 
-pub fn answers(queue: QueueNumber) -> Answers { @saved.value.answers(queue) }
+live has_lost_old_answers = @saved_before_buoy.value.was_damaged
+  or @saved_before_buoy.is_unreadable
+  or (@saved_before_buoy.found is none and @saved_earliest.is_unreadable)
 
-// The screens learn the weather here, and only for the mornings that have a saved answer.
+pub live has_lost_answers =
+  @has_lost_old_answers or @saved.value.was_damaged or @saved.is_unreadable
+
+pub fn progress(queue: QueueNumber) -> Progress {
+  progress_in(queue, @saved_before_buoy.value, @saved.value)
+}
+
+// The screens learn the weather here, and only for the mornings whose calls are all saved.
 pub fn reviews(dealt: Queue) -> List<Review> {
-  claim result
-    == dealt.reviews(Progress { rules: :before_buoy, answers: @saved.value.answers(dealt.number) })
+  claim result == dealt.reviews(progress_in(dealt.number, @saved_before_buoy.value, @saved.value))
 
-  dealt.reviews(Progress { rules: :before_buoy, answers: answers(dealt.number) })
+  dealt.reviews(progress(dealt.number))
+}
+
+// They learn its half here, and only for a morning whose delay is saved.
+pub fn buoy_report(dealt: Queue) -> Half? {
+  claim result
+    == dealt.buoy_report(progress_in(dealt.number, @saved_before_buoy.value, @saved.value))
+
+  dealt.buoy_report(progress(dealt.number))
 }
 
 // If another tab has answered this morning first, that answer stands, and is the one that's shown.
+// That goes for a tab with the old page too, so the rules are read from the newest old logbook.
 pub fn answer(queue: QueueNumber, index: Int, given: Answer) {
-  _ = @saved.change(logbook => logbook.record(queue, :before_buoy, index, given))
+  with_buoy = @saved.value
+  rules = @saved_before_buoy.change(logbook => {
+    found = progress_in(queue, logbook, with_buoy).rules
+    if found == :before_buoy { _ = logbook.record(queue, found, index, given) }
+    found
+  })
+
+  if rules == :with_buoy {
+    if @has_lost_old_answers { set_damage_aside() }
+    _ = @saved.change(logbook => logbook.record(queue, rules, index, given))
+  }
 }
 
+// She may never answer in an old queue again, and shouldn't be told of its damage for ever. A slot
+// wouldn't save what it could read, since that hasn't changed.
+fn set_damage_aside() {
+  if Storage.get(:unsent, "logbook") is some(damaged) {
+    _ = Storage.set(:unsent, "logbook.unread", damaged)
+  }
+
+  _ = Storage.set(:unsent, "logbook", json.encode(@saved_before_buoy.value))
+}
+
+pub fn answer_again(queue: QueueNumber, index: Int, given: SecondAnswer) {
+  _ = @saved.change(logbook => logbook.record_second(queue, index, given))
+}
+
+// The newest comes first.
 pub live queues_begun = @saved.value.numbers()
+  + @saved_before_buoy.value.numbers().filter(queue => not @saved.value.has(queue))
 
 // The newest of them that has mornings left.
-pub live unfinished_queue = @queues_begun.first_where(queue => answers(queue).size < queue_length)
+pub live unfinished_queue =
+  @queues_begun.first_where(queue => progress(queue).finished() < queue_length)
 
-// Leads to the next morning that needs an answer, or to the report if there's none.
+// Leads to the next morning that needs a call, or to the report if there's none.
 pub fn resume_address(queue: QueueNumber) -> Href {
-  answered = answers(queue).size
-  if answered < queue_length {
-    "/queues/{queue}/mornings/{answered + 1}"
+  finished = progress(queue).finished()
+  if finished < queue_length {
+    "/queues/{queue}/mornings/{finished + 1}"
   } else {
     "/queues/{queue}/report"
   }
@@ -48,6 +96,6 @@ pub fn resume_address(queue: QueueNumber) -> Href {
 pub fn start_new_queue() {
   loop {
     queue: QueueNumber = 100_000 + Random.below(900_000)
-    if answers(queue).is_empty() { return router.push(resume_address(queue)) }
+    if progress(queue).answers.is_empty() { return router.push(resume_address(queue)) }
   }
 }

@@ -1,5 +1,5 @@
 import test_tabs { css, open_tab, wait }
-import ./playing { make_call, make_call_and_watch, open_morning }
+import ./playing { delay, make_call, make_call_and_watch, open_morning }
 
 with test_tabs
 
@@ -42,9 +42,11 @@ test "a skipped day stays skipped" {
 
 test "a reload in the middle of the day keeps the call, and shows its outcome" {
   tab = open_tab("/queues/1/mornings/1")
-  make_call_and_watch(tab, :delay, 80)
+  delay(tab, 80)
+  for target in ["Go at 09:00", "80%", "Make the call"] { tab.click(target) }
   wait(1s)
+  expect tab.is_visible("Skip to the evening")
   tab.reload()
-  expect tab.texts(css(".debrief h2")) == ["A weak call, by 113 points", "Got away with it"]
+  expect tab.texts(css(".debrief h2")) == ["A weak call, by 23 points", "Got away with it"]
   expect tab.attribute("Leaving 09:00", "aria-selected") == "true"
 }

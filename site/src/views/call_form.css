@@ -1,4 +1,4 @@
-form { max-width: none }
+form { max-width: none; outline: none }
 fieldset { display: grid; gap: 0.375rem; min-width: 0; margin: 0; padding: 0; border: 0 }
 legend { margin-bottom: 0.5rem; padding: 0; font-size: 0.9rem; font-weight: 600 }
 

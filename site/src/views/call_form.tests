@@ -1,5 +1,5 @@
 import test_tabs { css, open_tab, role }
-import ./playing { make_call }
+import ./playing { call_again, delay, make_call, open_morning }
 
 with test_tabs
 
@@ -52,7 +52,8 @@ test "a call is final, after a reload and in a tab that was left half filled" {
   make_call(tab, :sail, 80)
   tab.reload()
   expect tab.count(css("form")) == 0 and other.count(css("form")) == 0
-  expect other.stored(:unsent, "logbook") == `{"queues":[[1,[{"call":"sail","confidence":80}]]]}`
+  expect other.stored(:unsent, "logbook-with-buoy")
+    == `{"queues":[[1,[{"call":"sail","confidence":80}]]]}`
 }
 
 test "a later morning can't be seen before its turn" {
@@ -71,4 +72,38 @@ test "she can say that a call has no chance, and isn't then called overconfident
   expect tab.is_visible("You were 0% sure, and the forecast gave it 0%.")
   tab.click("Report")
   expect tab.texts(css("#confidence h2")) == ["Your confidence matched the forecast"]
+}
+
+test "a delay brings the buoy's report, and a second call with a confidence of its own" {
+  tab = open_morning(2)
+  delay(tab, 50)
+  expect tab.is_focused(css("#buoy")) and tab.is_visible("The buoy reports the rougher half")
+  expect tab.texts(css(".call strong")) == ["Go at 10:00", "Stand down"]
+  expect tab.texts(css(".call small"))
+    == ["+80 if it's workable, −200 if not", "−20 points, whatever the weather"]
+  expect tab.texts(css(".calls .hint")) == ["Going pays if 7 of the 10 runs left work."]
+  expect tab.is_disabled("Make the call") and not tab.is_checked("50%")
+  tab.click("Go at 10:00")
+  expect tab.is_visible("How sure are you that the 10:00 trip works?")
+  tab.click("80%")
+  tab.click("Stand down")
+  expect tab.is_visible("How sure are you that the 10:00 trip would fail?")
+  expect tab.is_disabled("Make the call") and not tab.is_checked("80%")
+}
+
+test "until the second call, there's no grade, no report and no next morning" {
+  tab = open_morning(2)
+  delay(tab, 50)
+  expect tab.count(css(".debrief, .actual, .is-playing, .is-failing, [data-outcome]")) == 0
+  tab.click("Report")
+  expect tab.texts(css("#log .row-link")) == ["Morning 1"] and tab.count(css(".gauge")) == 1
+  tab.visit("/queues/1/mornings/3")
+  expect tab.is_visible("That morning hasn't dawned yet")
+  tab.click("Go to morning 2")
+  tab.reload()
+  expect tab.is_visible("The buoy reports the rougher half")
+  expect tab.texts(css(".call strong")) == ["Go at 10:00", "Stand down"]
+  expect tab.attribute("Leaving 10:00", "aria-selected") == "true"
+  call_again(tab, :stand_down, 90)
+  expect tab.is_focused(css(".debrief")) and tab.is_visible("Next morning")
 }

@@ -63,7 +63,7 @@ view Judgment(review: Review) {
 
 view Alternative(review: Review, call: Call) {
   live support = call.support(review.morning.briefing)
-  live worth = call.worth(review.morning.briefing, :before_buoy)
+  live worth = call.worth(review.morning.briefing, review.rules)
 
   <li class.is-chosen={call == review.answer.call}>
     <span class="label">
@@ -90,7 +90,7 @@ view Outcome(review: Review) {
     <span>{story.what_happened(review)}</span>
     if review.answer.call == :stay { <span class="muted">" Staying scores 0 either way."</span> }
   </p>
-  <PointsSum judgment={review.grade.worth} luck={review.luck()}/>
+  <PointsSum judgment={review.judgment()} luck={review.luck()}/>
 }
 
 pub view PointsSum(judgment: Int, luck: Int) {

@@ -1,6 +1,6 @@
 import test_tabs { BrowserTab, css, open_tab }
 import ../rules/scoring { Call }
-import ./playing { make_call, open_morning, save_answers }
+import ./playing { called, make_call, open_morning, play, save_answers, save_old_answers, waited }
 
 with test_tabs
 
@@ -20,7 +20,7 @@ test "the debrief sets out all three calls, and splits the points" {
     == ["Sail at 06:00 Yours Best", "Delay to 09:00", "Stay ashore"]
   expect tab.texts(css(".support")) == ["15 of 20", "8 of 20", "5 of 20"]
   expect tab.count(css(".is-chosen .is-lit")) == 15
-  expect tab.texts(css(".worth")) == ["+25", "−88", "0"]
+  expect tab.texts(css(".worth")) == ["+25", "+2", "0"]
   expect tab.is_visible("You were 90% sure, and the forecast gave it 75%.")
   expect tab.is_visible("The job was done, and the crew was home at 16:00.")
   expect tab.texts(css(".sum dd")) == ["+25", "+75", "+100"]
@@ -45,7 +45,9 @@ test "staying in on good odds is too cautious, though no trip worked" {
 }
 
 test "a call that's nearly the best is sound" {
-  tab = after_call(7, :delay)
+  tab = open_tab("/queues/1/mornings/7")
+  save_old_answers(tab, List.filled(6, (Call.stay, 50)))
+  make_call(tab, :delay, 90)
   expect headings(tab) == ["Close enough to be sound", "Earned"]
   expect tab.texts(css(".debrief .label")).map(label => label.ends_with("Best"))
     == [true, false, false]
@@ -62,12 +64,12 @@ test "staying ashore on a fine day is misjudged" {
 
 test "a repeat of a short shift has another job, and its delay ends too late as well" {
   tab = open_tab("/")
-  save_answers(tab, List.filled(6, (Call.stay, 80)), queue: 8)
+  save_answers(tab, List.filled(6, called(:stay, 80)), queue: 8)
   for number in [2, 6] {
     tab.visit("/queues/8/mornings/{number}")
     expect (tab.texts(css(".job dd"))[0] == "3 h") == (number == 2)
     expect tab.texts(css(".support")) == ["4 of 20", "0 of 20", "16 of 20"]
-    expect tab.texts(css(".worth")) == ["−140", "−200", "0"]
+    expect tab.texts(css(".worth")) == ["−140", "−20", "0"]
     tab.click(css("[role=tab][aria-selected=false]"))
     expect tab.has_text(css(".deadline"), "This trip ends too late.")
   }
@@ -76,7 +78,8 @@ test "a repeat of a short shift has another job, and its delay ends too late as 
 }
 
 test "the next morning starts with an empty form and the early trip" {
-  tab = after_call(1, :delay)
+  tab = open_morning(1)
+  play(tab, waited(90, :go, 90))
   tab.click("Next morning")
   expect tab.address() == "/queues/1/mornings/2"
   expect not tab.is_checked("Delay to 10:00") and tab.is_disabled("Make the call")

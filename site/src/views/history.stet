@@ -10,7 +10,7 @@ data Entry {
   queue: QueueNumber,
   answered: Int,
   sound_calls: Int,
-  overconfidence: Int,
+  overconfidence: Int?,
   judgment: Int,
   luck: Int,
 }
@@ -21,15 +21,15 @@ pub Entry is fields.Fields
 // links.
 const scored = 10
 
-fn entry_for(queue: QueueNumber) -> Entry? {
+// A queue has no reviews yet if its first morning is waiting for a second call.
+fn entry_for(queue: QueueNumber) -> Entry {
   reviews = desk.reviews(deal(queue))
-  if reviews.is_empty() { return none }
-  (sums, found) = (totals(reviews), calibration(estimates(reviews)))
+  (sums, calls) = (totals(reviews), estimates(reviews))
   Entry {
     queue,
     answered: reviews.size,
     sound_calls: sums.sound_mornings,
-    overconfidence: found.overconfidence,
+    overconfidence: if calls.is_empty() { none } else { calibration(calls).overconfidence },
     judgment: sums.judgment,
     luck: sums.luck,
   }
@@ -37,7 +37,7 @@ fn entry_for(queue: QueueNumber) -> Entry? {
 
 pub view History() {
   live entries =
-    desk.queues_begun[..min(desk.queues_begun.size, scored)].filter_map(queue => entry_for(queue))
+    desk.queues_begun[..min(desk.queues_begun.size, scored)].map(queue => entry_for(queue))
   live columns = [
     data_table.column("queue", "Queue"),
     data_table.column("answered", "Mornings"),
@@ -57,7 +57,7 @@ pub view History() {
             "Queue {entry.queue}"
           </a>
           "answered" => "{entry.answered} of {queue_length}"
-          "overconfidence" => "{words.signed_decimal(entry.overconfidence)}"
+          "overconfidence" => "{entry.overconfidence.map(words.signed_decimal) else "–"}"
           "judgment" => "{words.signed(entry.judgment)}"
           "luck" => "{words.signed(entry.luck)}"
           else => "{@table.cell_text(entry, field)}"

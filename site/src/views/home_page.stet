@@ -21,7 +21,7 @@ view HomePage() at "/" {
         <div class="row">
           if desk.unfinished_queue is some(queue) {
             <a class="button start" href={desk.resume_address(queue)}>
-              "Carry on with morning {desk.answers(queue).size + 1}"
+              "Carry on with morning {desk.progress(queue).finished() + 1}"
             </a>
             <button class="other" on.click={desk.start_new_queue()}>"Start a new queue"</button>
           } else {

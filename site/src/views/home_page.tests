@@ -1,6 +1,5 @@
 import test_tabs { BrowserTab, css, open_tab }
-import ../rules/scoring { Call }
-import ./playing { make_call, save_answers }
+import ./playing { called, delay, make_call, save_answers, save_old_answers }
 
 with test_tabs
 
@@ -16,9 +15,18 @@ test "a first visit starts a queue, which can be carried on with later" {
   expect tab.address() == first_morning.replace("/mornings/1", "/mornings/2")
 }
 
+test "a queue whose first morning is waiting for its second call is listed, with no scores" {
+  tab = open_tab("/queues/1/mornings/1")
+  delay(tab, 100)
+  tab.visit("/")
+  expect tab.texts(css("#history tbody td")) == ["Queue 1", "0 of 14", "0", "–", "0", "0"]
+  tab.click("Carry on with morning 1")
+  expect tab.is_visible("Stand down")
+}
+
 test "starting another queue keeps the first, and both are listed with their scores" {
   tab = open_tab("/")
-  save_answers(tab, [(:sail, 90), (:stay, 70), (:sail, 90), (:sail, 60)])
+  save_old_answers(tab, [(:sail, 90), (:stay, 70), (:sail, 90), (:sail, 60)])
   tab.click("Start a new queue")
   make_call(tab, :stay, 50)
   tab.visit("/")
@@ -31,7 +39,7 @@ test "starting another queue keeps the first, and both are listed with their sco
 
 test "a queue that's been finished opens at its report, and can't be played again" {
   tab = open_tab("/")
-  save_answers(tab, List.filled(14, (Call.stay, 50)))
+  save_answers(tab, List.filled(14, called(:stay, 50)))
   tab.type("A friend's queue number", "1")
   tab.click("Open it")
   expect tab.address() == "/queues/1/report"
@@ -48,7 +56,7 @@ test "a damaged logbook doesn't stop the page" {
   tab = open_tab("/")
   tab.store(
     :unsent,
-    "logbook",
+    each("logbook", "logbook-with-buoy"),
     each("nonsense", `{"queues":[[1,[]]]}`, `{"queues":[[1,[{"call":"sail","confidence":900}]]]}`),
   )
   tab.reload()

@@ -27,7 +27,7 @@ fn entry_for(review: Review) -> Entry {
     best: words.call_verb(if is_best { review.answer.call } else { review.grade.best }),
     said: review.answer.confidence,
     chance: review.grade.chance(),
-    judgment: review.grade.worth,
+    judgment: review.judgment(),
     luck: review.luck(),
     verdict: story.verdict_name(review.verdict()),
   }

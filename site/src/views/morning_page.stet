@@ -1,10 +1,11 @@
 // The screen for one morning.
 import ../desk
+import ../rules/buoy { Half }
 import ../rules/queue { Morning, QueueNumber, deal, queue_length }
 import ../rules/review { Review }
 import ../rules/trip { Departure }
 import ./banner { Banner }
-import ./call_form { CallForm }
+import ./call_form { CallForm, SecondCallForm }
 import ./debrief { Debrief }
 import ./forecast { Forecast }
 import ./top_bar { QueueLinks, TopBar }
@@ -28,6 +29,7 @@ view MorningPage(queue: QueueNumber, number: MorningNumber) at "/queues/{queue}/
         queue={queue}
         number={number}
         morning={@dealt.morning(number - 1)}
+        buoy_report={if number == @due { desk.buoy_report(@dealt) } else { none }}
         review={@reviews.get(number - 1)}
       />
     } else {
@@ -40,9 +42,21 @@ view MorningPage(queue: QueueNumber, number: MorningNumber) at "/queues/{queue}/
   </main>
 }
 
-// Until the morning is answered, there's no review, and so nothing here can show the weather.
-view MorningDesk(queue: QueueNumber, number: MorningNumber, morning: Morning, review: Review?) {
-  live graded_trip = review?.answer.call.departure
+// Until the morning's last call, there's no review, and so nothing here can show the weather.
+// `buoy_report` is none except between a delay and the second call.
+view MorningDesk(
+  queue: QueueNumber,
+  number: MorningNumber,
+  morning: Morning,
+  buoy_report: Half?,
+  review: Review?,
+) {
+  live graded_trip: Departure? = if buoy_report is none {
+    review?.answer.call.departure
+  } else {
+    :late
+  }
+
   var departure = @graded_trip else Departure.early
 
   // This follows the saved answer and not the form, since another tab may answer first.
@@ -67,7 +81,8 @@ view MorningDesk(queue: QueueNumber, number: MorningNumber, morning: Morning, re
     }
   }
 
-  fn show_debrief() {
+  fn show_what_follows() {
+    if desk.progress(queue).finished() < number { return Window.focus("buoy") }
     play_day()
     Window.focus("debrief")
   }
@@ -94,13 +109,21 @@ view MorningDesk(queue: QueueNumber, number: MorningNumber, morning: Morning, re
           <a class="button primary" href="/queues/{queue}/report">"See your report"</a>
         }
       </Debrief>
+    } else if buoy_report is some(half) {
+      <SecondCallForm
+        queue={queue}
+        index={number - 1}
+        setting={morning.setting}
+        half={half}
+        on.answer={show_what_follows()}
+      />
     } else {
       <CallForm
         queue={queue}
         index={number - 1}
         setting={morning.setting}
         on.consider={@departure = value.departure else @departure}
-        on.answer={show_debrief()}
+        on.answer={show_what_follows()}
       />
     }
   </div>

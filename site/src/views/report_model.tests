@@ -8,7 +8,7 @@ import ../rules/review { Review }
 import ../rules/scoring { Call }
 import ../rules/trip { Job }
 import ../rules/weather { Weather }
-import ./playing { save_answers }
+import ./playing { save_old_answers }
 
 with test_tabs
 
@@ -135,7 +135,7 @@ fn expect_the_plain_report(queue: QueueNumber, answers: [(Call, Int)]) {
 
   rows = List.filled_by(answers.size, at => row_for(dealt[at], answers[at].0, answers[at].1))
   tab = open_tab("/queues/{queue}/report")
-  save_answers(tab, answers, queue: queue)
+  save_old_answers(tab, answers, queue: queue)
 
   (judgment, scored) = (rows.sum(row => row.judgment), rows.sum(row => row.points))
   expect tab.texts(css("#luck dd")) == [judgment, scored - judgment, scored].map(signed)

@@ -16,6 +16,7 @@ import ./top_bar { QueueLinks, TopBar }
 view ReportPage(queue: QueueNumber) at "/queues/{queue}/report" {
   live dealt = deal(queue)
   live reviews = desk.reviews(@dealt)
+  live rules = desk.progress(queue).rules
   live is_finished = @reviews.size == queue_length
 
   <title>"Report · Sail or Stay Ashore"</title>
@@ -40,7 +41,7 @@ view ReportPage(queue: QueueNumber) at "/queues/{queue}/report" {
     if not @reviews.is_empty() {
       <div class="cards">
         <LuckCard reviews={@reviews}/>
-        <VerdictCard queue={queue} rules={:before_buoy} reviews={@reviews}/>
+        <VerdictCard queue={queue} rules={@rules} reviews={@reviews}/>
         <ConfidenceCard reviews={@reviews}/>
         <DaysCard queue={queue} reviews={@reviews}/>
         <RepeatsCard queue={queue} reviews={@reviews}/>

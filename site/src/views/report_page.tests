@@ -1,6 +1,6 @@
 import test_tabs { BrowserTab, css, open_tab }
 import ../rules/scoring { Call }
-import ./playing { heights, make_call, save_answers }
+import ./playing { heights, make_call, save_old_answers }
 
 with test_tabs
 
@@ -23,16 +23,17 @@ const careful_fortnight: List<(Call, Int)> = [
 
 fn report_on(answers: [(Call, Int)]) -> BrowserTab {
   tab = open_tab("/queues/1/report")
-  save_answers(tab, answers)
+  save_old_answers(tab, answers)
   tab
 }
 
-test "a whole fortnight leads to a report that separates judgment from luck" {
+test "an old queue's whole fortnight leads to a report that separates judgment from luck" {
   set_time_limit(120s)
-  tab = open_tab("/queues/1/mornings/1")
-  for index, (call, confidence) in fortnight {
+  tab = open_tab("/queues/1/mornings/2")
+  save_old_answers(tab, fortnight[..1])
+  for index, (call, confidence) in fortnight[1..] {
     make_call(tab, call, confidence)
-    tab.click(if index < 13 { "Next morning" } else { "See your report" })
+    tab.click(if index < 12 { "Next morning" } else { "See your report" })
   }
 
   expect tab.texts(css("h1")) == ["9 sound calls out of 14, and luck cost you 84 points"]

@@ -1,5 +1,5 @@
 import test_tabs { BrowserTab, css, open_tab }
-import ./playing { heights, make_call, save_answers }
+import ./playing { heights, called, make_call, play, save_answers, waited }
 
 with test_tabs
 
@@ -33,7 +33,7 @@ test "the weather and the runs' outcomes show only after the call" {
 
 test "the weather is the same whatever she calls" {
   tab = open_tab("/queues/1/mornings/1")
-  make_call(tab, each(:delay, :stay), 20)
+  play(tab, each(called(:stay, 20), waited(20, :go, 20), waited(20, :stand_down, 20)))
   expect tab.texts(css(".is-actual")) == ["9"]
   expect tab.texts(css(".readout"))[0].starts_with("Run 9, in yellow, is what happened.")
 }
@@ -55,7 +55,7 @@ fn trace_shown(tab: BrowserTab) -> (Text?, List<Text>) {
 test "on every screen with a chart, the keyboard can trace and untrace as the mouse can" {
   set_time_limit(120s)
   tab = open_tab(each("/", "/queues/1/mornings/1", "/queues/1/mornings/2"))
-  save_answers(tab, [(:sail, 70)])
+  save_answers(tab, [called(:sail, 70)])
   untraced = trace_shown(tab)
   for run in 1..=20 {
     tab.fire_event(css(".plot-waves .handles polyline:nth-of-type({run})"), "pointerenter")

@@ -47,5 +47,5 @@ pub view QueueLinks(queue: QueueNumber, reviews: [Review], current: Int?) {
 }
 
 fn grade_word(review: Review) -> Text {
-  if review.grade.is_sound() { "sound" } else { "weak" }
+  if review.is_sound() { "sound" } else { "weak" }
 }

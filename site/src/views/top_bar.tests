@@ -1,11 +1,11 @@
 import test_tabs { css, open_tab }
-import ./playing { save_answers }
+import ./playing { called, save_answers, waited }
 
 with test_tabs
 
 test "the bar marks each morning's judgment, and links no further than the next one" {
   tab = open_tab("/queues/1/report")
-  save_answers(tab, [(:stay, 50), (:stay, 50)])
+  save_answers(tab, [called(:stay, 50), waited(50, :stand_down, 50)])
   expect tab.texts(css("nav a")) == ["1", "2", "3", "Report"]
   tab.click("Morning 1, weak")
   expect tab.texts(css(".grade")) == ["A weak call, by 25 points"]
@@ -13,6 +13,12 @@ test "the bar marks each morning's judgment, and links no further than the next 
   expect tab.texts(css("nav [aria-current]")) == ["2"]
   tab.click("Morning 3, unanswered")
   expect tab.is_disabled("Make the call")
+}
+
+test "a sound delay and a weak second call make a weak morning" {
+  tab = open_tab("/queues/1/report")
+  save_answers(tab, [called(:stay, 50), waited(50, :go, 50)])
+  expect tab.is_visible("Morning 2, weak")
 }
 
 test "looking up the rules doesn't lose a half-made call" {

@@ -1,5 +1,6 @@
 // How the rules' values are written on the page.
 import ../rules/scoring { Call }
+import ../rules/second_call { SecondCall }
 import ../rules/setting { Setting }
 import ../rules/trip { Departure, Stage }
 
@@ -35,6 +36,10 @@ pub fn call_name(call: Call, setting: Setting) -> Text {
     :delay => "Delay to {setting.clock(Departure.late.hour)}"
     :stay => "Stay ashore"
   }
+}
+
+pub fn second_call_name(call: SecondCall, setting: Setting) -> Text {
+  if call == :go { "Go at {setting.clock(Departure.late.hour)}" } else { "Stand down" }
 }
 
 pub table stage_name(stage: Stage) -> Str {
