@@ -30,6 +30,7 @@ pub view Example() {
         quantity={:waves}
         briefing={@briefing}
         departure={:early}
+        faded={[]}
         actual_run={actual_run}
         hour={end_of_day}
         traced={edit @traced}
@@ -38,6 +39,7 @@ pub view Example() {
     <RunPicker
       briefing={@briefing}
       departure={:early}
+      faded={[]}
       actual_run={actual_run}
       traced={edit @traced}
     />

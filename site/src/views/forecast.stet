@@ -1,17 +1,27 @@
 // The forecast, with the trip at either departure laid over it.
 import widgets/tabs
 import ../rules/briefing { RunIndex }
+import ../rules/buoy { Half }
 import ../rules/chart { Quantity }
 import ../rules/queue { Morning }
 import ../rules/setting { Setting }
 import ../rules/trip { Departure, Job }
 import ../rules/weather { last_hour }
+import ./half_picker { faded_runs }
 import ./plot { Plot, across }
 import ./run_picker { RunPicker }
 import ./voyage
 import ./words
 
-pub view Forecast(morning: Morning, actual_run: RunIndex?, hour: F64, edit departure: Departure) {
+pub view Forecast(
+  morning: Morning,
+  half: Half?,
+  actual_run: RunIndex?,
+  hour: F64,
+  edit departure: Departure,
+  children: view(),
+) {
+  live faded = faded_runs(morning.briefing, half)
   var traced: RunIndex? = none
 
   <section class="panel" aria-label="Forecast" on.mouseleave={@traced = none}>
@@ -40,6 +50,7 @@ pub view Forecast(morning: Morning, actual_run: RunIndex?, hour: F64, edit depar
             quantity={quantity}
             briefing={morning.briefing}
             departure={@departure}
+            faded={@faded}
             actual_run={actual_run}
             hour={hour}
             traced={edit @traced}
@@ -52,9 +63,11 @@ pub view Forecast(morning: Morning, actual_run: RunIndex?, hour: F64, edit depar
         </div>
       </div>
     </tabs.Panel>
+    children()
     <RunPicker
       briefing={morning.briefing}
       departure={@departure}
+      faded={@faded}
       actual_run={if hour >= voyage.end_of_day { actual_run } else { none }}
       traced={edit @traced}
     />

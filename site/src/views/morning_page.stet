@@ -3,11 +3,13 @@ import ../desk
 import ../rules/buoy { Half }
 import ../rules/queue { Morning, QueueNumber, deal, queue_length }
 import ../rules/review { Review }
+import ../rules/scoring { Rules }
 import ../rules/trip { Departure }
 import ./banner { Banner }
 import ./call_form { CallForm, SecondCallForm }
 import ./debrief { Debrief }
 import ./forecast { Forecast }
+import ./half_picker { HalfPicker }
 import ./top_bar { QueueLinks, TopBar }
 import ./voyage { end_of_day }
 import ./words
@@ -19,6 +21,7 @@ type MorningNumber = Int where 1 <= it <= queue_length
 view MorningPage(queue: QueueNumber, number: MorningNumber) at "/queues/{queue}/mornings/{number}" {
   live dealt = deal(queue)
   live reviews = desk.reviews(@dealt)
+  live rules = desk.progress(queue).rules
   live due = @reviews.size + 1
 
   <title>"Morning {number} · Sail or Stay Ashore"</title>
@@ -27,6 +30,7 @@ view MorningPage(queue: QueueNumber, number: MorningNumber) at "/queues/{queue}/
     if number <= @due {
       <MorningDesk
         queue={queue}
+        rules={@rules}
         number={number}
         morning={@dealt.morning(number - 1)}
         buoy_report={if number == @due { desk.buoy_report(@dealt) } else { none }}
@@ -46,6 +50,7 @@ view MorningPage(queue: QueueNumber, number: MorningNumber) at "/queues/{queue}/
 // `buoy_report` is none except between a delay and the second call.
 view MorningDesk(
   queue: QueueNumber,
+  rules: Rules,
   number: MorningNumber,
   morning: Morning,
   buoy_report: Half?,
@@ -64,6 +69,15 @@ view MorningDesk(
     restart on @graded_trip
 
     @departure = @graded_trip else @departure
+  }
+
+  live reported_half: Half? = if buoy_report is none { review?.second?.half } else { buoy_report }
+  var half = @reported_half
+
+  task show_reported_half {
+    restart on @reported_half
+
+    if @reported_half is not none { @half = @reported_half }
   }
 
   // How far the day has been played back. A morning that was answered earlier opens at its end.
@@ -97,10 +111,15 @@ view MorningDesk(
     <JobCard morning={morning}/>
     <Forecast
       morning={morning}
+      half={if rules == :with_buoy { @half } else { none }}
       actual_run={review?.actual_run}
       hour={@hour}
       departure={edit @departure}
-    />
+    >
+      if rules == :with_buoy {
+        <HalfPicker setting={morning.setting} is_waiting={buoy_report is not none} picked={edit @half}/>
+      }
+    </Forecast>
     if review is some(answered) {
       <Debrief review={answered} hour={@hour} on.skip={skip_to_evening()}>
         if number < queue_length {

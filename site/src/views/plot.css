@@ -13,6 +13,7 @@ line, polyline { fill: none; stroke-linejoin: round; vector-effect: non-scaling-
 .run { stroke: var(--run); stroke-width: 1.2; opacity: 0.6 }
 .is-answered .run { stroke: var(--good); opacity: 0.45 }
 .is-answered .run.is-failing { stroke: var(--bad) }
+.plot .run.is-faded { opacity: 0.12 }
 
 .bold { stroke-width: 2.5; stroke-linecap: round }
 .traced .bold { stroke: var(--trace); stroke-width: 3 }

@@ -39,6 +39,7 @@ pub view Plot(
   quantity: Quantity,
   briefing: Briefing,
   departure: Departure,
+  faded: [RunIndex],
   actual_run: RunIndex?,
   hour: F64,
   edit traced: RunIndex?,
@@ -58,6 +59,7 @@ pub view Plot(
         for index, run in briefing.runs key index {
           <polyline
             class="run"
+            class.is-faded={faded.has(index)}
             class.is-failing={
               actual_run is not none and not briefing.job.is_workable(departure, run)
             }

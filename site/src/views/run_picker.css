@@ -26,6 +26,7 @@
   text-decoration: line-through;
 }
 
+.choice.is-faded:not(:has(:checked)) { opacity: 0.35 }
 .choice.is-actual { box-shadow: 0 0 0 3px var(--signal); font-weight: 700 }
 .choice:has(:checked) { background: var(--trace); color: var(--panel) }
 

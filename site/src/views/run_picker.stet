@@ -7,6 +7,7 @@ import ./words
 pub view RunPicker(
   briefing: Briefing,
   departure: Departure,
+  faded: [RunIndex],
   actual_run: RunIndex?,
   edit traced: RunIndex?,
 ) {
@@ -19,9 +20,11 @@ pub view RunPicker(
     >
       <span class="caption" aria-hidden="true">"Run"</span>
       for index, run in briefing.runs key index {
+        is_faded = faded.has(RunIndex(index))
         outcome = if briefing.job.is_workable(departure, run) { "works" } else { "fails" }
         <label
           class="choice"
+          class.is-faded={is_faded}
           class.is-actual={actual_run == index}
           data-outcome={if actual_run is not none { outcome }}
           on.pointerenter={@traced = index}
@@ -32,6 +35,7 @@ pub view RunPicker(
             aria-label={
               if actual_run is none { "Run {index + 1}" } else { "Run {index + 1} {outcome}" }
             }
+            aria-description={if is_faded { "In the other half" }}
             checked={@traced == index}
             on.change={@traced = index}
           />
@@ -44,6 +48,8 @@ pub view RunPicker(
         {readout(briefing, departure, index)}
       } else if actual_run is some(index) {
         "Run {index + 1}, in yellow, is what happened. Green runs work for this trip, and red ones fail."
+      } else if not faded.is_empty() {
+        "Pick a line or a number to follow it on both charts."
       } else {
         "One of these runs is today's weather. Pick a line or a number to follow it on both charts."
       }
