@@ -47,6 +47,7 @@ test "a reload in the middle of the day keeps the call, and shows its outcome" {
   wait(1s)
   expect tab.is_visible("Skip to the evening")
   tab.reload()
-  expect tab.texts(css(".debrief h2")) == ["A weak call, by 23 points", "Got away with it"]
+  expect tab.texts(css(".debrief h2"))
+    == ["A weak call, by 23 points", "The best call", "Got away with it"]
   expect tab.attribute("Leaving 09:00", "aria-selected") == "true"
 }

@@ -1,7 +1,11 @@
-// What she's told after a call: first how good it was on the forecast, then what the weather did.
+// What she's told after her calls: first how good each was on what she knew, then what the weather
+// did.
 import ../rules/briefing { run_count }
-import ../rules/review { Review }
+import ../rules/buoy { half_size }
+import ../rules/queue { Morning }
+import ../rules/review { Review, Second }
 import ../rules/scoring { Call }
+import ../rules/second_call { SecondCall, stand_down_cost }
 import ../rules/weather { last_hour }
 import ./story
 import ./voyage
@@ -13,6 +17,9 @@ pub view Debrief(review: Review, hour: F64, on.skip, children: view()) {
 
   <section class="panel debrief" id="debrief" tabindex="-1" aria-label="Debrief">
     <Judgment review={review}/>
+    if review.second is some(second) {
+      <SecondJudgment morning={review.morning} second={second}/>
+    }
     <div class="part" role="status">
       if @is_evening {
         <Outcome review={review}/>
@@ -44,38 +51,83 @@ view Instruments(review: Review, hour: F64) {
 }
 
 view Judgment(review: Review) {
+  live grade = review.grade
+  live briefing = review.morning.briefing
+
   <div class="part">
-    <hgroup>
-      <p class="eyebrow">"On the forecast"</p>
-      <h2 class="grade" class.is-sound={review.grade.is_sound()}>{story.judgment(review)}</h2>
-    </hgroup>
-    <p class="headings" aria-hidden="true">
-      <span>"Runs it comes off in"</span><span>"Average points"</span>
-    </p>
+    <Heading
+      basis="On the forecast"
+      points_given_up={@grade.points_given_up()}
+      is_sound={@grade.is_sound()}
+    />
     <ul>
-      for call in Call.all { <Alternative review={review} call={call}/> }
+      for call in Call.all {
+        <Alternative
+          name={words.call_name(call, review.morning.setting)}
+          support={call.support(@briefing)}
+          runs={run_count}
+          worth={call.worth(@briefing, review.rules)}
+          best_worth={@grade.best_worth}
+          is_chosen={call == review.answer.call}
+        />
+      }
     </ul>
+    if review.rules == :with_buoy { <p class="halves muted">{story.halves(review.morning)}</p> }
     <p class="sureness">
-      "You were {review.answer.confidence}% sure, and the forecast gave it {review.grade.chance()}%."
+      "You were {review.answer.confidence}% sure, and the forecast gave it {@grade.chance()}%."
     </p>
   </div>
 }
 
-view Alternative(review: Review, call: Call) {
-  live support = call.support(review.morning.briefing)
-  live worth = call.worth(review.morning.briefing, review.rules)
+view SecondJudgment(morning: Morning, second: Second) {
+  live grade = second.grade
 
-  <li class.is-chosen={call == review.answer.call}>
+  <div class="part second">
+    <Heading
+      basis="On the buoy's report of the {second.half.name} half"
+      points_given_up={@grade.points_given_up()}
+      is_sound={@grade.is_sound()}
+    />
+    <ul>
+      for call in SecondCall.all {
+        <Alternative
+          name={words.second_call_name(call, morning.setting)}
+          support={call.support(morning.briefing, second.half)}
+          runs={half_size}
+          worth={call.worth(morning.briefing, second.half)}
+          best_worth={@grade.best_worth}
+          is_chosen={call == second.call}
+        />
+      }
+    </ul>
+    <p class="sureness">
+      "You were {second.confidence}% sure, and the ten runs left gave it {@grade.chance()}%."
+    </p>
+  </div>
+}
+
+view Heading(basis: Str, points_given_up: Int, is_sound: Bool) {
+  <hgroup>
+    <p class="eyebrow">{basis}</p>
+    <h2 class="grade" class.is-sound={is_sound}>{story.judgment(points_given_up, is_sound)}</h2>
+  </hgroup>
+  <p class="headings" aria-hidden="true">
+    <span>"Runs it comes off in"</span><span>"Average points"</span>
+  </p>
+}
+
+view Alternative(name: Str, support: Int, runs: Int, worth: Int, best_worth: Int, is_chosen: Bool) {
+  <li class.is-chosen={is_chosen}>
     <span class="label">
-      {words.call_name(call, review.morning.setting)}
-      if call == review.answer.call { " " <span class="badge primary">"Yours"</span> }
-      if @worth == review.grade.best_worth { " " <span class="badge success">"Best"</span> }
+      {name}
+      if is_chosen { " " <span class="badge primary">"Yours"</span> }
+      if worth == best_worth { " " <span class="badge success">"Best"</span> }
     </span>
     <span class="pips" aria-hidden="true">
-      for run in 0..run_count { <i class.is-lit={run < @support}></i> }
+      for run in 0..runs { <i class.is-lit={run < support}></i> }
     </span>
-    <span class="support">"{@support} of {run_count}"</span>
-    <span class="worth">{words.signed(@worth)}</span>
+    <span class="support">"{support} of {runs}"</span>
+    <span class="worth">{words.signed(worth)}</span>
   </li>
 }
 
@@ -89,6 +141,11 @@ view Outcome(review: Review) {
   <p>
     <span>{story.what_happened(review)}</span>
     if review.answer.call == :stay { <span class="muted">" Staying scores 0 either way."</span> }
+    if review.has_stood_down() {
+      <span class="muted">
+        " Standing down scores {words.signed(-stand_down_cost)} either way."
+      </span>
+    }
   </p>
   <PointsSum judgment={review.judgment()} luck={review.luck()}/>
 }

@@ -1,4 +1,6 @@
 // Puts an answered morning into sentences.
+import ../rules/buoy { Half, half_size }
+import ../rules/queue { Morning }
 import ../rules/review { Review, Verdict }
 import ../rules/trip { Breach, Departure, Stage }
 import ./words
@@ -23,14 +25,15 @@ pub table verdict_meaning(verdict: Verdict) -> Str {
   :wasted_wait  => "A weak delay, and then standing down"
 }
 
-pub fn judgment(review: Review) -> Text {
-  grade = review.grade
-  if grade.points_given_up() == 0 { return "The best call" }
-  if grade.is_sound() {
-    "Close enough to be sound"
-  } else {
-    "A weak call, by {grade.points_given_up()} points"
-  }
+pub fn judgment(points_given_up: Int, is_sound: Bool) -> Text {
+  if points_given_up == 0 { return "The best call" }
+  if is_sound { "Close enough to be sound" } else { "A weak call, by {points_given_up} points" }
+}
+
+pub fn halves(morning: Morning) -> Text {
+  calmer = Half.calmer.workable_runs(morning.briefing)
+  rougher = Half.rougher.workable_runs(morning.briefing)
+  "The {morning.setting.clock(Departure.late.hour)} trip works in {calmer} of the {half_size} calmer runs, and {rougher} of the {half_size} rougher."
 }
 
 pub fn what_happened(review: Review) -> Text {
