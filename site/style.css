@@ -103,7 +103,7 @@ h1, h2, h3, p, dl, dd, figure, blockquote { margin: 0 }
 
 .verdict-earned { --tone: var(--good) }
 .verdict-unlucky, .verdict-fair_caution { --tone: var(--run) }
-.verdict-lucky, .verdict-too_cautious { --tone: var(--luck) }
+.verdict-lucky, .verdict-too_cautious, .verdict-wasted_wait { --tone: var(--luck) }
 .verdict-misjudged { --tone: var(--bad) }
 
 /* A label that's drawn as a button. Its radio stays in place for the keyboard, but isn't seen. */

@@ -1,7 +1,7 @@
 .gauges {
   position: relative;
   display: grid;
-  grid-template-columns: repeat(14, 1fr);
+  grid-template-columns: repeat(28, 1fr);
   height: 11rem;
   margin: 0.5rem 0 1.75rem 2.6rem;
   border-block: 1px solid var(--border);
@@ -13,6 +13,11 @@
 
 .gauge { position: relative }
 .gauge span { top: calc(100% + 0.4rem); width: 100%; text-align: center }
+.gauge[data-place=only] { grid-column: span 2 }
+.gauge[data-place=first] span { width: 200% }
+.gauge[data-place=first] i { left: 62% }
+.gauge[data-place=second] i { left: 38% }
+.gauge:not([data-place=only]) .chance { width: 70% }
 .gauge i { position: absolute; left: 50%; translate: -50% 50% }
 .gauge .gap { width: 6px; translate: -50% 0; background: var(--run); opacity: 0.55 }
 .gauge .gap.is-over { background: var(--bad) }

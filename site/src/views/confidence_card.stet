@@ -1,6 +1,6 @@
 // The part of the report that compares how sure she was with what the forecast supported.
 import ../rules/report { Calibration, calibration, estimates }
-import ../rules/review { Review }
+import ../rules/review { Estimate, Review }
 import ./words
 
 pub view ConfidenceCard(reviews: [Review]) {
@@ -16,7 +16,11 @@ pub view ConfidenceCard(reviews: [Review]) {
         for percent in [0, 50, 100] {
           <span class="tick" style.bottom="{percent}%">"{percent}%"</span>
         }
-        for review in reviews key review.number { <Gauge review={review}/> }
+        for review in reviews key review.number {
+          for index, estimate in review.estimates() key index {
+            <Gauge number={review.number} place={if review.second is none { :only } else if index == 0 { :first } else { :second }} estimate={estimate}/>
+          }
+        }
       </div>
       <figcaption class="legend">
         <span class="key-said">"How sure you were"</span>
@@ -50,12 +54,19 @@ fn finding(found: Calibration) -> Text {
   }
 }
 
-view Gauge(review: Review) {
-  live said = review.answer.confidence
-  live chance = review.grade.chance()
-  live label = "Morning {review.number}: you said {@said}%, and the forecast gave {@chance}%"
+// A morning's two calls share its column.
+table Place | suffix: Str {
+  only      | ""
+  first     | ", first call"
+  second    | ", second call"
+}
 
-  <div class="gauge" role="img" aria-label={@label} data-tip={@label}>
+view Gauge(number: Int, place: Place, estimate: Estimate) {
+  live said = estimate.said
+  live chance = estimate.chance
+  live label = "Morning {number}{place.suffix}: you said {@said}%, and the forecast gave {@chance}%"
+
+  <div class="gauge" data-place={place.name} role="img" aria-label={@label} data-tip={@label}>
     <i
       class="gap"
       class.is-over={@said > @chance}
@@ -64,6 +75,6 @@ view Gauge(review: Review) {
     ></i>
     <i class="chance" style.bottom="{@chance}%"></i>
     <i class="said" style.bottom="{@said}%"></i>
-    <span>{review.number}</span>
+    if place != :second { <span>{number}</span> }
   </div>
 }

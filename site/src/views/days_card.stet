@@ -11,7 +11,7 @@ table use_name(day: DayUse) -> Str {
 }
 
 pub view DaysCard(queue: QueueNumber, reviews: [Review]) {
-  live failed_trips = reviews.count(review => review.points() < 0)
+  live failed_trips = reviews.count(review => review.departure() is not none and not review.came_off())
 
   <section class="panel" id="days">
     <hgroup>

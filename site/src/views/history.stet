@@ -9,7 +9,7 @@ import ./words
 data Entry {
   queue: QueueNumber,
   answered: Int,
-  sound_calls: Int,
+  sound_mornings: Int,
   overconfidence: Int?,
   judgment: Int,
   luck: Int,
@@ -28,7 +28,7 @@ fn entry_for(queue: QueueNumber) -> Entry {
   Entry {
     queue,
     answered: reviews.size,
-    sound_calls: sums.sound_mornings,
+    sound_mornings: sums.sound_mornings,
     overconfidence: if calls.is_empty() { none } else { calibration(calls).overconfidence },
     judgment: sums.judgment,
     luck: sums.luck,
@@ -41,7 +41,7 @@ pub view History() {
   live columns = [
     data_table.column("queue", "Queue"),
     data_table.column("answered", "Mornings"),
-    data_table.column("sound_calls", "Sound calls"),
+    data_table.column("sound_mornings", "Sound mornings"),
     data_table.column("overconfidence", "Overconfidence"),
     data_table.column("judgment", "Judgment"),
     data_table.column("luck", "Luck"),

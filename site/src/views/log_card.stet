@@ -15,22 +15,42 @@ data Entry {
   judgment: Int,
   luck: Int,
   verdict: Text,
+  second_said: Int?,
+  second_chance: Int?,
 }
 
 pub Entry is fields.Fields
 
 fn entry_for(review: Review) -> Entry {
-  is_best = review.grade.points_given_up() == 0
   Entry {
     number: review.number,
-    call: words.call_verb(review.answer.call),
-    best: words.call_verb(if is_best { review.answer.call } else { review.grade.best }),
+    call: calls_made(review),
+    best: best_calls(review),
     said: review.answer.confidence,
     chance: review.grade.chance(),
     judgment: review.judgment(),
     luck: review.luck(),
     verdict: story.verdict_name(review.verdict()),
+    second_said: review.second?.confidence,
+    second_chance: review.second?.grade.chance(),
   }
+}
+
+fn calls_made(review: Review) -> Text {
+  first = words.call_verb(review.answer.call)
+  second = review.second else return first
+  "{first}, then {words.second_call_verb(second.call)}"
+}
+
+fn best_calls(review: Review) -> Text {
+  first = if review.grade.points_given_up() == 0 { review.answer.call } else { review.grade.best }
+  second = review.second else return words.call_verb(first)
+  link = if first == :delay { ", then" } else { ", or once delayed," }
+  "{words.call_verb(first)}{link} {words.second_call_verb(second.grade.best)}"
+}
+
+fn percents(first: Int, second: Int?) -> Text {
+  if second is some(percent) { "{first}%, then {percent}%" } else { "{first}%" }
 }
 
 pub view LogCard(queue: QueueNumber, reviews: [Review]) {
@@ -59,8 +79,8 @@ pub view LogCard(queue: QueueNumber, reviews: [Review]) {
           "number" => <a class="row-link" href="/queues/{queue}/mornings/{entry.number}">
             "Morning {entry.number}"
           </a>
-          "said" => "{entry.said}%"
-          "chance" => "{entry.chance}%"
+          "said" => "{percents(entry.said, entry.second_said)}"
+          "chance" => "{percents(entry.chance, entry.second_chance)}"
           "judgment" => "{words.signed(entry.judgment)}"
           "luck" => "{words.signed(entry.luck)}"
           else => "{@table.cell_text(entry, field)}"

@@ -1,5 +1,8 @@
-.graph { position: relative; height: 16.5rem; margin: 0 0.5rem 0 2.6rem }
-svg { display: block; width: 100%; height: 100%; overflow: visible }
+/* The graph takes up whatever height the card beside this one leaves. */
+#luck { grid-template-rows: auto 1fr auto }
+figure { display: grid; grid-template-rows: minmax(16.5rem, 1fr) auto auto }
+.graph { position: relative; margin: 0 0.5rem 0 2.6rem }
+svg { position: absolute; width: 100%; height: 100%; overflow: visible }
 line, polyline { fill: none; stroke-linejoin: round; vector-effect: non-scaling-stroke }
 line { stroke: var(--border) }
 line.zero { stroke: var(--input) }
@@ -26,6 +29,7 @@ h3 { font-size: 0.95rem }
   background: var(--paper);
 }
 
+.verdicts > .verdict-wasted_wait { grid-column: span 2 }
 .verdicts h3 { color: var(--tone) }
 .verdicts small { display: block; color: var(--muted-foreground); font-size: 0.75rem }
 

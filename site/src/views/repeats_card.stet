@@ -2,6 +2,7 @@
 import ../rules/queue { QueueNumber }
 import ../rules/report { Change, Repeat, repeats }
 import ../rules/review { Review }
+import ../rules/scoring { Rules }
 import ./words
 
 table change_name(change: Change) -> Str {
@@ -13,7 +14,7 @@ table change_name(change: Change) -> Str {
   :no_better      => "Changed to a call that's worth the same"
 }
 
-pub view RepeatsCard(queue: QueueNumber, reviews: [Review]) {
+pub view RepeatsCard(queue: QueueNumber, rules: Rules, reviews: [Review]) {
   live found = repeats(reviews)
 
   <section class="panel whole-row" id="repeats">
@@ -22,6 +23,7 @@ pub view RepeatsCard(queue: QueueNumber, reviews: [Review]) {
       <h2>{finding(@found)}</h2>
       <p class="muted">
         "Some mornings come twice. The story, the clock, the job's length, the limits and the forecast's lines change, but the odds are exactly the same."
+        if rules == :with_buoy { " Only your first calls are compared." }
       </p>
     </hgroup>
     if not @found.is_empty() {

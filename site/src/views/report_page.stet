@@ -5,6 +5,7 @@ import ../desk
 import ../rules/queue { QueueNumber, deal, queue_length }
 import ../rules/report { totals }
 import ../rules/review { Review }
+import ../rules/scoring { Rules }
 import ./confidence_card { ConfidenceCard }
 import ./days_card { DaysCard }
 import ./log_card { LogCard }
@@ -24,7 +25,7 @@ view ReportPage(queue: QueueNumber) at "/queues/{queue}/report" {
   <main class="page">
     <Seascape scene={Scene { daytime: 0.5, is_mended: true }}>
       <p>"Queue {queue} · {@reviews.size} of {queue_length} mornings"</p>
-      <h1>{headline(@reviews)}</h1>
+      <h1>{headline(@rules, @reviews)}</h1>
     </Seascape>
     if @is_finished {
       <WhatNext queue={queue}/>
@@ -44,7 +45,7 @@ view ReportPage(queue: QueueNumber) at "/queues/{queue}/report" {
         <VerdictCard queue={queue} rules={@rules} reviews={@reviews}/>
         <ConfidenceCard reviews={@reviews}/>
         <DaysCard queue={queue} reviews={@reviews}/>
-        <RepeatsCard queue={queue} reviews={@reviews}/>
+        <RepeatsCard queue={queue} rules={@rules} reviews={@reviews}/>
         <LogCard queue={queue} reviews={@reviews}/>
       </div>
     }
@@ -75,7 +76,7 @@ view WhatNext(queue: QueueNumber) {
   </div>
 }
 
-fn headline(reviews: [Review]) -> Text {
+fn headline(rules: Rules, reviews: [Review]) -> Text {
   if reviews.is_empty() { return "Nothing to report yet" }
   sums = totals(reviews)
   luck = match sums.luck {
@@ -84,5 +85,6 @@ fn headline(reviews: [Review]) -> Text {
     loss => "luck cost you {-loss} points"
   }
 
-  "{sums.sound_mornings.with_noun("sound call", "sound calls")} out of {reviews.size}, and {luck}"
+  noun = if rules == :with_buoy { "sound morning" } else { "sound call" }
+  "{sums.sound_mornings.with_noun(noun, "{noun}s")} out of {reviews.size}, and {luck}"
 }

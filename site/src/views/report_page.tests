@@ -1,6 +1,7 @@
-import test_tabs { BrowserTab, css, open_tab }
+import test_tabs { BrowserTab, css, open_tab, role }
+import ../rules/logbook { Answer }
 import ../rules/scoring { Call }
-import ./playing { heights, make_call, save_old_answers }
+import ./playing { called, heights, make_call, play, save_answers, save_old_answers, waited }
 
 with test_tabs
 
@@ -206,4 +207,88 @@ test "a report with no answers leads to the first morning" {
   expect tab.texts(css("h1")) == ["Nothing to report yet"]
   tab.click("Go to morning 1")
   expect tab.address() == "/queues/1/mornings/1"
+}
+
+// The figures for this week are the owner's.
+const week_with_the_buoy: List<Answer> = [
+  waited(50, :go, 80), waited(50, :stand_down, 90), called(:sail, 90), waited(90, :stand_down, 60),
+  called(:sail, 100), waited(0, :stand_down, 100), waited(80, :stand_down, 60),
+]
+
+test "a week with the buoy is reported by both of each morning's calls" {
+  set_time_limit(120s)
+  tab = open_tab("/queues/1/mornings/1")
+  for answer in week_with_the_buoy {
+    play(tab, answer)
+    tab.click("Next morning")
+  }
+
+  tab.click("Report")
+  expect tab.texts(css("#log tbody td:last-child")) == [
+    "Got away with it", "Earned", "Earned", "Misjudged", "Earned", "Wasted wait", "Fair caution",
+  ]
+  expect tab.texts(css(".verdict-wasted_wait a")) == ["6"]
+  expect tab.texts(css("h1")) == ["4 sound mornings out of 7, and luck gave you 23 points"]
+  expect tab.texts(css("#luck h2")) == ["Your calls were worth +177, of a possible +273"]
+  expect tab.texts(css("#luck dd")) == ["+177", "+23", "+200"]
+  expect tab.texts(css("#verdicts dt"))[3..] == ["Waiting on poor odds"]
+  expect tab.texts(css("#verdicts dd")) == ["0", "44", "32", "20"]
+  expect tab.texts(css("#days h2")) == ["You missed 2 of 5 workable days"]
+  expect tab.texts(css("a.day-missed_on_weak_call")) == ["4"]
+  expect tab.has_text(css("#days"), "You sent the crew on 0 trips that failed.")
+  expect tab.texts(css("#confidence h2")) == ["Overconfident, by 6.7 percentage points"]
+  expect tab.texts(css("#confidence dd")) == ["70.8%", "64.2%", "66.7%"]
+}
+
+test "the log and the confidence chart show both calls" {
+  tab = open_tab("/queues/1/report")
+  save_answers(tab, week_with_the_buoy)
+  cells = tab.texts(css("#log tbody td"))
+  expect cells[1..7] == [
+    "Delay, then go",
+    "Sail, or once delayed, go",
+    "50%, then 80%",
+    "40%, then 80%",
+    "+2",
+    "+78",
+  ]
+  expect cells[25..31]
+    == ["Delay, then stand down", "Delay, then go", "90%, then 60%", "90%, then 20%", "+8", "−28"]
+  expect tab.count(css(".gauge")) == 12
+  expect tab.texts(css(".gauge span")) == ["1", "2", "3", "4", "5", "6", "7"]
+  expect tab.is_visible(
+    role(:img, "Morning 4, first call: you said 90%, and the forecast gave 90%")
+  )
+  expect tab.is_visible(
+    role(:img, "Morning 4, second call: you said 60%, and the forecast gave 20%")
+  )
+}
+
+test "a repeat compares first calls only" {
+  tab = open_tab("/queues/1/report")
+  var answers = List.filled(12, called(:stay, 50))
+  answers[1] = waited(50, each(:go, :stand_down), 0)
+  answers[11] = waited(50, each(:go, :stand_down), 100)
+  save_answers(tab, answers)
+  expect tab.texts(css("#repeats h3")) == List.filled(3, "Same call")
+  expect tab.texts(css(".showing strong"))[4..] == ["Delay, 50% sure", "Delay, 50% sure"]
+}
+
+test "the luck card is filled to its foot, beside the verdicts" {
+  set_time_limit(120s)
+  tab = open_tab("/queues/1/report")
+  if each(true, false) {
+    save_answers(tab, week_with_the_buoy)
+  } else {
+    save_old_answers(tab, fortnight)
+  }
+
+  tab.resize(1280, 800)
+  [card, heading, graph, legend, sum] = ["", "hgroup", "svg", ".legend", ".sum"].map(
+    part => tab.bounding_box(css("#luck {part}"))
+  ) else panic("there are five parts")
+  expect graph.y - (heading.y + heading.height) <= 20.0
+  expect legend.y - (graph.y + graph.height) <= 40.0
+  expect sum.y - (legend.y + legend.height) <= 20.0
+  expect card.y + card.height - (sum.y + sum.height) <= 20.0
 }

@@ -38,6 +38,11 @@ pub fn call_name(call: Call, setting: Setting) -> Text {
   }
 }
 
+pub table second_call_verb(call: SecondCall) -> Str {
+  :go         => "go"
+  :stand_down => "stand down"
+}
+
 pub fn second_call_name(call: SecondCall, setting: Setting) -> Text {
   if call == :go { "Go at {setting.clock(Departure.late.hour)}" } else { "Stand down" }
 }
