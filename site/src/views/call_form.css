@@ -40,6 +40,7 @@ blockquote small {
 }
 
 .hint { color: var(--muted-foreground); font-size: 0.78rem }
+.evens { grid-column: 1 / -1; margin-top: -0.5rem }
 
 button { width: 100%; min-height: 2.6rem; font-weight: 600 }
 

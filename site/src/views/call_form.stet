@@ -5,7 +5,9 @@ import ../rules/briefing { run_count }
 import ../rules/buoy { Half, half_size }
 import ../rules/logbook { Answer, Confidence, SecondAnswer }
 import ../rules/queue { QueueNumber }
-import ../rules/scoring { Call, Grade, failed_trip_cost, runs_to_delay_blind, runs_to_sail }
+import ../rules/scoring {
+  Call, Grade, Rules, runs_to_wait, failed_trip_cost, runs_to_delay_blind, runs_to_sail,
+}
 import ../rules/second_call { SecondCall, SecondGrade, runs_to_go, stand_down_cost }
 import ../rules/setting { Setting }
 import ../rules/trip { Departure }
@@ -20,7 +22,14 @@ claim every grade: Grade {
 
 claim every grade: SecondGrade { confidences.has(grade.chance()) }
 
-pub view CallForm(queue: QueueNumber, index: Int, setting: Setting, on.consider: Call, on.answer) {
+pub view CallForm(
+  queue: QueueNumber,
+  rules: Rules,
+  index: Int,
+  setting: Setting,
+  on.consider: Call,
+  on.answer,
+) {
   var call: Call? = none
   var confidence: Confidence? = none
 
@@ -46,19 +55,18 @@ pub view CallForm(queue: QueueNumber, index: Int, setting: Setting, on.consider:
       for option in Call.all {
         <CallChoice
           name={words.call_name(option, setting)}
-          stakes={stakes(option)}
+          stakes={if option.waits_for_buoy(rules) { waiting_stakes() } else { stakes(option) }}
           is_chosen={@call == option}
           on.choose={choose(option)}
         >
           <CallIcon call={option}/>
         </CallChoice>
       }
-      <p class="hint">
-        "Sailing pays if {runs_to_sail} of the {run_count} runs work. A delay needs {runs_to_delay_blind}."
-      </p>
+      <p class="hint">{rule_of_thumb(rules)}</p>
     </fieldset>
     <Sureness
       question={question(@call, setting)}
+      can_be_best_at_evens={@call == :stay or (@call == :delay and rules == :with_buoy)}
       has_call={@call is not none}
       confidence={edit @confidence}
     />
@@ -121,9 +129,17 @@ view CallChoice(name: Str, stakes: Str, is_chosen: Bool, on.choose, children: vi
 }
 
 // The foot of either form.
-view Sureness(question: Str, has_call: Bool, edit confidence: Confidence?) {
+view Sureness(
+  question: Str,
+  has_call: Bool,
+  edit confidence: Confidence?,
+  can_be_best_at_evens: Bool = false,
+) {
   <fieldset class="confidences" disabled={not has_call}>
     <legend>{question}</legend>
+    if can_be_best_at_evens {
+      <p class="hint evens">"This can be the best call even at 50%."</p>
+    }
     for percent in confidences {
       <label class="choice confidence">
         <input
@@ -153,6 +169,18 @@ view CallIcon(call: Call) {
 fn stakes(call: Call) -> Text {
   if call == :stay { return "0 points, whatever the weather" }
   "{words.signed(call.reward)} if it's workable, {words.signed(-failed_trip_cost)} if not"
+}
+
+fn waiting_stakes() -> Text {
+  "Hear the buoy, then go for {words.signed(Call.delay.reward)} or {words.signed(-failed_trip_cost)}, "
+    + "or stand down for {words.signed(-stand_down_cost)}"
+}
+
+fn rule_of_thumb(rules: Rules) -> Text {
+  "Sailing pays if {runs_to_sail} of the {run_count} runs work. " + match rules {
+    :before_buoy => "A delay needs {runs_to_delay_blind}."
+    :with_buoy => "A delay needs {runs_to_wait} of the {half_size} in either half."
+  }
 }
 
 fn question(call: Call?, setting: Setting) -> Text {

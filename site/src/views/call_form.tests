@@ -1,5 +1,5 @@
-import test_tabs { css, open_tab, role }
-import ./playing { call_again, delay, make_call, open_morning }
+import test_tabs { BrowserTab, css, open_tab, role }
+import ./playing { call_again, delay, make_call, open_morning, save_old_answers }
 
 with test_tabs
 
@@ -19,14 +19,35 @@ test "a call can't be made without a confidence, which is asked again if the cal
 test "the stakes are shown before she answers" {
   expect open_tab("/queues/1/mornings/1").texts(css(".call small")) == [
     "+100 if it's workable, −200 if not",
-    "+80 if it's workable, −200 if not",
+    "Hear the buoy, then go for +80 or −200, or stand down for −20",
     "0 points, whatever the weather",
   ]
 }
 
 test "the hint beside the call gives the rule of thumb" {
   expect open_tab("/queues/1/mornings/1").texts(css(".calls .hint"))
+    == ["Sailing pays if 14 of the 20 runs work. A delay needs 8 of the 10 in either half."]
+}
+
+// Says for each call whether she's told that it can be the best at 50%.
+fn is_best_at_evens(tab: BrowserTab) -> List<Bool> {
+  [1, 2, 3].map(call => {
+    tab.click(css(".call:nth-of-type({call}) input"))
+    tab.is_visible("This can be the best call even at 50%.")
+  })
+}
+
+test "she's told that staying or delaying can be the best call even at 50%" {
+  expect is_best_at_evens(open_morning(1)) == [false, true, true]
+}
+
+test "an old queue has the old stakes and hint, and its delay is never the best at 50%" {
+  tab = open_tab("/queues/1/mornings/2")
+  save_old_answers(tab, [(:sail, 80)])
+  expect tab.texts(css(".call small"))[1] == "+80 if it's workable, −200 if not"
+  expect tab.texts(css(".calls .hint"))
     == ["Sailing pays if 14 of the 20 runs work. A delay needs 15."]
+  expect is_best_at_evens(tab) == [false, false, true]
 }
 
 test "the question about confidence names the trip that was chosen" {

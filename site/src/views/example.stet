@@ -2,6 +2,7 @@
 import random
 import ../rules/briefing { Briefing, RunIndex, run_count }
 import ../rules/forecaster { Recipe, make_day }
+import ../rules/scoring
 import ../rules/setting { setting_for }
 import ./forecast { Timeline }
 import ./plot { Plot }
@@ -49,3 +50,5 @@ pub view Example() {
     </p>
   </div>
 }
+
+expect scoring.best_call(example_briefing(), :with_buoy) == :sail

@@ -56,7 +56,8 @@ view Steps() {
     <li>
       <h2>"Sail, delay or stay"</h2>
       <p>
-        "Say how sure you are. You're graded on the forecast alone, and only then see what the weather did."
+        "Say how sure you are. If you delay, a buoy rules out half the runs, and you call again: go, or stand down. "
+        "You're graded only on what you'd been shown, and then see what the weather did."
       </p>
     </li>
     <li>

@@ -70,6 +70,10 @@ test "the example's words match its chart" {
   expect tab.count(css(".example .is-failing")) == 4
   expect tab.count(css(".example .run")) == 20
   expect tab.has_text(css(".example"), "4 of the 20 runs")
+  expect tab.has_text(
+    css(".how"),
+    "If you delay, a buoy rules out half the runs, and you call again",
+  )
 }
 
 fn save_queues(tab: BrowserTab, mornings_answered: [Int]) {

@@ -25,7 +25,7 @@ view MorningPage(queue: QueueNumber, number: MorningNumber) at "/queues/{queue}/
   live due = @reviews.size + 1
 
   <title>"Morning {number} · Sail or Stay Ashore"</title>
-  <TopBar><QueueLinks queue={queue} reviews={@reviews} current={number}/></TopBar>
+  <TopBar rules={@rules}><QueueLinks queue={queue} reviews={@reviews} current={number}/></TopBar>
   <main class="page">
     if number <= @due {
       <MorningDesk
@@ -139,6 +139,7 @@ view MorningDesk(
     } else {
       <CallForm
         queue={queue}
+        rules={rules}
         index={number - 1}
         setting={morning.setting}
         on.consider={@departure = value.departure else @departure}

@@ -21,7 +21,7 @@ view ReportPage(queue: QueueNumber) at "/queues/{queue}/report" {
   live is_finished = @reviews.size == queue_length
 
   <title>"Report · Sail or Stay Ashore"</title>
-  <TopBar><QueueLinks queue={queue} reviews={@reviews} current={none}/></TopBar>
+  <TopBar rules={@rules}><QueueLinks queue={queue} reviews={@reviews} current={none}/></TopBar>
   <main class="page">
     <Seascape scene={Scene { daytime: 0.5, is_mended: true }}>
       <p>"Queue {queue} · {@reviews.size} of {queue_length} mornings"</p>

@@ -2,9 +2,11 @@
 import ../desk
 import ../rules/queue { QueueNumber, queue_length }
 import ../rules/review { Review }
+import ../rules/scoring { Rules }
 import ./guide { Guide }
 
-pub view TopBar(children: view()) {
+// `rules` are those of the queue that's showing.
+pub view TopBar(rules: Rules = :with_buoy, children: view()) {
   var shows_guide = false
 
   <header class="top-bar">
@@ -17,7 +19,12 @@ pub view TopBar(children: view()) {
       "Some of your saved answers couldn't be read, so their queues start again."
     </p>
   }
-  if @shows_guide { <Guide on.close={@shows_guide = false}/> }
+  if rules == :before_buoy {
+    <p class="alert" id="old-rules">
+      "You began this queue before the buoy, so it keeps the old rules: a delay commits the crew, with no second call."
+    </p>
+  }
+  if @shows_guide { <Guide rules={rules} on.close={@shows_guide = false}/> }
 }
 
 // The mornings are marked by judgment alone, so they don't give away a day that's still playing.

@@ -1,5 +1,5 @@
 import test_tabs { css, open_tab }
-import ./playing { called, save_answers, waited }
+import ./playing { called, save_answers, save_old_answers, waited }
 
 with test_tabs
 
@@ -19,6 +19,17 @@ test "a sound delay and a weak second call make a weak morning" {
   tab = open_tab("/queues/1/report")
   save_answers(tab, [called(:stay, 50), waited(50, :go, 50)])
   expect tab.is_visible("Morning 2, weak")
+}
+
+test "an old queue says so on its mornings and its report, and no other queue does" {
+  tab = open_tab("/")
+  save_old_answers(tab, [(:sail, 80)])
+  for place in ["mornings/1", "mornings/2", "report"] {
+    tab.visit("/queues/1/{place}")
+    expect tab.has_text(css("#old-rules"), "before the buoy, so it keeps the old rules")
+    tab.visit("/queues/2/{place}")
+    expect tab.count(css("#old-rules")) == 0
+  }
 }
 
 test "looking up the rules doesn't lose a half-made call" {
