@@ -51,7 +51,8 @@ test "however a morning comes to be answered, its charts show the trip that's gr
     == [if graded == :sail { "Out 06:00 to 08:00" } else { "Out 09:00 to 11:00" }]
   if graded == :delay { call_again(tab, :go, 80) }
   if tab.is_visible("Skip to the evening") { tab.click("Skip to the evening") }
-  expect tab.count(css("[data-outcome=works]")) == tab.count(css(".part:first-child .is-chosen .is-lit"))
+  expect tab.count(css("[data-outcome=works]"))
+    == tab.count(css(".part:first-child .is-chosen .is-lit"))
 }
 
 test "an answer is added to the newest logbook, and not to the one that this tab last saw" {

@@ -34,6 +34,11 @@ pub fn Half.weathers(self, briefing: Briefing) -> List<Weather> {
 }
 
 pub fn half_of(briefing: Briefing, run: RunIndex) -> Half {
+  // The buoy never lies.
+  claim result.runs(briefing).has(run)
+
+  prove range_list(0, 20)[run] == run
+  prove ranking(briefing).has(run)
   if Half.calmer.runs(briefing).has(run) { :calmer } else { :rougher }
 }
 
@@ -55,12 +60,16 @@ pub proof fn the_halves_split_the_runs(briefing: Briefing) {
     }
   }
 
-  // The buoy never lies.
-  claim every run: RunIndex { half_of(briefing, run).runs(briefing).has(run) }
   claim every half: Half {
     every run in half.runs(briefing) { half_of(briefing, run) == half }
   }
 
+  prove calmer + rougher == ranking(briefing)
+}
+
+pub proof fn the_halves_add_up(briefing: Briefing) {
+  spec calmer = Half.calmer.runs(briefing)
+  spec rougher = Half.rougher.runs(briefing)
   claim Half.calmer.workable_runs(briefing) + Half.rougher.workable_runs(briefing)
     == briefing.workable_runs(:late)
 

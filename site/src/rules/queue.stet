@@ -49,6 +49,12 @@ spec fn is_same_decision(one: Briefing, other: Briefing) -> Bool {
   }
 }
 
+proof fn same_odds_make_the_same_decision(one: Briefing, other: Briefing) {
+  claim if has_same_support(one, other) and has_same_halves(one, other) {
+    is_same_decision(one, other)
+  }
+}
+
 pub type Queue { pub readonly number: QueueNumber, sealed: List<Sealed> }
   where sealed.size == queue_length
   // A repeat is the same decision as its original.
@@ -197,6 +203,16 @@ pub fn deal(number: QueueNumber) -> Queue {
       original.morning.briefing,
       puzzles[original.morning.puzzle].day.briefing,
     )
+  }
+
+  prove every a in sealed {
+    every b in sealed {
+      if a.morning.puzzle == b.morning.puzzle {
+        is_same_decision(a.morning.briefing, b.morning.briefing)
+      }
+    }
+  } by {
+    same_odds_make_the_same_decision(a.morning.briefing, b.morning.briefing)
   }
 
   Queue { number, sealed }

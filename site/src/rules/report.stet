@@ -109,6 +109,12 @@ pub fn calibration(calls: [Estimate]) -> Calibration {
   said = calls.sum(call => call.said)
   forecast = calls.sum(call => call.chance)
   miss = calls.sum(call => (call.said - call.chance).abs())
+  prove if calls.all(call => call.said % 5 == 0 and call.chance % 5 == 0) {
+    (said - forecast) % 5 == 0 and miss % 5 == 0
+  } by {
+    fives_add_up_to_fives(calls)
+  }
+
   Calibration {
     lean: lean(said - forecast, miss, count),
     said: average(said, count),
@@ -117,6 +123,16 @@ pub fn calibration(calls: [Estimate]) -> Calibration {
     overconfidence: average(said - forecast, count),
     typical_miss: average(miss, count),
   }
+}
+
+proof fn fives_add_up_to_fives(calls: [Estimate]) {
+  claim if calls.all(call => call.said % 5 == 0 and call.chance % 5 == 0) {
+    calls.sum(call => call.said) % 5 == 0
+      and calls.sum(call => call.chance) % 5 == 0
+      and calls.sum(call => (call.said - call.chance).abs()) % 5 == 0
+  }
+
+  if calls.size > 0 { fives_add_up_to_fives(calls[1..]) }
 }
 
 // `tenths` is within half a tenth of the exact average.

@@ -1,6 +1,6 @@
 // A finished morning, with its points split into judgment and luck.
 import ./briefing { RunIndex }
-import ./buoy { Half, half_of }
+import ./buoy { Half, half_of, the_halves_add_up }
 import ./logbook { Answer, Confidence }
 import ./queue { Morning }
 import ./scoring { Grade, Rules }
@@ -194,6 +194,7 @@ pub fn Review.verdict(self) -> Verdict {
   claim if result == :lucky { @luck() > 0 }
   claim if result == :unlucky { @luck() < 0 }
 
+  proof the_halves_add_up(@morning.briefing)
   if @has_stood_down() and not @grade.is_sound() { return :wasted_wait }
   stayed_in = @departure() is none
   match (@is_sound(), @came_off()) {

@@ -1,6 +1,6 @@
 // Scores a call twice: on the forecast, which is judgment, and on the weather, which adds luck.
 import ./briefing { Briefing, RunCount, run_count }
-import ./buoy { Half }
+import ./buoy { Half, the_halves_add_up }
 import ./second_call { best_second_call }
 import ./trip { Departure, Job, fits_within_limits }
 import ./weather { Weather }
@@ -163,6 +163,7 @@ pub fn grade(briefing: Briefing, rules: Rules, call: Call) -> Grade {
     if call == :stay and briefing.workable_runs(departure) >= 16 { not result.is_sound() }
   }
 
+  proof the_halves_add_up(briefing)
   best = best_call(briefing, rules)
   Grade {
     worth: call.worth(briefing, rules),

@@ -4,7 +4,7 @@ import ./briefing { Briefing }
 import ./buoy { Half, HalfCount, height_at_buoy }
 import ./forecaster { Day, draw_quirks, redraw_one }
 import ./peaks { peaks }
-import ./scoring { Call, has_same_support }
+import ./scoring { has_same_support }
 import ./trip { Departure, Job, Limits }
 import ./weather { Readings, Weather, is_moved, last_hour }
 
@@ -33,7 +33,9 @@ pub fn make_twin(day: Day, calmer_workable: HalfCount, edit rng: Rng) -> Briefin
   // An odd run may have no match with one job, so a search that fails starts again with any.
   loop {
     drawn = find_runs(day, other_job(day.briefing.job, edit rng), edit rng) else continue
-    if balance_halves(day, drawn, calmer_workable, edit rng) is some(twin) { return twin }
+    twin = balance_halves(day, drawn, calmer_workable, edit rng) else continue
+    proof matching_runs_keep_the_support(twin, day.briefing)
+    return twin
   }
 }
 
@@ -48,6 +50,16 @@ pub spec fn has_new_lines(run: Weather, original: Briefing) -> Bool {
   }
 }
 
+spec fn has_matching_runs(twin: Briefing, original: Briefing) -> Bool {
+  every index, run in twin.runs {
+    ends_alike(twin.job, run, original.job, original.runs[index]) and has_new_lines(run, original)
+  }
+}
+
+proof fn matching_runs_keep_the_support(twin: Briefing, original: Briefing) {
+  claim if has_matching_runs(twin, original) { has_same_support(twin, original) }
+}
+
 // The length is one that any morning could have, and the home-by time moves with it.
 fn other_job(job: Job, edit rng: Rng) -> Job {
   claim result.work_hours != job.work_hours
@@ -60,15 +72,7 @@ fn other_job(job: Job, edit rng: Rng) -> Job {
 }
 
 fn find_runs(day: Day, job: Job, edit rng: Rng) -> Briefing? {
-  spec original = day.briefing
-  claim if result is some(twin) {
-    twin.job == job
-      and (every index, run in twin.runs {
-        ends_alike(job, run, original.job, original.runs[index])
-      })
-      and (every run in twin.runs { has_new_lines(run, original) })
-      and (every call: Call { call.support(twin) == call.support(original) })
-  }
+  claim if result is some(twin) { twin.job == job and has_matching_runs(twin, day.briefing) }
 
   var runs = List<Weather>()
   for model in day.briefing.runs { runs.push(try find_run(day, job, model, edit rng)) }
@@ -84,7 +88,17 @@ fn balance_halves(
   calmer_workable: HalfCount,
   edit rng: Rng,
 ) -> Briefing? {
+  proved require has_matching_runs(twin, day.briefing)
+  spec job = old twin.job
+  claim if result is some(balanced) {
+    balanced.job == job
+      and has_matching_runs(balanced, day.briefing)
+      and Half.calmer.workable_runs(balanced) == calmer_workable
+  }
+
   for _ in 0..balancing_steps {
+    invariant twin.job == job and has_matching_runs(twin, day.briefing)
+
     surplus = Half.calmer.workable_runs(twin) - calmer_workable
     if surplus == 0 { return twin }
 

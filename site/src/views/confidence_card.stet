@@ -18,7 +18,13 @@ pub view ConfidenceCard(reviews: [Review]) {
         }
         for review in reviews key review.number {
           for index, estimate in review.estimates() key index {
-            <Gauge number={review.number} place={if review.second is none { :only } else if index == 0 { :first } else { :second }} estimate={estimate}/>
+            <Gauge
+              number={review.number}
+              place={
+                if review.second is none { :only } else if index == 0 { :first } else { :second }
+              }
+              estimate={estimate}
+            />
           }
         }
       </div>

@@ -11,7 +11,8 @@ table use_name(day: DayUse) -> Str {
 }
 
 pub view DaysCard(queue: QueueNumber, reviews: [Review]) {
-  live failed_trips = reviews.count(review => review.departure() is not none and not review.came_off())
+  live failed_trips =
+    reviews.count(review => review.departure() is not none and not review.came_off())
 
   <section class="panel" id="days">
     <hgroup>

@@ -117,7 +117,11 @@ view MorningDesk(
       departure={edit @departure}
     >
       if rules == :with_buoy {
-        <HalfPicker setting={morning.setting} is_waiting={buoy_report is not none} picked={edit @half}/>
+        <HalfPicker
+          setting={morning.setting}
+          is_waiting={buoy_report is not none}
+          picked={edit @half}
+        />
       }
     </Forecast>
     if review is some(answered) {

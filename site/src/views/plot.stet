@@ -59,7 +59,7 @@ pub view Plot(
         for index, run in briefing.runs key index {
           <polyline
             class="run"
-            class.is-faded={faded.has(index)}
+            class.is-faded={faded.has(RunIndex(index))}
             class.is-failing={
               actual_run is not none and not briefing.job.is_workable(departure, run)
             }
