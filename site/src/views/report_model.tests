@@ -5,15 +5,16 @@ import test_tabs { css, open_tab }
 import ../rules/logbook { Answer, Progress }
 import ../rules/queue { QueueNumber, deal }
 import ../rules/review { Review }
-import ../rules/scoring { Call }
+import ../rules/scoring { Call, Rules }
+import ../rules/second_call { SecondCall }
 import ../rules/trip { Job }
 import ../rules/weather { Weather }
-import ./playing { save_old_answers }
+import ./playing { called, save_answers, save_old_answers, waited }
 
 with test_tabs
 
 type Tens = Int where 0 <= it <= 10
-type Played = List<(Call, Tens)> where 1 <= it.size <= 14
+type Played = List<(Call, Tens, SecondCall, Tens)> where 1 <= it.size <= 14
 
 fn points(call: Call, job: Job, day: Weather) -> Int {
   match call {
@@ -31,58 +32,123 @@ fn comes_off(call: Call, job: Job, day: Weather) -> Bool {
   if call == :stay { not is_workable_day(job, day) } else { points(call, job, day) > 0 }
 }
 
+// The ten runs that rank on the same side as this one, by the waves three hours in.
+fn same_half(runs: [Weather], run: Int) -> List<Weather> {
+  indexes = List.filled_by(20, index => index)
+  is_calmer = indexes.map(index => {
+    indexes.count(other => (runs[other].waves[3], other) < (runs[index].waves[3], index)) < 10
+  })
+
+  indexes.filter(index => is_calmer[index] == is_calmer[run]).map(index => runs[index])
+}
+
+fn worth_of_going(job: Job, half: [Weather]) -> Int {
+  half.sum(run => points(:delay, job, run)) / 10
+}
+
+// What the run is worth once the buoy has reported its half, and she has made the better call.
+fn best_after_buoy(job: Job, runs: [Weather], run: Int) -> Int {
+  max(worth_of_going(job, same_half(runs, run)), -20)
+}
+
+data Said { said: Int, chance: Int, came_off: Bool }
+
 data Row {
   puzzle: Int,
   call: Call,
-  said: Int,
-  chance: Int,
-  judgment: Int,
+  second: SecondCall?,
+  calls: List<Said>,
+  worth: Int,
   best: Int,
+  is_staying_best: Bool,
+  second_gave_up: Int,
   points: Int,
-  came_off: Bool,
   was_workable: Bool,
 }
 
-fn Row.is_sound(self) -> Bool { @best - @judgment <= 15 }
+fn Row.judgment(self) -> Int { @worth - @second_gave_up }
+
+fn Row.is_sound(self) -> Bool { @best - @worth <= 15 and @second_gave_up == 0 }
 
 fn Row.is_missed(self) -> Bool { @was_workable and @points <= 0 }
 
 // The review is read only for the morning and the run that were dealt.
-fn row_for(dealt: Review, call: Call, said: Int) -> Row {
-  (job, runs) = (dealt.morning.briefing.job, dealt.morning.briefing.runs)
+fn row_for(dealt: Review, rules: Rules, answer: Answer) -> Row {
+  (job, runs, call) = (dealt.morning.briefing.job, dealt.morning.briefing.runs, answer.call)
   day = runs[dealt.actual_run]
-  judgments = Call.all.map(option => runs.sum(run => points(option, job, run)) / 20)
-  Row {
+  var worths = Call.all.map(option => runs.sum(run => points(option, job, run)) / 20)
+  if rules == :with_buoy {
+    worths[1] = List.filled_by(20, run => best_after_buoy(job, runs, run)).sum() / 20
+  }
+
+  best = worths.max() else panic("there are three calls")
+  chance = 5 * runs.count(run => comes_off(call, job, run))
+  var row = Row {
     puzzle: dealt.morning.puzzle,
     call,
-    said,
-    chance: 5 * runs.count(run => comes_off(call, job, run)),
-    judgment: judgments[Int(call)],
-    best: judgments.max() else panic("there are three calls"),
+    second: answer.second?.call,
+    calls: [Said { said: answer.confidence, chance, came_off: comes_off(call, job, day) }],
+    worth: worths[Int(call)],
+    best,
+    is_staying_best: best == 0,
+    second_gave_up: 0,
     points: points(call, job, day),
-    came_off: comes_off(call, job, day),
     was_workable: is_workable_day(job, day),
   }
+
+  second = answer.second else return row
+  (half, goes) = (same_half(runs, dealt.actual_run), second.call == :go)
+  row.calls.push(Said {
+    said: second.confidence,
+    chance: 10 * half.count(run => job.is_workable(:late, run) == goes),
+    came_off: job.is_workable(:late, day) == goes,
+  })
+
+  row.second_gave_up = best_after_buoy(job, runs, dealt.actual_run)
+    - (if goes { worth_of_going(job, half) } else { -20 })
+  if not goes { row.points = -20 }
+  row
+}
+
+// The points lost by going out, staying in, leaving at the wrong time and waiting.
+fn slips(rows: [Row], rules: Rules) -> List<Int> {
+  var lost = [0; 4]
+  for row in rows {
+    kind = if row.call == :stay {
+      1
+    } else if not row.is_staying_best {
+      2
+    } else if row.second is none {
+      0
+    } else {
+      3
+    }
+
+    lost[kind] += row.best - row.worth
+    lost[if row.second == :go { 0 } else { 1 }] += row.second_gave_up
+  }
+
+  lost[..if rules == :with_buoy { 4 } else { 3 }]
 }
 
 fn signed(number: Int) -> Text {
   if number > 0 { "+{number}" } else { "{number}".replace("-", "−") }
 }
 
-fn average(sum: Int, rows: [Row]) -> Text {
-  ((F64(10 * sum) / F64(rows.size)).round() / 10.0).to_fixed(1).replace(".0", "")
+fn average(sum: Int, calls: [Said]) -> Text {
+  ((F64(10 * sum) / F64(calls.size)).round() / 10.0).to_fixed(1).replace(".0", "")
 }
 
-fn confidence_finding(rows: [Row]) -> Text {
-  excess = rows.sum(row => row.said - row.chance)
-  miss = rows.sum(row => (row.said - row.chance).abs())
-  if F64(excess.abs()) / F64(rows.size) > 5.0 {
+fn confidence_finding(calls: [Said]) -> Text {
+  excess = calls.sum(call => call.said - call.chance)
+  miss = calls.sum(call => (call.said - call.chance).abs())
+  if F64(excess.abs()) / F64(calls.size) > 5.0 {
     word = if excess > 0 { "Overconfident" } else { "Underconfident" }
-    return "{word}, by {average(excess.abs(), rows)} percentage points"
+    return "{word}, by {average(excess.abs(), calls)} percentage points"
   }
 
-  if F64(miss) / F64(rows.size) <= 15.0 { return "Your confidence matched the forecast" }
-  "Right on average, but typically out by {average(miss, rows)} percentage points"
+  if F64(miss) / F64(calls.size) <= 15.0 { return "Your confidence matched the forecast" }
+  "Right on average, but typically out by {average(miss, calls)} percentage points"
 }
 
 fn days_finding(rows: [Row]) -> Text {
@@ -92,13 +158,19 @@ fn days_finding(rows: [Row]) -> Text {
 }
 
 fn verdict(row: Row) -> Str {
-  if row.is_sound() and row.call == :stay and row.was_workable { return "Fair caution" }
-  if not row.is_sound() and row.came_off and row.points == row.judgment { return "Too cautious" }
-  if row.is_sound() {
-    return if row.came_off { "Earned" } else { "Unlucky" }
+  if row.second == :stand_down and row.best - row.worth > 15 { return "Wasted wait" }
+  stayed = row.call == :stay or row.second == :stand_down
+  came_off = row.calls[row.calls.size - 1].came_off
+  if row.is_sound() and stayed and not came_off { return "Fair caution" }
+  if not row.is_sound() and came_off and (stayed or row.points == row.judgment()) {
+    return "Too cautious"
   }
 
-  if row.came_off { "Got away with it" } else { "Misjudged" }
+  if row.is_sound() {
+    return if came_off { "Earned" } else { "Unlucky" }
+  }
+
+  if came_off { "Got away with it" } else { "Misjudged" }
 }
 
 fn changes_of_mind(rows: [Row]) -> List<Text> {
@@ -107,15 +179,15 @@ fn changes_of_mind(rows: [Row]) -> List<Text> {
     for first in rows[..later] {
       if first.puzzle != second.puzzle { continue }
       changes.push(
-        if first.call == second.call and second.said - first.said >= 30 {
+        if first.call == second.call and second.calls[0].said - first.calls[0].said >= 30 {
           "Same call, but much surer"
-        } else if first.call == second.call and first.said - second.said >= 30 {
+        } else if first.call == second.call and first.calls[0].said - second.calls[0].said >= 30 {
           "Same call, but much less sure"
         } else if first.call == second.call {
           "Same call"
-        } else if first.judgment == second.judgment {
+        } else if first.worth == second.worth {
           "Changed to a call that's worth the same"
-        } else if first.judgment < second.judgment {
+        } else if first.worth < second.worth {
           "Changed for the better"
         } else {
           "Changed for the worse"
@@ -127,29 +199,37 @@ fn changes_of_mind(rows: [Row]) -> List<Text> {
   changes
 }
 
-fn expect_the_plain_report(queue: QueueNumber, answers: [(Call, Int)]) {
+fn expect_the_plain_report(queue: QueueNumber, rules: Rules, answers: [Answer]) {
   dealt = deal(queue).reviews(Progress {
     rules: :with_buoy,
     answers: List.filled(14, Answer { call: :stay, confidence: 50 }),
   })
 
-  rows = List.filled_by(answers.size, at => row_for(dealt[at], answers[at].0, answers[at].1))
+  rows = List.filled_by(answers.size, at => row_for(dealt[at], rules, answers[at]))
+  calls = rows.flat_map(row => row.calls)
   tab = open_tab("/queues/{queue}/report")
-  save_old_answers(tab, answers, queue: queue)
+  match rules {
+    :with_buoy => save_answers(tab, answers, queue: queue)
+    :before_buoy => save_old_answers(
+      tab,
+      answers.map(answer => (answer.call, Int(answer.confidence))),
+      queue: queue,
+    )
+  }
 
-  (judgment, scored) = (rows.sum(row => row.judgment), rows.sum(row => row.points))
+  (judgment, scored) = (rows.sum(row => row.judgment()), rows.sum(row => row.points))
   expect tab.texts(css("#luck dd")) == [judgment, scored - judgment, scored].map(signed)
   expect tab.texts(css("#luck h2")) == [
     "Your calls were worth {signed(judgment)}, of a possible {signed(rows.sum(row => row.best))}",
   ]
 
-  expect tab.texts(css("#confidence h2")) == [confidence_finding(rows)]
+  expect tab.texts(css("#confidence h2")) == [confidence_finding(calls)]
   expect tab.texts(css("#confidence dd"))
     == [
-      rows.sum(row => row.said),
-      rows.sum(row => row.chance),
-      100 * rows.count(row => row.came_off),
-    ].map(sum => "{average(sum, rows)}%")
+      calls.sum(call => call.said),
+      calls.sum(call => call.chance),
+      100 * calls.count(call => call.came_off),
+    ].map(sum => "{average(sum, calls)}%")
 
   expect tab.texts(css("#days dd"))
     == [
@@ -160,18 +240,25 @@ fn expect_the_plain_report(queue: QueueNumber, answers: [(Call, Int)]) {
     ].map(days => "{days}")
 
   expect tab.texts(css("#days h2")) == [days_finding(rows)]
+  expect tab.texts(css("#verdicts dd")) == slips(rows, rules).map(lost => "{lost}")
   expect tab.texts(css("#repeats h3")) == changes_of_mind(rows)
 
   cells = tab.texts(css("#log tbody td"))
   expect cells.size == 8 * rows.size
   for at, row in rows {
-    expect cells[8 * at + 1].lower_ascii() == row.call.name
-    expect (cells[8 * at + 2] == cells[8 * at + 1]) == (row.judgment == row.best)
+    expect cells[8 * at + 1].lower_ascii()
+      == row.call.name + match row.second {
+        none => ""
+        some(:go) => ", then go"
+        some(:stand_down) => ", then stand down"
+      }
+
+    expect (cells[8 * at + 2] == cells[8 * at + 1]) == (row.judgment() == row.best)
     expect cells[8 * at + 3..8 * at + 8] == [
-      "{row.said}%",
-      "{row.chance}%",
-      signed(row.judgment),
-      signed(row.points - row.judgment),
+      row.calls.map(call => "{call.said}%").join(", then "),
+      row.calls.map(call => "{call.chance}%").join(", then "),
+      signed(row.judgment()),
+      signed(row.points - row.judgment()),
       verdict(row),
     ]
   }
@@ -184,18 +271,45 @@ fn expect_the_plain_report(queue: QueueNumber, answers: [(Call, Int)]) {
   tab.close()
 }
 
-test "the report agrees with the rules, for any answers" (queue: QueueNumber, played: Played) {
+// The second call is used only if there is one.
+fn answers_for(rules: Rules, played: Played) -> List<Answer> {
+  played.map(((call, tens, second, second_tens)) => {
+    if rules == :with_buoy and call == :delay {
+      waited(10 * tens, second, 10 * second_tens)
+    } else {
+      called(call, 10 * tens)
+    }
+  })
+}
+
+test "the report agrees with the rules, for any answers" (
+  queue: QueueNumber,
+  rules: Rules,
+  played: Played,
+) {
   set_time_limit(300s)
-  expect_the_plain_report(queue, played.map(((call, tens)) => (call, 10 * tens)))
+  expect_the_plain_report(queue, rules, answers_for(rules, played))
 }
 
 // Generated lists are seldom long enough to reach the repeats.
 test "the report agrees with the rules, for a whole queue" {
   set_time_limit(120s)
-  queue = each(100_000, 654_321, 999_999)
+  (queue, rules) = (each(100_000, 654_321, 999_999), each(Rules.all))
   var rng = random.new(queue)
-  expect_the_plain_report(
-    queue,
-    List.filled_by(14, _ => (Call.all[rng.below(3)], 10 + 10 * rng.below(10))),
+  played: Played = List.filled_by(
+    14,
+    _ => (
+      Call.all[rng.below(3)],
+      Tens(rng.below(11)),
+      SecondCall.all[rng.below(2)],
+      Tens(rng.below(11)),
+    ),
   )
+  expect_the_plain_report(queue, rules, answers_for(rules, played))
+}
+
+test "the report agrees with the rules, when every morning has two calls" {
+  set_time_limit(120s)
+  (queue, second) = (each(1, 866_593), each(SecondCall.all))
+  expect_the_plain_report(queue, :with_buoy, List.filled(14, waited(70, second, 40)))
 }
