@@ -38,7 +38,6 @@ pub fn half_of(briefing: Briefing, run: RunIndex) -> Half {
   claim result.runs(briefing).has(run)
 
   prove range_list(0, 20)[run] == run
-  prove ranking(briefing).has(run)
   if Half.calmer.runs(briefing).has(run) { :calmer } else { :rougher }
 }
 

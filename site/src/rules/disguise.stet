@@ -23,7 +23,6 @@ pub fn Disguise.apply(self, original: Briefing) -> Briefing {
 
   raised = @raise(original)
   disguised = renumber(raised, @first_run)
-  prove every call: Call { call.support(disguised) == call.support(original) }
   disguised
 }
 

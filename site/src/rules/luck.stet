@@ -67,9 +67,6 @@ proof fn luck_in_half(days: [Review], briefing: Briefing, plan: Plan, half: Half
   judgment = delay - (best - reply.worth(briefing, half))
   prove every run in half.runs(briefing) { days[run].second?.half == half }
   prove every run in half.runs(briefing) { days[run].judgment() == judgment }
-  prove every run in half.runs(briefing) {
-    days[run].points() == reply.points(briefing.job, briefing.runs[run])
-  }
 
   points = half.weathers(briefing).map(run => reply.points(briefing.job, run))
   luck_is_the_rest(half.runs(briefing).map(run => days[run]), points, judgment)

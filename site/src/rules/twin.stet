@@ -97,6 +97,7 @@ fn balance_halves(
   }
 
   for _ in 0..balancing_steps {
+    // A run is only ever replaced by one that ends the same way.
     invariant twin.job == job and has_matching_runs(twin, day.briefing)
 
     surplus = Half.calmer.workable_runs(twin) - calmer_workable
