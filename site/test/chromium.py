@@ -91,9 +91,14 @@ class Browser:
         self.wait_for(selector)
         self.evaluate(f"document.querySelector({selector!r}).click()")
 
+    def make_call(self, choice):
+        """Makes the call that's at this place on the form, counting from 1."""
+        for selector in [f".call:nth-of-type({choice}) input", ".confidence input:enabled",
+                         "form button:enabled"]:
+            self.click(selector)
+
     def sail(self):
         """Answers the morning that's showing, and skips to its evening."""
-        for selector in [".call input", ".confidence input:enabled", "form button:enabled"]:
-            self.click(selector)
+        self.make_call(1)
         self.click(".debrief button")
         self.wait_for(".debrief a")

@@ -134,3 +134,35 @@ with tempfile.TemporaryDirectory(ignore_cleanup_errors=True) as profile, Browser
 with tempfile.TemporaryDirectory(ignore_cleanup_errors=True) as profile, Browser(profile) as browser:
     open_report(browser, {10: ("sail", 20)})
     expect_colours(browser, [], [(".change-much_less_sure", "color", "yellow")])
+
+
+def opacity(browser, selector):
+    browser.wait_for(selector)
+    return float(browser.evaluate(f"getComputedStyle(document.querySelector({selector!r})).opacity"))
+
+
+def expect_faded(browser):
+    for part in [".plot-waves .run", ".plot-wind .run", ".runs label"]:
+        faded = opacity(browser, f"{part}.is-faded")
+        assert 0 < 2 * faded < opacity(browser, f"{part}:not(.is-faded)"), f"{part} doesn't fade."
+
+
+# On this morning, the delay is weak and standing down is right.
+with tempfile.TemporaryDirectory(ignore_cleanup_errors=True) as profile, Browser(profile) as browser:
+    browser.visit(f"{site}/queues/3/mornings/1")
+    browser.make_call(2)
+    browser.wait_for("#buoy")
+    expect_faded(browser)
+    expect_colours(browser, [], [
+        (f".plot-{plot} .run:nth-of-type({run})", "stroke", "blue")
+        for plot in ["waves", "wind"] for run in range(1, 21)
+    ])
+
+    browser.make_call(2)
+    browser.click(".debrief button")
+    expect_faded(browser)
+    expect_colours(browser, [], [
+        (".debrief .part:first-child .grade", "color", "red"),
+        (".debrief .second .grade", "color", "green"),
+        (".debrief .verdict-wasted_wait", "color", "yellow"),
+    ])

@@ -15,6 +15,13 @@ with tempfile.TemporaryDirectory(ignore_cleanup_errors=True) as profile:
             time.sleep(5)
             browser.click(".debrief a")
 
+        # The buoy's report is hindsight too.
+        browser.make_call(2)
+        browser.wait_for("#buoy")
+        time.sleep(5)
+
     with Browser(profile) as browser:
         browser.visit(f"{site}/queues/1/report")
         browser.wait_for('nav a[aria-label="Morning 4, unanswered"]')
+        browser.click('nav a[aria-label="Morning 4, unanswered"]')
+        browser.wait_for("#buoy")
