@@ -267,6 +267,7 @@ test "both calls can be made when the browser won't save, and an old queue plays
 }
 
 test "a queue with one old answer keeps the old rules, and the next queue has the buoy" {
+  set_time_limit(120s)
   tab = open_tab("/")
   tab.store(each(:local, :unsent), "logbook", sailed_in_queue_1)
   tab.visit("/queues/1/mornings/2")

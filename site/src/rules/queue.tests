@@ -222,6 +222,20 @@ test "an answer earns what it always has, in queues from all over the range" {
   expect marks_fingerprint(List.filled_by(100, step => 9_973 * (step + 1))) == "0ebcb79167de0b2d"
 }
 
+// A saved second call rests on these too, and on a repeat they come from its lines.
+test "the buoy reports what it always has, and leaves the same odds" {
+  set_time_limit(120s)
+  var figures = List<Int>()
+  for step in 0..=100 {
+    for day in deal(max(9_973 * step, 1)).sealed {
+      briefing = day.morning.briefing
+      figures.extend([Int(half_of(briefing, day.actual_run)), Half.calmer.workable_runs(briefing)])
+    }
+  }
+
+  expect digest(figures) == "3df24ef33d6272a8"
+}
+
 // The page tests' figures are worked out from this table.
 test "queue 1 is the same as it has always been" {
   rows = deal(1).sealed.map(day => {

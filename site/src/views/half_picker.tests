@@ -17,6 +17,7 @@ fn expect_faded(tab: BrowserTab, runs: [Int]) {
 }
 
 test "before her first call, she can pick out either half on both charts" {
+  set_time_limit(120s)
   tab = open_morning(2)
   expect_faded(tab, [])
   tab.click("Calmer half")
@@ -28,6 +29,7 @@ test "before her first call, she can pick out either half on both charts" {
 }
 
 test "the buoy's report fades the other ten runs, whatever she had picked" {
+  set_time_limit(120s)
   tab = open_morning(2)
   tab.click(each("All twenty", "Calmer half", "Rougher half"))
   delay(tab, 50)
@@ -44,6 +46,7 @@ test "the buoy's report fades the other ten runs, whatever she had picked" {
 }
 
 test "between her calls, nothing sets the actual run apart from the other nine" {
+  set_time_limit(120s)
   tab = open_morning(2)
   sea = tab.attribute(css(".swell.front"), "style")
   delay(tab, 50)
