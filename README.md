@@ -22,24 +22,21 @@ server of its own, but its host has to answer every address with index.html.
 ## The rules
 
 1. **A call is graded only on what was shown before it.** A workable trip earns 100 points, or 80
-   after a delay. A failed trip costs 200, staying scores 0, and standing down costs 20. *Judgment*
-   is a call's average over the runs that are still possible, and *luck* is the rest of the points.
-   A first call is *sound* if its judgment is within 15 points of the best call's.
-2. **A trip is workable only if both transfers, the job and the trip home fit within the limits.**
-   The waves must be within the boat's limit throughout, and within the transfer limit for both
-   transfers. The wind must be within its limit from the first transfer to the second, and the crew
-   must be home in time. A reading that equals its limit is allowed.
-3. **The actual weather is fixed before you answer.** It's one of the twenty runs, drawn when the
-   queue is dealt. A call is final, and the mornings come in order.
-4. **A repeat gives every first call exactly the grade that its original does,** and never has its job
-   length or its lines.
-5. **A queue that you've answered keeps every grade, every point and every missed day.**
-6. **A trip that's home in time works in exactly the runs that you can see staying out of the red.**
-7. **Between your two calls, the page tells you which half the weather is in, and nothing more
-   about it.** Until the second there's no grade, no playback, no entry in the report and no next
-   morning. A reload returns to the second call.
-8. **A morning's luck averages exactly 0 over its twenty runs,** if you always answer the same buoy
-   report in the same way.
+after a delay. A failed trip costs 200, staying scores 0, and standing down costs 20. *Judgment* is
+a call's average over the runs that are still possible, and *luck* is the rest of the points. A
+first call is *sound* if its judgment is within 15 points of the best call's. 2. **A trip is
+workable only if both transfers, the job and the trip home fit within the limits.** The waves must
+be within the boat's limit throughout, and within the transfer limit for both transfers. The wind
+must be within its limit from the first transfer to the second, and the crew must be home in time. A
+reading that equals its limit is allowed. 3. **The actual weather is fixed before you answer.** It's
+one of the twenty runs, drawn when the queue is dealt. A call is final, and the mornings come in
+order. 4. **A repeat gives every first call exactly the grade that its original does,** and never
+has its job length or its lines. 5. **A queue that you've answered keeps every grade, every point
+and every missed day.** 6. **A trip that's home in time works in exactly the runs that you can see
+staying out of the red.** 7. **Between your two calls, the page tells you which half the weather is
+in, and nothing more about it.** Until the second there's no grade, no playback, no entry in the
+report and no next morning. A reload returns to the second call. 8. **A morning's luck averages
+exactly 0 over its twenty runs,** if you always answer the same buoy report in the same way.
 
 ### The buoy
 
@@ -63,7 +60,8 @@ server of its own, but its host has to answer every address with index.html.
 - **A queue with any answer from before the buoy keeps the old rules to its end,** and says so on
   its mornings and its report. There a delay commits the crew, and its judgment is the late trip's
   average over all twenty runs. Its hints, rules, debriefs and report have no halves, and no
-  verdict or row for waiting.
+  verdict or row for waiting. Nor do they say that a delay can be the best call at 50%, since there
+  it can't.
 
 ### What the brief left open
 
@@ -72,15 +70,15 @@ server of its own, but its host has to answer every address with index.html.
   neither trip is, and for standing down that the late one isn't. A delay's is over all twenty runs,
   and a second call's over the ten left. It scores no points, and is stated in tens from 0% to 100%.
 - The report calls you *overconfident* if your average confidence is more than 5 percentage points
-  above the forecast's average chance for your calls, and *underconfident* if it's more than 5 below.
-  Otherwise you're *right on average, but typically out* if your confidence is more than 15 points
-  from that call's chance on average, in either direction, and if not, you *matched the forecast*.
-  The finding uses exact averages, which are then shown to the nearest tenth.
+  above the forecast's average chance for your calls, and *underconfident* if it's more than 5
+  below. Otherwise you're *right on average, but typically out* if your confidence is more than 15
+  points from that call's chance on average, in either direction, and if not, you *matched the
+  forecast*. The finding uses exact averages, which are then shown to the nearest tenth.
 - A day is *missed* if a trip would have worked and the job wasn't done.
 - No verdict speaks of luck when luck is 0. A sound call is *Earned* if it came off. If it didn't,
   it's *Fair caution* for staying, and *Unlucky* for a trip. A weak call is *Misjudged* if it didn't
-  come off. If it did, it's *Too cautious* when its luck is 0, which is staying or a delay that works
-  in all twenty runs, and otherwise it's *Got away with it*.
+  come off. If it did, it's *Too cautious* when its luck is 0, which is staying or a delay that
+  works in all twenty runs, and otherwise it's *Got away with it*.
 - A repeat has another site, task, clock and remark, and other limits. Its job is at least an hour
   longer or shorter, with a home-by time to suit, and its delay can be home in time exactly when the
   original's can. Its lines are new ones of the same kind of weather, as natural and as clear of the
@@ -105,42 +103,58 @@ short of the text and the drawing on the screen.
 
 - A trip is called workable exactly when it meets rule 2, which is written out apart from the code.
   A reading that's blamed for a failed trip was over its limit, in the stage that's named.
-- A call's points and its judgment are as in rule 1, and its grade comes from that morning's
-  forecast, job and limits alone.
-- No call is worth more than the one that's named best. A trip that works in 12 runs or fewer is
-  never sound, and nor is staying when a trip works in 16 or more. Sailing beats staying exactly
-  when it works in 14 runs or more, and a delay exactly when it works in 15 or more.
+- The halves have ten runs each, ranked as above, and the buoy reports the one that has the actual
+  run. It reports only between a delay and its second call.
+- Each call's points and judgment, and a delayed morning's, are as in the rules above. A first
+  call's grade comes from that morning's forecast, job and limits alone, and a second call's from
+  those and the buoy's report.
+- A morning's luck adds up to exactly 0 over its twenty runs, as in rule 8, in old queues too.
+- No call is worth more than the one that's named best. Sailing beats staying exactly when it works
+  in 14 runs or more, and a delay exactly when it works in 8 or more of either half, or in an old
+  queue 15 of the twenty. Going is sound exactly when it works in 7 or more of the ten, and
+  otherwise standing down is.
+- Sailing is never sound if it works in 12 runs or fewer, and nor is a delay in an old queue. A wait
+  for the buoy is never sound if you should stand down whatever it reports, and nor is staying when
+  a trip works in 16 runs or more.
 - Whatever you answer, a morning's weather, points and luck, and which trips would have worked, all
-  come from the run that was dealt. A morning has a review only once it has an answer.
+  come from the run that was dealt. A morning has a review only once it has all its calls.
 - The dealer seeds its generator with the queue's number, and uses neither the clock nor the
   browser's random numbers.
-- Recording an answer succeeds exactly for the next unanswered morning, and changes no other answer.
-- A repeat gives every call exactly the grade that its original does. Its job has another length,
-  and none of its lines is one of the original's, even moved up or down. That a morning's second
-  showing is dealt as a repeat, and that the search for its lines ends, are only tested.
+- Recording a first call succeeds exactly for the next morning, once none is waiting for a second
+  call. Recording a second succeeds exactly for the morning that's waiting. Neither changes a call
+  that's been made.
+- A queue has the old rules exactly when the old logbook has answers for it and the new one has
+  none. That each answer is then saved in the right logbook is only tested.
+- A repeat gives every first call exactly the grade that its original does, under both the old
+  rules and the new, and the late trip works in as many runs of each half. Its job has another
+  length, and none of its lines is one of the original's, even moved up or down. That a morning's
+  second showing is dealt as a repeat, and that the search for its lines ends, are only tested.
 - The charts end at most 0.50 m and 4 m/s above their highest limits, and take in every limit and
   every reading below that. A trip that's home in time works in exactly the runs that go neither
   into the red zones nor above them. A run's three peak readings tell the same.
 - Each verdict follows the rule above. "Got away with it" always has good luck, and "Unlucky" bad.
 - The report's totals are the sums of its mornings, and judgment and luck add up to the points. A
-  day is counted as missed by a weak call exactly when it was missed and the call wasn't sound.
+  day is counted as missed by a weak call exactly when it was missed and the morning wasn't sound.
 - The finding on confidence follows the rule above, and its figures are right to the nearest tenth.
-  You're never faulted if you were within 5 points of the forecast on every morning, and the form's
-  list of confidences always has one that's that close.
+  You're never faulted if you were within 5 points of the forecast on every call, and the form's
+  list of confidences always has one that's that close. Each call has its own chance, and it's only
+  tested that the report gathers them all.
 - The report counts every repeat that you've answered once, pairs it with an earlier showing of the
-  same morning, and says rightly whether your call changed for the better or the worse, or stayed
-  the same with much more or much less confidence.
+  same morning, and says rightly whether your first call changed for the better or the worse, or
+  stayed the same with much more or much less confidence.
 
 These hold for every screen, including any that's added later. The claims are in site/src/app.stet
 and desk.stet, and rely on Stet's experimental model of how a page runs.
 
 - A screen gets a review, which has the actual weather, only through `desk.reviews`, and that gives
-  just the reviews of that queue's saved answers. The weather is otherwise private to
-  rules/queue.stet, and no claim would stop a new function there from giving it out.
-- A screen writes to the browser's storage only through `desk.answer`, and an answer is recorded
-  only with the call and confidence that the form holds. It's only tested that this takes a press of
-  the button, that the answer goes to the morning that's showing, and that `desk.answer`, which is
-  one line, does nothing but record it.
+  just the reviews of that queue's finished mornings. It gets the buoy's report only through
+  `desk.buoy_report`, which gives just the half, and only while a saved delay awaits its second
+  call. The weather is otherwise private to rules/queue.stet, and no claim would stop a new function
+  there from giving it out.
+- A screen writes to the browser's storage only through `desk.answer` and `desk.answer_again`, and a
+  call is recorded only with the choice and confidence that its form holds. It's only tested that
+  this takes a press of the button, that the call goes to the morning that's showing, and that those
+  two do nothing but record it and set a damaged logbook aside.
 
 Sizes and ranges, such as twenty runs and a confidence of at most 100, are checked at run time
 wherever the compiler can't prove them, and whenever saved answers are read.
@@ -151,32 +165,35 @@ wherever the compiler can't prove them, and whenever saved answers are read.
   of a queue, and compares that with the count that's graded. Another measures in Chromium that
   each line and limit lands within its chart, on a morning with no line above the ceiling. On one
   that has some, they keep their true readings and aren't drawn above the chart. Others read back
-  the hint and the rules, and check that the weather doesn't show early. A script checks the colours
-  of the charts and the report, in light and in dark.
-- The report as it's shown, against a fortnight that was worked out by hand, and against a plain
-  version of the rules on generated queues and answers.
+  the hints and the rules, and check that the weather doesn't show early, and that nothing sets the
+  actual run apart between two calls. A script checks the colours of the charts and the report, in
+  light and in dark, and that a half fades.
+- The report as it's shown, against mornings that were worked out by hand, and against a plain
+  version of the old rules and the new, on generated queues and answers.
 - The dealer: that 106 numbers from all over the range deal the ten first showings that they always
-  have, and give every answer the marks that it always had. Also that each run is about as likely to
-  be drawn, that every call is best on some morning, and that there are four repeats, well spaced,
-  with fresh weather and with other details. On average, their lines are as high, as smooth and as
-  near the limits as the originals'.
-- When repeats got their own lines, all 999,999 queues were dealt once and compared with the earlier
-  dealer's. Every search ended, the first showings were the same, and the same trips worked in every
-  run. The slowest queue, 99552, opens in about half a second, and a typical one in a tenth.
+  have, and give an old queue's answers the marks that they always had. Also that each run is about
+  as likely to be drawn, that every call is best on some morning, and that there are four repeats,
+  well spaced, with fresh weather and with other details. On average, their lines are as high, as
+  smooth and as near the limits as the originals', and their halves are as far apart.
+- When repeats got their originals' halves, all 999,999 queues were dealt once and compared with the
+  earlier dealer's. Every search ended, the first showings were the same, and the same trips worked
+  in every run. The slowest queue, 866593, opens in about a second and a half, and a typical one in
+  a fifth of a second.
 - That the breach which a debrief names is the earliest, unless the trip can't be home in time, and
   which kind of slip a weak call is.
 - That the keyboard can trace each run as the mouse can, and that every queue you've begun has a
   link on the first screen.
-- Saving, with reloads, a killed browser, two tabs, a long history, an earlier version's answers,
-  and full or damaged storage. The browser has no lock on its storage, so if two tabs answer within
-  a few milliseconds, one answer may be lost. A morning whose answer is lost, or couldn't be saved,
-  can be answered again.
+- Saving, with reloads, a killed browser, two tabs, a long history, an earlier version's answers, a
+  tab that still has the old page, and full or damaged storage. The browser has no lock on its
+  storage, so if two tabs answer within a few milliseconds, one answer may be lost. A morning whose
+  answer is lost, or couldn't be saved, can be answered again.
 
 ## The code
 
 | In site/src | What it has |
 |-|-|
-| rules/trip, scoring, review, report | Whether a trip works, what a call is worth, and what a queue adds up to |
+| rules/trip, buoy | Whether a trip works, and which half a run is in |
+| rules/scoring, second_call, review, luck, report | What a call is worth, and what a morning and a queue add up to |
 | rules/patterns, forecaster, setting, twin, disguise, queue | Making up the mornings, and sealing their weather |
 | rules/chart, peaks | What the charts take in, and a run's worst readings |
 | rules/logbook, desk | The answers, and keeping them in the browser |
@@ -186,10 +203,16 @@ The scripts in site/test need Python. They drive Chromium directly, for what a p
 
 Only answers are saved, and the mornings are dealt again from the queue's number. So a change to
 what an answer earns would break rule 5. The fingerprints in queue.tests are there to notice one. A
-repeat's lines are drawn last, each to end as one run of the original does, so they don't affect
-that. After changing how they're found, deal every queue again, to see that each search still ends.
+repeat's lines are drawn last, each to end as one run of the original does, so they don't affect an
+old queue. But they now decide which half a repeat's actual run is in, and a saved second call rests
+on that. If you do change how they're found, deal every queue again, to see that each search ends.
+
+Old queues stay under the key `logbook`, and the others are under `logbook-with-buoy`. So a tab that
+still has the old page can carry on with an old queue, and can't touch a new one's answers. If it
+starts a queue that you've already begun with the buoy, its answers to that are ignored.
 
 The page uses Stet's look, tabs, dialog, tooltips, icons and data table. The charts are its own,
-since Stet has no part for them. It leaves out shortcuts, because a call is two radio groups and a
-button, which already work from the keyboard, and toasts, because one of its notices belongs beside
-the button that causes it, and the other has to stay.
+since Stet has no part for them. The halves are picked with the look's segmented buttons, since they
+only fade lines and have no panels as tabs do. It leaves out shortcuts, because a call is two radio
+groups and a button, which already work from the keyboard, and toasts, because one of its notices
+belongs beside the button that causes it, and the other has to stay.
