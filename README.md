@@ -22,21 +22,27 @@ server of its own, but its host has to answer every address with index.html.
 ## The rules
 
 1. **A call is graded only on what was shown before it.** A workable trip earns 100 points, or 80
-after a delay. A failed trip costs 200, staying scores 0, and standing down costs 20. *Judgment* is
-a call's average over the runs that are still possible, and *luck* is the rest of the points. A
-first call is *sound* if its judgment is within 15 points of the best call's. 2. **A trip is
-workable only if both transfers, the job and the trip home fit within the limits.** The waves must
-be within the boat's limit throughout, and within the transfer limit for both transfers. The wind
-must be within its limit from the first transfer to the second, and the crew must be home in time. A
-reading that equals its limit is allowed. 3. **The actual weather is fixed before you answer.** It's
-one of the twenty runs, drawn when the queue is dealt. A call is final, and the mornings come in
-order. 4. **A repeat gives every first call exactly the grade that its original does,** and never
-has its job length or its lines. 5. **A queue that you've answered keeps every grade, every point
-and every missed day.** 6. **A trip that's home in time works in exactly the runs that you can see
-staying out of the red.** 7. **Between your two calls, the page tells you which half the weather is
-in, and nothing more about it.** Until the second there's no grade, no playback, no entry in the
-report and no next morning. A reload returns to the second call. 8. **A morning's luck averages
-exactly 0 over its twenty runs,** if you always answer the same buoy report in the same way.
+   after a delay. A failed trip costs 200, staying scores 0, and standing down costs 20. *Judgment*
+   is a call's average over the runs that are still possible, and *luck* is the rest of the points.
+   A first call is *sound* if its judgment is within 15 points of the best call's.
+2. **A trip is workable only if both transfers, the job and the trip home fit within the limits.**
+   The waves must be within the boat's limit throughout, and within the transfer limit for both
+   transfers. The wind must be within its limit from the first transfer to the second, and the crew
+   must be home in time. A reading that equals its limit is allowed.
+3. **The actual weather is fixed before you answer.** It's one of the twenty runs, drawn when the
+   queue is dealt. A call is final, and the mornings come in order.
+4. **A repeat gives every first call exactly the grade that its original does,** and never has its
+   job length or its lines.
+5. **A queue that you've answered keeps every grade, every point and every missed day.**
+6. **A trip that's home in time works in exactly the runs that you can see staying out of the red.**
+7. **Between your two calls, the page tells you which half the weather is in, and nothing more about
+   it.** Until the second there's no grade, no playback, no entry in the report and no next morning.
+   A reload returns to the second call.
+8. **A morning's luck averages exactly 0 over its twenty runs,** if you always answer the same buoy
+   report in the same way.
+9. **Removing a queue changes nothing in any other queue.**
+10. **A queue that you've removed doesn't come back to the first screen by itself,** after a reload
+    or because another tab was open.
 
 ### The buoy
 
@@ -48,12 +54,13 @@ exactly 0 over its twenty runs,** if you always answer the same buoy report in t
 - A second call's judgment is its average over the ten runs left. Only the better of the two is
   sound, so going needs 7 of the 10.
 - A delay's judgment is the average of the two halves' better second calls. So it beats staying
-  exactly when the late trip works in 8 or more runs of either half.
+  exactly when the late trip works in 8 or more of the 10 in at least one half.
 - A delayed morning's judgment is the delay's, less what the second call gave up. The morning is
   sound only if both calls are, and a day that's missed is put down to a weak call if it wasn't.
 - A weak delay followed by standing down is a *Wasted wait*. Other delayed mornings take the
   verdicts below, by whether the morning was sound and the second call came off. Standing down
   counts as staying there, whatever the luck.
+- If you stood down and luck isn't 0, the debrief adds that the luck was in the buoy's report.
 - The report's headline counts sound mornings, its confidence card counts every call, and its
   repeats compare first calls only. What a second call gave up goes under going out or staying in.
   What a delay gave up goes under *Waiting on poor odds* if staying was best.
@@ -62,6 +69,20 @@ exactly 0 over its twenty runs,** if you always answer the same buoy report in t
   average over all twenty runs. Its hints, rules, debriefs and report have no halves, and no
   verdict or row for waiting. Nor do they say that a delay can be the best call at 50%, since there
   it can't.
+
+### Removing a queue
+
+- Every queue under *Your latest queues* and *Earlier queues* has a **Remove** button, which asks
+  first. *Keep it* or Escape keeps the queue.
+- A removed queue leaves both lists at once. The others keep their order, and the table has the
+  newest ten. The big button goes to the newest unfinished queue that's left, or else starts a new
+  one. With none left, the first screen is as on a first visit.
+- If a removal can't be saved, you're warned, as for a call. After a reload, the queue is listed
+  again.
+- Removing a queue doesn't erase its calls, since rules 3 and 5 still hold: you can't answer again
+  once you've seen the weather. Its number or its address still opens it where you left off.
+- Only a new call in a removed queue puts it back, in its old place, and the morning says so before
+  you make one. Looking at it doesn't, so a finished queue stays off the lists.
 
 ### What the brief left open
 
@@ -110,8 +131,8 @@ short of the text and the drawing on the screen.
   those and the buoy's report.
 - A morning's luck adds up to exactly 0 over its twenty runs, as in rule 8, in old queues too.
 - No call is worth more than the one that's named best. Sailing beats staying exactly when it works
-  in 14 runs or more, and a delay exactly when it works in 8 or more of either half, or in an old
-  queue 15 of the twenty. Going is sound exactly when it works in 7 or more of the ten, and
+  in 14 runs or more, and a delay exactly when it works in 8 or more of at least one half, or in an
+  old queue 15 of the twenty. Going is sound exactly when it works in 7 or more of the ten, and
   otherwise standing down is.
 - Sailing is never sound if it works in 12 runs or fewer, and nor is a delay in an old queue. A wait
   for the buoy is never sound if you should stand down whatever it reports, and nor is staying when
