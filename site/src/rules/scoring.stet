@@ -90,7 +90,7 @@ fn worth_after(briefing: Briefing, half: Half) -> Int {
 }
 
 // The page's rule of thumb is how many workable runs each trip needs, to beat staying ashore. With
-// the buoy, a delay needs them in either half.
+// the buoy, a delay needs them in at least one half.
 pub const runs_to_sail = 14
 pub const runs_to_delay_blind = 15
 pub const runs_to_wait = 8

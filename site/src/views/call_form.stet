@@ -179,7 +179,7 @@ fn waiting_stakes() -> Text {
 fn rule_of_thumb(rules: Rules) -> Text {
   "Sailing pays if {runs_to_sail} of the {run_count} runs work. " + match rules {
     :before_buoy => "A delay needs {runs_to_delay_blind}."
-    :with_buoy => "A delay needs {runs_to_wait} of the {half_size} in either half."
+    :with_buoy => "A delay needs {runs_to_wait} of the {half_size} in at least one half."
   }
 }
 

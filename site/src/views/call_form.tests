@@ -26,7 +26,7 @@ test "the stakes are shown before she answers" {
 
 test "the hint beside the call gives the rule of thumb" {
   expect open_tab("/queues/1/mornings/1").texts(css(".calls .hint"))
-    == ["Sailing pays if 14 of the 20 runs work. A delay needs 8 of the 10 in either half."]
+    == ["Sailing pays if 14 of the 20 runs work. A delay needs 8 of the 10 in at least one half."]
 }
 
 // Says for each call whether she's told that it can be the best at 50%.

@@ -37,7 +37,7 @@ pub view Guide(rules: Rules, on.close) {
       <strong>
         "So sailing beats staying if it works in {runs_to_sail} of the {run_count} runs, and a delay needs "
         if @has_buoy {
-          "{runs_to_wait} of the 10 in either half. After the buoy's report, going needs {runs_to_go} of the 10 left."
+          "{runs_to_wait} of the 10 in at least one half. After the buoy's report, going needs {runs_to_go} of the 10 left."
         } else {
           "{runs_to_delay_blind}."
         }

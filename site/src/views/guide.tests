@@ -18,7 +18,7 @@ test "the rules on the page are those that a call is graded by" {
     "Standing down costs {stand_down_cost}.",
     "A workable trip earns {Call.sail.reward}, or {Call.delay.reward} after a delay.",
     "A trip that fails costs {failed_trip_cost}, and staying ashore scores 0.",
-    "So sailing beats staying if it works in 14 of the 20 runs, and a delay needs 8 of the 10 in either half.",
+    "So sailing beats staying if it works in 14 of the 20 runs, and a delay needs 8 of the 10 in at least one half.",
     "After the buoy's report, going needs 7 of the 10 left.",
     "A second call is judged on the ten runs left, and only the better one is sound.",
     "A delay's judgment is the average of the two halves' better second calls.",
