@@ -144,6 +144,7 @@ view Outcome(review: Review) {
     if review.has_stood_down() {
       <span class="muted">
         " Standing down scores {words.signed(-stand_down_cost)} either way."
+        if review.luck() != 0 { " The luck was in the buoy's report." }
       </span>
     }
   </p>

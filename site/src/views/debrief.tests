@@ -133,6 +133,8 @@ test "a delayed morning grades each call, and has one verdict" {
   tab.visit("/queues/{case.queue}/mornings/{case.morning}")
   play(tab, waited(50, case.call, 50))
   expect headings(tab) == case.headings and tab.texts(css(".sum dd")) == case.sum
+  expect tab.has_text(css(".debrief"), "The luck was in the buoy's report.")
+    == (case is :rough_stand_down | :six_stand_down | :seven_stand_down)
   tab.click("Report")
   expect tab.is_visible("Morning {case.morning}: {case.day}")
 }
