@@ -1,4 +1,5 @@
 import calls { CallError }
+import widgets/dialog
 import ./desk
 import ./rules/logbook { Logbook }
 import ./rules/queue { Queue }
@@ -16,8 +17,9 @@ claim never uses Queue.reviews except [desk.reviews]
 claim never uses Review.new except [Queue.reviews]
 claim never uses Queue.buoy_report except [desk.buoy_report]
 
-// The saved answers change only by recording one.
-claim never uses Storage.set except [desk.answer, desk.answer_again]
+// What's saved changes only by recording an answer, or by removing a queue once she has agreed.
+claim never uses Storage.set except [desk.answer, desk.answer_again, desk.remove_queue]
+claim before desk.remove_queue(_) { dialog.confirm returned true }
 
 // An answer is recorded only if the form holds that very call and confidence.
 claim before desk.answer(_, _, given) { CallForm.filled_in returned some(given) }

@@ -1,10 +1,12 @@
-// What the page remembers. Other files can change it only by `answer` and `answer_again`.
+// What the page remembers. Other files can change it only by `answer`, `answer_again` and
+// `remove_queue`.
 import json
 import router
 import storage
 import ./rules/buoy { Half }
 import ./rules/logbook { Answer, Logbook, Progress, SecondAnswer, progress_in, read_logbook }
 import ./rules/queue { Queue, QueueNumber, queue_length }
+import ./rules/removals { Removals, listed }
 import ./rules/review { Review }
 
 // The first versions of the page saved here. Her next answer in such a queue carries them over.
@@ -18,6 +20,9 @@ live saved_before_buoy =
 // The other queues have a key of their own, since a tab that still has the old page would drop
 // their second calls when it saved.
 live saved = storage.slot("logbook-with-buoy", Logbook(), from_text: read_logbook, area: :unsent)
+
+// These have their own key too, so that no tab can undo a removal by saving a logbook.
+live removed = storage.slot("removed-queues", Removals(), area: :unsent)
 
 live has_lost_old_answers = @saved_before_buoy.value.was_damaged
   or @saved_before_buoy.is_unreadable
@@ -75,13 +80,14 @@ pub fn answer_again(queue: QueueNumber, index: Int, given: SecondAnswer) {
   _ = @saved.change(logbook => logbook.record_second(queue, index, given))
 }
 
+pub fn remove_queue(queue: QueueNumber) { @removed.change(removals => removals.add(queue)) }
+
 // The newest comes first.
-pub live queues_begun = @saved.value.numbers()
-  + @saved_before_buoy.value.numbers().filter(queue => not @saved.value.has(queue))
+pub live listed_queues = listed(@saved_before_buoy.value, @saved.value, @removed.value)
 
 // The newest of them that has mornings left.
 pub live unfinished_queue =
-  @queues_begun.first_where(queue => progress(queue).finished() < queue_length)
+  @listed_queues.first_where(queue => progress(queue).finished() < queue_length)
 
 // Leads to the next morning that needs a call, or to the report if there's none.
 pub fn resume_address(queue: QueueNumber) -> Href {

@@ -292,7 +292,7 @@ test "a tab that still has the old page can add to an old queue, and can't regra
   expect tab.texts(css(".sum dd")) == ["−12", "−188", "−200"]
   tab.visit("/")
   cells = tab.texts(css("#history tbody td"))
-  expect cells.size == 12
+  expect cells.size == 14
     and cells[..2] == ["Queue 2", "1 of 14"]
-    and cells[6..8] == ["Queue 1", "2 of 14"]
+    and cells[7..9] == ["Queue 1", "2 of 14"]
 }

@@ -1,6 +1,7 @@
-// The queues that she has begun, to carry on with or to compare.
+// The queues that she has begun, to carry on with, to compare or to remove.
 import fields
 import extra/data_table
+import widgets/dialog
 import ../desk
 import ../rules/queue { QueueNumber, deal, queue_length }
 import ../rules/report { calibration, estimates, totals }
@@ -37,7 +38,7 @@ fn entry_for(queue: QueueNumber) -> Entry {
 
 pub view History() {
   live entries =
-    desk.queues_begun[..min(desk.queues_begun.size, scored)].map(queue => entry_for(queue))
+    desk.listed_queues[..min(desk.listed_queues.size, scored)].map(queue => entry_for(queue))
   live columns = [
     data_table.column("queue", "Queue"),
     data_table.column("answered", "Mornings"),
@@ -45,10 +46,11 @@ pub view History() {
     data_table.column("overconfidence", "Overconfidence"),
     data_table.column("judgment", "Judgment"),
     data_table.column("luck", "Luck"),
+    data_table.actions_column("Remove", width: 104),
   ]
   live table = data_table.table(@entries, entry => "{entry.queue}", @columns)
 
-  <section class="panel" id="history">
+  <section class="panel" id="history" tabindex="-1">
     <h2>"Your latest queues"</h2>
     <data_table.Table table={@table} label="Your latest queues">
       view cell(entry, field) {
@@ -60,19 +62,38 @@ pub view History() {
           "overconfidence" => "{entry.overconfidence.map(words.signed_decimal) else "–"}"
           "judgment" => "{words.signed(entry.judgment)}"
           "luck" => "{words.signed(entry.luck)}"
+          "actions" => <RemoveButton queue={entry.queue}/>
           else => "{@table.cell_text(entry, field)}"
         }
       }
     </data_table.Table>
-    if desk.queues_begun.size > scored {
+    if desk.listed_queues.size > scored {
       <details>
         <summary>"Earlier queues"</summary>
-        <p class="row">
-          for queue in desk.queues_begun[scored..] {
-            <a href={desk.resume_address(queue)}>"Queue {queue}"</a>
+        <ul class="earlier">
+          for queue in desk.listed_queues[scored..] {
+            <li>
+              <a href={desk.resume_address(queue)}>"Queue {queue}"</a>
+              <RemoveButton queue={queue}/>
+            </li>
           }
-        </p>
+        </ul>
       </details>
     }
   </section>
+}
+
+view RemoveButton(queue: QueueNumber) {
+  <button class="small" aria-label="Remove queue {queue}" on.click={ask_to_remove(queue)}>
+    "Remove"
+  </button>
+}
+
+action ask_to_remove(queue: QueueNumber) {
+  skip if running
+
+  question = "Remove queue {queue}?"
+  if await dialog.confirm(question, accept: "Remove it", decline: "Keep it", is_destructive: true) {
+    desk.remove_queue(queue)
+  }
 }

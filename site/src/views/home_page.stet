@@ -1,5 +1,6 @@
 // The first screen: what this is, a way in, and the queues that she has begun.
 import router
+import widgets/dialog
 import ../desk
 import ../rules/queue { QueueNumber, queue_length }
 import ./example { Example }
@@ -10,7 +11,7 @@ import ./top_bar { TopBar }
 view HomePage() at "/" {
   <title>"Sail or Stay Ashore"</title>
   <TopBar/>
-  <main class="page">
+  <main class="page" tabindex="-1">
     <Seascape scene={Scene { distance: 0.55, wave_metres: 1.3, daytime: 0.08 }} data-size="tall">
       <div class="pitch">
         <h1>"Was it a good call, or just good weather?"</h1>
@@ -31,7 +32,7 @@ view HomePage() at "/" {
         </div>
       </div>
     </Seascape>
-    if not desk.queues_begun.is_empty() { <History/> }
+    if not desk.listed_queues.is_empty() { <History/> }
     <section class="panel how">
       <Steps/>
       <Example/>
@@ -43,6 +44,7 @@ view HomePage() at "/" {
       <QueueForm/>
     </footer>
   </main>
+  <dialog.ConfirmDialog/>
 }
 
 view Steps() {

@@ -19,7 +19,7 @@ test "a queue whose first morning is waiting for its second call is listed, with
   tab = open_tab("/queues/1/mornings/1")
   delay(tab, 100)
   tab.visit("/")
-  expect tab.texts(css("#history tbody td")) == ["Queue 1", "0 of 14", "0", "–", "0", "0"]
+  expect tab.texts(css("#history tbody td")) == ["Queue 1", "0 of 14", "0", "–", "0", "0", "Remove"]
   tab.click("Carry on with morning 1")
   expect tab.is_visible("Stand down")
 }
@@ -31,8 +31,8 @@ test "starting another queue keeps the first, and both are listed with their sco
   make_call(tab, :stay, 50)
   tab.visit("/")
   expect tab.count(css("#history .row-link")) == 2
-  expect tab.texts(css("#history tbody td"))[6..]
-    == ["Queue 1", "4 of 14", "3", "+21.3", "−75", "+75"]
+  expect tab.texts(css("#history tbody td"))[7..]
+    == ["Queue 1", "4 of 14", "3", "+21.3", "−75", "+75", "Remove"]
   tab.click("Queue 1")
   expect tab.address() == "/queues/1/mornings/5"
 }

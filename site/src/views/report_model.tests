@@ -267,7 +267,7 @@ fn expect_the_plain_report(queue: QueueNumber, rules: Rules, answers: [Answer]) 
   summary = tab.texts(css("#history tbody td"))
   expect summary[..3]
     == ["Queue {queue}", "{rows.size} of 14", "{rows.count(row => row.is_sound())}"]
-  expect summary[4..] == [signed(judgment), signed(scored - judgment)]
+  expect summary[4..] == [signed(judgment), signed(scored - judgment), "Remove"]
   tab.close()
 }
 
