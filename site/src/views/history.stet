@@ -70,7 +70,7 @@ pub view History() {
     if desk.listed_queues.size > scored {
       <details>
         <summary>"Earlier queues"</summary>
-        <ul class="earlier">
+        <ul class="earlier" tabindex="-1">
           for queue in desk.listed_queues[scored..] {
             <li>
               <a href={desk.resume_address(queue)}>"Queue {queue}"</a>

@@ -1,5 +1,5 @@
-import test_tabs { BrowserTab, css, open_tab }
-import ./playing { called, make_call, play, save_answers, waited }
+import test_tabs { BrowserTab, css, open_blank_tab, open_tab, role }
+import ./playing { called, make_call, play, save_answers, save_old_answers, waited }
 
 with test_tabs
 
@@ -104,4 +104,98 @@ test "a call in another tab doesn't bring a removed queue back" {
   for tab in [first, second] {
     expect latest(tab) == ["Queue 1"] and tab.texts(css("#history tbody td"))[1] == "3 of 14"
   }
+}
+
+test "a removal that this tab hadn't heard of outlasts its own calls and removals" {
+  set_time_limit(120s)
+  tab = open_tab("/queues/1/mornings/2")
+  save_twelve_queues(tab)
+  tab.store(:unsent, "removed-queues", `{"queues":[12]}`, is_heard: false)
+  make_call(tab, :stay, 50)
+  tab.click("Sail or Stay Ashore")
+  tab.store(:unsent, "removed-queues", tab_removed(tab, 11), is_heard: false)
+  remove(tab, 10)
+  tab.reload()
+  expect latest(tab) == [9, 8, 7, 6, 5, 4, 3, 2, 1].map(number => "Queue {number}")
+}
+
+// What another tab would save on removing this queue.
+fn tab_removed(tab: BrowserTab, queue: Int) -> Text {
+  (tab.stored(:unsent, "removed-queues") else panic("none is removed")).replace("]", ",{queue}]")
+}
+
+test "two tabs can be asking at once, about the same queue or different ones" {
+  set_time_limit(120s)
+  (first, second, other_queue) = (open_two_queues(), open_tab("/"), each(1, 2))
+  first.click("Remove queue 2")
+  second.click("Remove queue {other_queue}")
+  first.click("Remove it")
+  second.click("Remove it")
+  for tab in [first, second] {
+    expect latest(tab).join(", ") == if other_queue == 2 { "Queue 1" } else { "" }
+  }
+}
+
+test "removing leaves every saved call as it was, and she can't make one again" {
+  set_time_limit(120s)
+  tab = open_two_queues()
+  save_old_answers(tab, [(:sail, 80)], queue: 3)
+  keys = ["logbook", "logbook-with-buoy"]
+  before = keys.map(key => tab.stored(:unsent, key))
+  remove(tab, 1)
+  remove(tab, 3)
+  expect keys.map(key => tab.stored(:unsent, key)) == before
+  tab.visit("/queues/1/mornings/2")
+  expect tab.texts(css(".sum dd")) == ["+16", "−36", "−20"] and tab.count(css("form")) == 0
+}
+
+test "she's warned if a removal can't be saved, as she is for a call" {
+  set_time_limit(120s)
+  (tab, warning) = (open_two_queues(), "Your changes couldn't be saved on this device.")
+  tab.set_storage_full(true)
+  expect tab.count(role(:alert)) == 0
+  remove(tab, 2)
+  expect tab.has_text(role(:alert), warning) and latest(tab) == ["Queue 1"]
+  tab.reload()
+  expect tab.count(role(:alert)) == 0 and latest(tab) == ["Queue 2", "Queue 1"]
+  tab.click("Queue 2")
+  make_call(tab, :stay, 50)
+  expect tab.has_text(role(:alert), warning)
+}
+
+test "the keyboard can remove every queue, and keeps its place" {
+  set_time_limit(120s)
+  tab = open_two_queues()
+  tab.focus("Queue 2")
+  for key in ["tab", "enter"] { tab.press(key) }
+  expect tab.is_focused("Keep it")
+  for key in ["tab", "enter"] { tab.press(key) }
+  expect latest(tab) == ["Queue 1"] and tab.is_focused(css("#history .data-table"))
+  tab.focus("Queue 1")
+  for key in ["tab", "space", "tab", "space"] { tab.press(key) }
+  expect latest(tab).is_empty() and tab.is_focused(css("main"))
+}
+
+test "the keyboard keeps its place among the earlier queues too" {
+  set_time_limit(120s)
+  tab = open_tab("/")
+  save_twelve_queues(tab)
+  tab.click("Earlier queues")
+  for key in ["tab", "tab", "enter", "tab", "enter"] { tab.press(key) }
+  expect tab.texts(css(".earlier a")) == ["Queue 1"] and tab.is_focused(css(".earlier"))
+  for key in ["tab", "tab", "enter", "tab", "enter"] { tab.press(key) }
+  expect tab.count(css(".earlier")) == 0 and tab.is_focused(css("#history"))
+}
+
+test "a finger can remove a queue from either list on a small phone" {
+  set_time_limit(120s)
+  tab = open_blank_tab()
+  tab.add_touch_screen()
+  tab.resize(340, 700)
+  tab.visit("/")
+  save_twelve_queues(tab)
+  tab.tap("Earlier queues")
+  expect not tab.overflows_horizontally(css("html"))
+  for target in ["Remove queue 2", "Remove it", "Remove queue 12", "Remove it"] { tab.tap(target) }
+  expect latest(tab) == [11, 10, 9, 8, 7, 6, 5, 4, 3, 1].map(number => "Queue {number}")
 }
