@@ -54,15 +54,15 @@ pub fn buoy_report(dealt: Queue) -> Half? {
 // That goes for a tab with the old page too, so the rules are read from the newest old logbook.
 pub fn answer(queue: QueueNumber, index: Int, given: Answer) {
   with_buoy = @saved.value
-  rules = @saved_before_buoy.change(logbook => {
+  (rules, is_recorded) = @saved_before_buoy.change(logbook => {
     found = progress_in(queue, logbook, with_buoy).rules
-    if found == :before_buoy { _ = logbook.record(queue, found, index, given) }
-    found
+    (found, found == :before_buoy and logbook.record(queue, found, index, given))
   })
 
+  if is_recorded { put_back(queue) }
   if rules == :with_buoy {
     if @has_lost_old_answers { set_damage_aside() }
-    _ = @saved.change(logbook => logbook.record(queue, rules, index, given))
+    if @saved.change(logbook => logbook.record(queue, rules, index, given)) { put_back(queue) }
   }
 }
 
@@ -77,10 +77,18 @@ fn set_damage_aside() {
 }
 
 pub fn answer_again(queue: QueueNumber, index: Int, given: SecondAnswer) {
-  _ = @saved.change(logbook => logbook.record_second(queue, index, given))
+  if @saved.change(logbook => logbook.record_second(queue, index, given)) { put_back(queue) }
 }
 
 pub fn remove_queue(queue: QueueNumber) { @removed.change(removals => removals.add(queue)) }
+
+pub fn is_removed(queue: QueueNumber) -> Bool { @removed.value.has(queue) }
+
+// A queue that she plays on in has to be listed, or she'd lose her place. If this tab hasn't heard
+// of its removal, she wasn't told that her call would undo that, so it doesn't.
+fn put_back(queue: QueueNumber) {
+  if is_removed(queue) { @removed.change(removals => removals.put_back(queue)) }
+}
 
 // The newest comes first.
 pub live listed_queues = listed(@saved_before_buoy.value, @saved.value, @removed.value)

@@ -18,6 +18,12 @@ pub fn Removals.add(edit self, number: QueueNumber) {
   @queues.add(number)
 }
 
+pub fn Removals.put_back(edit self, number: QueueNumber) {
+  claim every queue: QueueNumber { @has(queue) == (queue != number and (old self).has(queue)) }
+
+  @queues.swap_remove(number)
+}
+
 // The queues that she has begun and not removed, with the newest first.
 pub fn listed(before_buoy: Logbook, with_buoy: Logbook, removals: Removals) -> List<QueueNumber> {
   begun = with_buoy.numbers() + before_buoy.numbers().filter(queue => not with_buoy.has(queue))

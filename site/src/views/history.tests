@@ -1,5 +1,5 @@
 import test_tabs { BrowserTab, css, open_blank_tab, open_tab, role }
-import ./playing { called, make_call, play, save_answers, save_old_answers, waited }
+import ./playing { call_again, called, make_call, play, save_answers, save_old_answers, waited }
 
 with test_tabs
 
@@ -198,4 +198,51 @@ test "a finger can remove a queue from either list on a small phone" {
   expect not tab.overflows_horizontally(css("html"))
   for target in ["Remove queue 2", "Remove it", "Remove queue 12", "Remove it"] { tab.tap(target) }
   expect latest(tab) == [11, 10, 9, 8, 7, 6, 5, 4, 3, 1].map(number => "Queue {number}")
+}
+
+type NextCall = first | second | before_buoy
+
+test "looking at a removed queue leaves it removed, and a new call puts it back in its place" {
+  set_time_limit(120s)
+  (tab, next) = (open_tab("/queues/1/mornings/2"), each(NextCall.all))
+  match next {
+    :first => save_answers(tab, [called(:stay, 50)])
+    :second => save_answers(tab, [called(:stay, 50), called(:delay, 50)])
+    :before_buoy => save_old_answers(tab, [(:stay, 50)])
+  }
+
+  expect tab.count(css("#removed")) == 0
+  for queue in [2, 3] { make_call(open_tab("/queues/{queue}/mornings/1"), :stay, 50) }
+  home = open_tab("/")
+  remove(home, 1)
+  remove(home, 3)
+  for address in ["/queues/1/report", "/queues/1/mornings/1", "/queues/1/mornings/2"] {
+    tab.visit(address)
+  }
+
+  expect latest(home) == ["Queue 2"]
+  expect tab.has_text(css("#removed"), "making another puts it back")
+  if next == :second { call_again(tab, :go, 50) } else { make_call(tab, :stay, 50) }
+  expect tab.count(css("#removed")) == 0
+  home.reload()
+  expect latest(home) == ["Queue 2", "Queue 1"]
+}
+
+test "a call that comes too late doesn't put a queue back" {
+  (tab, key) = (open_tab("/queues/1/mornings/2"), each("logbook", "logbook-with-buoy"))
+  tab.store(:unsent, key, `{"queues":` + "[[1,[{stay}]]]}")
+  tab.store(:unsent, "removed-queues", `{"queues":[1]}`)
+  tab.store(:unsent, key, `{"queues":` + "[[1,[{stay},{stay}]]]}", is_heard: false)
+  make_call(tab, :sail, 50)
+  tab.visit("/")
+  expect latest(tab).is_empty()
+}
+
+test "nor does one from a tab that hadn't heard of the removal" {
+  tab = open_tab("/queues/1/mornings/2")
+  save_answers(tab, [called(:stay, 50)])
+  tab.store(:unsent, "removed-queues", `{"queues":[1]}`, is_heard: false)
+  make_call(tab, :sail, 50)
+  tab.visit("/")
+  expect latest(tab).is_empty()
 }

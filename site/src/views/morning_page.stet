@@ -27,6 +27,11 @@ view MorningPage(queue: QueueNumber, number: MorningNumber) at "/queues/{queue}/
   <title>"Morning {number} · Sail or Stay Ashore"</title>
   <TopBar rules={@rules}><QueueLinks queue={queue} reviews={@reviews} current={number}/></TopBar>
   <main class="page">
+    if number == @due and desk.is_removed(queue) {
+      <p class="alert" id="removed">
+        "You removed this queue from the first screen. Its calls still stand, and making another puts it back."
+      </p>
+    }
     if number <= @due {
       <MorningDesk
         queue={queue}
