@@ -1,5 +1,6 @@
 #!/usr/bin/env -S python3 -B
-"""Her calls outlast a browser that's killed, so she can't make them again with hindsight."""
+"""Her calls outlast a browser that's killed, so she can't make them again with hindsight.
+So does removing a queue."""
 import tempfile
 import time
 
@@ -18,6 +19,10 @@ with tempfile.TemporaryDirectory(ignore_cleanup_errors=True) as profile:
         # The buoy's report is hindsight too.
         browser.make_call(2)
         browser.wait_for("#buoy")
+        browser.click("a.name")
+        browser.click('[aria-label="Remove queue 1"]')
+        browser.click("dialog .danger")
+        browser.wait_for("button.start")
         time.sleep(5)
 
     with Browser(profile) as browser:
@@ -25,3 +30,4 @@ with tempfile.TemporaryDirectory(ignore_cleanup_errors=True) as profile:
         browser.wait_for('nav a[aria-label="Morning 4, unanswered"]')
         browser.click('nav a[aria-label="Morning 4, unanswered"]')
         browser.wait_for("#buoy")
+        browser.wait_for("#removed")
