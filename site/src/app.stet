@@ -3,6 +3,7 @@ import widgets/dialog
 import ./desk
 import ./rules/logbook { Logbook }
 import ./rules/queue { Queue }
+import ./rules/removals { Removals }
 import ./rules/review { Review }
 import ./views/call_form { CallForm, SecondCallForm }
 import ./views/home_page
@@ -20,6 +21,11 @@ claim never uses Queue.buoy_report except [desk.buoy_report]
 // What's saved changes only by recording an answer, or by removing a queue once she has agreed.
 claim never uses Storage.set except [desk.answer, desk.answer_again, desk.remove_queue]
 claim before desk.remove_queue(_) { dialog.confirm returned true }
+
+// A removed queue is put back only by a new call in that very queue.
+claim before Removals.put_back(_, queue) {
+  Logbook.record(number: queue) returned true or Logbook.record_second(number: queue) returned true
+}
 
 // An answer is recorded only if the form holds that very call and confidence.
 claim before desk.answer(_, _, given) { CallForm.filled_in returned some(given) }

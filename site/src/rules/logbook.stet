@@ -95,7 +95,11 @@ pub fn progress_in(number: QueueNumber, before_buoy: Logbook, with_buoy: Logbook
 }
 
 // The queues that she has begun, with the newest first.
-pub fn Logbook.numbers(self) -> List<QueueNumber> { @queues.keys().reversed() }
+pub fn Logbook.numbers(self) -> List<QueueNumber> {
+  claim every number: QueueNumber { result.has(number) == @has(number) }
+
+  @queues.keys().reversed()
+}
 
 // An answer names its morning, so that a second press or another tab can neither change a call
 // whose weather has been seen, nor spill over on to a morning that hasn't.

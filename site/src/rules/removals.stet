@@ -26,6 +26,48 @@ pub fn Removals.put_back(edit self, number: QueueNumber) {
 
 // The queues that she has begun and not removed, with the newest first.
 pub fn listed(before_buoy: Logbook, with_buoy: Logbook, removals: Removals) -> List<QueueNumber> {
-  begun = with_buoy.numbers() + before_buoy.numbers().filter(queue => not with_buoy.has(queue))
-  begun.filter(queue => not removals.has(queue))
+  claim every queue: QueueNumber {
+    result.has(queue)
+      == ((before_buoy.has(queue) or with_buoy.has(queue)) and not removals.has(queue))
+  }
+
+  begun(before_buoy, with_buoy).filter(queue => not removals.has(queue))
+}
+
+fn begun(before_buoy: Logbook, with_buoy: Logbook) -> List<QueueNumber> {
+  claim every queue: QueueNumber {
+    result.has(queue) == (before_buoy.has(queue) or with_buoy.has(queue))
+  }
+
+  with_buoy.numbers() + before_buoy.numbers().filter(queue => not with_buoy.has(queue))
+}
+
+// Removing one queue costs no other its place in the list.
+pub proof fn others_keep_their_order(
+  before_buoy: Logbook,
+  with_buoy: Logbook,
+  before: Removals,
+  after: Removals,
+  number: QueueNumber,
+) {
+  require every queue: QueueNumber { after.has(queue) == (queue == number or before.has(queue)) }
+  claim listed(before_buoy, with_buoy, after)
+    == listed(before_buoy, with_buoy, before).filter(queue => queue != number)
+
+  proof filters_agree(begun(before_buoy, with_buoy), before, after, number)
+}
+
+proof fn filters_agree(
+  queues: [QueueNumber],
+  before: Removals,
+  after: Removals,
+  number: QueueNumber,
+) {
+  require every queue: QueueNumber { after.has(queue) == (queue == number or before.has(queue)) }
+  claim queues.filter(queue => not after.has(queue))
+    == queues.filter(queue => not before.has(queue)).filter(queue => queue != number)
+
+  if queues.size > 0 {
+    filters_agree(queues[..queues.size - 1], before, after, number)
+  }
 }
