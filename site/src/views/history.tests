@@ -163,6 +163,16 @@ test "she's warned if a removal can't be saved, as she is for a call" {
   expect tab.has_text(role(:alert), warning)
 }
 
+test "if the removals can't be read, no queue is lost, and she can remove one again" {
+  tab = open_tab("/")
+  save_answers(tab, [called(:stay, 50)])
+  tab.store(:unsent, "removed-queues", each("nonsense", `{"queues":[0]}`))
+  expect latest(tab) == ["Queue 1"]
+  remove(tab, 1)
+  tab.reload()
+  expect latest(tab).is_empty()
+}
+
 test "the keyboard can remove every queue, and keeps its place" {
   set_time_limit(120s)
   tab = open_two_queues()
