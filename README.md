@@ -78,11 +78,12 @@ server of its own, but its host has to answer every address with index.html.
   newest ten. The big button goes to the newest unfinished queue that's left, or else starts a new
   one. With none left, the first screen is as on a first visit.
 - If a removal can't be saved, you're warned, as for a call. After a reload, the queue is listed
-  again.
+  again. So are they all if the saved list of removals can't be read.
 - Removing a queue doesn't erase its calls, since rules 3 and 5 still hold: you can't answer again
   once you've seen the weather. Its number or its address still opens it where you left off.
 - Only a new call in a removed queue puts it back, in its old place, and the morning says so before
-  you make one. Looking at it doesn't, so a finished queue stays off the lists.
+  you make one. Looking at it doesn't, so a finished queue stays off the lists. Nor does a call
+  from a tab that hasn't heard of the removal.
 
 ### What the brief left open
 
@@ -146,6 +147,9 @@ short of the text and the drawing on the screen.
   that's been made.
 - A queue has the old rules exactly when the old logbook has answers for it and the new one has
   none. That each answer is then saved in the right logbook is only tested.
+- The first screen's list has exactly the queues that you've begun and not removed. Removing one
+  leaves all the others there, in the same order. That the newest comes first, and how the table
+  and the big button use the list, are only tested.
 - A repeat gives every first call exactly the grade that its original does, under both the old
   rules and the new, and the late trip works in as many runs of each half. Its job has another
   length, and none of its lines is one of the original's, even moved up or down. That a morning's
@@ -172,10 +176,14 @@ and desk.stet, and rely on Stet's experimental model of how a page runs.
   `desk.buoy_report`, which gives just the half, and only while a saved delay awaits its second
   call. The weather is otherwise private to rules/queue.stet, and no claim would stop a new function
   there from giving it out.
-- A screen writes to the browser's storage only through `desk.answer` and `desk.answer_again`, and a
-  call is recorded only with the choice and confidence that its form holds. It's only tested that
-  this takes a press of the button, that the call goes to the morning that's showing, and that those
-  two do nothing but record it and set a damaged logbook aside.
+- A screen writes to the browser's storage only through `desk.answer`, `desk.answer_again` and
+  `desk.remove_queue`, and a call is recorded only with the choice and confidence that its form
+  holds. It's only tested that this takes a press of the button, that the call goes to the morning
+  that's showing, and that the first two do nothing but record it, put its queue back and set a
+  damaged logbook aside.
+- `desk.remove_queue` is called only after you've said yes to a question, and `Removals.put_back`
+  only after a new call has been recorded in that very queue. It's only tested that the question
+  names the queue that goes, that removing leaves the logbooks alone, and that a removal lasts.
 
 Sizes and ranges, such as twenty runs and a confidence of at most 100, are checked at run time
 wherever the compiler can't prove them, and whenever saved answers are read.
@@ -202,12 +210,14 @@ wherever the compiler can't prove them, and whenever saved answers are read.
   a fifth of a second.
 - That the breach which a debrief names is the earliest, unless the trip can't be home in time, and
   which kind of slip a weak call is.
-- That the keyboard can trace each run as the mouse can, and that every queue you've begun has a
-  link on the first screen.
+- That the keyboard can trace each run as the mouse can, and that every queue you've begun and not
+  removed has a link on the first screen.
+- Removing from both lists, by mouse, keyboard and finger, and that it outlasts a reload, a killed
+  browser, and another tab's calls and removals. With 5,000 queues, it takes about 0.3 s.
 - Saving, with reloads, a killed browser, two tabs, a long history, an earlier version's answers, a
   tab that still has the old page, and full or damaged storage. The browser has no lock on its
-  storage, so if two tabs answer within a few milliseconds, one answer may be lost. A morning whose
-  answer is lost, or couldn't be saved, can be answered again.
+  storage, so if two tabs answer within a few milliseconds, one answer may be lost, and likewise for
+  two removals. A morning whose answer is lost, or couldn't be saved, can be answered again.
 
 ## The code
 
@@ -217,20 +227,23 @@ wherever the compiler can't prove them, and whenever saved answers are read.
 | rules/scoring, second_call, review, luck, report | What a call is worth, and what a morning and a queue add up to |
 | rules/patterns, forecaster, setting, twin, disguise, queue | Making up the mornings, and sealing their weather |
 | rules/chart, peaks | What the charts take in, and a run's worst readings |
-| rules/logbook, desk | The answers, and keeping them in the browser |
+| rules/logbook, removals, desk | The answers, which queues are listed, and keeping both in the browser |
 | views | The screens, each with its styles and its page tests |
 
 The scripts in site/test need Python. They drive Chromium directly, for what a page test can't do.
 
-Only answers are saved, and the mornings are dealt again from the queue's number. So a change to
-what an answer earns would break rule 5. The fingerprints in queue.tests are there to notice one. A
-repeat's lines are drawn last, each to end as one run of the original does, so they don't affect an
-old queue. But they now decide which half a repeat's actual run is in, and a saved second call rests
-on that. If you do change how they're found, deal every queue again, to see that each search ends.
+Only answers and removals are saved, and the mornings are dealt again from the queue's number. So a
+change to what an answer earns would break rule 5. The fingerprints in queue.tests are there to
+notice one. A repeat's lines are drawn last, each to end as one run of the original does, so they
+don't affect an old queue. But they now decide which half a repeat's actual run is in, and a saved
+second call rests on that. If you do change how they're found, deal every queue again, to see that
+each search ends.
 
 Old queues stay under the key `logbook`, and the others are under `logbook-with-buoy`. So a tab that
 still has the old page can carry on with an old queue, and can't touch a new one's answers. If it
-starts a queue that you've already begun with the buoy, its answers to that are ignored.
+starts a queue that you've already begun with the buoy, its answers to that are ignored. The removed
+queues' numbers are under `removed-queues`, which an earlier version of the page neither reads nor
+writes. So such a tab lists them until it's reloaded, and can't undo a removal.
 
 The page uses Stet's look, tabs, dialog, tooltips, icons and data table. The charts are its own,
 since Stet has no part for them. The halves are picked with the look's segmented buttons, since they

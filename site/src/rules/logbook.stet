@@ -1,4 +1,4 @@
-// Her answers, which are all that's saved. The mornings are dealt again from the queue's number.
+// Her answers, which are all that's saved of a queue. Its mornings are dealt again from its number.
 import json { Json }
 import ./queue { QueueNumber, queue_length }
 import ./scoring { Call, Rules }
