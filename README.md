@@ -120,8 +120,11 @@ server of its own, but its host has to answer every address with index.html.
 
 ## What's proved
 
-These hold for every input. The claims are in site/src/rules, and are about values, so they stop
-short of the text and the drawing on the screen.
+The proofs cover what the page works out. They don't cover what it draws and writes on the screen,
+or that anything is saved. So it's only tested that a call or a removal outlasts a reload, and that
+your grades stay the same in a later version of the page.
+
+These hold for every input, and their claims are in site/src/rules.
 
 - A trip is called workable exactly when it meets rule 2, which is written out apart from the code.
   A reading that's blamed for a failed trip was over its limit, in the stage that's named.
@@ -139,14 +142,14 @@ short of the text and the drawing on the screen.
   for the buoy is never sound if you should stand down whatever it reports, and nor is staying when
   a trip works in 16 runs or more.
 - Whatever you answer, a morning's weather, points and luck, and which trips would have worked, all
-  come from the run that was dealt. A morning has a review only once it has all its calls.
-- The dealer seeds its generator with the queue's number, and uses neither the clock nor the
-  browser's random numbers.
-- Recording a first call succeeds exactly for the next morning, once none is waiting for a second
-  call. Recording a second succeeds exactly for the morning that's waiting. Neither changes a call
-  that's been made.
-- A queue has the old rules exactly when the old logbook has answers for it and the new one has
-  none. That each answer is then saved in the right logbook is only tested.
+  come from the run that was dealt. They're given out only once the morning has all its calls.
+- A queue is dealt from its number, and not from the clock or the browser's random numbers.
+- A first call is accepted exactly when it's for the next morning and no morning is waiting for a
+  second call. A second is accepted exactly when it's for the morning that's waiting. Neither
+  changes a call that's been made.
+- Answers are kept in two logbooks, one for the old rules and one for the new. A queue has the old
+  rules exactly when all its answers are in the old one, and it has at least one. That each answer
+  goes into the right logbook is only tested.
 - The first screen's list has exactly the queues that you've begun and not removed. Removing one
   leaves all the others there, in the same order. That the newest comes first, and how the table
   and the big button use the list, are only tested.
@@ -162,8 +165,8 @@ short of the text and the drawing on the screen.
   day is counted as missed by a weak call exactly when it was missed and the morning wasn't sound.
 - The finding on confidence follows the rule above, and its figures are right to the nearest tenth.
   You're never faulted if you were within 5 points of the forecast on every call, and the form's
-  list of confidences always has one that's that close. Each call has its own chance, and it's only
-  tested that the report gathers them all.
+  list of confidences always has one that's that close. Each call is compared with its own chance
+  of coming off. That the finding takes in every call you've made is only tested.
 - The report counts every repeat that you've answered once, pairs it with an earlier showing of the
   same morning, and says rightly whether your first call changed for the better or the worse, or
   stayed the same with much more or much less confidence.
@@ -171,19 +174,17 @@ short of the text and the drawing on the screen.
 These hold for every screen, including any that's added later. The claims are in site/src/app.stet
 and desk.stet, and rely on Stet's experimental model of how a page runs.
 
-- A screen gets a review, which has the actual weather, only through `desk.reviews`, and that gives
-  just the reviews of that queue's finished mornings. It gets the buoy's report only through
-  `desk.buoy_report`, which gives just the half, and only while a saved delay awaits its second
-  call. The weather is otherwise private to rules/queue.stet, and no claim would stop a new function
-  there from giving it out.
-- A screen writes to the browser's storage only through `desk.answer`, `desk.answer_again` and
-  `desk.remove_queue`, and a call is recorded only with the choice and confidence that its form
-  holds. It's only tested that this takes a press of the button, that the call goes to the morning
-  that's showing, and that the first two do nothing but record it, put its queue back and set a
-  damaged logbook aside.
-- `desk.remove_queue` is called only after you've said yes to a question, and `Removals.put_back`
-  only after a new call has been recorded in that very queue. It's only tested that the question
-  names the queue that goes, that removing leaves the logbooks alone, and that a removal lasts.
+- A screen can get the actual weather only for a queue's finished mornings. It can get the buoy's
+  report, which is just the half, only between a delay and its second call. That goes by the calls
+  you've made, whether or not they could be saved. No claim would stop a new function in
+  rules/queue.stet from giving the weather out.
+- A screen writes to the browser's storage only when a call is made or a queue is removed. It's only
+  tested that each of those changes nothing that it shouldn't, such as another queue's calls.
+- A call is recorded only as the form hands it over. It's only tested that the form hands over the
+  choice and confidence that you picked, for the morning that's showing, when you press the button.
+- A queue is removed only after you've said yes to a question, and is put back only after a new call
+  in that very queue. It's only tested that the question names the queue that goes, and that nothing
+  else undoes a removal.
 
 Sizes and ranges, such as twenty runs and a confidence of at most 100, are checked at run time
 wherever the compiler can't prove them, and whenever saved answers are read.
