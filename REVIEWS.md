@@ -58,3 +58,50 @@ README.md names these gaps, and each was seen.
   answer “Remove queue 2?”". Until it's dismissed, it also shows inside "Remove queue 1?".
 - At 360 pixels wide, "This trip ends too late. Home by 13:00" wraps on to the trip's stages, on the
   late trip of queue 1's morning 6.
+
+## 2027-01-09, again, of 07cde04
+
+This looked where the review above didn't. Its bugs weren't tried again, and the code hasn't changed
+since. Tried on the released site, in Chromium:
+
+- 150 queues with random calls, at 320 pixels wide. Each verdict, the hour of each breach, the trips
+  that "would have worked", the four kinds of slip and the finding on confidence were worked out
+  apart from the code, from the lines and limits on the screen. All agreed.
+- Upgrades from four earlier versions, each built and played: 7bfbcc7, df04454, ff2d928 and 287d5c3.
+  Twelve whole queues kept every grade, point and missed day. A tab of each was also left open.
+- Leaving a half-filled form or a playback and coming back, the keyboard alone, touch, and three
+  tabs reopened together after each of three killed browsers.
+- No network, plain HTTP, a Danish locale, a slowed processor, cleared site data, high contrast and
+  printing.
+
+### Bugs
+
+**1. A tab that still has the first version loses its calls, with no warning.** This is narrow:
+tabs of the three later versions kept theirs.
+
+- Input: serve 7bfbcc7, stay at 50% on morning 1 of queue 5, and leave the tab open at morning 2.
+  Serve today's site at the same address. In a second tab, stay on morning 1 of queue 6. In the
+  first, stay on mornings 2 to 4, and then load /queues/5/report.
+- Right answer: "Queue 5 · 4 of 14 mornings", as it is without the call in queue 6. README.md says
+  that "a tab that still has the old page can carry on with an old queue".
+- What it did: the first tab played all three mornings as usual, and the report then said
+  "Queue 5 · 1 of 14 mornings". Their weather had been shown.
+
+**2. In high contrast, she can't see which confidence she has picked for a call that's final.**
+
+- Input: turn on forced colours, as Windows' contrast themes do. Here that was Chromium's emulation
+  of `forced-colors: active`. On morning 1 of queue 1, click "Sail at 06:00", then 10%, then 90%.
+- Right answer: the chosen call and confidence are marked, as the trip's tab and "All twenty" are.
+  She's scored on that confidence, and can't take it back.
+- What it did: pictures of the form at 10% and at 90% were identical, in light and in dark. The
+  chosen call has no mark either, and can be told only from the question under it. On the report,
+  the confidence chart is empty, and worked and missed days all look alike in the calendar.
+
+### For the owner to decide
+
+- README.md says that an old tab's answers are ignored if it starts a queue that she has begun with
+  the buoy. That happens with no notice: a tab of ff2d928 played four mornings of queue 5, and the
+  report then had only the one that was answered in the new tab.
+- Nothing promises that the report can be printed, but it's the page that she might hand to someone.
+  Saved as a PDF with the default of no backgrounds, its confidence chart is empty, its legends have
+  no keys, and its headline and missed days are pale grey.
