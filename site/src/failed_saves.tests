@@ -1,0 +1,89 @@
+// What happens when the browser has no room for a call or a removal.
+import test_tabs { BrowserTab, css, open_tab, role }
+import ./views/playing { call_again, delay, make_call }
+
+with test_tabs
+
+const warning = "Your changes couldn't be saved on this device."
+
+// Says whether she's being warned, and dismisses that.
+fn is_warned(tab: BrowserTab) -> Bool {
+  if tab.count(role(:alert)) == 0 { return false }
+  expect tab.count(role(:alert)) == 1 and tab.has_text(role(:alert), warning)
+  tab.click("Dismiss")
+  expect tab.count(role(:alert)) == 0
+  true
+}
+
+fn stay(tab: BrowserTab) { make_call(tab, :stay, 50) }
+
+fn stay_on_the_next(tab: BrowserTab) {
+  tab.click("Next morning")
+  stay(tab)
+}
+
+fn remove(tab: BrowserTab, queue: Int) {
+  tab.click("Remove queue {queue}")
+  tab.click("Remove it")
+}
+
+fn latest(tab: BrowserTab) -> List<Text> { tab.texts(css("#history .row-link")) }
+
+// She has stayed on morning 1 of queue 1, and there's no room for any more.
+fn open_full_tab() -> BrowserTab {
+  tab = open_tab("/queues/1/mornings/1")
+  stay(tab)
+  tab.set_storage_full(true)
+  tab
+}
+
+test "she's warned of each removal that can't be saved, though she dismissed the last warning" {
+  set_time_limit(120s)
+  tab = open_tab("/")
+  for queue in 1..=3 {
+    tab.visit("/queues/{queue}/mornings/1")
+    stay(tab)
+  }
+
+  tab.visit("/")
+  tab.set_storage_full(true)
+  for queue in [3, 2] {
+    remove(tab, queue)
+    expect is_warned(tab)
+  }
+
+  tab.reload()
+  expect latest(tab) == ["Queue 3", "Queue 2", "Queue 1"]
+}
+
+test "she's warned of each first and second call that can't be saved, until there's room" {
+  set_time_limit(120s)
+  tab = open_full_tab()
+  tab.click("Next morning")
+  delay(tab, 50)
+  expect is_warned(tab)
+  call_again(tab, :stand_down, 50)
+  expect is_warned(tab)
+  stay_on_the_next(tab)
+  expect is_warned(tab)
+  tab.set_storage_full(false)
+  stay_on_the_next(tab)
+  expect not is_warned(tab)
+  tab.visit("/queues/1/report")
+  expect tab.is_visible("Queue 1 · 4 of 14 mornings")
+}
+
+test "one warning stays up on every screen, and goes by itself once all is saved" {
+  set_time_limit(120s)
+  tab = open_full_tab()
+  stay_on_the_next(tab)
+  stay_on_the_next(tab)
+  for link in ["Report", "Sail or Stay Ashore", "Queue 1"] {
+    tab.click(link)
+    expect tab.count(role(:alert)) == 1 and tab.has_text(role(:alert), warning)
+  }
+
+  tab.set_storage_full(false)
+  stay(tab)
+  expect not is_warned(tab)
+}
