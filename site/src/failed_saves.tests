@@ -1,6 +1,6 @@
 // What happens when the browser has no room for a call or a removal.
 import test_tabs { BrowserTab, css, open_tab, role }
-import ./views/playing { call_again, delay, make_call }
+import ./views/playing { call_again, delay, make_call, make_call_and_watch, save_old_answers }
 
 with test_tabs
 
@@ -86,4 +86,40 @@ test "one warning stays up on every screen, and goes by itself once all is saved
   tab.set_storage_full(false)
   stay(tab)
   expect not is_warned(tab)
+}
+
+// Goes to the queue's next call without loading the page again.
+fn go_to(tab: BrowserTab, queue: Int) {
+  tab.click("Sail or Stay Ashore")
+  tab.type("A friend's queue number", "{queue}")
+  tab.click("Open it")
+}
+
+// With only three queues, the steps often meet. Queue 1 has the old rules.
+type FewQueues = Int where 1 <= it <= 3
+type Deed = call(FewQueues, waits: Bool) | remove(FewQueues)
+data Turn { deed: Deed, is_full: Bool, dismisses: Bool }
+type Turns = List<Turn> where it.size <= 8
+
+test "whatever she does, a warning shows exactly when that couldn't be saved" (turns: Turns) {
+  set_time_limit(300s)
+  tab = open_tab("/")
+  save_old_answers(tab, [(:stay, 50)])
+  for turn in turns {
+    tab.set_storage_full(turn.is_full)
+    match turn.deed {
+      :call(queue, waits) => {
+        go_to(tab, queue)
+        make_call_and_watch(tab, if waits { :delay } else { :sail }, 50)
+      }
+      :remove(queue) => {
+        tab.click("Sail or Stay Ashore")
+        if not tab.is_visible("Queue {queue}") { continue }
+        remove(tab, queue)
+      }
+    }
+
+    expect tab.count(role(:alert)) == if turn.is_full { 1 } else { 0 }
+    if turn.dismisses { expect is_warned(tab) == turn.is_full }
+  }
 }
