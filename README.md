@@ -112,8 +112,9 @@ server of its own, but its host has to answer every address with index.html.
   its limit. A higher line runs off the top, and tracing it still gives its true readings. Every
   limit, and every reading below that ceiling, is on the chart.
 - On the report, green means good and red means bad.
-- If a call can't be saved, you're warned and play on. After a reload, that morning can be answered
-  again.
+- Each call or removal that can't be saved brings a warning, even if you dismissed the last, and you
+  play on. One warning shows at a time, until you dismiss it or everything is saved. If you reload
+  before then, those mornings can be answered again.
 - A saved queue that can't be read starts again, and a notice says so. The other queues are kept.
 - The weather is hidden from the screen, and not from someone who reads the page's memory or tries
   the queue in another browser first.

@@ -7,6 +7,7 @@ import ./rules/removals { Removals }
 import ./rules/review { Review }
 import ./views/call_form { CallForm, SecondCallForm }
 import ./views/home_page
+import ./views/layout { Layout }
 import ./views/morning_page
 import ./views/report_page
 import ./views/top_bar { TopBar }
@@ -33,7 +34,7 @@ claim before Logbook.record(_, _, _, _, given) { CallForm.filled_in returned som
 claim before desk.answer_again(_, _, given) { SecondCallForm.filled_in returned some(given) }
 claim before Logbook.record_second(_, _, _, given) { SecondCallForm.filled_in returned some(given) }
 
-view NotFound(error: CallError) at else {
+view NotFound(error: CallError) at else in Layout {
   <title>"Not found · Sail or Stay Ashore"</title>
   <TopBar/>
   <main class="page">

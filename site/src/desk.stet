@@ -15,14 +15,27 @@ live saved_earliest = storage.slot("logbook", Logbook(), from_text: read_logbook
 // The queues that were begun before the buoy. Unlike the usual area, this one outlasts a browser
 // that's killed.
 live saved_before_buoy =
-  storage.slot("logbook", @saved_earliest.value, from_text: read_logbook, area: :unsent)
+  storage.slot("logbook", @saved_earliest.value, from_text: read_logbook, area: :unsent, shows_notice: false)
 
 // The other queues have a key of their own, since a tab that still has the old page would drop
 // their second calls when it saved.
-live saved = storage.slot("logbook-with-buoy", Logbook(), from_text: read_logbook, area: :unsent)
+live saved = storage.slot("logbook-with-buoy", Logbook(), from_text: read_logbook, area: :unsent, shows_notice: false)
 
 // These have their own key too, so that no tab can undo a removal by saving a logbook.
-live removed = storage.slot("removed-queues", Removals(), area: :unsent)
+live removed = storage.slot("removed-queues", Removals(), area: :unsent, shows_notice: false)
+
+// A slot's own notice comes only with the first of a run of failed saves, so the page has its own.
+pub var shows_save_warning = false
+
+pub fn dismiss_save_warning() { @shows_save_warning = false }
+
+// Every call and every removal ends here, and so saves any that couldn't be saved before.
+fn finish_saving() {
+  if @saved_before_buoy.has_failed { @saved_before_buoy.change(_ => {}) }
+  if @saved.has_failed { @saved.change(_ => {}) }
+  if @removed.has_failed { @removed.change(_ => {}) }
+  @shows_save_warning = @saved_before_buoy.has_failed or @saved.has_failed or @removed.has_failed
+}
 
 live has_lost_old_answers = @saved_before_buoy.value.was_damaged
   or @saved_before_buoy.is_unreadable
@@ -64,6 +77,8 @@ pub fn answer(queue: QueueNumber, index: Int, given: Answer) {
     if @has_lost_old_answers { set_damage_aside() }
     if @saved.change(logbook => logbook.record(queue, rules, index, given)) { put_back(queue) }
   }
+
+  finish_saving()
 }
 
 // She may never answer in an old queue again, and shouldn't be told of its damage for ever. A slot
@@ -78,9 +93,13 @@ fn set_damage_aside() {
 
 pub fn answer_again(queue: QueueNumber, index: Int, given: SecondAnswer) {
   if @saved.change(logbook => logbook.record_second(queue, index, given)) { put_back(queue) }
+  finish_saving()
 }
 
-pub fn remove_queue(queue: QueueNumber) { @removed.change(removals => removals.add(queue)) }
+pub fn remove_queue(queue: QueueNumber) {
+  @removed.change(removals => removals.add(queue))
+  finish_saving()
+}
 
 pub fn is_removed(queue: QueueNumber) -> Bool { @removed.value.has(queue) }
 

@@ -123,3 +123,14 @@ test "whatever she does, a warning shows exactly when that couldn't be saved" (t
     if turn.dismisses { expect is_warned(tab) == turn.is_full }
   }
 }
+
+test "one of Stet's own notices doesn't cover the warning" {
+  set_time_limit(120s)
+  tab = open_full_tab()
+  stay_on_the_next(tab)
+  tab.click("Sail or Stay Ashore")
+  tab.click("Remove queue 1")
+  tab.back()
+  expect tab.has_text(css("#notices"), "This page changed")
+  expect not tab.bounding_box(css("#notices")).overlaps(tab.bounding_box(css(".save-warning")))
+}

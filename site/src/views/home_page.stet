@@ -5,10 +5,11 @@ import ../desk
 import ../rules/queue { QueueNumber, queue_length }
 import ./example { Example }
 import ./history { History }
+import ./layout { Layout }
 import ./seascape { Scene, Seascape }
 import ./top_bar { TopBar }
 
-view HomePage() at "/" {
+view HomePage() at "/" in Layout {
   <title>"Sail or Stay Ashore"</title>
   <TopBar/>
   <main class="page" tabindex="-1">

@@ -10,6 +10,7 @@ import ./call_form { CallForm, SecondCallForm }
 import ./debrief { Debrief }
 import ./forecast { Forecast }
 import ./half_picker { HalfPicker }
+import ./layout { Layout }
 import ./top_bar { QueueLinks, TopBar }
 import ./voyage { end_of_day }
 import ./words
@@ -18,7 +19,7 @@ const milliseconds_an_hour = 350.0
 
 type MorningNumber = Int where 1 <= it <= queue_length
 
-view MorningPage(queue: QueueNumber, number: MorningNumber) at "/queues/{queue}/mornings/{number}" {
+view MorningPage(queue: QueueNumber, number: MorningNumber) at "/queues/{queue}/mornings/{number}" in Layout {
   live dealt = deal(queue)
   live reviews = desk.reviews(@dealt)
   live rules = desk.progress(queue).rules

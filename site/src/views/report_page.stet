@@ -8,13 +8,14 @@ import ../rules/review { Review }
 import ../rules/scoring { Rules }
 import ./confidence_card { ConfidenceCard }
 import ./days_card { DaysCard }
+import ./layout { Layout }
 import ./log_card { LogCard }
 import ./luck_card { LuckCard, VerdictCard }
 import ./repeats_card { RepeatsCard }
 import ./seascape { Scene, Seascape }
 import ./top_bar { QueueLinks, TopBar }
 
-view ReportPage(queue: QueueNumber) at "/queues/{queue}/report" {
+view ReportPage(queue: QueueNumber) at "/queues/{queue}/report" in Layout {
   live dealt = deal(queue)
   live reviews = desk.reviews(@dealt)
   live rules = desk.progress(queue).rules
