@@ -1,6 +1,6 @@
 // What happens when the browser has no room for a call or a removal.
 import test_tabs { BrowserTab, css, open_tab, role }
-import ./views/playing { call_again, delay, make_call, make_call_and_watch, save_old_answers }
+import ./views/playing { call_again, delay, go_to, make_call, make_call_and_watch, save_old_answers }
 
 with test_tabs
 
@@ -86,13 +86,6 @@ test "one warning stays up on every screen, and goes by itself once all is saved
   tab.set_storage_full(false)
   stay(tab)
   expect not is_warned(tab)
-}
-
-// Goes to the queue's next call without loading the page again.
-fn go_to(tab: BrowserTab, queue: Int) {
-  tab.click("Sail or Stay Ashore")
-  tab.type("A friend's queue number", "{queue}")
-  tab.click("Open it")
 }
 
 // With only three queues, the steps often meet. Queue 1 has the old rules.

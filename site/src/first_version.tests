@@ -2,36 +2,28 @@
 // area, and never sees what a later version has saved.
 import json
 import test_tabs { BrowserTab, css, open_tab }
-import ./views/playing { make_call, make_call_and_watch }
+import ./views/playing { go_to, make_call, make_call_and_watch }
 
 with test_tabs
 
-// It has stayed ashore on every morning, with these confidences.
-fn save_in_first_version(tab: BrowserTab, queues: Map<Int, List<Int>>, is_heard: Bool = true) {
-  entries = queues.map((queue, confidences) => {
-    calls = confidences.map(percent => json.fill(`{"call":"stay","confidence":?}`, percent))
-    "[{queue},[{calls.join(",")}]]"
-  })
-
-  tab.store(:local, "logbook", `{"queues":[` + entries.join(",") + "]}", is_heard: is_heard)
-}
-
-fn stays_in_queue_5(count: Size) -> Map<Int, List<Int>> {
-  Map.of([5], queue => (queue, List.filled(count, 50)))
+// It has stayed ashore on each morning of queue 5 so far, with these confidences.
+fn save_in_first_version(tab: BrowserTab, confidences: [Int], is_heard: Bool = true) {
+  calls = confidences.map(percent => json.fill(`{"call":"stay","confidence":?}`, percent))
+  tab.store(:local, "logbook", `{"queues":[[5,[` + calls.join(",") + "]]]}", is_heard: is_heard)
 }
 
 // What the report's log has under "You said".
-fn confidences_shown(tab: BrowserTab, queue: Int) -> List<Text> {
-  tab.visit("/queues/{queue}/report")
+fn confidences_shown(tab: BrowserTab) -> List<Text> {
+  tab.click("Report")
   tab.texts(css("#log tbody td:nth-child(4)"))
 }
 
 test "its calls are kept after a call in another queue on today's page" {
   set_time_limit(120s)
   tab = open_tab("/queues/6/mornings/1")
-  save_in_first_version(tab, stays_in_queue_5(1))
+  save_in_first_version(tab, [50])
   make_call(tab, :stay, 50)
-  for count in 2..=4 { save_in_first_version(tab, stays_in_queue_5(count)) }
+  for count in 2..=4 { save_in_first_version(tab, List.filled(count, 50)) }
   tab.visit("/queues/5/report")
   expect tab.is_visible("Queue 5 · 4 of 14 mornings") and tab.count(css("#old-rules")) == 1
   tab.visit("/queues/6/report")
@@ -41,11 +33,45 @@ test "its calls are kept after a call in another queue on today's page" {
 test "if both pages have played on in a queue, the newer's calls stand, and the others follow" {
   set_time_limit(120s)
   tab = open_tab("/queues/5/mornings/2")
-  save_in_first_version(tab, stays_in_queue_5(1))
+  save_in_first_version(tab, [50])
   make_call(tab, :sail, 80)
-  save_in_first_version(tab, stays_in_queue_5(4))
-  expect confidences_shown(tab, 5) == ["50%", "80%", "50%", "50%"]
+  save_in_first_version(tab, [50, 50, 50, 50])
+  expect confidences_shown(tab) == ["50%", "80%", "50%", "50%"]
   tab.click("Go to morning 5")
   make_call(tab, :sail, 90)
-  expect confidences_shown(tab, 5) == ["50%", "80%", "50%", "50%", "90%"]
+  tab.reload()
+  expect confidences_shown(tab) == ["50%", "80%", "50%", "50%", "90%"]
+}
+
+type Turn = first_version | today | today_in_another_queue
+
+// Each turn has its own confidence, which tells its call from the rest.
+test "however the two pages take turns, each morning keeps the first call made on it" {
+  set_time_limit(300s)
+  tab = open_tab("/queues/5/mornings/1")
+  var first_version = List<Int>(), standing = List<Int>(), has_buoy = false
+  for confidence in [10, 20, 30, 40] {
+    match each(Turn.all) {
+      :first_version => {
+        // It can't add to a queue that was begun with the buoy, as README.md says.
+        if first_version.size == standing.size and not has_buoy { standing.push(confidence) }
+        first_version.push(confidence)
+        save_in_first_version(tab, first_version)
+      }
+      :today => {
+        if standing.is_empty() { has_buoy = true }
+        tab.click("Morning {standing.size + 1}, unanswered")
+        make_call_and_watch(tab, :sail, confidence)
+        standing.push(confidence)
+      }
+      :today_in_another_queue => {
+        go_to(tab, 6)
+        make_call_and_watch(tab, :sail, confidence)
+        go_to(tab, 5)
+      }
+    }
+  }
+
+  expect confidences_shown(tab) == standing.map(percent => "{percent}%")
+  expect tab.count(css("#old-rules")) == if has_buoy or standing.is_empty() { 0 } else { 1 }
 }

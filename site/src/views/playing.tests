@@ -49,6 +49,13 @@ pub fn open_morning(number: Int) -> BrowserTab {
   tab
 }
 
+// Goes to the queue's next call without loading the page again.
+pub fn go_to(tab: BrowserTab, queue: Int) {
+  tab.click("Sail or Stay Ashore")
+  tab.type("A friend's queue number", "{queue}")
+  tab.click("Open it")
+}
+
 pub fn save_answers(tab: BrowserTab, answers: [Answer], queue: Int = 1) {
   saved = answers.map(answer => {
     second = answer.second else return call_text(answer.call.name, answer.confidence)
