@@ -243,7 +243,10 @@ each search ends.
 
 Old queues stay under the key `logbook`, and the others are under `logbook-with-buoy`. So a tab that
 still has the old page can carry on with an old queue, and can't touch a new one's answers. If it
-starts a queue that you've already begun with the buoy, its answers to that are ignored. The removed
+starts a queue that you've already begun with the buoy, its answers to that are ignored. The very
+first version saves in another storage area, which is always read too, and it can't see a newer
+page's calls. If both play on in the same queue, the calls made on the newer page stand. The first
+version's calls for those mornings are ignored, with no warning, and its later ones are kept. The removed
 queues' numbers are under `removed-queues`, which an earlier version of the page neither reads nor
 writes. So such a tab lists them until it's reloaded, and can't undo a removal.
 

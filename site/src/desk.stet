@@ -9,17 +9,31 @@ import ./rules/queue { Queue, QueueNumber, queue_length }
 import ./rules/removals { Removals, listed }
 import ./rules/review { Review }
 
-// The first versions of the page saved here. Her next answer in such a queue carries them over.
+// The first versions of the page saved here, and a tab that still has one goes on doing so. Her
+// next answer in an old queue carries them over.
 live saved_earliest = storage.slot("logbook", Logbook(), from_text: read_logbook)
 
 // The queues that were begun before the buoy. Unlike the usual area, this one outlasts a browser
 // that's killed.
-live saved_before_buoy =
-  storage.slot("logbook", @saved_earliest.value, from_text: read_logbook, area: :unsent, shows_notice: false)
+live saved_before_buoy = storage.slot(
+  "logbook",
+  @saved_earliest.value,
+  from_text: read_logbook,
+  area: :unsent,
+  shows_notice: false,
+)
+
+live before_buoy = @saved_before_buoy.value.with_missing(@saved_earliest.value)
 
 // The other queues have a key of their own, since a tab that still has the old page would drop
 // their second calls when it saved.
-live saved = storage.slot("logbook-with-buoy", Logbook(), from_text: read_logbook, area: :unsent, shows_notice: false)
+live saved = storage.slot(
+  "logbook-with-buoy",
+  Logbook(),
+  from_text: read_logbook,
+  area: :unsent,
+  shows_notice: false,
+)
 
 // These have their own key too, so that no tab can undo a removal by saving a logbook.
 live removed = storage.slot("removed-queues", Removals(), area: :unsent, shows_notice: false)
@@ -31,9 +45,18 @@ pub fn dismiss_save_warning() { @shows_save_warning = false }
 
 // Every call and every removal ends here, and so saves any that couldn't be saved before.
 fn finish_saving() {
-  if @saved_before_buoy.has_failed { @saved_before_buoy.change(_ => {}) }
-  if @saved.has_failed { @saved.change(_ => {}) }
-  if @removed.has_failed { @removed.change(_ => {}) }
+  if @saved_before_buoy.has_failed {
+    @saved_before_buoy.change(_ => {})
+  }
+
+  if @saved.has_failed {
+    @saved.change(_ => {})
+  }
+
+  if @removed.has_failed {
+    @removed.change(_ => {})
+  }
+
   @shows_save_warning = @saved_before_buoy.has_failed or @saved.has_failed or @removed.has_failed
 }
 
@@ -44,40 +67,39 @@ live has_lost_old_answers = @saved_before_buoy.value.was_damaged
 pub live has_lost_answers =
   @has_lost_old_answers or @saved.value.was_damaged or @saved.is_unreadable
 
-pub fn progress(queue: QueueNumber) -> Progress {
-  progress_in(queue, @saved_before_buoy.value, @saved.value)
-}
+pub fn progress(queue: QueueNumber) -> Progress { progress_in(queue, @before_buoy, @saved.value) }
 
 // The screens learn the weather here, and only for the mornings whose calls are all saved.
 pub fn reviews(dealt: Queue) -> List<Review> {
-  claim result == dealt.reviews(progress_in(dealt.number, @saved_before_buoy.value, @saved.value))
+  claim result == dealt.reviews(progress_in(dealt.number, @before_buoy, @saved.value))
 
   dealt.reviews(progress(dealt.number))
 }
 
 // They learn its half here, and only for a morning whose delay is saved.
 pub fn buoy_report(dealt: Queue) -> Half? {
-  claim result
-    == dealt.buoy_report(progress_in(dealt.number, @saved_before_buoy.value, @saved.value))
+  claim result == dealt.buoy_report(progress_in(dealt.number, @before_buoy, @saved.value))
 
   dealt.buoy_report(progress(dealt.number))
 }
 
 // If another tab has answered this morning first, that answer stands, and is the one that's shown.
-// That goes for a tab with the old page too, so the rules are read from the newest old logbook.
+// That goes for a tab with an old page too, so the rules are read from the newest old logbooks.
 pub fn answer(queue: QueueNumber, index: Int, given: Answer) {
-  with_buoy = @saved.value
-  (rules, is_recorded) = @saved_before_buoy.change(logbook => {
-    found = progress_in(queue, logbook, with_buoy).rules
-    (found, found == :before_buoy and logbook.record(queue, found, index, given))
-  })
-
-  if is_recorded { put_back(queue) }
-  if rules == :with_buoy {
+  @saved_earliest.read_again()
+  @saved_before_buoy.read_again()
+  (rules, earliest) = (progress(queue).rules, @saved_earliest.value)
+  is_recorded = if rules == :before_buoy {
+    @saved_before_buoy.change(logbook => {
+      logbook = logbook.with_missing(earliest)
+      logbook.record(queue, rules, index, given)
+    })
+  } else {
     if @has_lost_old_answers { set_damage_aside() }
-    if @saved.change(logbook => logbook.record(queue, rules, index, given)) { put_back(queue) }
+    @saved.change(logbook => logbook.record(queue, rules, index, given))
   }
 
+  if is_recorded { put_back(queue) }
   finish_saving()
 }
 
@@ -110,7 +132,7 @@ fn put_back(queue: QueueNumber) {
 }
 
 // The newest comes first.
-pub live listed_queues = listed(@saved_before_buoy.value, @saved.value, @removed.value)
+pub live listed_queues = listed(@before_buoy, @saved.value, @removed.value)
 
 // The newest of them that has mornings left.
 pub live unfinished_queue =

@@ -1,6 +1,8 @@
 // What happens when the browser has no room for a call or a removal.
 import test_tabs { BrowserTab, css, open_tab, role }
-import ./views/playing { call_again, delay, go_to, make_call, make_call_and_watch, save_old_answers }
+import ./views/playing {
+  call_again, delay, go_to, make_call, make_call_and_watch, save_old_answers,
+}
 
 with test_tabs
 

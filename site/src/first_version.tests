@@ -75,3 +75,13 @@ test "however the two pages take turns, each morning keeps the first call made o
   expect confidences_shown(tab) == standing.map(percent => "{percent}%")
   expect tab.count(css("#old-rules")) == if has_buoy or standing.is_empty() { 0 } else { 1 }
 }
+
+test "a call of its that this tab hadn't heard of stands, and keeps its queue to the old rules" {
+  set_time_limit(120s)
+  (tab, count) = (open_tab("/"), each(1, 2))
+  if count > 1 { save_in_first_version(tab, [50]) }
+  go_to(tab, 5)
+  save_in_first_version(tab, List.filled(count, 50), is_heard: false)
+  make_call(tab, :sail, 80)
+  expect confidences_shown(tab) == List.filled(count, "50%") and tab.count(css("#old-rules")) == 1
+}

@@ -151,3 +151,34 @@ pub fn Logbook.record_second(
   @queues[number] = progress.answers
   true
 }
+
+// This logbook, with the calls that only `other` has. Where both have one, this logbook's stands.
+pub fn Logbook.with_missing(self, other: Logbook) -> Logbook {
+  claim every number: QueueNumber {
+    result.answers(number) == combined(@answers(number), other.answers(number))
+  }
+
+  var both = copy self
+  for number, answers in other.queues {
+    invariant every queue: QueueNumber {
+      both.answers(queue)
+        == if _rest.has(queue) {
+          @answers(queue)
+        } else {
+          combined(@answers(queue), other.answers(queue))
+        }
+    }
+
+    both.queues[number] = combined(@answers(number), answers)
+  }
+
+  both
+}
+
+fn combined(standing: Answers, other: Answers) -> Answers {
+  claim keeps_calls(result, standing)
+  claim result.size == max(standing.size, other.size)
+  claim every index in standing.size..other.size { result[index] == other[index] }
+
+  if other.size <= standing.size { standing } else { standing + other[standing.size..] }
+}

@@ -19,7 +19,10 @@ const milliseconds_an_hour = 350.0
 
 type MorningNumber = Int where 1 <= it <= queue_length
 
-view MorningPage(queue: QueueNumber, number: MorningNumber) at "/queues/{queue}/mornings/{number}" in Layout {
+view MorningPage(
+  queue: QueueNumber,
+  number: MorningNumber,
+) at "/queues/{queue}/mornings/{number}" in Layout {
   live dealt = deal(queue)
   live reviews = desk.reviews(@dealt)
   live rules = desk.progress(queue).rules
