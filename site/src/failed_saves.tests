@@ -39,15 +39,21 @@ fn open_full_tab() -> BrowserTab {
   tab
 }
 
-test "she's warned of each removal that can't be saved, though she dismissed the last warning" {
-  set_time_limit(120s)
+// She has stayed on morning 1 of each.
+fn open_home_with_queues(count: Int) -> BrowserTab {
   tab = open_tab("/")
-  for queue in 1..=3 {
-    tab.visit("/queues/{queue}/mornings/1")
+  for queue in 1..=count {
+    go_to(tab, queue)
     stay(tab)
   }
 
   tab.visit("/")
+  tab
+}
+
+test "she's warned of each removal that can't be saved, though she dismissed the last warning" {
+  set_time_limit(120s)
+  tab = open_home_with_queues(3)
   tab.set_storage_full(true)
   for queue in [3, 2] {
     remove(tab, queue)
@@ -128,4 +134,58 @@ test "one of Stet's own notices doesn't cover the warning" {
   tab.back()
   expect tab.has_text(css("#notices"), "This page changed")
   expect not tab.bounding_box(css("#notices")).overlaps(tab.bounding_box(css(".save-warning")))
+}
+
+// In the tab that's returned, her stay on morning 2 of queue 1 couldn't be saved. There's room
+// again.
+fn open_tab_that_is_behind() -> BrowserTab {
+  tab = open_full_tab()
+  stay_on_the_next(tab)
+  expect is_warned(tab)
+  tab.set_storage_full(false)
+  tab
+}
+
+// What the report's log has under "Your call" and "You said", after a reload.
+fn saved_calls(tab: BrowserTab, queue: Int) -> List<Text> {
+  tab.visit("/queues/{queue}/report")
+  (calls, said) = (tab.texts(css("#log td:nth-child(2)")), tab.texts(css("#log td:nth-child(4)")))
+  List.filled_by(calls.size, index => "{calls[index]} at {said[index]}")
+}
+
+test "a call that couldn't be saved is saved with the next, though another tab has saved since" {
+  set_time_limit(120s)
+  tab = open_tab_that_is_behind()
+  stay(open_tab("/queues/2/mornings/1"))
+  for _ in 3..=14 {
+    stay_on_the_next(tab)
+    expect not is_warned(tab)
+  }
+
+  tab.visit("/")
+  cells = tab.texts(css("#history tbody td"))
+  expect cells[..4] == ["Queue 2", "1 of 14", "1", "+15"]
+  expect cells[7..] == ["Queue 1", "14 of 14", "3", "+24.3", "0", "0", "Remove"]
+}
+
+test "another tab's call for the same morning stands, and her next is saved after it" {
+  set_time_limit(120s)
+  tab = open_tab_that_is_behind()
+  make_call(open_tab("/queues/1/mornings/2"), :sail, 80)
+  stay_on_the_next(tab)
+  expect not is_warned(tab)
+  expect saved_calls(tab, 1) == ["Stay at 50%", "Sail at 80%", "Stay at 50%"]
+}
+
+test "a removal that couldn't be saved is saved with the next, though another tab has removed one" {
+  set_time_limit(120s)
+  tab = open_home_with_queues(4)
+  tab.set_storage_full(true)
+  remove(tab, 4)
+  tab.set_storage_full(false)
+  remove(open_tab("/"), 3)
+  remove(tab, 2)
+  expect not is_warned(tab)
+  tab.reload()
+  expect latest(tab) == ["Queue 1"]
 }
