@@ -1,5 +1,8 @@
 // What happens when the browser has no room for a call or a removal.
+import json
 import test_tabs { BrowserTab, css, open_tab, role }
+import ./rules/logbook { Answer, Logbook, SecondAnswer }
+import ./rules/removals { Removals }
 import ./views/playing {
   call_again, delay, go_to, make_call, make_call_and_watch, save_old_answers,
 }
@@ -188,4 +191,92 @@ test "a removal that couldn't be saved is saved with the next, though another ta
   expect not is_warned(tab)
   tab.reload()
   expect latest(tab) == ["Queue 1"]
+}
+
+// A plain model of saving. Each call has a place of its own, and the first to be saved there
+// stands.
+data Place { queue: Int, morning: Int, is_second: Bool }
+data Made { waits: Bool, confidence: Int }
+data Changes { calls: Map<Place, Made> = Map(), is_removed: Map<Int, Bool> = Map() }
+
+// What's left of a tab's changes, without those that the saved ones have settled.
+fn Changes.unsettled(self, saved: Changes) -> Changes {
+  Changes {
+    calls: Map.of(
+      @calls.keys().filter(place => {
+        first = saved.calls.get(Place { ..place, is_second: false }) else return true
+        place.is_second and first.waits and not saved.calls.has(place)
+      }),
+      place => (place, @calls[place]),
+    ),
+    is_removed: Map.of(
+      @is_removed.keys()
+        .filter(queue => @is_removed[queue] != (saved.is_removed.get(queue) else false)),
+      queue => (queue, @is_removed[queue]),
+    ),
+  }
+}
+
+fn in_storage(tab: BrowserTab) -> Changes {
+  var found = Changes {}
+  removals = json.decode<Removals>(tab.stored(:unsent, "removed-queues") else "\{}")
+  for queue in 1..=3 {
+    key = if queue == 1 { "logbook" } else { "logbook-with-buoy" }
+    for index, answer in json.decode<Logbook>(tab.stored(:unsent, key) else "\{}").answers(queue) {
+      place = Place { queue, morning: index + 1, is_second: false }
+      found.calls[place] = Made { waits: answer.call == :delay, confidence: answer.confidence }
+      second = answer.second else continue
+      found.calls[Place { ..place, is_second: true }] = Made {
+        waits: second.call == :stand_down,
+        confidence: second.confidence,
+      }
+    }
+
+    found.is_removed[queue] = removals.has(queue)
+  }
+
+  found
+}
+
+data TabTurn { is_second_tab: Bool, deed: Deed, is_full: Bool }
+type TabTurns = List<TabTurn> where it.size <= 10
+
+test "whatever two tabs do, all is saved once there's room, and no saved call changes" (
+  turns: TabTurns,
+) {
+  set_time_limit(300s)
+  tabs = [open_tab("/"), open_tab("/")]
+  save_old_answers(tabs[0], [(:stay, 50)])
+  var saved = in_storage(tabs[0]), unsaved = [Changes {}, Changes {}]
+  for index, turn in turns {
+    which = if turn.is_second_tab { 1 } else { 0 }
+    tab = tabs[which]
+    tab.set_storage_full(turn.is_full)
+    match turn.deed {
+      :call(queue, waits) => {
+        go_to(tab, queue)
+        morning = (tab.address().cut_last('/').1 else "").to_int() else panic("not a morning")
+        place = Place { queue, morning, is_second: tab.count(css("#buoy")) == 1 }
+        unsaved[which].calls[place] = Made { waits, confidence: 10 * index }
+        if tab.count(css("#removed")) == 1 { unsaved[which].is_removed[queue] = false }
+        make_call_and_watch(tab, if waits { :delay } else { :sail }, 10 * index)
+      }
+      :remove(queue) => {
+        tab.click("Sail or Stay Ashore")
+        if not tab.is_visible("Queue {queue}") { continue }
+        unsaved[which].is_removed[queue] = true
+        remove(tab, queue)
+      }
+    }
+
+    if not turn.is_full {
+      own = unsaved[which].unsettled(saved)
+      for place, made in own.calls { saved.calls[place] = made }
+      for queue, is_removed in own.is_removed { saved.is_removed[queue] = is_removed }
+    }
+
+    for edit changes in unsaved { changes = changes.unsettled(saved) }
+    expect in_storage(tab) == saved
+    expect is_warned(tab) == (unsaved[which] != Changes {})
+  }
 }
