@@ -77,13 +77,27 @@ server of its own, but its host has to answer every address with index.html.
 - A removed queue leaves both lists at once. The others keep their order, and the table has the
   newest ten. The big button goes to the newest unfinished queue that's left, or else starts a new
   one. With none left, the first screen is as on a first visit.
-- If a removal can't be saved, you're warned, as for a call. After a reload, the queue is listed
-  again. So are they all if the saved list of removals can't be read.
+- If a removal can't be saved, you're warned, as for a call. If you reload before it has been saved,
+  the queue is listed again. So are they all if the saved list of removals can't be read.
 - Removing a queue doesn't erase its calls, since rules 3 and 5 still hold: you can't answer again
   once you've seen the weather. Its number or its address still opens it where you left off.
 - Only a new call in a removed queue puts it back, in its old place, and the morning says so before
   you make one. Looking at it doesn't, so a finished queue stays off the lists. Nor does a call
   from a tab that hasn't heard of the removal.
+
+### When a save fails
+
+- Each call or removal that can't be saved brings a warning, even if you dismissed the last, and you
+  play on. One warning shows at a time, until you dismiss it or everything is saved. If you reload
+  before then, those mornings can be answered again.
+- Once there's room, your next call or removal in that tab is saved along with all those that
+  couldn't be, whatever other tabs have saved since. Until you make one, the tab may not show theirs.
+- If another tab has saved its own call for the same morning, that one stands. If it's a delay with
+  no second call, it takes yours. If you made none, your later mornings are saved, and show once
+  you've made it.
+- If a tab with an old page has saved a queue before you could, the queue has the old rules. Your
+  calls follow that tab's as far as your next delay, which would commit the crew there. That delay
+  and the calls after it are left out, and you're warned.
 
 ### What the brief left open
 
@@ -112,9 +126,6 @@ server of its own, but its host has to answer every address with index.html.
   its limit. A higher line runs off the top, and tracing it still gives its true readings. Every
   limit, and every reading below that ceiling, is on the chart.
 - On the report, green means good and red means bad.
-- Each call or removal that can't be saved brings a warning, even if you dismissed the last, and you
-  play on. One warning shows at a time, until you dismiss it or everything is saved. If you reload
-  before then, those mornings can be answered again.
 - A saved queue that can't be read starts again, and a notice says so. The other queues are kept.
 - The weather is hidden from the screen, and not from someone who reads the page's memory or tries
   the queue in another browser first.
@@ -229,7 +240,7 @@ wherever the compiler can't prove them, and whenever saved answers are read.
 | rules/scoring, second_call, review, luck, report | What a call is worth, and what a morning and a queue add up to |
 | rules/patterns, forecaster, setting, twin, disguise, queue | Making up the mornings, and sealing their weather |
 | rules/chart, peaks | What the charts take in, and a run's worst readings |
-| rules/logbook, removals, desk | The answers, which queues are listed, and keeping both in the browser |
+| rules/logbook, removals, catching_up, desk | The answers, which queues are listed, and keeping both in the browser |
 | views | The screens, each with its styles and its page tests |
 
 The scripts in site/test need Python. They drive Chromium directly, for what a page test can't do.

@@ -1,22 +1,28 @@
 // What the page remembers. Other files can change it only by `answer`, `answer_again` and
 // `remove_queue`.
 import json
+import page { StorageArea }
 import router
 import storage
 import ./rules/buoy { Half }
+import ./rules/catching_up { Logbooks, caught_up }
 import ./rules/logbook { Answer, Logbook, Progress, SecondAnswer, progress_in, read_logbook }
 import ./rules/queue { Queue, QueueNumber, queue_length }
 import ./rules/removals { Removals, listed }
 import ./rules/review { Review }
 
+const old_key = "logbook"
+const new_key = "logbook-with-buoy"
+const removals_key = "removed-queues"
+
 // The first versions of the page saved here, and a tab that still has one goes on doing so. Her
 // next answer in an old queue carries them over.
-live saved_earliest = storage.slot("logbook", Logbook(), from_text: read_logbook)
+live saved_earliest = storage.slot(old_key, Logbook(), from_text: read_logbook)
 
 // The queues that were begun before the buoy. Unlike the usual area, this one outlasts a browser
 // that's killed.
 live saved_before_buoy = storage.slot(
-  "logbook",
+  old_key,
   @saved_earliest.value,
   from_text: read_logbook,
   area: :unsent,
@@ -27,38 +33,20 @@ live before_buoy = @saved_before_buoy.value.with_missing(@saved_earliest.value)
 
 // The other queues have a key of their own, since a tab that still has the old page would drop
 // their second calls when it saved.
-live saved = storage.slot(
-  "logbook-with-buoy",
-  Logbook(),
-  from_text: read_logbook,
-  area: :unsent,
-  shows_notice: false,
-)
+live saved =
+  storage.slot(new_key, Logbook(), from_text: read_logbook, area: :unsent, shows_notice: false)
 
 // These have their own key too, so that no tab can undo a removal by saving a logbook.
-live removed = storage.slot("removed-queues", Removals(), area: :unsent, shows_notice: false)
+live removed = storage.slot(removals_key, Removals(), area: :unsent, shows_notice: false)
+
+// The queues that this tab has removed or put back, where that isn't saved yet.
+var unsaved_removals = List<QueueNumber>()
+live _other_tabs = storage.watch(removals_key, on.outside_change: forget_saved_removals())
 
 // A slot's own notice comes only with the first of a run of failed saves, so the page has its own.
 pub var shows_save_warning = false
 
 pub fn dismiss_save_warning() { @shows_save_warning = false }
-
-// Every call and every removal ends here, and so saves any that couldn't be saved before.
-fn finish_saving() {
-  if @saved_before_buoy.has_failed {
-    @saved_before_buoy.change(_ => {})
-  }
-
-  if @saved.has_failed {
-    @saved.change(_ => {})
-  }
-
-  if @removed.has_failed {
-    @removed.change(_ => {})
-  }
-
-  @shows_save_warning = @saved_before_buoy.has_failed or @saved.has_failed or @removed.has_failed
-}
 
 live has_lost_old_answers = @saved_before_buoy.value.was_damaged
   or @saved_before_buoy.is_unreadable
@@ -84,43 +72,55 @@ pub fn buoy_report(dealt: Queue) -> Half? {
 }
 
 // If another tab has answered this morning first, that answer stands, and is the one that's shown.
-// That goes for a tab with an old page too, so the rules are read from the newest old logbooks.
+// That goes for a tab with an old page too, so the rules are read from the newest old logbook.
 pub fn answer(queue: QueueNumber, index: Int, given: Answer) {
-  @saved_earliest.read_again()
-  @saved_before_buoy.read_again()
-  (rules, earliest) = (progress(queue).rules, @saved_earliest.value)
-  is_recorded = if rules == :before_buoy {
-    @saved_before_buoy.change(logbook => {
-      logbook = logbook.with_missing(earliest)
-      logbook.record(queue, rules, index, given)
-    })
-  } else {
+  stored = stored_before_buoy()
+  rules = progress_in(queue, stored.with_missing(@saved_before_buoy.value), @saved.value).rules
+  if rules == :with_buoy {
     if @has_lost_old_answers { set_damage_aside() }
-    @saved.change(logbook => logbook.record(queue, rules, index, given))
+    return save_with_buoy(queue, logbook => logbook.record(queue, rules, index, given))
   }
 
+  is_recorded = @saved_before_buoy.change(logbook => {
+    logbook = stored.with_missing(logbook)
+    logbook.record(queue, rules, index, given)
+  })
+
   if is_recorded { put_back(queue) }
-  finish_saving()
+  finish_saving(@saved.value)
 }
 
 // She may never answer in an old queue again, and shouldn't be told of its damage for ever. A slot
 // wouldn't save what it could read, since that hasn't changed.
 fn set_damage_aside() {
-  if Storage.get(:unsent, "logbook") is some(damaged) {
-    _ = Storage.set(:unsent, "logbook.unread", damaged)
+  readable = stored_before_buoy()
+  if Storage.get(:unsent, old_key) is some(damaged) {
+    _ = Storage.set(:unsent, "{old_key}.unread", damaged)
   }
 
-  _ = Storage.set(:unsent, "logbook", json.encode(@saved_before_buoy.value))
+  _ = Storage.set(:unsent, old_key, json.encode(readable))
 }
 
 pub fn answer_again(queue: QueueNumber, index: Int, given: SecondAnswer) {
-  if @saved.change(logbook => logbook.record_second(queue, index, given)) { put_back(queue) }
-  finish_saving()
+  save_with_buoy(queue, logbook => logbook.record_second(queue, index, given))
+}
+
+// A tab that's behind records her call in the logbook that she has been playing from, where it's
+// the next one whatever others have saved.
+fn save_with_buoy(queue: QueueNumber, record: pure fn(edit Logbook) -> Bool) {
+  if @saved.has_failed {
+    var own = copy @saved.value
+    if record(edit own) { put_back(queue) }
+    finish_saving(own)
+  } else {
+    if @saved.change(record) { put_back(queue) }
+    finish_saving(@saved.value)
+  }
 }
 
 pub fn remove_queue(queue: QueueNumber) {
-  @removed.change(removals => removals.add(queue))
-  finish_saving()
+  change_removal(queue, removals => removals.add(queue))
+  finish_saving(@saved.value)
 }
 
 pub fn is_removed(queue: QueueNumber) -> Bool { @removed.value.has(queue) }
@@ -128,7 +128,69 @@ pub fn is_removed(queue: QueueNumber) -> Bool { @removed.value.has(queue) }
 // A queue that she plays on in has to be listed, or she'd lose her place. If this tab hasn't heard
 // of its removal, she wasn't told that her call would undo that, so it doesn't.
 fn put_back(queue: QueueNumber) {
-  if is_removed(queue) { @removed.change(removals => removals.put_back(queue)) }
+  if is_removed(queue) { change_removal(queue, removals => removals.put_back(queue)) }
+}
+
+fn change_removal(queue: QueueNumber, change: pure fn(edit Removals)) {
+  catch_up_removals()
+  @removed.change(change)
+  @unsaved_removals.push(queue)
+}
+
+// Every call and every removal ends here, and so saves any that couldn't be saved before. A slot
+// whose save has failed keeps its value, but hears no more from other tabs, and won't `change` what
+// they save. So catching up reads the storage itself, and uses `set`.
+fn finish_saving(with_buoy: Logbook) {
+  has_left_calls_out = catch_up_calls(with_buoy)
+  catch_up_removals()
+  forget_saved_removals()
+  @shows_save_warning =
+    has_left_calls_out or @saved_before_buoy.has_failed or @saved.has_failed or @removed.has_failed
+}
+
+// Returns true if a call had to be left out.
+fn catch_up_calls(with_buoy: Logbook) -> Bool {
+  if not @saved_before_buoy.has_failed and not @saved.has_failed { return false }
+  stored = Logbooks {
+    before_buoy: stored_before_buoy(),
+    with_buoy: stored_logbook(:unsent, new_key),
+  }
+
+  all = caught_up(stored, Logbooks { before_buoy: @saved_before_buoy.value, with_buoy })
+  if @saved_before_buoy.has_failed or all.before_buoy != stored.before_buoy {
+    @saved_before_buoy.set(all.before_buoy)
+  }
+
+  if @saved.has_failed { @saved.set(all.with_buoy) }
+  all.lacks_a_morning_of(with_buoy)
+}
+
+fn catch_up_removals() {
+  if not @removed.has_failed { return }
+  var all = stored_removals()
+  all.catch_up(@removed.value, @unsaved_removals)
+  @removed.set(all)
+}
+
+// Once any tab has saved the same change, this one mustn't make it again over a later one.
+fn forget_saved_removals() {
+  (stored, own) = (stored_removals(), @removed.value)
+  @unsaved_removals.retain(queue => stored.has(queue) != own.has(queue))
+}
+
+fn stored_before_buoy() -> Logbook {
+  stored_logbook(:unsent, old_key).with_missing(stored_logbook(:local, old_key))
+}
+
+// As in the slots, what can't be read starts again.
+fn stored_logbook(area: StorageArea, key: Str) -> Logbook {
+  text = Storage.get(area, key) else return Logbook()
+  read_logbook(text) else Logbook()
+}
+
+fn stored_removals() -> Removals {
+  text = Storage.get(:unsent, removals_key) else return Removals()
+  json.try_decode<Removals>(text) else Removals()
 }
 
 // The newest comes first.

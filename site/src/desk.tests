@@ -10,8 +10,6 @@ with test_tabs
 
 const sailed_in_queue_1 = `{"queues":[[1,[{"call":"sail","confidence":80}]]]}`
 
-const new_key = "logbook-with-buoy"
-
 test "an answer that this tab hadn't heard of stands, and is the one that's shown" {
   (tab, key) = (open_tab("/queues/1/mornings/1"), each("logbook", new_key))
   tab.store(:unsent, key, sailed_in_queue_1, is_heard: false)

@@ -1,6 +1,6 @@
 // What happens when the browser has no room for a call or a removal.
 import json
-import test_tabs { BrowserTab, css, open_tab, role }
+import test_tabs { BrowserTab, TabStorageArea, css, open_tab, role }
 import ./rules/logbook { Answer, Logbook, SecondAnswer }
 import ./rules/removals { Removals }
 import ./views/playing {
@@ -190,6 +190,80 @@ test "a removal that couldn't be saved is saved with the next, though another ta
   remove(tab, 2)
   expect not is_warned(tab)
   tab.reload()
+  expect latest(tab) == ["Queue 1"]
+}
+
+test "her next call is saved though another tab is waiting for the buoy on an earlier morning" {
+  set_time_limit(120s)
+  tab = open_tab_that_is_behind()
+  other = open_tab("/queues/1/mornings/2")
+  delay(other, 70)
+  tab.click("Next morning")
+  make_call_and_watch(tab, :stay, 50)
+  expect not is_warned(tab) and tab.is_visible("Go to morning 2")
+  call_again(other, :go, 90)
+  expect saved_calls(tab, 1) == ["Stay at 50%", "Delay, then go at 70%, then 90%", "Stay at 50%"]
+}
+
+test "if both tabs delayed, the saved delay stands, and takes her second call" {
+  set_time_limit(120s)
+  tab = open_full_tab()
+  tab.click("Next morning")
+  delay(tab, 50)
+  tab.set_storage_full(false)
+  delay(open_tab("/queues/1/mornings/2"), 70)
+  call_again(tab, :go, 90)
+  expect not is_warned(tab)
+  expect saved_calls(tab, 1) == ["Stay at 50%", "Delay, then go at 70%, then 90%"]
+}
+
+const sailed_in_queue_1 = `{"queues":[[1,[{"call":"sail","confidence":80}]]]}`
+
+test "a queue that an old page saved first keeps the old rules, and takes her calls up to a delay" {
+  set_time_limit(120s)
+  (tab, delays) = (open_tab("/queues/1/mornings/1"), each(false, true))
+  tab.set_storage_full(true)
+  stay(tab)
+  stay_on_the_next(tab)
+  tab.set_storage_full(false)
+  tab.store(each(:local, :unsent), "logbook", sailed_in_queue_1)
+  tab.click("Next morning")
+  make_call_and_watch(tab, if delays { :delay } else { :stay }, 50)
+  expect is_warned(tab) == delays
+  expect saved_calls(tab, 1).join(", ")
+    == "Sail at 80%" + ", Stay at 50%".repeat(if delays { 1 } else { 2 })
+  expect tab.count(css("#old-rules")) == 1
+}
+
+test "a call that an old page has saved stands over one in its queue that couldn't be saved" {
+  set_time_limit(120s)
+  (tab, area) = (open_tab("/queues/1/mornings/2"), each<TabStorageArea>(:local, :unsent))
+  tab.store(area, "logbook", sailed_in_queue_1)
+  tab.set_storage_full(true)
+  stay(tab)
+  tab.set_storage_full(false)
+  tab.store(area, "logbook", sailed_in_queue_1.replace("}]", `},{"call":"sail","confidence":90}]`))
+  stay_on_the_next(tab)
+  expect not is_warned(tab)
+  expect saved_calls(tab, 1) == ["Sail at 80%", "Sail at 90%", "Stay at 50%"]
+}
+
+test "catching up doesn't put back a queue that another tab has put back and removed again" {
+  set_time_limit(120s)
+  tab = open_home_with_queues(2)
+  remove(tab, 2)
+  tab.set_storage_full(true)
+  go_to(tab, 2)
+  stay(tab)
+  tab.set_storage_full(false)
+  other = open_tab("/queues/2/mornings/2")
+  stay(other)
+  other.visit("/")
+  remove(other, 2)
+  go_to(tab, 1)
+  stay(tab)
+  expect not is_warned(tab)
+  tab.visit("/")
   expect latest(tab) == ["Queue 1"]
 }
 

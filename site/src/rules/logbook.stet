@@ -37,14 +37,14 @@ pub fn Progress.finished(self) -> Int {
 pub fn Progress.is_waiting(self) -> Bool { @finished() < @answers.size }
 
 // Every call in `before` is still there, as it was made.
-spec fn keeps_calls(now: Answers, before: Answers) -> Bool {
+pub spec fn keeps_calls(now: Answers, before: Answers) -> Bool {
   before.size <= now.size and every index, was in before {
     now[index] == was or Answer { ..now[index], second: none } == was
   }
 }
 
 pub type Logbook {
-  queues: Map<QueueNumber, Answers> = Map(),
+  pub readonly queues: Map<QueueNumber, Answers> = Map(),
   // Whether a queue was left out when this was read.
   pub readonly was_damaged: Bool = false,
 }
@@ -152,10 +152,20 @@ pub fn Logbook.record_second(
   true
 }
 
-// This logbook, with the calls that only `other` has. Where both have one, this logbook's stands.
+// Adds the calls that only `other` has. Where both have one, this logbook's stands.
+pub fn Logbook.add_missing(edit self, number: QueueNumber, rules: Rules, other: Answers) {
+  claim @answers(number) == combined(rules, old @answers(number), other)
+  claim every queue: QueueNumber {
+    queue == number or @answers(queue) == (old self).answers(queue)
+  }
+
+  @queues[number] = combined(rules, @answers(number), other)
+}
+
+// The same for every queue, in two logbooks from before the buoy.
 pub fn Logbook.with_missing(self, other: Logbook) -> Logbook {
   claim every number: QueueNumber {
-    result.answers(number) == combined(@answers(number), other.answers(number))
+    result.answers(number) == combined(:before_buoy, @answers(number), other.answers(number))
   }
 
   var both = copy self
@@ -165,20 +175,29 @@ pub fn Logbook.with_missing(self, other: Logbook) -> Logbook {
         == if _rest.has(queue) {
           @answers(queue)
         } else {
-          combined(@answers(queue), other.answers(queue))
+          combined(:before_buoy, @answers(queue), other.answers(queue))
         }
     }
 
-    both.queues[number] = combined(@answers(number), answers)
+    both.add_missing(number, :before_buoy, answers)
   }
 
   both
 }
 
-fn combined(standing: Answers, other: Answers) -> Answers {
+// A delay that's waiting takes the other's second call, if it has one. If not, the mornings after
+// it are kept, and show once she has made that call.
+pub fn combined(rules: Rules, standing: Answers, other: Answers) -> Answers {
   claim keeps_calls(result, standing)
   claim result.size == max(standing.size, other.size)
   claim every index in standing.size..other.size { result[index] == other[index] }
+  claim every index, was in standing {
+    result[index].second
+      == if was.is_waiting(rules) and index < other.size { other[index].second } else { was.second }
+  }
 
-  if other.size <= standing.size { standing } else { standing + other[standing.size..] }
+  List.filled_by(max(standing.size, other.size), index => {
+    was = standing.get(index) else return other[index]
+    if was.is_waiting(rules) { Answer { ..was, second: other.get(index)?.second } } else { was }
+  })
 }

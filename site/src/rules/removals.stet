@@ -24,6 +24,17 @@ pub fn Removals.put_back(edit self, number: QueueNumber) {
   @queues.swap_remove(number)
 }
 
+// Takes over what a tab couldn't save, which is whether it has removed each of `unsaved`.
+pub fn Removals.catch_up(edit self, own: Removals, unsaved: [QueueNumber]) {
+  claim every queue: QueueNumber {
+    @has(queue) == if unsaved.has(queue) { own.has(queue) } else { (old self).has(queue) }
+  }
+
+  for queue in unsaved {
+    if own.has(queue) { @queues.add(queue) } else { @queues.swap_remove(queue) }
+  }
+}
+
 // The queues that she has begun and not removed, with the newest first.
 pub fn listed(before_buoy: Logbook, with_buoy: Logbook, removals: Removals) -> List<QueueNumber> {
   claim every queue: QueueNumber {
