@@ -7,6 +7,7 @@ import re
 import tempfile
 
 from chromium import Browser, serve_site
+from looking import contrast
 
 
 def colour(browser, selector, paint):
@@ -17,16 +18,6 @@ def colour(browser, selector, paint):
     parts = re.fullmatch(r"rgb\((\d+), (\d+), (\d+)\)", text)
     assert parts, f"{selector} has the {paint} {text}"
     return [int(part) / 255 for part in parts.groups()]
-
-
-def luminance(rgb):
-    linear = [c / 12.92 if c <= 0.04045 else ((c + 0.055) / 1.055) ** 2.4 for c in rgb]
-    return 0.2126 * linear[0] + 0.7152 * linear[1] + 0.0722 * linear[2]
-
-
-def contrast(one, other):
-    darker, lighter = sorted([luminance(one), luminance(other)])
-    return (lighter + 0.05) / (darker + 0.05)
 
 
 def hue_name(rgb):
