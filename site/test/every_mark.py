@@ -1,0 +1,82 @@
+#!/usr/bin/env -S python3 -B
+"""Whatever a colour tells her on any screen, she can still tell in high contrast. This compares
+every element with how it looks in ordinary colours, so it covers marks that are added later."""
+import itertools
+import pathlib
+import sys
+import tempfile
+
+from chromium import Browser, serve_site
+from looking import CALLS, are_alike, contrast, emulate, save_calls, settle
+
+# These may lose their colours, since their words say the same.
+IN_WORDS = """h2, h3, p, dt, dd, small, .muted, .panel, .badge, .button, .row button, .pitch *,
+    table *, .leg, .deadline, .limit-label, .debrief li, .debrief li > span, .sum div,
+    .verdicts > div, .verdicts a, nav .report"""
+LOOKS = (pathlib.Path(__file__).parent / "looks.js").read_text()
+
+
+def looks(browser):
+    settle(browser)
+    return browser.evaluate(f"({LOOKS})({IN_WORDS!r})")
+
+
+def differ(one, other):
+    paints = ["fill", "ink"] if one["has_words"] and other["has_words"] else ["fill"]
+    return any(one[part] != other[part] for part in ["lines", "opacity"]) \
+        or any(not are_alike(one[paint], other[paint]) for paint in paints)
+
+
+def stands_out(look, least_contrast):
+    return any(look["lines"]) or contrast(look["fill"], look["behind"]) >= least_contrast
+
+
+def losses(usual, now):
+    assert len(usual) == len(now), "The page changed between the two looks."
+    shown = [(was, look) for was, look in zip(usual, now) if look["is_shown"]]
+    for was, look in shown:
+        if look["has_words"] and contrast(look["ink"], look["fill"]) < 3:
+            yield f"the words can't be read in {look['name']}"
+        if look["is_mark"] and stands_out(was, 1.1) and not stands_out(look, 3):
+            yield f"nothing shows of {look['name']}"
+
+    coloured = [(was, look) for was, look in shown if not look["is_in_words"]]
+    for (was, look), (other_was, other) in itertools.combinations(coloured, 2):
+        if look["kind"] == other["kind"] and differ(was, other_was) and not differ(look, other):
+            yield f"{look['name']} looks like {other['name']}"
+
+
+def open_screen(browser, address, last_part, clicks):
+    browser.visit(site + address)
+    browser.wait_for(last_part)
+    for selector in clicks:
+        browser.click(selector)
+
+
+FORM = [".call input", ".confidence input:enabled", '[aria-label="Run 7"]']
+SCREENS = [
+    ("/", "#history td", []),
+    ("/queues/2/mornings/1", "form", FORM),
+    ("/queues/3/mornings/1", "#buoy", FORM),
+    ("/queues/1/mornings/6", ".debrief a", [".runs input"]),
+    ("/queues/4/mornings/1", ".second", [".is-actual input"]),
+    ("/queues/4/report", "#log td", []),
+    ("/queues/1/report", "#log td", []),
+]
+DELAY = {"call": "delay", "confidence": 50}
+WENT = {**DELAY, "second": {"call": "go", "confidence": 70}}
+
+site, found = serve_site(), []
+with tempfile.TemporaryDirectory(ignore_cleanup_errors=True) as profile, Browser(profile) as browser:
+    save_calls(browser, site, {1: CALLS, 3: [DELAY], 4: [WENT]})
+    for address, last_part, clicks in SCREENS:
+        open_screen(browser, address, last_part, clicks)
+        for scheme, width in itertools.product(["light", "dark"], [1280, 360]):
+            emulate(browser, scheme, width=width)
+            usual = looks(browser)
+            emulate(browser, scheme, is_forced=True, width=width)
+            found += [f"{address} in {scheme} high contrast: {loss}"
+                      for loss in losses(usual, looks(browser))]
+
+if found:
+    sys.exit("\n".join(found[:20] + [f"That's {len(found)} in all."]))
