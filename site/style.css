@@ -86,7 +86,14 @@ h1, h2, h3, p, dl, dd, figure, blockquote { margin: 0 }
 }
 
 .legend span { display: flex; align-items: center; gap: 0.4rem }
-.legend span::before { content: ""; width: 1rem; height: 3px; background: var(--key) }
+
+.legend span::before {
+  content: "";
+  width: 1rem;
+  height: 3px;
+  background: var(--key);
+  forced-color-adjust: none;
+}
 
 /* A short list of names, each with a number at the end of its line. */
 .figures { display: grid; gap: 0; font-size: 0.9rem }

@@ -22,7 +22,9 @@ def looks(browser):
 
 
 def differ(one, other):
-    paints = ["fill", "ink"] if one["has_words"] and other["has_words"] else ["fill"]
+    paints = ["ink"] if one["has_words"] and other["has_words"] else []
+    if any(look["fill"] != look["behind"] for look in [one, other]):
+        paints.append("fill")
     return any(one[part] != other[part] for part in ["lines", "opacity"]) \
         or any(not are_alike(one[paint], other[paint]) for paint in paints)
 

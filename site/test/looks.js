@@ -24,7 +24,8 @@ isInWords => {
     return {
       name: `${parent.cloneNode().outerHTML} ${element.cloneNode().outerHTML}${pseudo}`
         .replace(/ (data-css-|style|href|data-tip)[^=]*="[^"]*"|<\/\w+>/g, ""),
-      kind: [parent.tagName, parent.classList[0], element.tagName, pseudo].join(),
+      kind: [element.closest("section")?.id, parent.tagName, parent.classList[0], element.tagName, pseudo]
+        .join(),
       is_shown: element.checkVisibility({ visibilityProperty: true, opacityProperty: true }) &&
         element.getBoundingClientRect().height > 0 && (!pseudo || style.content != "none"),
       is_in_words: element.matches(isInWords),

@@ -52,3 +52,16 @@ button { width: 100%; min-height: 2.6rem; font-weight: 600 }
   color: var(--muted-foreground);
   font-size: 0.78rem;
 }
+
+@media (forced-colors: active) {
+  .choice:has(:checked) {
+    forced-color-adjust: none;
+    border-color: Highlight;
+    outline-color: CanvasText;
+    background: Highlight;
+    color: HighlightText;
+    box-shadow: none;
+  }
+
+  .call:has(:checked) small, .call:has(:checked) > :global(svg) { color: inherit }
+}

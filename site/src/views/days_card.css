@@ -23,3 +23,13 @@ p.muted { font-size: 0.82rem }
 .day-missed_on_weak_call { background: var(--bad); color: var(--panel) }
 .day-missed_on_sound_call { background: var(--signal); color: var(--navy) }
 .day-not_workable { background: var(--water); color: var(--foreground) }
+
+/* Each kind of day has its own outline here too, for anyone who can't tell the colours apart. */
+@media (forced-colors: active) {
+  .calendar a, i { forced-color-adjust: none; border: 2px solid CanvasText; outline-color: CanvasText }
+  i { width: 1.1rem; height: 1.1rem; vertical-align: -0.2rem }
+  :is(.calendar, dt) .day-worked { border-radius: 2rem }
+  :is(.calendar, dt) .day-missed_on_weak_call { border-radius: 0 }
+  :is(.calendar, dt) .day-missed_on_sound_call { border-style: dashed }
+  :is(.calendar, dt) .day-not_workable { border-width: 1px; border-style: dotted }
+}

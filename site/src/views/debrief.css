@@ -41,3 +41,8 @@ li.is-chosen { background: var(--selected) }
 .sum dd { font-size: 1.15rem; font-weight: 700 }
 .sum .luck dd { color: var(--luck) }
 .sum .total { background: var(--navy); color: #fff }
+
+@media (forced-colors: active) {
+  .pips i { forced-color-adjust: none; box-shadow: inset 0 0 0 1px CanvasText }
+  .pips .is-lit { background: CanvasText }
+}

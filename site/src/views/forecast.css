@@ -45,7 +45,12 @@ section :global([role=tabpanel]) { margin: 0; padding: 0 }
   .deadline { font-size: 0.62rem }
 
   /* An hour is too narrow for a word here, so the transfers are shown as arrows. */
-  .leg-transfer_up, .leg-transfer_down { overflow: hidden; color: transparent; white-space: nowrap }
+  .leg-transfer_up, .leg-transfer_down {
+    forced-color-adjust: none;
+    overflow: hidden;
+    color: transparent;
+    white-space: nowrap;
+  }
 
   .leg-transfer_up::before, .leg-transfer_down::before {
     content: "↑" / "";

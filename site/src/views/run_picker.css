@@ -41,3 +41,9 @@
   .choice { line-height: 2rem }
   .readout { min-height: 2lh }
 }
+
+/* The words name these colours, and the lines on the charts have them too. */
+@media (forced-colors: active) {
+  .choice:is([data-outcome], :has(:checked)) { forced-color-adjust: none }
+  .choice.is-actual { box-shadow: 0 0 0 3px var(--signal), 0 0 0 4px CanvasText }
+}

@@ -74,3 +74,8 @@ svg { display: block; overflow: visible }
 @media (prefers-reduced-motion: reduce) {
   .art * { animation: none !important }
 }
+
+/* There's no sky behind them then. */
+@media (forced-colors: active) {
+  .turbine .white { fill: CanvasText }
+}

@@ -50,3 +50,8 @@ a.morning { background: #fff; color: var(--navy) }
 }
 
 .alert { justify-content: center; border-radius: 0; text-align: center }
+
+@media (forced-colors: active) {
+  a.morning { forced-color-adjust: none; border: 1px solid CanvasText; outline-color: CanvasText }
+  .report[aria-current] { background: Highlight; color: HighlightText }
+}
