@@ -118,3 +118,23 @@ def expect_readable_report(browser):
     lines = [f"#luck .legend .{name}::before" for name in ["judgment", "points", "best"]]
     expect_different(browser, [paper, *lines])
     expect_different(browser, [paper, '[aria-label="Morning 1, sound"]', '[aria-label="Morning 2, weak"]'])
+
+
+def emulate_printing(browser):
+    """Gives the page its print styles on a sheet's width, and takes away the backgrounds and
+    shadows that a printer would by default. Only a new visit undoes this."""
+    browser.call("Emulation.setDeviceMetricsOverride",
+                 width=740, height=5000, deviceScaleFactor=1, mobile=False)
+    browser.call("Emulation.setEmulatedMedia", media="print",
+                 features=[{"name": "prefers-color-scheme", "value": "dark"}])
+    browser.evaluate("""{
+      for (const element of document.querySelectorAll("*")) {
+        for (const [mark, pseudo] of [["data-plain", ""], ["data-plain-before", "::before"]]) {
+          element.toggleAttribute(mark, getComputedStyle(element, pseudo).printColorAdjust != "exact");
+        }
+      }
+      const sheet = new CSSStyleSheet();
+      sheet.replaceSync(`[data-plain], [data-plain-before]::before {
+        background: none !important; box-shadow: none !important }`);
+      document.adoptedStyleSheets.push(sheet);
+    }""")

@@ -1,0 +1,22 @@
+#!/usr/bin/env -S python3 -B
+"""The report can be read when it's printed with no backgrounds, even from a device in dark mode."""
+import tempfile
+
+from chromium import Browser, serve_site
+from looking import (CALLS, contrast, emulate_printing, expect_readable_report, fill, picture,
+                     save_calls)
+
+site = serve_site()
+with tempfile.TemporaryDirectory(ignore_cleanup_errors=True) as profile, Browser(profile) as browser:
+    save_calls(browser, site, {1: CALLS})
+    browser.visit(f"{site}/queues/1/report")
+    browser.wait_for("#log td")
+    emulate_printing(browser)
+    expect_readable_report(browser)
+    for selector, words in [("h1", "7 sound mornings out of 14, and luck cost you 135 points"),
+                            ("#luck .total dd", "+100")]:
+        assert browser.evaluate(f"document.querySelector({selector!r}).innerText") == words
+        paper = fill(browser, selector)
+        pixels = picture(browser, selector)
+        inked = sum(contrast(pixel, paper) >= 7 for pixel in pixels) / len(pixels)
+        assert inked > 0.01, f"“{words}” is too pale."
