@@ -1,13 +1,13 @@
 #!/usr/bin/env -S python3 -B
-"""Whatever a colour tells her on any screen, she can still tell in high contrast. This compares
-every element with how it looks in ordinary colours, so it covers marks that are added later."""
+"""Whatever a colour tells her on any screen, she can still tell in high contrast and on the printed
+report. This compares every element with its ordinary look, so it covers marks that are added later."""
 import itertools
 import pathlib
 import sys
 import tempfile
 
 from chromium import Browser, serve_site
-from looking import CALLS, are_alike, contrast, emulate, save_calls, settle
+from looking import CALLS, are_alike, contrast, emulate, emulate_printing, save_calls, settle
 
 # These may lose their colours, since their words say the same.
 IN_WORDS = """h2, h3, p, dt, dd, small, .muted, .panel, .badge, .button, .row button, .pitch *,
@@ -79,6 +79,12 @@ with tempfile.TemporaryDirectory(ignore_cleanup_errors=True) as profile, Browser
             emulate(browser, scheme, is_forced=True, width=width)
             found += [f"{address} in {scheme} high contrast: {loss}"
                       for loss in losses(usual, looks(browser))]
+
+        if address.endswith("/report"):
+            emulate(browser, "light", width=740)
+            usual = looks(browser)
+            emulate_printing(browser)
+            found += [f"{address} on paper: {loss}" for loss in losses(usual, looks(browser))]
 
 if found:
     sys.exit("\n".join(found[:20] + [f"That's {len(found)} in all."]))

@@ -126,7 +126,7 @@ def emulate_printing(browser):
     browser.call("Emulation.setDeviceMetricsOverride",
                  width=740, height=5000, deviceScaleFactor=1, mobile=False)
     browser.call("Emulation.setEmulatedMedia", media="print",
-                 features=[{"name": "prefers-color-scheme", "value": "dark"}])
+                 features=[{"name": "prefers-color-scheme", "value": "light"}])
     browser.evaluate("""{
       for (const element of document.querySelectorAll("*")) {
         for (const [mark, pseudo] of [["data-plain", ""], ["data-plain-before", "::before"]]) {

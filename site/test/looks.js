@@ -23,7 +23,7 @@ isInWords => {
     const parent = element.parentElement;
     return {
       name: `${parent.cloneNode().outerHTML} ${element.cloneNode().outerHTML}${pseudo}`
-        .replace(/ (data-css-|style|href|data-tip)[^=]*="[^"]*"|<\/\w+>/g, ""),
+        .replace(/ (data-css-|data-plain|style|href|data-tip)[^=]*="[^"]*"|<\/\w+>/g, ""),
       kind: [element.closest("section")?.id, parent.tagName, parent.classList[0], element.tagName, pseudo]
         .join(),
       is_shown: element.checkVisibility({ visibilityProperty: true, opacityProperty: true }) &&

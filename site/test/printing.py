@@ -1,5 +1,5 @@
 #!/usr/bin/env -S python3 -B
-"""The report can be read when it's printed with no backgrounds, even from a device in dark mode."""
+"""The report can be read when it's printed with no backgrounds."""
 import tempfile
 
 from chromium import Browser, serve_site
