@@ -93,6 +93,7 @@ h1, h2, h3, p, dl, dd, figure, blockquote { margin: 0 }
   height: 3px;
   background: var(--key);
   forced-color-adjust: none;
+  print-color-adjust: exact;
 }
 
 /* A short list of names, each with a number at the end of its line. */

@@ -31,9 +31,9 @@
 .key-under { --key: var(--run) }
 .legend :is(.key-over, .key-under)::before { width: 6px; height: 14px; opacity: 0.55 }
 
-@media (forced-colors: active) {
+@media (forced-colors: active), print {
   .gauges { background: none }
   .gauges::before { content: ""; position: absolute; inset: 50% 0 auto; border-top: 1px dotted }
-  .gauge i { forced-color-adjust: none }
+  .gauge i { forced-color-adjust: none; print-color-adjust: exact }
   .gauge .gap, .legend :is(.key-over, .key-under)::before { opacity: 1 }
 }

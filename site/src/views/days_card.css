@@ -25,8 +25,14 @@ p.muted { font-size: 0.82rem }
 .day-not_workable { background: var(--water); color: var(--foreground) }
 
 /* Each kind of day has its own outline here too, for anyone who can't tell the colours apart. */
-@media (forced-colors: active) {
-  .calendar a, i { forced-color-adjust: none; border: 2px solid CanvasText; outline-color: CanvasText }
+@media (forced-colors: active), print {
+  .calendar a, i {
+    forced-color-adjust: none;
+    print-color-adjust: exact;
+    border: 2px solid CanvasText;
+    outline-color: CanvasText;
+  }
+
   i { width: 1.1rem; height: 1.1rem; vertical-align: -0.2rem }
   :is(.calendar, dt) .day-worked { border-radius: 2rem }
   :is(.calendar, dt) .day-missed_on_weak_call { border-radius: 0 }

@@ -46,3 +46,7 @@ li.is-chosen { background: var(--selected) }
   .pips i { forced-color-adjust: none; box-shadow: inset 0 0 0 1px CanvasText }
   .pips .is-lit { background: CanvasText }
 }
+
+@media print {
+  .sum .total { border: 2px solid; background: none; color: var(--navy) }
+}

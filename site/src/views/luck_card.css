@@ -52,3 +52,7 @@ h3 { font-size: 0.95rem }
   text-align: center;
   text-decoration: none;
 }
+
+@media print {
+  .verdicts a { print-color-adjust: exact }
+}

@@ -79,3 +79,11 @@ svg { display: block; overflow: visible }
 @media (forced-colors: active) {
   .turbine .white { fill: CanvasText }
 }
+
+/* A printer leaves out the sky that the white words stand on. */
+@media print {
+  .seascape { min-height: 0; padding-bottom: 0.8rem }
+  .seascape, .seascape > :global(p) { color: var(--navy) }
+  .seascape > :global(h1) { max-width: none }
+  .art { display: none }
+}

@@ -55,3 +55,10 @@ a.morning { background: #fff; color: var(--navy) }
   a.morning { forced-color-adjust: none; border: 1px solid CanvasText; outline-color: CanvasText }
   .report[aria-current] { background: Highlight; color: HighlightText }
 }
+
+@media print {
+  .top-bar { background: none; color: var(--navy) }
+  button, .report { display: none }
+  span.morning { color: var(--muted-foreground) }
+  a.morning { print-color-adjust: exact; border: 1px solid }
+}
