@@ -91,7 +91,8 @@ server of its own, but its host has to answer every address with index.html.
   play on. One warning shows at a time, until you dismiss it or everything is saved. If you reload
   before then, those mornings can be answered again.
 - Once there's room, your next call or removal in that tab is saved along with all those that
-  couldn't be, whatever other tabs have saved since. Until you make one, the tab may not show theirs.
+  couldn't be, whatever other tabs have saved since. Until you make one, the tab may not show
+  theirs.
 - If another tab has saved its own call for the same morning, that one stands. If it's a delay with
   no second call, it takes yours. If you made none, your later mornings are saved, and show once
   you've made it.
@@ -126,6 +127,10 @@ server of its own, but its host has to answer every address with index.html.
   its limit. A higher line runs off the top, and tracing it still gives its true readings. Every
   limit, and every reading below that ceiling, is on the chart.
 - On the report, green means good and red means bad.
+- Whatever a colour tells you, you can still tell in high contrast and on the printed report. In
+  high contrast, your call and confidence have the theme's highlight, and marks that have a key or a
+  named colour keep it. In both, each kind of day in the calendar has its own outline too. The
+  report prints without its picture and buttons, and needs no backgrounds.
 - A saved queue that can't be read starts again, and a notice says so. The other queues are kept.
 - The weather is hidden from the screen, and not from someone who reads the page's memory or tries
   the queue in another browser first.
@@ -162,6 +167,11 @@ These hold for every input, and their claims are in site/src/rules.
 - Answers are kept in two logbooks, one for the old rules and one for the new. A queue has the old
   rules exactly when all its answers are in the old one, and it has at least one. That each answer
   goes into the right logbook is only tested.
+- Putting a tab's unsaved calls together with the saved ones never changes or drops a saved call, or
+  changes the rules of its queue. The tab's own calls fill in all that's missing, unless the queue
+  was saved under the other rules. Of the removals, just those that the tab couldn't save change.
+  The first version's calls fill in the old logbook in the same way. That these are given what's
+  really in the storage, and which removals those are, is only tested.
 - The first screen's list has exactly the queues that you've begun and not removed. Removing one
   leaves all the others there, in the same order. That the newest comes first, and how the table
   and the big button use the list, are only tested.
@@ -192,11 +202,12 @@ and desk.stet, and rely on Stet's experimental model of how a page runs.
   rules/queue.stet from giving the weather out.
 - A screen writes to the browser's storage only when a call is made or a queue is removed. It's only
   tested that each of those changes nothing that it shouldn't, such as another queue's calls.
-- A call is recorded only as the form hands it over. It's only tested that the form hands over the
-  choice and confidence that you picked, for the morning that's showing, when you press the button.
+- A call is recorded only as the form hands it over, or copied from another logbook when two are put
+  together. It's only tested that the form hands over the choice and confidence that you picked, for
+  the morning that's showing, when you press the button.
 - A queue is removed only after you've said yes to a question, and is put back only after a new call
-  in that very queue. It's only tested that the question names the queue that goes, and that nothing
-  else undoes a removal.
+  in that very queue. It's only tested that the question names the queue that goes, that catching up
+  repeats just those changes, and that nothing else undoes a removal.
 
 Sizes and ranges, such as twenty runs and a confidence of at most 100, are checked at run time
 wherever the compiler can't prove them, and whenever saved answers are read.
@@ -210,6 +221,10 @@ wherever the compiler can't prove them, and whenever saved answers are read.
   the hints and the rules, and check that the weather doesn't show early, and that nothing sets the
   actual run apart between two calls. A script checks the colours of the charts and the report, in
   light and in dark, and that a half fades.
+- High contrast and printing. Two scripts read the pixels of the forms, the debrief and the report,
+  and a third compares every element with its ordinary look. They use Chromium's emulation of forced
+  colours, and not Windows itself, and the print styles with the backgrounds taken away. Real PDFs
+  were only looked at by hand.
 - The report as it's shown, against mornings that were worked out by hand, and against a plain
   version of the old rules and the new, on generated queues and answers.
 - The dealer: that 106 numbers from all over the range deal the ten first showings that they always
@@ -231,6 +246,8 @@ wherever the compiler can't prove them, and whenever saved answers are read.
   tab that still has the old page, and full or damaged storage. The browser has no lock on its
   storage, so if two tabs answer within a few milliseconds, one answer may be lost, and likewise for
   two removals. A morning whose answer is lost, or couldn't be saved, can be answered again.
+- The warning, and catching up, against a plain model of two tabs whose storage fills and empties.
+  Also every order of four calls between the very first version and today's page.
 
 ## The code
 
@@ -257,12 +274,13 @@ still has the old page can carry on with an old queue, and can't touch a new one
 starts a queue that you've already begun with the buoy, its answers to that are ignored. The very
 first version saves in another storage area, which is always read too, and it can't see a newer
 page's calls. If both play on in the same queue, the calls made on the newer page stand. The first
-version's calls for those mornings are ignored, with no warning, and its later ones are kept. The removed
-queues' numbers are under `removed-queues`, which an earlier version of the page neither reads nor
-writes. So such a tab lists them until it's reloaded, and can't undo a removal.
+version's calls for those mornings are ignored, with no warning, and its later ones are kept. The
+removed queues' numbers are under `removed-queues`, which an earlier version of the page neither
+reads nor writes. So such a tab lists them until it's reloaded, and can't undo a removal.
 
 The page uses Stet's look, tabs, dialog, tooltips, icons and data table. The charts are its own,
 since Stet has no part for them. The halves are picked with the look's segmented buttons, since they
 only fade lines and have no panels as tabs do. It leaves out shortcuts, because a call is two radio
 groups and a button, which already work from the keyboard, and toasts, because one of its notices
-belongs beside the button that causes it, and the other has to stay.
+belongs beside the button that causes it, and another has to stay. The warning of a failed save has
+to show just once and go when all is saved, and a page can't take a plain toast down.

@@ -1,6 +1,7 @@
 import calls { CallError }
 import widgets/dialog
 import ./desk
+import ./rules/catching_up { caught_up }
 import ./rules/logbook { Logbook }
 import ./rules/queue { Queue }
 import ./rules/removals { Removals }
@@ -33,6 +34,9 @@ claim before desk.answer(_, _, given) { CallForm.filled_in returned some(given) 
 claim before Logbook.record(_, _, _, _, given) { CallForm.filled_in returned some(given) }
 claim before desk.answer_again(_, _, given) { SecondCallForm.filled_in returned some(given) }
 claim before Logbook.record_second(_, _, _, given) { SecondCallForm.filled_in returned some(given) }
+
+// A call gets into a logbook in no other way, except from another logbook.
+claim never uses Logbook.add_missing except [Logbook.with_missing, caught_up]
 
 view NotFound(error: CallError) at else in Layout {
   <title>"Not found · Sail or Stay Ashore"</title>

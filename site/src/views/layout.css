@@ -16,7 +16,13 @@
   box-shadow: 0 1px 2px #0000000a, 0 6px 20px -4px #0000001f;
 }
 
-button { flex: none; min-height: 1.5rem; color: inherit; font-weight: 500; text-decoration: underline }
+button {
+  flex: none;
+  min-height: 1.5rem;
+  color: inherit;
+  font-weight: 500;
+  text-decoration: underline;
+}
 
 /* One of those would cover it. */
 .save-warning.is-at-top { inset: 1rem 1rem auto }
