@@ -131,7 +131,8 @@ server of its own, but its host has to answer every address with index.html.
   high contrast, your call and confidence have the theme's highlight, and marks that have a key or a
   named colour keep it. In both, each kind of day in the calendar has its own outline too. The
   report prints without its picture and buttons, and needs no backgrounds.
-- A saved queue that can't be read starts again, and a notice says so. The other queues are kept.
+- A saved queue that can't be read starts again, and a notice says so. The other queues are kept,
+  unless the saved text is cut short. Then every queue in that logbook starts again, with the notice.
 - The weather is hidden from the screen, and not from someone who reads the page's memory or tries
   the queue in another browser first.
 
