@@ -1,5 +1,6 @@
 import test_tabs { css, open_tab }
-import ./views/playing { called, delay, make_call, save_answers, waited }
+import ./testing/playing { delay, make_call }
+import ./testing/saved { called, logbook_text, save_answers, saved_text, stayed, waited }
 
 with test_tabs
 
@@ -14,8 +15,7 @@ test "a double click on the button makes one call" {
   tab.click("Stay ashore")
   tab.click("50%")
   tab.double_click("Make the call")
-  expect tab.stored(:unsent, "logbook-with-buoy")
-    == `{"queues":[[1,[{"call":"stay","confidence":50}]]]}`
+  expect saved_text(tab, :with_buoy) == logbook_text([(1, [stayed])])
   expect tab.address() == "/queues/1/mornings/1"
 }
 

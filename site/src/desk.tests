@@ -1,26 +1,26 @@
-import json
-import test_tabs { BrowserTab, css, open_blank_tab, open_tab, role }
+import test_tabs { css, open_blank_tab, open_tab, role }
+import ./rules/logbook { Answer }
 import ./rules/scoring { Call }
 import ./rules/second_call { SecondCall }
-import ./views/playing {
-  call_again, delay, make_call, make_call_and_watch, play, save_old_answers, waited,
+import ./testing/playing { call_again, delay, make_call, make_call_and_watch, play }
+import ./testing/saved {
+  Book, called, like_queues, logbook_text, old_books, queues_text, sailed, save_answers,
+  save_queues, save_text, saved_text, stayed, todays_books, waited,
 }
 
 with test_tabs
 
-const sailed_in_queue_1 = `{"queues":[[1,[{"call":"sail","confidence":80}]]]}`
-
 test "an answer that this tab hadn't heard of stands, and is the one that's shown" {
-  (tab, key) = (open_tab("/queues/1/mornings/1"), each("logbook", new_key))
-  tab.store(:unsent, key, sailed_in_queue_1, is_heard: false)
+  (tab, book) = (open_tab("/queues/1/mornings/1"), each(todays_books))
+  save_answers(tab, [sailed], book: book, is_heard: false)
   make_call(tab, :stay, 50)
-  expect tab.stored(:unsent, key) == sailed_in_queue_1
+  expect saved_text(tab, book) == logbook_text([(1, [sailed])])
   expect tab.texts(css(".is-chosen .label")) == ["Sail at 06:00 Yours Best"]
 }
 
 test "the charts show the trip of the answer that stands, and not of the one that came too late" {
   tab = open_tab("/queues/1/mornings/1")
-  tab.store(:unsent, new_key, sailed_in_queue_1, is_heard: false)
+  save_answers(tab, [sailed], is_heard: false)
   make_call(tab, :delay, 50)
   expect tab.texts(css(".leg-trip_out")) == ["Out 06:00 to 08:00"]
 }
@@ -31,11 +31,10 @@ test "however a morning comes to be answered, its charts show the trip that's gr
   set_time_limit(120s)
   (graded, considered) = (each(Call.sail, Call.delay), each(Call.sail, Call.delay, Call.stay))
   arrival = each(Arrival.all)
-  elsewhere = json.fill(`{"queues":[[1,[{"call":?,"confidence":80}]]]}`, graded.name)
   tab = open_tab("/queues/1/mornings/1")
   tab.click(css(".call:nth-of-type({Int(considered) + 1}) input"))
   if arrival != :made_here {
-    tab.store(:unsent, new_key, elsewhere, is_heard: arrival == :heard_from_another_tab)
+    save_answers(tab, [called(graded, 80)], is_heard: arrival == :heard_from_another_tab)
   }
 
   match arrival {
@@ -55,22 +54,20 @@ test "however a morning comes to be answered, its charts show the trip that's gr
 
 test "an answer is added to the newest logbook, and not to the one that this tab last saw" {
   tab = open_tab("/queues/2/mornings/1")
-  tab.store(:unsent, new_key, sailed_in_queue_1, is_heard: false)
+  save_answers(tab, [sailed], is_heard: false)
   make_call(tab, :stay, 50)
-  expect tab.stored(:unsent, new_key)
-    == `{"queues":[[1,[{"call":"sail","confidence":80}]],[2,[{"call":"stay","confidence":50}]]]}`
+  expect saved_text(tab, :with_buoy) == logbook_text([(1, [sailed]), (2, [stayed])])
 }
 
 test "answers that an earlier version saved still stand, and are carried over with the next one" {
   tab = open_blank_tab()
-  tab.store(:local, "logbook", sailed_in_queue_1)
+  save_answers(tab, [sailed], book: :first_version)
   tab.visit("/queues/1/mornings/1")
   expect tab.texts(css(".is-chosen .label")) == ["Sail at 06:00 Yours Best"]
   tab.click("Next morning")
   make_call(tab, :stay, 50)
-  expect tab.stored(:unsent, "logbook")
-    == `{"queues":[[1,[{"call":"sail","confidence":80},{"call":"stay","confidence":50}]]]}`
-  expect tab.stored(:local, "logbook") == sailed_in_queue_1
+  expect saved_text(tab, :before_buoy) == logbook_text([(1, [sailed, stayed])])
+  expect saved_text(tab, :first_version) == logbook_text([(1, [sailed])])
   tab.reload()
   expect tab.is_visible("Morning 3, unanswered")
 }
@@ -78,26 +75,18 @@ test "answers that an earlier version saved still stand, and are carried over wi
 test "every choice on the form is saved as it was made, for the morning that was showing" {
   set_time_limit(120s)
   tab = open_tab("/queues/654321/mornings/1")
-  var made = List<Text>()
+  var made = List<Answer>()
   for tens in 0..=10 {
     call = Call.all[tens % 3]
-    if call == :delay {
-      second = SecondCall.all[tens % 2]
-      play(tab, waited(10 * tens, second, 100 - 10 * tens))
-      made.push(
-        json.fill(
-          `{"call":"delay","confidence":?,"second":{"call":?,"confidence":?}}`,
-          10 * tens,
-          second.name,
-          100 - 10 * tens,
-        )
-      )
+    answer = if call == :delay {
+      waited(10 * tens, SecondCall.all[tens % 2], 100 - 10 * tens)
     } else {
-      make_call(tab, call, 10 * tens)
-      made.push(json.fill(`{"call":?,"confidence":?}`, call.name, 10 * tens))
+      called(call, 10 * tens)
     }
 
-    expect tab.stored(:unsent, new_key) == `{"queues":[[654321,[` + made.join(",") + "]]]}"
+    play(tab, answer)
+    made.push(answer)
+    expect saved_text(tab, :with_buoy) == logbook_text([(654_321, made)])
     tab.click("Next morning")
   }
 }
@@ -106,11 +95,12 @@ test "nothing is saved, and no weather is shown, until the button is pressed" {
   tab = open_tab("/queues/1/mornings/1")
   for target in ["Delay to 09:00", "70%", "Run 9", "Leaving 06:00", "Sail at 06:00", "80%"] {
     tab.click(target)
-    expect tab.stored(:unsent, new_key) is none and tab.count(css(".actual, #buoy")) == 0
+    expect saved_text(tab, :with_buoy) is none and tab.count(css(".actual, #buoy")) == 0
   }
 
   tab.click("Make the call")
-  expect tab.stored(:unsent, new_key) == sailed_in_queue_1 and tab.count(css(".actual")) == 2
+  expect saved_text(tab, :with_buoy) == logbook_text([(1, [sailed])])
+    and tab.count(css(".actual")) == 2
 }
 
 test "an answer in one queue doesn't unseal the same morning of another" {
@@ -122,12 +112,11 @@ test "an answer in one queue doesn't unseal the same morning of another" {
 
 test "a long history is kept whole, and its latest ten queues are listed" {
   set_time_limit(120s)
-  begun = List.filled_by(300, index => "[{index + 1}," + `[{"call":"sail","confidence":80}]]`)
+  begun = like_queues(300, [sailed])
   tab = open_tab("/queues/777777/mornings/1")
-  tab.store(:unsent, new_key, `{"queues":[` + begun.join(",") + "]}")
+  save_queues(tab, begun)
   make_call(tab, :stay, 50)
-  expect tab.stored(:unsent, new_key)
-    == `{"queues":[` + begun.join(",") + `,[777777,[{"call":"stay","confidence":50}]]]}`
+  expect saved_text(tab, :with_buoy) == logbook_text(begun + [(777_777, [stayed])])
   tab.visit("/")
   expect tab.texts(css("#history .row-link"))
     == [777777, 300, 299, 298, 297, 296, 295, 294, 293, 292].map(number => "Queue {number}")
@@ -149,9 +138,9 @@ test "each new queue has a six-digit number of its own" {
 
 test "one queue that can't be read doesn't take the others with it" {
   tab = open_tab("/")
-  tab.store(
-    :unsent,
-    each("logbook", new_key),
+  save_text(
+    tab,
+    each(todays_books),
     `{"queues":[[1,[{"call":"sail","confidence":80}]],[2,[{"call":"sail","confidence":900}]]]}`,
   )
   tab.reload()
@@ -171,23 +160,11 @@ table Entry      | text: Str {
   not_a_queue    | `null`
 }
 
-type Place = earliest | before_buoy | with_buoy
-
-fn store_in(tab: BrowserTab, place: Place, text: Str) {
-  match place {
-    :earliest => tab.store(:local, "logbook", text)
-    :before_buoy => tab.store(:unsent, "logbook", text)
-    :with_buoy => tab.store(:unsent, new_key, text)
-  }
-}
-
 type Entries = List<Entry> where it.size <= 6
-
-fn logbook_text(entries: [Text]) -> Text { `{"queues":[` + entries.join(",") + "]}" }
 
 test "every queue that can be read is kept, and she's told if any can't" (
   entries: Entries,
-  place: Place,
+  book: Book,
 ) {
   set_time_limit(300s)
   var stored = List<Text>(), readable = List<Text>()
@@ -198,26 +175,26 @@ test "every queue that can be read is kept, and she's told if any can't" (
   }
 
   tab = open_tab("/queues/77/mornings/1")
-  store_in(tab, place, logbook_text(stored))
+  save_text(tab, book, queues_text(stored))
   expect tab.count(role(:alert)) == if readable == stored { 0 } else { 1 }
   make_call(tab, :stay, 50)
-  (old_queues, new_queues) = if place == :with_buoy {
+  (old_queues, new_queues) = if book == :with_buoy {
     (readable[..0], readable[..])
   } else {
     (readable[..], readable[..0])
   }
 
-  expect (tab.stored(:unsent, "logbook") else tab.stored(:local, "logbook") else logbook_text([]))
-    == logbook_text(old_queues)
-  expect tab.stored(:unsent, new_key)
-    == logbook_text(new_queues + [`[77,[{"call":"stay","confidence":50}]]`])
+  expect (saved_text(tab, :before_buoy) else saved_text(tab, :first_version) else queues_text([]))
+    == queues_text(old_queues)
+  expect saved_text(tab, :with_buoy)
+    == queues_text(new_queues + [`[77,[{"call":"stay","confidence":50}]]`])
   tab.reload()
   expect tab.count(role(:alert)) == 0
 }
 
 test "she's told if none of the logbook can be read" {
   tab = open_tab("/")
-  store_in(tab, each(Place.all), each("nonsense", sailed_in_queue_1[..20]))
+  save_text(tab, each(Book.all), each("nonsense", logbook_text([(1, [sailed])])[..20]))
   expect tab.count(role(:alert)) == 1
   tab.visit("/queues/2/mornings/1")
   make_call(tab, :stay, 50)
@@ -227,11 +204,7 @@ test "she's told if none of the logbook can be read" {
 
 test "an answer in an old queue is kept, though another old queue is damaged" {
   tab = open_tab("/queues/1/mornings/2")
-  store_in(
-    tab,
-    each(Place.earliest, Place.before_buoy),
-    sailed_in_queue_1.replace("]]]}", "]],null]}"),
-  )
+  save_text(tab, each(old_books), logbook_text([(1, [sailed])]).replace("]]]}", "]],null]}"))
   make_call(tab, :stay, 50)
   tab.reload()
   expect tab.is_visible("Morning 3, unanswered") and tab.count(role(:alert)) == 0
@@ -240,17 +213,16 @@ test "an answer in an old queue is kept, though another old queue is damaged" {
 test "of two tabs at the second call, the first to answer stands" {
   tab = open_tab("/queues/1/mornings/1")
   delay(tab, 50)
-  went =
-    `{"queues":[[1,[{"call":"delay","confidence":50,"second":{"call":"go","confidence":80}}]]]}`
-  tab.store(:unsent, new_key, went, is_heard: false)
+  went = waited(50, :go, 80)
+  save_answers(tab, [went], is_heard: false)
   call_again(tab, :stand_down, 20)
-  expect tab.stored(:unsent, new_key) == went
+  expect saved_text(tab, :with_buoy) == logbook_text([(1, [went])])
   expect tab.texts(css(".verdict")) == ["Got away with it"]
 }
 
 test "both calls can be made when the browser won't save, and an old queue plays on too" {
   tab = open_tab("/queues/2/mornings/1")
-  save_old_answers(tab, [(:sail, 80)])
+  save_answers(tab, [sailed], book: :before_buoy)
   tab.set_storage_full(true)
   play(tab, waited(50, :go, 50))
   expect tab.is_visible("Next morning")
@@ -267,7 +239,7 @@ test "both calls can be made when the browser won't save, and an old queue plays
 test "a queue with one old answer keeps the old rules, and the next queue has the buoy" {
   set_time_limit(120s)
   tab = open_tab("/")
-  tab.store(each(:local, :unsent), "logbook", sailed_in_queue_1)
+  save_answers(tab, [sailed], book: each(old_books))
   tab.visit("/queues/1/mornings/2")
   make_call(tab, :delay, 50)
   tab.reload()
@@ -282,10 +254,9 @@ test "a queue with one old answer keeps the old rules, and the next queue has th
 
 test "a tab that still has the old page can add to an old queue, and can't regrade a new one" {
   tab = open_tab("/queues/2/mornings/1")
-  save_old_answers(tab, [(:sail, 80)])
+  save_answers(tab, [sailed], book: :before_buoy)
   play(tab, waited(50, :go, 70))
-  stay = `{"call":"stay","confidence":50}`
-  tab.store(:unsent, "logbook", logbook_text(["[1,[{stay},{stay}]]", "[2,[{stay},{stay}]]"]))
+  save_queues(tab, like_queues(2, [stayed, stayed]), book: :before_buoy)
   tab.reload()
   expect tab.texts(css(".sum dd")) == ["−12", "−188", "−200"]
   tab.visit("/")

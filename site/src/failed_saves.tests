@@ -1,10 +1,11 @@
 // What happens when the browser has no room for a call or a removal.
 import json
-import test_tabs { BrowserTab, TabStorageArea, css, open_tab, role }
+import test_tabs { BrowserTab, css, open_tab, role }
 import ./rules/logbook { Answer, Logbook, SecondAnswer }
 import ./rules/removals { Removals }
-import ./views/playing {
-  call_again, delay, go_to, make_call, make_call_and_watch, save_old_answers,
+import ./testing/playing { call_again, delay, go_to, make_call, make_call_and_watch }
+import ./testing/saved {
+  Book, called, old_books, sailed, save_answers, saved_removals, saved_text, stayed,
 }
 
 with test_tabs
@@ -108,7 +109,7 @@ type Turns = List<Turn> where it.size <= 8
 test "whatever she does, a warning shows exactly when that couldn't be saved" (turns: Turns) {
   set_time_limit(300s)
   tab = open_tab("/")
-  save_old_answers(tab, [(:stay, 50)])
+  save_answers(tab, [stayed], book: :before_buoy)
   for turn in turns {
     tab.set_storage_full(turn.is_full)
     match turn.deed {
@@ -217,8 +218,6 @@ test "if both tabs delayed, the saved delay stands, and takes her second call" {
   expect saved_calls(tab, 1) == ["Stay at 50%", "Delay, then go at 70%, then 90%"]
 }
 
-const sailed_in_queue_1 = `{"queues":[[1,[{"call":"sail","confidence":80}]]]}`
-
 test "a queue that an old page saved first keeps the old rules, and takes her calls up to a delay" {
   set_time_limit(120s)
   (tab, delays) = (open_tab("/queues/1/mornings/1"), each(false, true))
@@ -226,7 +225,7 @@ test "a queue that an old page saved first keeps the old rules, and takes her ca
   stay(tab)
   stay_on_the_next(tab)
   tab.set_storage_full(false)
-  tab.store(each(:local, :unsent), "logbook", sailed_in_queue_1)
+  save_answers(tab, [sailed], book: each(old_books))
   tab.click("Next morning")
   make_call_and_watch(tab, if delays { :delay } else { :stay }, 50)
   expect is_warned(tab) == delays
@@ -237,12 +236,12 @@ test "a queue that an old page saved first keeps the old rules, and takes her ca
 
 test "a call that an old page has saved stands over one in its queue that couldn't be saved" {
   set_time_limit(120s)
-  (tab, area) = (open_tab("/queues/1/mornings/2"), each<TabStorageArea>(:local, :unsent))
-  tab.store(area, "logbook", sailed_in_queue_1)
+  (tab, book) = (open_tab("/queues/1/mornings/2"), each(old_books))
+  save_answers(tab, [sailed], book: book)
   tab.set_storage_full(true)
   stay(tab)
   tab.set_storage_full(false)
-  tab.store(area, "logbook", sailed_in_queue_1.replace("}]", `},{"call":"sail","confidence":90}]`))
+  save_answers(tab, [sailed, called(:sail, 90)], book: book)
   stay_on_the_next(tab)
   expect not is_warned(tab)
   expect saved_calls(tab, 1) == ["Sail at 80%", "Sail at 90%", "Stay at 50%"]
@@ -293,10 +292,10 @@ fn Changes.unsettled(self, saved: Changes) -> Changes {
 
 fn in_storage(tab: BrowserTab) -> Changes {
   var found = Changes {}
-  removals = json.decode<Removals>(tab.stored(:unsent, "removed-queues") else "\{}")
+  removals = json.decode<Removals>(saved_removals(tab) else "\{}")
   for queue in 1..=3 {
-    key = if queue == 1 { "logbook" } else { "logbook-with-buoy" }
-    for index, answer in json.decode<Logbook>(tab.stored(:unsent, key) else "\{}").answers(queue) {
+    book: Book = if queue == 1 { :before_buoy } else { :with_buoy }
+    for index, answer in json.decode<Logbook>(saved_text(tab, book) else "\{}").answers(queue) {
       place = Place { queue, morning: index + 1, is_second: false }
       found.calls[place] = Made { waits: answer.call == :delay, confidence: answer.confidence }
       second = answer.second else continue
@@ -320,7 +319,7 @@ test "whatever two tabs do, all is saved once there's room, and no saved call ch
 ) {
   set_time_limit(300s)
   tabs = [open_tab("/"), open_tab("/")]
-  save_old_answers(tabs[0], [(:stay, 50)])
+  save_answers(tabs[0], [stayed], book: :before_buoy)
   var saved = in_storage(tabs[0]), unsaved = [Changes {}, Changes {}]
   for index, turn in turns {
     which = if turn.is_second_tab { 1 } else { 0 }

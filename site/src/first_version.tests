@@ -1,16 +1,11 @@
 // A tab that still has the very first version of the page. That saves under `logbook` in the local
 // area, and never sees what a later version has saved.
-import json
 import test_tabs { BrowserTab, css, open_tab }
-import ./views/playing { go_to, make_call, make_call_and_watch }
+import ./rules/logbook { Answer }
+import ./testing/playing { go_to, make_call, make_call_and_watch }
+import ./testing/saved { called, save_answers, stayed }
 
 with test_tabs
-
-// It has stayed ashore on each morning of queue 5 so far, with these confidences.
-fn save_in_first_version(tab: BrowserTab, confidences: [Int], is_heard: Bool = true) {
-  calls = confidences.map(percent => json.fill(`{"call":"stay","confidence":?}`, percent))
-  tab.store(:local, "logbook", `{"queues":[[5,[` + calls.join(",") + "]]]}", is_heard: is_heard)
-}
 
 // What the report's log has under "You said".
 fn confidences_shown(tab: BrowserTab) -> List<Text> {
@@ -21,9 +16,12 @@ fn confidences_shown(tab: BrowserTab) -> List<Text> {
 test "its calls are kept after a call in another queue on today's page" {
   set_time_limit(120s)
   tab = open_tab("/queues/6/mornings/1")
-  save_in_first_version(tab, [50])
+  save_answers(tab, [stayed], queue: 5, book: :first_version)
   make_call(tab, :stay, 50)
-  for count in 2..=4 { save_in_first_version(tab, List.filled(count, 50)) }
+  for count in 2..=4 {
+    save_answers(tab, List.filled(count, stayed), queue: 5, book: :first_version)
+  }
+
   tab.visit("/queues/5/report")
   expect tab.is_visible("Queue 5 · 4 of 14 mornings") and tab.count(css("#old-rules")) == 1
   tab.visit("/queues/6/report")
@@ -33,9 +31,9 @@ test "its calls are kept after a call in another queue on today's page" {
 test "if both pages have played on in a queue, the newer's calls stand, and the others follow" {
   set_time_limit(120s)
   tab = open_tab("/queues/5/mornings/2")
-  save_in_first_version(tab, [50])
+  save_answers(tab, [stayed], queue: 5, book: :first_version)
   make_call(tab, :sail, 80)
-  save_in_first_version(tab, [50, 50, 50, 50])
+  save_answers(tab, List.filled(4, stayed), queue: 5, book: :first_version)
   expect confidences_shown(tab) == ["50%", "80%", "50%", "50%"]
   tab.click("Go to morning 5")
   make_call(tab, :sail, 90)
@@ -49,14 +47,14 @@ type Turn = first_version | today | today_in_another_queue
 test "however the two pages take turns, each morning keeps the first call made on it" {
   set_time_limit(300s)
   tab = open_tab("/queues/5/mornings/1")
-  var first_version = List<Int>(), standing = List<Int>(), has_buoy = false
+  var first_version = List<Answer>(), standing = List<Int>(), has_buoy = false
   for confidence in [10, 20, 30, 40] {
     match each(Turn.all) {
       :first_version => {
         // It can't add to a queue that was begun with the buoy, as README.md says.
         if first_version.size == standing.size and not has_buoy { standing.push(confidence) }
-        first_version.push(confidence)
-        save_in_first_version(tab, first_version)
+        first_version.push(called(:stay, confidence))
+        save_answers(tab, first_version, queue: 5, book: :first_version)
       }
       :today => {
         if standing.is_empty() { has_buoy = true }
@@ -79,9 +77,9 @@ test "however the two pages take turns, each morning keeps the first call made o
 test "a call of its that this tab hadn't heard of stands, and keeps its queue to the old rules" {
   set_time_limit(120s)
   (tab, count) = (open_tab("/"), each(1, 2))
-  if count > 1 { save_in_first_version(tab, [50]) }
+  if count > 1 { save_answers(tab, [stayed], queue: 5, book: :first_version) }
   go_to(tab, 5)
-  save_in_first_version(tab, List.filled(count, 50), is_heard: false)
+  save_answers(tab, List.filled(count, stayed), queue: 5, book: :first_version, is_heard: false)
   make_call(tab, :sail, 80)
   expect confidences_shown(tab) == List.filled(count, "50%") and tab.count(css("#old-rules")) == 1
 }

@@ -1,5 +1,5 @@
 import test_tabs { css, open_tab, wait }
-import ./playing { delay, make_call, make_call_and_watch, open_morning }
+import ../testing/playing { delay, make_call, make_call_and_watch, open_morning }
 
 with test_tabs
 

@@ -1,5 +1,6 @@
 import test_tabs { BrowserTab, css, open_tab, role }
-import ./playing { call_again, delay, make_call, open_morning, save_old_answers }
+import ../testing/playing { call_again, delay, make_call, open_morning }
+import ../testing/saved { logbook_text, sailed, save_answers, saved_text }
 
 with test_tabs
 
@@ -43,7 +44,7 @@ test "she's told that staying or delaying can be the best call even at 50%" {
 
 test "an old queue has the old stakes and hint, and its delay is never the best at 50%" {
   tab = open_tab("/queues/1/mornings/2")
-  save_old_answers(tab, [(:sail, 80)])
+  save_answers(tab, [sailed], book: :before_buoy)
   expect tab.texts(css(".call small"))[1] == "+80 if it's workable, −200 if not"
   expect tab.texts(css(".calls .hint"))
     == ["Sailing pays if 14 of the 20 runs work. A delay needs 15."]
@@ -73,8 +74,7 @@ test "a call is final, after a reload and in a tab that was left half filled" {
   make_call(tab, :sail, 80)
   tab.reload()
   expect tab.count(css("form")) == 0 and other.count(css("form")) == 0
-  expect other.stored(:unsent, "logbook-with-buoy")
-    == `{"queues":[[1,[{"call":"sail","confidence":80}]]]}`
+  expect saved_text(other, :with_buoy) == logbook_text([(1, [sailed])])
 }
 
 test "a later morning can't be seen before its turn" {

@@ -1,7 +1,8 @@
 import test_tabs { BrowserTab, css, open_tab }
 import ../rules/scoring { Call }
 import ../rules/second_call { SecondCall }
-import ./playing { called, make_call, open_morning, play, save_answers, save_old_answers, waited }
+import ../testing/playing { make_call, open_morning, play }
+import ../testing/saved { called, save_answers, stayed, waited }
 
 with test_tabs
 
@@ -47,7 +48,7 @@ test "staying in on good odds is too cautious, though no trip worked" {
 
 test "in an old queue, a delay that's nearly the best is sound, and has no halves" {
   tab = open_tab("/queues/1/mornings/7")
-  save_old_answers(tab, List.filled(6, (Call.stay, 50)))
+  save_answers(tab, List.filled(6, stayed), book: :before_buoy)
   make_call(tab, :delay, 90)
   expect headings(tab) == ["Close enough to be sound", "Earned"]
   expect tab.texts(css(".debrief .label")).map(label => label.ends_with("Best"))
@@ -129,7 +130,7 @@ table Case | queue: Int | morning: Int | call: SecondCall | headings: List<Text>
 test "a delayed morning grades each call, and has one verdict" {
   set_time_limit(120s)
   (tab, case) = (open_tab("/"), each(Case.all))
-  save_answers(tab, List.filled(case.morning - 1, called(:stay, 50)), queue: case.queue)
+  save_answers(tab, List.filled(case.morning - 1, stayed), queue: case.queue)
   tab.visit("/queues/{case.queue}/mornings/{case.morning}")
   play(tab, waited(50, case.call, 50))
   expect headings(tab) == case.headings and tab.texts(css(".sum dd")) == case.sum

@@ -1,7 +1,8 @@
 import test_tabs { BoundingBox, BrowserTab, css, open_tab }
 import ../rules/logbook { Answer, Progress }
 import ../rules/queue { deal }
-import ./playing { called, heights, make_call, open_morning, save_answers }
+import ../testing/playing { heights, make_call, open_morning }
+import ../testing/saved { save_answers, stayed }
 
 with test_tabs
 
@@ -121,7 +122,7 @@ test "a repeat's charts have the dealt readings too" {
   set_time_limit(120s)
   number = each(1, 999_999)
   (tab, queue) = (open_tab("/"), deal(number))
-  save_answers(tab, List.filled(14, called(:stay, 50)), queue: number)
+  save_answers(tab, List.filled(14, stayed), queue: number)
 
   // The last repeat's lines rest on every draw before them.
   puzzles = List.filled_by(14, index => queue.morning(index).puzzle)

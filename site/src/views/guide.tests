@@ -1,7 +1,7 @@
 import test_tabs { css, open_tab }
 import ../rules/scoring { Call, close_call_margin, failed_trip_cost }
 import ../rules/second_call { stand_down_cost }
-import ./playing { save_old_answers }
+import ../testing/saved { sailed, save_answers }
 
 with test_tabs
 
@@ -35,7 +35,7 @@ test "the rules on the page are those that a call is graded by" {
 
 test "an old queue's pages have the old rules" {
   tab = open_tab(each("/queues/1/mornings/2", "/queues/1/report"))
-  save_old_answers(tab, [(:sail, 80)])
+  save_answers(tab, [sailed], book: :before_buoy)
   tab.click("The rules")
   for sentence in [
     "It commits the crew to leaving three hours later.",

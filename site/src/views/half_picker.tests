@@ -1,5 +1,6 @@
 import test_tabs { BrowserTab, css }
-import ./playing { call_again, delay, open_morning, save_old_answers }
+import ../testing/playing { call_again, delay, open_morning }
+import ../testing/saved { sailed, save_answers }
 
 with test_tabs
 
@@ -72,7 +73,7 @@ test "an old queue has no halves to pick" {
   tab = open_morning(1)
   expect tab.is_visible("Calmer half")
   tab.click("Calmer half")
-  save_old_answers(tab, [(:sail, 80)])
+  save_answers(tab, [sailed], book: :before_buoy)
   expect not tab.is_visible("Calmer half")
   expect_faded(tab, [])
 }

@@ -1,9 +1,11 @@
 import test_tabs { BrowserTab, css, open_blank_tab, open_tab, role }
-import ./playing { call_again, called, make_call, play, save_answers, save_old_answers, waited }
+import ../testing/playing { call_again, make_call, play }
+import ../testing/saved {
+  called, like_queues, old_books, removals_text, sailed, save_answers, save_queues, save_removals,
+  saved_removals, saved_text, stayed, todays_books, waited,
+}
 
 with test_tabs
-
-const stay = `{"call":"stay","confidence":50}`
 
 fn remove(tab: BrowserTab, queue: Int) {
   tab.click("Remove queue {queue}")
@@ -24,11 +26,6 @@ fn open_two_queues() -> BrowserTab {
   make_call(tab, :stay, 50)
   tab.visit("/")
   tab
-}
-
-fn save_twelve_queues(tab: BrowserTab) {
-  queues = List.filled_by(12, index => "[{index + 1},[{stay}]]")
-  tab.store(:unsent, "logbook-with-buoy", `{"queues":[` + queues.join(",") + "]}")
 }
 
 test "a removed queue leaves the table and the big button, and the other keeps its scores" {
@@ -61,8 +58,7 @@ test "a finished queue can be removed too, and with none left the screen is a fi
   set_time_limit(120s)
   tab = open_tab("/")
   first_visit = tab.screen()
-  finished = List.filled(14, stay).join(",")
-  tab.store(:unsent, "logbook-with-buoy", `{"queues":` + "[[2,[{stay}]],[1,[{finished}]]]}")
+  save_queues(tab, [(2, [stayed]), (1, List.filled(14, stayed))])
   expect big_button(tab) == "Carry on with morning 2"
   remove(tab, 2)
   expect big_button(tab) == "Start a new queue" and tab.is_visible("Your latest queues")
@@ -73,7 +69,7 @@ test "a finished queue can be removed too, and with none left the screen is a fi
 test "an earlier queue moves up into the table, and one can be removed from where it is" {
   set_time_limit(120s)
   tab = open_tab("/")
-  save_twelve_queues(tab)
+  save_queues(tab, like_queues(12, [stayed]))
   remove(tab, 7)
   expect latest(tab) == [12, 11, 10, 9, 8, 6, 5, 4, 3, 2].map(number => "Queue {number}")
   tab.click("Earlier queues")
@@ -86,8 +82,8 @@ test "an earlier queue moves up into the table, and one can be removed from wher
 
 test "a queue from before the buoy can be removed, wherever it was saved" {
   tab = open_tab("/")
-  tab.store(each(:local, :unsent), "logbook", `{"queues":` + "[[1,[{stay}]]]}")
-  save_answers(tab, [called(:stay, 50)], queue: 2)
+  save_answers(tab, [stayed], book: each(old_books))
+  save_answers(tab, [stayed], queue: 2)
   remove(tab, 1)
   expect latest(tab) == ["Queue 2"]
   tab.reload()
@@ -109,19 +105,15 @@ test "a call in another tab doesn't bring a removed queue back" {
 test "a removal that this tab hadn't heard of outlasts its own calls and removals" {
   set_time_limit(120s)
   tab = open_tab("/queues/1/mornings/2")
-  save_twelve_queues(tab)
-  tab.store(:unsent, "removed-queues", `{"queues":[12]}`, is_heard: false)
+  save_queues(tab, like_queues(12, [stayed]))
+  save_removals(tab, removals_text([12]), is_heard: false)
   make_call(tab, :stay, 50)
   tab.click("Sail or Stay Ashore")
-  tab.store(:unsent, "removed-queues", tab_removed(tab, 11), is_heard: false)
+  expect saved_removals(tab) == removals_text([12])
+  save_removals(tab, removals_text([12, 11]), is_heard: false)
   remove(tab, 10)
   tab.reload()
   expect latest(tab) == [9, 8, 7, 6, 5, 4, 3, 2, 1].map(number => "Queue {number}")
-}
-
-// What another tab would save on removing this queue.
-fn tab_removed(tab: BrowserTab, queue: Int) -> Text {
-  (tab.stored(:unsent, "removed-queues") else panic("none is removed")).replace("]", ",{queue}]")
 }
 
 test "two tabs can be asking at once, about the same queue or different ones" {
@@ -139,12 +131,11 @@ test "two tabs can be asking at once, about the same queue or different ones" {
 test "removing leaves every saved call as it was, and she can't make one again" {
   set_time_limit(120s)
   tab = open_two_queues()
-  save_old_answers(tab, [(:sail, 80)], queue: 3)
-  keys = ["logbook", "logbook-with-buoy"]
-  before = keys.map(key => tab.stored(:unsent, key))
+  save_answers(tab, [sailed], queue: 3, book: :before_buoy)
+  before = todays_books.map(book => saved_text(tab, book))
   remove(tab, 1)
   remove(tab, 3)
-  expect keys.map(key => tab.stored(:unsent, key)) == before
+  expect todays_books.map(book => saved_text(tab, book)) == before
   tab.visit("/queues/1/mornings/2")
   expect tab.texts(css(".sum dd")) == ["+16", "−36", "−20"] and tab.count(css("form")) == 0
 }
@@ -165,8 +156,8 @@ test "she's warned if a removal can't be saved, as she is for a call" {
 
 test "if the removals can't be read, no queue is lost, and she can remove one again" {
   tab = open_tab("/")
-  save_answers(tab, [called(:stay, 50)])
-  tab.store(:unsent, "removed-queues", each("nonsense", `{"queues":[0]}`))
+  save_answers(tab, [stayed])
+  save_removals(tab, each("nonsense", removals_text([0])))
   expect latest(tab) == ["Queue 1"]
   remove(tab, 1)
   tab.reload()
@@ -189,7 +180,7 @@ test "the keyboard can remove every queue, and keeps its place" {
 test "the keyboard keeps its place among the earlier queues too" {
   set_time_limit(120s)
   tab = open_tab("/")
-  save_twelve_queues(tab)
+  save_queues(tab, like_queues(12, [stayed]))
   tab.click("Earlier queues")
   for key in ["tab", "tab", "enter", "tab", "enter"] { tab.press(key) }
   expect tab.texts(css(".earlier a")) == ["Queue 1"] and tab.is_focused(css(".earlier"))
@@ -203,7 +194,7 @@ test "a finger can remove a queue from either list on a small phone" {
   tab.add_touch_screen()
   tab.resize(340, 700)
   tab.visit("/")
-  save_twelve_queues(tab)
+  save_queues(tab, like_queues(12, [stayed]))
   tab.tap("Earlier queues")
   expect not tab.overflows_horizontally(css("html"))
   for target in ["Remove queue 2", "Remove it", "Remove queue 12", "Remove it"] { tab.tap(target) }
@@ -216,9 +207,9 @@ test "looking at a removed queue leaves it removed, and a new call puts it back 
   set_time_limit(120s)
   (tab, next) = (open_tab("/queues/1/mornings/2"), each(NextCall.all))
   match next {
-    :first => save_answers(tab, [called(:stay, 50)])
-    :second => save_answers(tab, [called(:stay, 50), called(:delay, 50)])
-    :before_buoy => save_old_answers(tab, [(:stay, 50)])
+    :first => save_answers(tab, [stayed])
+    :second => save_answers(tab, [stayed, called(:delay, 50)])
+    :before_buoy => save_answers(tab, [stayed], book: :before_buoy)
   }
 
   expect tab.count(css("#removed")) == 0
@@ -239,10 +230,10 @@ test "looking at a removed queue leaves it removed, and a new call puts it back 
 }
 
 test "a call that comes too late doesn't put a queue back" {
-  (tab, key) = (open_tab("/queues/1/mornings/2"), each("logbook", "logbook-with-buoy"))
-  tab.store(:unsent, key, `{"queues":` + "[[1,[{stay}]]]}")
-  tab.store(:unsent, "removed-queues", `{"queues":[1]}`)
-  tab.store(:unsent, key, `{"queues":` + "[[1,[{stay},{stay}]]]}", is_heard: false)
+  (tab, book) = (open_tab("/queues/1/mornings/2"), each(todays_books))
+  save_answers(tab, [stayed], book: book)
+  save_removals(tab, removals_text([1]))
+  save_answers(tab, [stayed, stayed], book: book, is_heard: false)
   make_call(tab, :sail, 50)
   tab.visit("/")
   expect latest(tab).is_empty()
@@ -250,8 +241,8 @@ test "a call that comes too late doesn't put a queue back" {
 
 test "nor does one from a tab that hadn't heard of the removal" {
   tab = open_tab("/queues/1/mornings/2")
-  save_answers(tab, [called(:stay, 50)])
-  tab.store(:unsent, "removed-queues", `{"queues":[1]}`, is_heard: false)
+  save_answers(tab, [stayed])
+  save_removals(tab, removals_text([1]), is_heard: false)
   make_call(tab, :sail, 50)
   tab.visit("/")
   expect latest(tab).is_empty()

@@ -1,5 +1,8 @@
-import test_tabs { BrowserTab, css, open_tab }
-import ./playing { called, delay, make_call, save_answers, save_old_answers }
+import test_tabs { css, open_tab }
+import ../testing/playing { delay, make_call }
+import ../testing/saved {
+  SavedQueue, called, save_answers, save_queues, save_text, stayed, todays_books,
+}
 
 with test_tabs
 
@@ -26,7 +29,11 @@ test "a queue whose first morning is waiting for its second call is listed, with
 
 test "starting another queue keeps the first, and both are listed with their scores" {
   tab = open_tab("/")
-  save_old_answers(tab, [(:sail, 90), (:stay, 70), (:sail, 90), (:sail, 60)])
+  save_answers(
+    tab,
+    [called(:sail, 90), called(:stay, 70), called(:sail, 90), called(:sail, 60)],
+    book: :before_buoy,
+  )
   tab.click("Start a new queue")
   make_call(tab, :stay, 50)
   tab.visit("/")
@@ -39,7 +46,7 @@ test "starting another queue keeps the first, and both are listed with their sco
 
 test "a queue that's been finished opens at its report, and can't be played again" {
   tab = open_tab("/")
-  save_answers(tab, List.filled(14, called(:stay, 50)))
+  save_answers(tab, List.filled(14, stayed))
   tab.type("A friend's queue number", "1")
   tab.click("Open it")
   expect tab.address() == "/queues/1/report"
@@ -54,9 +61,9 @@ test "a queue number that isn't one goes nowhere" {
 
 test "a damaged logbook doesn't stop the page" {
   tab = open_tab("/")
-  tab.store(
-    :unsent,
-    each("logbook", "logbook-with-buoy"),
+  save_text(
+    tab,
+    each(todays_books),
     each("nonsense", `{"queues":[[1,[]]]}`, `{"queues":[[1,[{"call":"sail","confidence":900}]]]}`),
   )
   tab.reload()
@@ -76,19 +83,15 @@ test "the example's words match its chart" {
   )
 }
 
-fn save_queues(tab: BrowserTab, mornings_answered: [Int]) {
-  queues = List.filled_by(mornings_answered.size, index => {
-    answers = List.filled(mornings_answered[index], `{"call":"stay","confidence":50}`)
-    "[{index + 1},[{answers.join(",")}]]"
-  })
-
-  tab.store(:unsent, "logbook", `{"queues":[` + queues.join(",") + "]}")
+// Queues 1, 2 and so on, in which she has stayed ashore on so many mornings.
+fn stayed_on(mornings: [Int]) -> List<SavedQueue> {
+  List.filled_by(mornings.size, index => (index + 1, List.filled(mornings[index], stayed)))
 }
 
 test "her first report can still be found after ten more queues" {
   set_time_limit(120s)
   tab = open_tab("/")
-  save_queues(tab, [14] + List.filled(10, 1))
+  save_queues(tab, stayed_on([14] + List.filled(10, 1)), book: :before_buoy)
   tab.click("Earlier queues")
   tab.click("Queue 1")
   expect tab.address() == "/queues/1/report"
@@ -98,7 +101,7 @@ test "every queue that she has begun has one link, to where she left off" {
   set_time_limit(120s)
   mornings_answered = List.filled_by(each(1, 9, 10, 11, 12, 40), index => 14 - 3 * index % 14)
   tab = open_tab("/")
-  save_queues(tab, mornings_answered)
+  save_queues(tab, stayed_on(mornings_answered), book: :before_buoy)
   for _ in 0..tab.count(css("#history summary")) { tab.click(css("#history summary")) }
   expect tab.count(css("#history a")) == mornings_answered.size
   for index, answered in mornings_answered {

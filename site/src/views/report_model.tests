@@ -9,7 +9,7 @@ import ../rules/scoring { Call, Rules }
 import ../rules/second_call { SecondCall }
 import ../rules/trip { Job }
 import ../rules/weather { Weather }
-import ./playing { called, save_answers, save_old_answers, waited }
+import ../testing/saved { Book, called, save_answers, waited }
 
 with test_tabs
 
@@ -208,14 +208,8 @@ fn expect_the_plain_report(queue: QueueNumber, rules: Rules, answers: [Answer]) 
   rows = List.filled_by(answers.size, at => row_for(dealt[at], rules, answers[at]))
   calls = rows.flat_map(row => row.calls)
   tab = open_tab("/queues/{queue}/report")
-  match rules {
-    :with_buoy => save_answers(tab, answers, queue: queue)
-    :before_buoy => save_old_answers(
-      tab,
-      answers.map(answer => (answer.call, Int(answer.confidence))),
-      queue: queue,
-    )
-  }
+  book: Book = if rules == :with_buoy { :with_buoy } else { :before_buoy }
+  save_answers(tab, answers, queue: queue, book: book)
 
   (judgment, scored) = (rows.sum(row => row.judgment()), rows.sum(row => row.points))
   expect tab.texts(css("#luck dd")) == [judgment, scored - judgment, scored].map(signed)

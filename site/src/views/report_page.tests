@@ -1,7 +1,7 @@
 import test_tabs { BrowserTab, css, open_tab, role }
 import ../rules/logbook { Answer }
-import ../rules/scoring { Call }
-import ./playing { called, heights, make_call, play, save_answers, save_old_answers, waited }
+import ../testing/playing { heights, play }
+import ../testing/saved { called, save_answers, waited }
 
 with test_tabs
 
@@ -11,29 +11,31 @@ with test_tabs
 //   Best      25   0   55   52 100   0  25    0  52   55   52   0    0  100
 //   Points   100   0  100 -200  80   0   0  100  80 -200   80 -200   0  100
 //   Chance    75  50   85   15 100  50  25   40  90   85   90  50   50  100
-const fortnight: List<(Call, Int)> = [
-  (:sail, 90), (:stay, 70), (:sail, 90), (:sail, 60), (:delay, 100), (:stay, 80), (:stay, 50),
-  (:sail, 70), (:delay, 80), (:sail, 100), (:delay, 90), (:delay, 60), (:stay, 40), (:sail, 100),
+const fortnight: List<Answer> = [
+  called(:sail, 90), called(:stay, 70), called(:sail, 90), called(:sail, 60), called(:delay, 100),
+  called(:stay, 80), called(:stay, 50), called(:sail, 70), called(:delay, 80), called(:sail, 100),
+  called(:delay, 90), called(:delay, 60), called(:stay, 40), called(:sail, 100),
 ]
 
 // The figures for this one are the owner's.
-const careful_fortnight: List<(Call, Int)> = [
-  (:sail, 80), (:stay, 60), (:sail, 50), (:delay, 90), (:delay, 100), (:stay, 60), (:stay, 40),
-  (:stay, 60), (:delay, 90), (:sail, 90), (:delay, 100), (:stay, 60), (:stay, 50), (:sail, 100),
+const careful_fortnight: List<Answer> = [
+  called(:sail, 80), called(:stay, 60), called(:sail, 50), called(:delay, 90), called(:delay, 100),
+  called(:stay, 60), called(:stay, 40), called(:stay, 60), called(:delay, 90), called(:sail, 90),
+  called(:delay, 100), called(:stay, 60), called(:stay, 50), called(:sail, 100),
 ]
 
-fn report_on(answers: [(Call, Int)]) -> BrowserTab {
+fn report_on(answers: [Answer]) -> BrowserTab {
   tab = open_tab("/queues/1/report")
-  save_old_answers(tab, answers)
+  save_answers(tab, answers, book: :before_buoy)
   tab
 }
 
 test "an old queue's whole fortnight leads to a report that separates judgment from luck" {
   set_time_limit(120s)
   tab = open_tab("/queues/1/mornings/2")
-  save_old_answers(tab, fortnight[..1])
-  for index, (call, confidence) in fortnight[1..] {
-    make_call(tab, call, confidence)
+  save_answers(tab, fortnight[..1], book: :before_buoy)
+  for index, answer in fortnight[1..] {
+    play(tab, answer)
     tab.click(if index < 12 { "Next morning" } else { "See your report" })
   }
 
@@ -118,8 +120,9 @@ test "overconfidence is measured against the forecast" {
 // She says 1070 in all against the forecast's 990. Whole percents would be 76 and 71, only 5 apart.
 test "an average that's 5.7 points above the forecast's is overconfident" {
   tab = report_on([
-    (:sail, 80), (:stay, 60), (:sail, 90), (:delay, 90), (:sail, 100), (:stay, 60), (:stay, 40),
-    (:stay, 60), (:delay, 90), (:sail, 90), (:delay, 100), (:stay, 60), (:stay, 50), (:sail, 100),
+    called(:sail, 80), called(:stay, 60), called(:sail, 90), called(:delay, 90), called(:sail, 100),
+    called(:stay, 60), called(:stay, 40), called(:stay, 60), called(:delay, 90), called(:sail, 90),
+    called(:delay, 100), called(:stay, 60), called(:stay, 50), called(:sail, 100),
   ])
   expect tab.texts(css("#confidence h2")) == ["Overconfident, by 5.7 percentage points"]
   expect tab.texts(css("#confidence dd"))[..2] == ["76.4%", "70.7%"]
@@ -128,9 +131,9 @@ test "an average that's 5.7 points above the forecast's is overconfident" {
 }
 
 test "the other findings on confidence have their own words" {
-  expect report_on([(:sail, 50)]).is_visible("Underconfident, by 25 percentage points")
-  expect report_on([(:sail, 80)]).is_visible("Your confidence matched the forecast")
-  expect report_on([(:sail, 100), (:stay, 30)])
+  expect report_on([called(:sail, 50)]).is_visible("Underconfident, by 25 percentage points")
+  expect report_on([called(:sail, 80)]).is_visible("Your confidence matched the forecast")
+  expect report_on([called(:sail, 100), called(:stay, 30)])
     .is_visible("Right on average, but typically out by 22.5 percentage points")
 }
 
@@ -168,8 +171,8 @@ test "the same call with a very different confidence is pointed out, and still c
 
   // She said 50% on morning 3, which morning 10 repeats. Morning 14 is a changed call.
   var answers = copy careful_fortnight
-  answers[9] = (:sail, confidence)
-  answers[13] = (:sail, confidence)
+  answers[9] = called(:sail, confidence)
+  answers[13] = called(:sail, confidence)
   tab = report_on(answers)
   expect tab.texts(css("#repeats h2")) == ["You made the same call on 3 of 4 disguised repeats"]
   expect tab.texts(css("#repeats h3"))
@@ -280,7 +283,7 @@ test "the luck card is filled to its foot, beside the verdicts" {
   if each(true, false) {
     save_answers(tab, week_with_the_buoy)
   } else {
-    save_old_answers(tab, fortnight)
+    save_answers(tab, fortnight, book: :before_buoy)
   }
 
   tab.resize(1280, 800)

@@ -1,5 +1,6 @@
 import test_tabs { BrowserTab, css, open_tab }
-import ./playing { heights, called, make_call, play, save_answers, waited }
+import ../testing/playing { heights, make_call, play }
+import ../testing/saved { called, save_answers, waited }
 
 with test_tabs
 

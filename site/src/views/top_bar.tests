@@ -1,11 +1,11 @@
 import test_tabs { css, open_tab }
-import ./playing { called, save_answers, save_old_answers, waited }
+import ../testing/saved { sailed, save_answers, stayed, waited }
 
 with test_tabs
 
 test "the bar marks each morning's judgment, and links no further than the next one" {
   tab = open_tab("/queues/1/report")
-  save_answers(tab, [called(:stay, 50), waited(50, :stand_down, 50)])
+  save_answers(tab, [stayed, waited(50, :stand_down, 50)])
   expect tab.texts(css("nav a")) == ["1", "2", "3", "Report"]
   tab.click("Morning 1, weak")
   expect tab.texts(css(".grade")) == ["A weak call, by 25 points"]
@@ -17,13 +17,13 @@ test "the bar marks each morning's judgment, and links no further than the next 
 
 test "a sound delay and a weak second call make a weak morning" {
   tab = open_tab("/queues/1/report")
-  save_answers(tab, [called(:stay, 50), waited(50, :go, 50)])
+  save_answers(tab, [stayed, waited(50, :go, 50)])
   expect tab.is_visible("Morning 2, weak")
 }
 
 test "an old queue says so on its mornings and its report, and no other queue does" {
   tab = open_tab("/")
-  save_old_answers(tab, [(:sail, 80)])
+  save_answers(tab, [sailed], book: :before_buoy)
   for place in ["mornings/1", "mornings/2", "report"] {
     tab.visit("/queues/1/{place}")
     expect tab.has_text(css("#old-rules"), "before the buoy, so it keeps the old rules")

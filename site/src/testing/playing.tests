@@ -1,9 +1,9 @@
 // Steps that the page tests share. They use queue 1, whose mornings are listed in queue.tests.
-import json
 import test_tabs { BrowserTab, css, open_tab }
-import ../rules/logbook { Answer, SecondAnswer }
+import ../rules/logbook { Answer }
 import ../rules/scoring { Call }
 import ../rules/second_call { SecondCall }
+import ./saved { save_answers, stayed }
 
 // Makes a morning's last call, and skips the day.
 pub fn make_call(tab: BrowserTab, call: Call, confidence: Int) {
@@ -35,16 +35,10 @@ pub fn play(tab: BrowserTab, answer: Answer) {
   call_again(tab, second.call, second.confidence)
 }
 
-pub fn called(call: Call, confidence: Int) -> Answer { Answer { call, confidence } }
-
-pub fn waited(confidence: Int, call: SecondCall, second_confidence: Int) -> Answer {
-  Answer { call: :delay, confidence, second: SecondAnswer { call, confidence: second_confidence } }
-}
-
 // Opens a morning, after staying ashore on those before it.
 pub fn open_morning(number: Int) -> BrowserTab {
   tab = open_tab("/")
-  save_answers(tab, List.filled(number - 1, called(:stay, 50)))
+  save_answers(tab, List.filled(number - 1, stayed))
   tab.visit("/queues/1/mornings/{number}")
   tab
 }
@@ -54,34 +48,6 @@ pub fn go_to(tab: BrowserTab, queue: Int) {
   tab.click("Sail or Stay Ashore")
   tab.type("A friend's queue number", "{queue}")
   tab.click("Open it")
-}
-
-pub fn save_answers(tab: BrowserTab, answers: [Answer], queue: Int = 1) {
-  saved = answers.map(answer => {
-    second = answer.second else return call_text(answer.call.name, answer.confidence)
-    json.fill(
-      `{"call":"delay","confidence":?,"second":{"call":?,"confidence":?}}`,
-      answer.confidence,
-      second.call.name,
-      second.confidence,
-    )
-  })
-
-  tab.store(:unsent, "logbook-with-buoy", queue_text(queue, saved))
-}
-
-// Saves them as the page did before the buoy.
-pub fn save_old_answers(tab: BrowserTab, answers: [(Call, Int)], queue: Int = 1) {
-  saved = answers.map(((call, confidence)) => call_text(call.name, confidence))
-  tab.store(:unsent, "logbook", queue_text(queue, saved))
-}
-
-fn call_text(call: Str, confidence: Int) -> Text {
-  json.fill(`{"call":?,"confidence":?}`, call, confidence)
-}
-
-fn queue_text(queue: Int, answers: [Text]) -> Text {
-  `{"queues":[[` + "{queue},[" + answers.join(",") + "]]]}"
 }
 
 // The readings that a line on a chart passes through.
