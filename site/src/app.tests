@@ -1,6 +1,7 @@
 import test_tabs { css, open_tab }
 import ./testing/playing { delay, make_call }
 import ./testing/saved { called, logbook_text, save_answers, saved_text, stayed, waited }
+import ./testing/tables { latest }
 
 with test_tabs
 
@@ -33,7 +34,7 @@ test "two tabs on different queues both keep their answers" {
   make_call(one, :stay, 50)
   make_call(two, :sail, 60)
   one.visit("/")
-  expect one.texts(css("#history .row-link")) == ["Queue 2", "Queue 1"]
+  expect latest(one) == ["Queue 2", "Queue 1"]
 }
 
 test "a queue can be played when the browser won't save" {

@@ -7,6 +7,7 @@ import ./testing/saved {
   Book, called, like_queues, logbook_text, old_books, queues_text, sailed, save_answers,
   save_queues, save_text, saved_text, stayed, todays_books, waited,
 }
+import ./testing/tables { latest, queue_rows }
 
 with test_tabs
 
@@ -118,7 +119,7 @@ test "a long history is kept whole, and its latest ten queues are listed" {
   make_call(tab, :stay, 50)
   expect saved_text(tab, :with_buoy) == logbook_text(begun + [(777_777, [stayed])])
   tab.visit("/")
-  expect tab.texts(css("#history .row-link"))
+  expect latest(tab)
     == [777777, 300, 299, 298, 297, 296, 295, 294, 293, 292].map(number => "Queue {number}")
 }
 
@@ -144,7 +145,7 @@ test "one queue that can't be read doesn't take the others with it" {
     `{"queues":[[1,[{"call":"sail","confidence":80}]],[2,[{"call":"sail","confidence":900}]]]}`,
   )
   tab.reload()
-  expect tab.texts(css("#history .row-link")) == ["Queue 1"]
+  expect latest(tab) == ["Queue 1"]
   expect tab.texts(role(:alert))
     == ["Some of your saved answers couldn't be read, so their queues start again."]
 }
@@ -260,8 +261,6 @@ test "a tab that still has the old page can add to an old queue, and can't regra
   tab.reload()
   expect tab.texts(css(".sum dd")) == ["−12", "−188", "−200"]
   tab.visit("/")
-  cells = tab.texts(css("#history tbody td"))
-  expect cells.size == 14
-    and cells[..2] == ["Queue 2", "1 of 14"]
-    and cells[7..9] == ["Queue 1", "2 of 14"]
+  expect queue_rows(tab).map(row => "{row.queue}: {row.mornings}")
+    == ["Queue 2: 1 of 14", "Queue 1: 2 of 14"]
 }

@@ -3,10 +3,11 @@ import json
 import test_tabs { BrowserTab, css, open_tab, role }
 import ./rules/logbook { Answer, Logbook, SecondAnswer }
 import ./rules/removals { Removals }
-import ./testing/playing { call_again, delay, go_to, make_call, make_call_and_watch }
+import ./testing/playing { call_again, delay, go_to, make_call, make_call_and_watch, remove }
 import ./testing/saved {
   Book, called, old_books, sailed, save_answers, saved_removals, saved_text, stayed,
 }
+import ./testing/tables { QueueRow, latest, log_rows, queue_rows }
 
 with test_tabs
 
@@ -27,13 +28,6 @@ fn stay_on_the_next(tab: BrowserTab) {
   tab.click("Next morning")
   stay(tab)
 }
-
-fn remove(tab: BrowserTab, queue: Int) {
-  tab.click("Remove queue {queue}")
-  tab.click("Remove it")
-}
-
-fn latest(tab: BrowserTab) -> List<Text> { tab.texts(css("#history .row-link")) }
 
 // She has stayed on morning 1 of queue 1, and there's no room for any more.
 fn open_full_tab() -> BrowserTab {
@@ -153,8 +147,7 @@ fn open_tab_that_is_behind() -> BrowserTab {
 // What the report's log has under "Your call" and "You said", after a reload.
 fn saved_calls(tab: BrowserTab, queue: Int) -> List<Text> {
   tab.visit("/queues/{queue}/report")
-  (calls, said) = (tab.texts(css("#log td:nth-child(2)")), tab.texts(css("#log td:nth-child(4)")))
-  List.filled_by(calls.size, index => "{calls[index]} at {said[index]}")
+  log_rows(tab).map(row => "{row.call} at {row.said}")
 }
 
 test "a call that couldn't be saved is saved with the next, though another tab has saved since" {
@@ -167,9 +160,17 @@ test "a call that couldn't be saved is saved with the next, though another tab h
   }
 
   tab.visit("/")
-  cells = tab.texts(css("#history tbody td"))
-  expect cells[..4] == ["Queue 2", "1 of 14", "1", "+15"]
-  expect cells[7..] == ["Queue 1", "14 of 14", "3", "+24.3", "0", "0", "Remove"]
+  [other, own] = queue_rows(tab) else panic("two queues are listed")
+  expect other.queue == "Queue 2" and other.mornings == "1 of 14"
+  expect other.sound_mornings == "1" and other.overconfidence == "+15"
+  expect own == QueueRow {
+    queue: "Queue 1",
+    mornings: "14 of 14",
+    sound_mornings: "3",
+    overconfidence: "+24.3",
+    judgment: "0",
+    luck: "0",
+  }
 }
 
 test "another tab's call for the same morning stands, and her next is saved after it" {

@@ -4,13 +4,14 @@ import test_tabs { BrowserTab, css, open_tab }
 import ./rules/logbook { Answer }
 import ./testing/playing { go_to, make_call, make_call_and_watch }
 import ./testing/saved { called, save_answers, stayed }
+import ./testing/tables { log_rows }
 
 with test_tabs
 
 // What the report's log has under "You said".
 fn confidences_shown(tab: BrowserTab) -> List<Text> {
   tab.click("Report")
-  tab.texts(css("#log tbody td:nth-child(4)"))
+  log_rows(tab).map(row => row.said)
 }
 
 test "its calls are kept after a call in another queue on today's page" {

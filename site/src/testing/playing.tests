@@ -50,6 +50,12 @@ pub fn go_to(tab: BrowserTab, queue: Int) {
   tab.click("Open it")
 }
 
+// Removes it from the first screen.
+pub fn remove(tab: BrowserTab, queue: Int) {
+  tab.click("Remove queue {queue}")
+  tab.click("Remove it")
+}
+
 // The readings that a line on a chart passes through.
 pub fn heights(tab: BrowserTab, line: Str) -> List<Int> {
   points = tab.attribute(css(line), "points") else panic("{line} isn't a line")

@@ -1,18 +1,12 @@
 import test_tabs { BrowserTab, css, open_blank_tab, open_tab, role }
-import ../testing/playing { call_again, make_call, play }
+import ../testing/playing { call_again, make_call, play, remove }
 import ../testing/saved {
   called, like_queues, old_books, removals_text, sailed, save_answers, save_queues, save_removals,
   saved_removals, saved_text, stayed, todays_books, waited,
 }
+import ../testing/tables { QueueRow, latest, queue_rows }
 
 with test_tabs
-
-fn remove(tab: BrowserTab, queue: Int) {
-  tab.click("Remove queue {queue}")
-  tab.click("Remove it")
-}
-
-fn latest(tab: BrowserTab) -> List<Text> { tab.texts(css("#history .row-link")) }
 
 fn big_button(tab: BrowserTab) -> Text { tab.texts(css(".start")).join(" and ") }
 
@@ -33,8 +27,16 @@ test "a removed queue leaves the table and the big button, and the other keeps i
   tab = open_two_queues()
   expect big_button(tab) == "Carry on with morning 2"
   remove(tab, 2)
-  expect tab.texts(css("#history tbody td"))
-    == ["Queue 1", "2 of 14", "2", "+1.7", "+41", "+39", "Remove"]
+  expect queue_rows(tab) == [
+    QueueRow {
+      queue: "Queue 1",
+      mornings: "2 of 14",
+      sound_mornings: "2",
+      overconfidence: "+1.7",
+      judgment: "+41",
+      luck: "+39",
+    },
+  ]
   expect big_button(tab) == "Carry on with morning 3"
   screen = tab.screen()
   tab.reload()
@@ -98,7 +100,7 @@ test "a call in another tab doesn't bring a removed queue back" {
   first.reload()
   second.visit("/")
   for tab in [first, second] {
-    expect latest(tab) == ["Queue 1"] and tab.texts(css("#history tbody td"))[1] == "3 of 14"
+    expect latest(tab) == ["Queue 1"] and queue_rows(tab)[0].mornings == "3 of 14"
   }
 }
 

@@ -3,6 +3,7 @@ import ../testing/playing { delay, make_call }
 import ../testing/saved {
   SavedQueue, called, save_answers, save_queues, save_text, stayed, todays_books,
 }
+import ../testing/tables { QueueRow, latest, queue_rows }
 
 with test_tabs
 
@@ -22,7 +23,16 @@ test "a queue whose first morning is waiting for its second call is listed, with
   tab = open_tab("/queues/1/mornings/1")
   delay(tab, 100)
   tab.visit("/")
-  expect tab.texts(css("#history tbody td")) == ["Queue 1", "0 of 14", "0", "–", "0", "0", "Remove"]
+  expect queue_rows(tab) == [
+    QueueRow {
+      queue: "Queue 1",
+      mornings: "0 of 14",
+      sound_mornings: "0",
+      overconfidence: "–",
+      judgment: "0",
+      luck: "0",
+    },
+  ]
   tab.click("Carry on with morning 1")
   expect tab.is_visible("Stand down")
 }
@@ -37,9 +47,16 @@ test "starting another queue keeps the first, and both are listed with their sco
   tab.click("Start a new queue")
   make_call(tab, :stay, 50)
   tab.visit("/")
-  expect tab.count(css("#history .row-link")) == 2
-  expect tab.texts(css("#history tbody td"))[7..]
-    == ["Queue 1", "4 of 14", "3", "+21.3", "−75", "+75", "Remove"]
+  expect latest(tab).size == 2
+  expect queue_rows(tab)[1] == QueueRow {
+    queue: "Queue 1",
+    mornings: "4 of 14",
+    sound_mornings: "3",
+    overconfidence: "+21.3",
+    judgment: "−75",
+    luck: "+75",
+  }
+
   tab.click("Queue 1")
   expect tab.address() == "/queues/1/mornings/5"
 }

@@ -10,6 +10,7 @@ import ../rules/second_call { SecondCall }
 import ../rules/trip { Job }
 import ../rules/weather { Weather }
 import ../testing/saved { Book, called, save_answers, waited }
+import ../testing/tables { log_rows, queue_rows }
 
 with test_tabs
 
@@ -159,10 +160,10 @@ fn days_finding(rows: [Row]) -> Text {
 
 fn verdict(row: Row) -> Str {
   if row.second == :stand_down and row.best - row.worth > 15 { return "Wasted wait" }
-  stayed = row.call == :stay or row.second == :stand_down
+  stayed_in = row.call == :stay or row.second == :stand_down
   came_off = row.calls[row.calls.size - 1].came_off
-  if row.is_sound() and stayed and not came_off { return "Fair caution" }
-  if not row.is_sound() and came_off and (stayed or row.points == row.judgment()) {
+  if row.is_sound() and stayed_in and not came_off { return "Fair caution" }
+  if not row.is_sound() and came_off and (stayed_in or row.points == row.judgment()) {
     return "Too cautious"
   }
 
@@ -237,31 +238,30 @@ fn expect_the_plain_report(queue: QueueNumber, rules: Rules, answers: [Answer]) 
   expect tab.texts(css("#verdicts dd")) == slips(rows, rules).map(lost => "{lost}")
   expect tab.texts(css("#repeats h3")) == changes_of_mind(rows)
 
-  cells = tab.texts(css("#log tbody td"))
-  expect cells.size == 8 * rows.size
+  log = log_rows(tab)
+  expect log.size == rows.size
   for at, row in rows {
-    expect cells[8 * at + 1].lower_ascii()
+    shown = log[at]
+    expect shown.call.lower_ascii()
       == row.call.name + match row.second {
         none => ""
         some(:go) => ", then go"
         some(:stand_down) => ", then stand down"
       }
 
-    expect (cells[8 * at + 2] == cells[8 * at + 1]) == (row.judgment() == row.best)
-    expect cells[8 * at + 3..8 * at + 8] == [
-      row.calls.map(call => "{call.said}%").join(", then "),
-      row.calls.map(call => "{call.chance}%").join(", then "),
-      signed(row.judgment()),
-      signed(row.points - row.judgment()),
-      verdict(row),
-    ]
+    expect (shown.best == shown.call) == (row.judgment() == row.best)
+    expect shown.said == row.calls.map(call => "{call.said}%").join(", then ")
+    expect shown.chance == row.calls.map(call => "{call.chance}%").join(", then ")
+    expect shown.judgment == signed(row.judgment())
+    expect shown.luck == signed(row.points - row.judgment())
+    expect shown.verdict == verdict(row)
   }
 
   tab.visit("/")
-  summary = tab.texts(css("#history tbody td"))
-  expect summary[..3]
-    == ["Queue {queue}", "{rows.size} of 14", "{rows.count(row => row.is_sound())}"]
-  expect summary[4..] == [signed(judgment), signed(scored - judgment), "Remove"]
+  [summary] = queue_rows(tab) else panic("one queue is listed")
+  expect summary.queue == "Queue {queue}" and summary.mornings == "{rows.size} of 14"
+  expect summary.sound_mornings == "{rows.count(row => row.is_sound())}"
+  expect summary.judgment == signed(judgment) and summary.luck == signed(scored - judgment)
   tab.close()
 }
 

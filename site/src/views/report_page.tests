@@ -2,6 +2,7 @@ import test_tabs { BrowserTab, css, open_tab, role }
 import ../rules/logbook { Answer }
 import ../testing/playing { heights, play }
 import ../testing/saved { called, save_answers, waited }
+import ../testing/tables { LogRow, log_rows, queue_rows }
 
 with test_tabs
 
@@ -97,11 +98,11 @@ test "the boxes, the log and each debrief agree on the verdicts" {
       == mornings.map(number => "{number}")
   }
 
-  log = tab.texts(css("#log tbody td:last-child"))
+  log = log_rows(tab)
   for (verdict, mornings) in boxes {
     for number in mornings {
       tab.visit("/queues/1/mornings/{number}")
-      expect log[number - 1] == verdict and tab.texts(css(".verdict")) == [verdict]
+      expect log[number - 1].verdict == verdict and tab.texts(css(".verdict")) == [verdict]
     }
   }
 }
@@ -127,7 +128,7 @@ test "an average that's 5.7 points above the forecast's is overconfident" {
   expect tab.texts(css("#confidence h2")) == ["Overconfident, by 5.7 percentage points"]
   expect tab.texts(css("#confidence dd"))[..2] == ["76.4%", "70.7%"]
   tab.visit("/")
-  expect tab.texts(css("#history tbody td"))[3] == "+5.7"
+  expect queue_rows(tab)[0].overconfidence == "+5.7"
 }
 
 test "the other findings on confidence have their own words" {
@@ -188,8 +189,17 @@ test "the report doesn't give away a repeat that's still to come" {
 test "the log has a row for each morning, and sorts by luck" {
   tab = report_on(fortnight)
   expect tab.count(css("#log .row-link")) == 14
-  expect tab.texts(css("#log tbody td"))[24..32]
-    == ["Morning 4", "Sail", "Delay", "60%", "15%", "−155", "−45", "Misjudged"]
+  expect log_rows(tab)[3] == LogRow {
+    morning: "Morning 4",
+    call: "Sail",
+    best: "Delay",
+    said: "60%",
+    chance: "15%",
+    judgment: "−155",
+    luck: "−45",
+    verdict: "Misjudged",
+  }
+
   tab.click(css("#log th button", text: "Luck"))
   expect tab.texts(css("#log .row-link"))[..3] == ["Morning 10", "Morning 12", "Morning 4"]
 }
@@ -227,7 +237,7 @@ test "a week with the buoy is reported by both of each morning's calls" {
   }
 
   tab.click("Report")
-  expect tab.texts(css("#log tbody td:last-child")) == [
+  expect log_rows(tab).map(row => row.verdict) == [
     "Got away with it", "Earned", "Earned", "Misjudged", "Earned", "Wasted wait", "Fair caution",
   ]
   expect tab.texts(css(".verdict-wasted_wait a")) == ["6"]
@@ -246,17 +256,29 @@ test "a week with the buoy is reported by both of each morning's calls" {
 test "the log and the confidence chart show both calls" {
   tab = open_tab("/queues/1/report")
   save_answers(tab, week_with_the_buoy)
-  cells = tab.texts(css("#log tbody td"))
-  expect cells[1..7] == [
-    "Delay, then go",
-    "Sail, or once delayed, go",
-    "50%, then 80%",
-    "40%, then 80%",
-    "+2",
-    "+78",
-  ]
-  expect cells[25..31]
-    == ["Delay, then stand down", "Delay, then go", "90%, then 60%", "90%, then 20%", "+8", "−28"]
+  log = log_rows(tab)
+  expect log[0] == LogRow {
+    morning: "Morning 1",
+    call: "Delay, then go",
+    best: "Sail, or once delayed, go",
+    said: "50%, then 80%",
+    chance: "40%, then 80%",
+    judgment: "+2",
+    luck: "+78",
+    verdict: "Got away with it",
+  }
+
+  expect log[3] == LogRow {
+    morning: "Morning 4",
+    call: "Delay, then stand down",
+    best: "Delay, then go",
+    said: "90%, then 60%",
+    chance: "90%, then 20%",
+    judgment: "+8",
+    luck: "−28",
+    verdict: "Misjudged",
+  }
+
   expect tab.count(css(".gauge")) == 12
   expect tab.texts(css(".gauge span")) == ["1", "2", "3", "4", "5", "6", "7"]
   expect tab.is_visible(
