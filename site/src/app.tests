@@ -37,16 +37,6 @@ test "two tabs on different queues both keep their answers" {
   expect latest(one) == ["Queue 2", "Queue 1"]
 }
 
-test "a queue can be played when the browser won't save" {
-  tab = open_tab("/queues/1/mornings/1")
-  tab.set_storage_full(true)
-  make_call(tab, :stay, 50)
-  tab.click("Next morning")
-  make_call(tab, :stay, 50)
-  tab.click("Report")
-  expect tab.is_visible("Queue 1 · 2 of 14 mornings")
-}
-
 test "with reduced motion, the outcome comes at once" {
   set_time_limit(120s)
   tab = open_tab("/queues/1/mornings/1")

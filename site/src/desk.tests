@@ -221,22 +221,6 @@ test "of two tabs at the second call, the first to answer stands" {
   expect tab.texts(css(".verdict")) == ["Got away with it"]
 }
 
-test "both calls can be made when the browser won't save, and an old queue plays on too" {
-  tab = open_tab("/queues/2/mornings/1")
-  save_answers(tab, [sailed], book: :before_buoy)
-  tab.set_storage_full(true)
-  play(tab, waited(50, :go, 50))
-  expect tab.is_visible("Next morning")
-  tab.click("Sail or Stay Ashore")
-  tab.click("Queue 1")
-  for _ in 0..2 {
-    make_call(tab, :delay, 50)
-    tab.click("Next morning")
-  }
-
-  expect tab.is_visible("Morning 4, unanswered")
-}
-
 test "a queue with one old answer keeps the old rules, and the next queue has the buoy" {
   set_time_limit(120s)
   tab = open_tab("/")

@@ -3,9 +3,11 @@ import json
 import test_tabs { BrowserTab, css, open_tab, role }
 import ./rules/logbook { Answer, Logbook, SecondAnswer }
 import ./rules/removals { Removals }
-import ./testing/playing { call_again, delay, go_to, make_call, make_call_and_watch, remove }
+import ./testing/playing {
+  call_again, delay, go_to, make_call, make_call_and_watch, open_two_queues, play, remove,
+}
 import ./testing/saved {
-  Book, called, old_books, sailed, save_answers, saved_removals, saved_text, stayed,
+  Book, called, old_books, sailed, save_answers, saved_removals, saved_text, stayed, waited,
 }
 import ./testing/tables { QueueRow, latest, log_rows, queue_rows }
 
@@ -47,6 +49,46 @@ fn open_home_with_queues(count: Int) -> BrowserTab {
 
   tab.visit("/")
   tab
+}
+
+test "a queue can be played when the browser won't save" {
+  tab = open_tab("/queues/1/mornings/1")
+  tab.set_storage_full(true)
+  make_call(tab, :stay, 50)
+  tab.click("Next morning")
+  make_call(tab, :stay, 50)
+  tab.click("Report")
+  expect tab.is_visible("Queue 1 · 2 of 14 mornings")
+}
+
+test "both calls can be made when the browser won't save, and an old queue plays on too" {
+  tab = open_tab("/queues/2/mornings/1")
+  save_answers(tab, [sailed], book: :before_buoy)
+  tab.set_storage_full(true)
+  play(tab, waited(50, :go, 50))
+  expect tab.is_visible("Next morning")
+  tab.click("Sail or Stay Ashore")
+  tab.click("Queue 1")
+  for _ in 0..2 {
+    make_call(tab, :delay, 50)
+    tab.click("Next morning")
+  }
+
+  expect tab.is_visible("Morning 4, unanswered")
+}
+
+test "she's warned if a removal can't be saved, as she is for a call" {
+  set_time_limit(120s)
+  tab = open_two_queues()
+  tab.set_storage_full(true)
+  expect tab.count(role(:alert)) == 0
+  remove(tab, 2)
+  expect tab.has_text(role(:alert), warning) and latest(tab) == ["Queue 1"]
+  tab.reload()
+  expect tab.count(role(:alert)) == 0 and latest(tab) == ["Queue 2", "Queue 1"]
+  tab.click("Queue 2")
+  make_call(tab, :stay, 50)
+  expect tab.has_text(role(:alert), warning)
 }
 
 test "she's warned of each removal that can't be saved, though she dismissed the last warning" {

@@ -3,7 +3,7 @@ import test_tabs { BrowserTab, css, open_tab }
 import ../rules/logbook { Answer }
 import ../rules/scoring { Call }
 import ../rules/second_call { SecondCall }
-import ./saved { save_answers, stayed }
+import ./saved { save_answers, stayed, waited }
 
 // Makes a morning's last call, and skips the day.
 pub fn make_call(tab: BrowserTab, call: Call, confidence: Int) {
@@ -40,6 +40,18 @@ pub fn open_morning(number: Int) -> BrowserTab {
   tab = open_tab("/")
   save_answers(tab, List.filled(number - 1, stayed))
   tab.visit("/queues/1/mornings/{number}")
+  tab
+}
+
+// She has answered two mornings of queue 1, and then one of queue 2.
+pub fn open_two_queues() -> BrowserTab {
+  tab = open_tab("/queues/1/mornings/1")
+  make_call(tab, :sail, 80)
+  tab.click("Next morning")
+  play(tab, waited(50, :stand_down, 90))
+  tab.visit("/queues/2/mornings/1")
+  make_call(tab, :stay, 50)
+  tab.visit("/")
   tab
 }
 

@@ -1,26 +1,14 @@
-import test_tabs { BrowserTab, css, open_blank_tab, open_tab, role }
-import ../testing/playing { call_again, make_call, play, remove }
+import test_tabs { BrowserTab, css, open_blank_tab, open_tab }
+import ../testing/playing { call_again, make_call, open_two_queues, remove }
 import ../testing/saved {
   called, like_queues, old_books, removals_text, sailed, save_answers, save_queues, save_removals,
-  saved_removals, saved_text, stayed, todays_books, waited,
+  saved_removals, saved_text, stayed, todays_books,
 }
 import ../testing/tables { QueueRow, latest, queue_rows }
 
 with test_tabs
 
 fn big_button(tab: BrowserTab) -> Text { tab.texts(css(".start")).join(" and ") }
-
-// She has answered two mornings of queue 1, and then one of queue 2.
-fn open_two_queues() -> BrowserTab {
-  tab = open_tab("/queues/1/mornings/1")
-  make_call(tab, :sail, 80)
-  tab.click("Next morning")
-  play(tab, waited(50, :stand_down, 90))
-  tab.visit("/queues/2/mornings/1")
-  make_call(tab, :stay, 50)
-  tab.visit("/")
-  tab
-}
 
 test "a removed queue leaves the table and the big button, and the other keeps its scores" {
   set_time_limit(120s)
@@ -140,20 +128,6 @@ test "removing leaves every saved call as it was, and she can't make one again" 
   expect todays_books.map(book => saved_text(tab, book)) == before
   tab.visit("/queues/1/mornings/2")
   expect tab.texts(css(".sum dd")) == ["+16", "−36", "−20"] and tab.count(css("form")) == 0
-}
-
-test "she's warned if a removal can't be saved, as she is for a call" {
-  set_time_limit(120s)
-  (tab, warning) = (open_two_queues(), "Your changes couldn't be saved on this device.")
-  tab.set_storage_full(true)
-  expect tab.count(role(:alert)) == 0
-  remove(tab, 2)
-  expect tab.has_text(role(:alert), warning) and latest(tab) == ["Queue 1"]
-  tab.reload()
-  expect tab.count(role(:alert)) == 0 and latest(tab) == ["Queue 2", "Queue 1"]
-  tab.click("Queue 2")
-  make_call(tab, :stay, 50)
-  expect tab.has_text(role(:alert), warning)
 }
 
 test "if the removals can't be read, no queue is lost, and she can remove one again" {
