@@ -2,10 +2,10 @@ import test_tabs { css, open_blank_tab, open_tab, role }
 import ./rules/logbook { Answer }
 import ./rules/scoring { Call }
 import ./rules/second_call { SecondCall }
-import ./testing/playing { call_again, delay, make_call, make_call_and_watch, play }
+import ./testing/playing { call_again, delay, go_to, make_call, make_call_and_watch, play }
 import ./testing/saved {
   Book, called, like_queues, logbook_text, old_books, queues_text, sailed, save_answers,
-  save_queues, save_text, saved_text, stayed, todays_books, waited,
+  save_queues, save_text, saved_text, stayed, text_set_aside, todays_books, waited,
 }
 import ./testing/tables { latest, queue_rows }
 
@@ -137,6 +137,8 @@ test "each new queue has a six-digit number of its own" {
   expect addresses.size == 8
 }
 
+const damage_notice = "Some of your saved answers couldn't be read, so their queues start again."
+
 test "one queue that can't be read doesn't take the others with it" {
   tab = open_tab("/")
   save_text(
@@ -146,8 +148,7 @@ test "one queue that can't be read doesn't take the others with it" {
   )
   tab.reload()
   expect latest(tab) == ["Queue 1"]
-  expect tab.texts(role(:alert))
-    == ["Some of your saved answers couldn't be read, so their queues start again."]
+  expect tab.texts(role(:alert)) == [damage_notice]
 }
 
 table Entry      | text: Str {
@@ -201,6 +202,34 @@ test "she's told if none of the logbook can be read" {
   make_call(tab, :stay, 50)
   tab.reload()
   expect tab.count(role(:alert)) == 0
+}
+
+test "if a logbook is cut short, all its queues start again, and the other logbook's are kept" {
+  set_time_limit(120s)
+  tab = open_tab("/")
+  save_answers(tab, [sailed], queue: 3, book: :before_buoy)
+  whole = logbook_text(like_queues(2, [sailed]))
+  save_text(tab, :with_buoy, whole[..whole.size - 9])
+  tab.visit("/")
+  expect tab.texts(role(:alert)) == [damage_notice]
+  [row] = queue_rows(tab) else panic("one queue is listed")
+  expect row.queue == "Queue 3" and row.mornings == "1 of 14"
+  expect row.judgment == "−80" and row.luck == "+180"
+  go_to(tab, 1)
+  make_call(tab, :stay, 50)
+  tab.visit("/")
+  expect latest(tab) == ["Queue 1", "Queue 3"] and tab.count(role(:alert)) == 0
+}
+
+test "a call in a new queue sets the old logbook's damaged text aside, whole" {
+  tab = open_tab("/")
+  damaged =
+    queues_text([`[1,[{"call":"sail","confidence":80}]]`, `[2,[{"call":"sail","confidence":900}]]`])
+  save_text(tab, :before_buoy, damaged)
+  tab.visit("/queues/3/mornings/1")
+  make_call(tab, :stay, 50)
+  expect text_set_aside(tab, :before_buoy) == damaged
+  expect saved_text(tab, :before_buoy) == logbook_text([(1, [sailed])])
 }
 
 test "an answer in an old queue is kept, though another old queue is damaged" {

@@ -176,6 +176,17 @@ test "one of Stet's own notices doesn't cover the warning" {
   expect not tab.bounding_box(css("#notices")).overlaps(tab.bounding_box(css(".save-warning")))
 }
 
+test "the warning isn't on the printed report" {
+  set_time_limit(120s)
+  tab = open_tab("/queues/1/mornings/1")
+  tab.set_storage_full(true)
+  stay(tab)
+  tab.click("Report")
+  expect tab.is_visible(warning)
+  tab.set_printing(true)
+  expect tab.is_visible("Queue 1 · 1 of 14 mornings") and not tab.is_visible(warning)
+}
+
 // In the tab that's returned, her stay on morning 2 of queue 1 couldn't be saved. There's room
 // again.
 fn open_tab_that_is_behind() -> BrowserTab {

@@ -60,6 +60,11 @@ pub fn save_text(tab: BrowserTab, book: Book, text: Str) { tab.store(book.area, 
 
 pub fn saved_text(tab: BrowserTab, book: Book) -> Text? { tab.stored(book.area, book.key) }
 
+// What the logbook held when it was found to be damaged.
+pub fn text_set_aside(tab: BrowserTab, book: Book) -> Text? {
+  tab.stored(book.area, "{book.key}.unread")
+}
+
 const removals_key = "removed-queues"
 
 pub fn save_removals(tab: BrowserTab, text: Str, is_heard: Bool = true) {

@@ -1,5 +1,5 @@
 import test_tabs { BrowserTab, css }
-import ../testing/playing { call_again, delay, open_morning }
+import ../testing/playing { call_again, delay, make_call, open_morning }
 import ../testing/saved { sailed, save_answers }
 
 with test_tabs
@@ -67,6 +67,22 @@ test "between her calls, nothing sets the actual run apart from the other nine" 
   expect tab.attribute(css(".swell.front"), "style") == sea
   call_again(tab, :go, 50)
   expect tab.texts(css(".is-actual")) == ["13"]
+}
+
+test "while she's waiting on the buoy, an earlier morning still has its debrief and both halves" {
+  set_time_limit(120s)
+  tab = open_morning(1)
+  make_call(tab, :sail, 80)
+  tab.click("Next morning")
+  delay(tab, 50)
+  tab.click("Morning 1, sound")
+  expect tab.texts(css(".debrief h2")) == ["The best call", "Earned"]
+  expect tab.attribute("Leaving 06:00", "aria-selected") == "true"
+  expect tab.attribute("All twenty", "aria-pressed") == "true"
+  expect_faded(tab, [])
+  expect tab.is_enabled("Calmer half") and tab.is_enabled("Rougher half")
+  tab.click("Morning 2, unanswered")
+  expect tab.is_visible("The buoy reports the rougher half")
 }
 
 test "an old queue has no halves to pick" {

@@ -1,5 +1,5 @@
 import test_tabs { BrowserTab, css, open_blank_tab, open_tab }
-import ../testing/playing { call_again, make_call, open_two_queues, remove }
+import ../testing/playing { call_again, go_to, make_call, open_two_queues, play, remove }
 import ../testing/saved {
   called, like_queues, old_books, removals_text, sailed, save_answers, save_queues, save_removals,
   saved_removals, saved_text, stayed, todays_books,
@@ -68,6 +68,24 @@ test "an earlier queue moves up into the table, and one can be removed from wher
   expect not tab.is_visible("Earlier queues") and latest(tab).size == 10
   tab.click("Carry on with morning 2")
   expect tab.address() == "/queues/12/mornings/2"
+}
+
+test "in a sorted table, a row's button removes that row's queue" {
+  set_time_limit(120s)
+  tab = open_tab("/")
+  for (queue, answer) in [(1, stayed), (2, stayed), (3, sailed)] {
+    go_to(tab, queue)
+    play(tab, answer)
+  }
+
+  tab.click("Sail or Stay Ashore")
+  tab.click(css("#history th button", text: "Overconfidence"))
+  expect queue_rows(tab).map(row => "{row.queue}: {row.overconfidence}")
+    == ["Queue 2: +15", "Queue 1: +25", "Queue 3: +40"]
+  tab.click(css("#history tbody tr:first-child button"))
+  expect tab.is_visible("Remove queue 2?")
+  tab.click("Remove it")
+  expect latest(tab) == ["Queue 1", "Queue 3"]
 }
 
 test "a queue from before the buoy can be removed, wherever it was saved" {

@@ -1,7 +1,7 @@
 import test_tabs { BrowserTab, css, open_tab, role }
 import ../rules/logbook { Answer }
-import ../testing/playing { heights, play }
-import ../testing/saved { called, save_answers, waited }
+import ../testing/playing { go_to, heights, make_call, play }
+import ../testing/saved { called, sailed, save_answers, stayed, waited }
 import ../testing/tables { LogRow, log_rows, queue_rows }
 
 with test_tabs
@@ -287,6 +287,40 @@ test "the log and the confidence chart show both calls" {
   expect tab.is_visible(
     role(:img, "Morning 4, second call: you said 60%, and the forecast gave 20%")
   )
+}
+
+test "the headline counts sound mornings, and says when luck made no difference" {
+  tab = open_tab("/")
+  for (queue, count) in [(1, "0 sound mornings"), (2, "1 sound morning")] {
+    go_to(tab, queue)
+    make_call(tab, :stay, 50)
+    tab.click("Report")
+    expect tab.texts(css("h1")) == ["{count} out of 1, and luck made no difference"]
+  }
+}
+
+test "a day in the calendar and a showing of a repeat each open their own morning" {
+  set_time_limit(120s)
+  tab = open_tab("/queues/1/mornings/1")
+  for number in 1..=14 {
+    play(tab, match number {
+      1 => sailed
+      3 | 10 | 14 => called(:sail, 60)
+      else => stayed
+    })
+
+    tab.click(if number < 14 { "Next morning" } else { "See your report" })
+  }
+
+  for (link, number, verdict) in [
+    (css(".calendar a", text: "8"), 8, "Fair caution"),
+    (css("#repeats a", text: "Morning 10, Ravdyb"), 10, "Unlucky"),
+  ] {
+    tab.click(link)
+    expect tab.address() == "/queues/1/mornings/{number}"
+    expect tab.texts(css(".debrief h2")) == ["The best call", verdict]
+    tab.click("Report")
+  }
 }
 
 test "a repeat compares first calls only" {
