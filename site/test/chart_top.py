@@ -1,8 +1,6 @@
 #!/usr/bin/env -S python3 -B
 """A line that leaves a chart by the top isn't drawn over what's above it."""
-import tempfile
-
-from chromium import Browser, serve_site
+from support.chromium import new_browser
 
 
 def picture(browser, plot, below_top):
@@ -12,11 +10,10 @@ def picture(browser, plot, below_top):
     return browser.call("Page.captureScreenshot", clip={**strip, "scale": 1})["data"]
 
 
-site = serve_site()
-with tempfile.TemporaryDirectory(ignore_cleanup_errors=True) as profile, Browser(profile) as browser:
+with new_browser() as browser:
     browser.call("Emulation.setDeviceMetricsOverride",
                  width=1280, height=1000, deviceScaleFactor=1, mobile=False)
-    browser.visit(f"{site}/queues/155/mornings/1")
+    browser.visit("/queues/155/mornings/1")
     browser.wait_for(".run")
     # The waves come first, so that their lines are gone from above the wind chart.
     for plot in [".plot-waves", ".plot-wind"]:

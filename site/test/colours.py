@@ -4,9 +4,8 @@ green means good and red means bad."""
 import colorsys
 import json
 import re
-import tempfile
 
-from chromium import Browser, serve_site
+from support.chromium import new_browser
 from looking import contrast
 
 
@@ -50,15 +49,14 @@ def open_report(browser, changes):
     """Opens queue 1's report on the fortnight, with other answers for the mornings in `changes`."""
     answers = [changes.get(number, answer) for number, answer in enumerate(FORTNIGHT, 1)]
     saved = [{"call": call, "confidence": confidence} for call, confidence in answers]
-    browser.visit(site)
+    browser.visit("/")
     browser.wait_for("main")
     browser.evaluate(f"localStorage.setItem('logbook', {json.dumps({'queues': [[1, saved]]})!r})")
-    browser.visit(f"{site}/queues/1/report")
+    browser.visit("/queues/1/report")
 
 
-site = serve_site()
-with tempfile.TemporaryDirectory(ignore_cleanup_errors=True) as profile, Browser(profile) as browser:
-    browser.visit(f"{site}/queues/1/mornings/1")
+with new_browser() as browser:
+    browser.visit("/queues/1/mornings/1")
     browser.click(".runs input")
     expect_colours(browser, [".run", ".limit", ".traced .bold"], [
         (".zone", "fill", "red"),
@@ -78,7 +76,7 @@ with tempfile.TemporaryDirectory(ignore_cleanup_errors=True) as profile, Browser
         ("[data-outcome=works]:not(:has(:checked))", "color", "green"),
     ])
 
-with tempfile.TemporaryDirectory(ignore_cleanup_errors=True) as profile, Browser(profile) as browser:
+with new_browser() as browser:
     open_report(browser, {})
     expect_colours(browser, [], [
         ('[aria-label="Morning 1: Job done"]', "backgroundColor", "green"),
@@ -97,7 +95,7 @@ with tempfile.TemporaryDirectory(ignore_cleanup_errors=True) as profile, Browser
     ])
 
 # These changes give the report a morning with each verdict, and a repeat in each colour.
-with tempfile.TemporaryDirectory(ignore_cleanup_errors=True) as profile, Browser(profile) as browser:
+with new_browser() as browser:
     open_report(browser, {8: ("sail", 60), 12: ("delay", 60)})
     verdicts = [
         (1, "earned", "green"),
@@ -119,10 +117,10 @@ with tempfile.TemporaryDirectory(ignore_cleanup_errors=True) as profile, Browser
     ])
 
     for number, name, hue in verdicts:
-        browser.visit(f"{site}/queues/1/mornings/{number}")
+        browser.visit(f"/queues/1/mornings/{number}")
         expect_colours(browser, [], [(f".debrief .verdict-{name}", "color", hue)])
 
-with tempfile.TemporaryDirectory(ignore_cleanup_errors=True) as profile, Browser(profile) as browser:
+with new_browser() as browser:
     open_report(browser, {10: ("sail", 20)})
     expect_colours(browser, [], [(".change-much_less_sure", "color", "yellow")])
 
@@ -139,8 +137,8 @@ def expect_faded(browser):
 
 
 # On this morning, the delay is weak and standing down is right.
-with tempfile.TemporaryDirectory(ignore_cleanup_errors=True) as profile, Browser(profile) as browser:
-    browser.visit(f"{site}/queues/3/mornings/1")
+with new_browser() as browser:
+    browser.visit("/queues/3/mornings/1")
     browser.make_call(2)
     browser.wait_for("#buoy")
     expect_faded(browser)

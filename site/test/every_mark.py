@@ -4,9 +4,8 @@ report. This compares every element with its ordinary look, so it covers marks t
 import itertools
 import pathlib
 import sys
-import tempfile
 
-from chromium import Browser, serve_site
+from support.chromium import new_browser
 from looking import CALLS, are_alike, contrast, emulate, emulate_printing, save_calls, settle
 
 # These may lose their colours, since their words say the same.
@@ -49,7 +48,7 @@ def losses(usual, now):
 
 
 def open_screen(browser, address, last_part, clicks):
-    browser.visit(site + address)
+    browser.visit(address)
     browser.wait_for(last_part)
     for selector in clicks:
         browser.click(selector)
@@ -68,9 +67,9 @@ SCREENS = [
 DELAY = {"call": "delay", "confidence": 50}
 WENT = {**DELAY, "second": {"call": "go", "confidence": 70}}
 
-site, found = serve_site(), []
-with tempfile.TemporaryDirectory(ignore_cleanup_errors=True) as profile, Browser(profile) as browser:
-    save_calls(browser, site, {1: CALLS, 3: [DELAY], 4: [WENT]})
+found = []
+with new_browser() as browser:
+    save_calls(browser, {1: CALLS, 3: [DELAY], 4: [WENT]})
     for address, last_part, clicks in SCREENS:
         open_screen(browser, address, last_part, clicks)
         for scheme, width in itertools.product(["light", "dark"], [1280, 360]):

@@ -1,8 +1,6 @@
 #!/usr/bin/env -S python3 -B
 """With forced colours, she can see what she has picked, and read the debrief and the report."""
-import tempfile
-
-from chromium import Browser, serve_site
+from support.chromium import new_browser
 from looking import CALLS, contrast, emulate, expect_readable_report, fill, save_calls
 
 
@@ -24,12 +22,10 @@ def choose(browser, call, percent):
     assert seen == ([call], [confidence]), f"After call {call} at {percent}%, the marks are {seen}."
 
 
-site = serve_site()
 for scheme in ["light", "dark"]:
-    with tempfile.TemporaryDirectory(ignore_cleanup_errors=True) as profile, \
-            Browser(profile) as browser:
+    with new_browser() as browser:
         emulate(browser, scheme, is_forced=True)
-        browser.visit(f"{site}/queues/1/mornings/1")
+        browser.visit("/queues/1/mornings/1")
         for call, percent in [(1, 10), (1, 90), (2, 50)]:
             choose(browser, call, percent)
         browser.click("form button")
@@ -44,6 +40,6 @@ for scheme in ["light", "dark"]:
         dots = marked(browser, ".debrief > .part:first-child li:first-child .pips i")
         assert dots == list(range(1, 16)), f"The dots that are lit are {dots}."
 
-        save_calls(browser, site, {1: CALLS})
-        browser.visit(f"{site}/queues/1/report")
+        save_calls(browser, {1: CALLS})
+        browser.visit("/queues/1/report")
         expect_readable_report(browser)

@@ -1,15 +1,13 @@
 #!/usr/bin/env -S python3 -B
 """Her calls outlast a browser that's killed, so she can't make them again with hindsight.
 So does removing a queue."""
-import tempfile
 import time
 
-from chromium import Browser, serve_site
+from support.chromium import Browser, new_profile
 
-site = serve_site()
-with tempfile.TemporaryDirectory(ignore_cleanup_errors=True) as profile:
+with new_profile() as profile:
     with Browser(profile) as browser:
-        browser.visit(f"{site}/queues/1/mornings/1")
+        browser.visit("/queues/1/mornings/1")
         # Chromium puts a site's first save on disk within seconds, and later ones once a minute.
         for _ in range(3):
             browser.sail()
@@ -26,7 +24,7 @@ with tempfile.TemporaryDirectory(ignore_cleanup_errors=True) as profile:
         time.sleep(5)
 
     with Browser(profile) as browser:
-        browser.visit(f"{site}/queues/1/report")
+        browser.visit("/queues/1/report")
         browser.wait_for('nav a[aria-label="Morning 4, unanswered"]')
         browser.click('nav a[aria-label="Morning 4, unanswered"]')
         browser.wait_for("#buoy")

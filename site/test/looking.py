@@ -11,8 +11,8 @@ CALLS = [{"call": "sail" if number in SAILED else "stay", "confidence": SAILED.g
          for number in range(1, 15)]
 
 
-def save_calls(browser, site, queues):
-    browser.visit(site)
+def save_calls(browser, queues):
+    browser.visit("/")
     browser.wait_for("main")
     logbook = json.dumps({"queues": list(queues.items())})
     browser.evaluate(f"localStorage.setItem('stet-account/:unsent/logbook-with-buoy', {logbook!r})")

@@ -1,15 +1,12 @@
 #!/usr/bin/env -S python3 -B
 """The report can be read when it's printed with no backgrounds."""
-import tempfile
-
-from chromium import Browser, serve_site
+from support.chromium import new_browser
 from looking import (CALLS, contrast, emulate_printing, expect_readable_report, fill, picture,
                      save_calls)
 
-site = serve_site()
-with tempfile.TemporaryDirectory(ignore_cleanup_errors=True) as profile, Browser(profile) as browser:
-    save_calls(browser, site, {1: CALLS})
-    browser.visit(f"{site}/queues/1/report")
+with new_browser() as browser:
+    save_calls(browser, {1: CALLS})
+    browser.visit("/queues/1/report")
     browser.wait_for("#log td")
     emulate_printing(browser)
     expect_readable_report(browser)

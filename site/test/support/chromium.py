@@ -8,6 +8,7 @@ import shutil
 import signal
 import subprocess
 import sys
+import tempfile
 import threading
 import time
 
@@ -21,8 +22,9 @@ class Site(http.server.SimpleHTTPRequestHandler):
         pass
 
 
-def serve_site():
-    """Returns the site's origin. It's served until the script ends."""
+@functools.cache
+def origin():
+    """The site is served here from the first call until the script ends."""
     handler = functools.partial(Site, directory=os.environ["SITE"])
     server = http.server.ThreadingHTTPServer(("127.0.0.1", 0), handler)
     threading.Thread(target=server.serve_forever, daemon=True).start()
@@ -37,6 +39,18 @@ def find_program():
     with open(os.environ["SKIP_FILE"], "w") as reason:
         reason.write("Chromium wasn't found.")
     sys.exit(0)
+
+
+def new_profile():
+    """A `with` block's folder for a browser's data."""
+    return tempfile.TemporaryDirectory(ignore_cleanup_errors=True)
+
+
+@contextlib.contextmanager
+def new_browser():
+    """A browser that has nothing saved."""
+    with new_profile() as profile, Browser(profile) as browser:
+        yield browser
 
 
 class Browser:
@@ -77,8 +91,8 @@ class Browser:
         reply = self.call("Runtime.evaluate", expression=script, returnByValue=True)
         return reply.get("result", {}).get("value")
 
-    def visit(self, address):
-        self.call("Page.navigate", url=address)
+    def visit(self, path):
+        self.call("Page.navigate", url=origin() + path)
 
     def wait_for(self, selector):
         deadline = time.monotonic() + 30
