@@ -1,6 +1,7 @@
 #!/usr/bin/env -S python3 -B
 """A line that leaves a chart by the top isn't drawn over what's above it."""
 from support.chromium import new_browser
+from support.emulation import set_window
 
 
 def picture(browser, plot, below_top):
@@ -11,8 +12,7 @@ def picture(browser, plot, below_top):
 
 
 with new_browser() as browser:
-    browser.call("Emulation.setDeviceMetricsOverride",
-                 width=1280, height=1000, deviceScaleFactor=1, mobile=False)
+    set_window(browser, 1280, 1000)
     browser.visit("/queues/155/mornings/1")
     browser.wait_for(".run")
     # The waves come first, so that their lines are gone from above the wind chart.

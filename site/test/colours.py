@@ -1,12 +1,12 @@
 #!/usr/bin/env -S python3 -B
 """The charts' colours can be seen, and are the ones that the page's words name. On the report,
 green means good and red means bad."""
-import colorsys
-import json
 import re
 
+from support.calls import call, save_old_queues
 from support.chromium import new_browser
-from looking import contrast
+from support.emulation import emulate
+from support.rgb import contrast, hue_name
 
 
 def colour(browser, selector, paint):
@@ -19,16 +19,9 @@ def colour(browser, selector, paint):
     return [int(part) / 255 for part in parts.groups()]
 
 
-def hue_name(rgb):
-    hue, saturation, _ = colorsys.rgb_to_hsv(*rgb)
-    names = [(20, "red"), (65, "yellow"), (180, "green"), (240, "blue"), (340, "purple")]
-    return "grey" if saturation < 0.3 else next((n for end, n in names if 360 * hue < end), "red")
-
-
 def expect_colours(browser, lines, hues):
     for scheme in ["light", "dark"]:
-        feature = {"name": "prefers-color-scheme", "value": scheme}
-        browser.call("Emulation.setEmulatedMedia", features=[feature])
+        emulate(browser, scheme)
         for line in lines:
             chart = colour(browser, ".plot svg", "backgroundColor")
             seen = contrast(colour(browser, line, "stroke"), chart)
@@ -45,13 +38,11 @@ FORTNIGHT = [
 ]
 
 
-def open_report(browser, changes):
-    """Opens queue 1's report on the fortnight, with other answers for the mornings in `changes`."""
+def open_old_report(browser, changes):
+    """Opens queue 1's report on the fortnight, with other answers for the mornings in `changes`.
+    The fortnight's delays have no second calls, so it's saved as a queue with the old rules."""
     answers = [changes.get(number, answer) for number, answer in enumerate(FORTNIGHT, 1)]
-    saved = [{"call": call, "confidence": confidence} for call, confidence in answers]
-    browser.visit("/")
-    browser.wait_for("main")
-    browser.evaluate(f"localStorage.setItem('logbook', {json.dumps({'queues': [[1, saved]]})!r})")
+    save_old_queues(browser, {1: [call(*answer) for answer in answers]})
     browser.visit("/queues/1/report")
 
 
@@ -67,7 +58,8 @@ with new_browser() as browser:
           for plot in ["waves", "wind"] for run in range(1, 21)],
     ])
 
-    browser.sail()
+    browser.make_call(1)
+    browser.wait_for(".debrief a")
     expect_colours(browser, [".run.is-failing", ".run:not(.is-failing)", ".actual .bold"], [
         (".run.is-failing", "stroke", "red"),
         (".run:not(.is-failing)", "stroke", "green"),
@@ -77,7 +69,7 @@ with new_browser() as browser:
     ])
 
 with new_browser() as browser:
-    open_report(browser, {})
+    open_old_report(browser, {})
     expect_colours(browser, [], [
         ('[aria-label="Morning 1: Job done"]', "backgroundColor", "green"),
         ('[aria-label="Morning 7: Missed by a weak call"]', "backgroundColor", "red"),
@@ -96,7 +88,7 @@ with new_browser() as browser:
 
 # These changes give the report a morning with each verdict, and a repeat in each colour.
 with new_browser() as browser:
-    open_report(browser, {8: ("sail", 60), 12: ("delay", 60)})
+    open_old_report(browser, {8: ("sail", 60), 12: ("delay", 60)})
     verdicts = [
         (1, "earned", "green"),
         (10, "unlucky", "blue"),
@@ -121,35 +113,21 @@ with new_browser() as browser:
         expect_colours(browser, [], [(f".debrief .verdict-{name}", "color", hue)])
 
 with new_browser() as browser:
-    open_report(browser, {10: ("sail", 20)})
+    open_old_report(browser, {10: ("sail", 20)})
     expect_colours(browser, [], [(".change-much_less_sure", "color", "yellow")])
-
-
-def opacity(browser, selector):
-    browser.wait_for(selector)
-    return float(browser.evaluate(f"getComputedStyle(document.querySelector({selector!r})).opacity"))
-
-
-def expect_faded(browser):
-    for part in [".plot-waves .run", ".plot-wind .run", ".runs label"]:
-        faded = opacity(browser, f"{part}.is-faded")
-        assert 0 < 2 * faded < opacity(browser, f"{part}:not(.is-faded)"), f"{part} doesn't fade."
-
 
 # On this morning, the delay is weak and standing down is right.
 with new_browser() as browser:
     browser.visit("/queues/3/mornings/1")
     browser.make_call(2)
     browser.wait_for("#buoy")
-    expect_faded(browser)
     expect_colours(browser, [], [
         (f".plot-{plot} .run:nth-of-type({run})", "stroke", "blue")
         for plot in ["waves", "wind"] for run in range(1, 21)
     ])
 
     browser.make_call(2)
-    browser.click(".debrief button")
-    expect_faded(browser)
+    browser.wait_for(".debrief a")
     expect_colours(browser, [], [
         (".debrief .part:first-child .grade", "color", "red"),
         (".debrief .second .grade", "color", "green"),

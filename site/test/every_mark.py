@@ -5,14 +5,16 @@ import itertools
 import pathlib
 import sys
 
+from support.calls import CALLS, call, save_queues
 from support.chromium import new_browser
-from looking import CALLS, are_alike, contrast, emulate, emulate_printing, save_calls, settle
+from support.emulation import emulate, emulate_printing, settle
+from support.rgb import are_alike, contrast
 
 # These may lose their colours, since their words say the same.
 IN_WORDS = """h2, h3, p, dt, dd, small, .muted, .panel, .badge, .button, .row button, .pitch *,
     table *, .leg, .deadline, .limit-label, .debrief li, .debrief li > span, .sum div,
     .verdicts > div, .verdicts a, nav .report"""
-LOOKS = (pathlib.Path(__file__).parent / "looks.js").read_text()
+LOOKS = pathlib.Path(__file__).with_suffix(".js").read_text()
 
 
 def looks(browser):
@@ -64,12 +66,12 @@ SCREENS = [
     ("/queues/4/report", "#log td", []),
     ("/queues/1/report", "#log td", []),
 ]
-DELAY = {"call": "delay", "confidence": 50}
-WENT = {**DELAY, "second": {"call": "go", "confidence": 70}}
+DELAY = call("delay", 50)
+WENT = {**DELAY, "second": call("go", 70)}
 
 found = []
 with new_browser() as browser:
-    save_calls(browser, {1: CALLS, 3: [DELAY], 4: [WENT]})
+    save_queues(browser, {1: CALLS, 3: [DELAY], 4: [WENT]})
     for address, last_part, clicks in SCREENS:
         open_screen(browser, address, last_part, clicks)
         for scheme, width in itertools.product(["light", "dark"], [1280, 360]):

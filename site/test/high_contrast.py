@@ -1,7 +1,11 @@
 #!/usr/bin/env -S python3 -B
 """With forced colours, she can see what she has picked, and read the debrief and the report."""
+from support.calls import CALLS, save_queues
 from support.chromium import new_browser
-from looking import CALLS, contrast, emulate, expect_readable_report, fill, save_calls
+from support.emulation import emulate
+from support.pixels import fill
+from support.report import expect_readable_report
+from support.rgb import contrast
 
 
 def marked(browser, selector):
@@ -40,6 +44,6 @@ for scheme in ["light", "dark"]:
         dots = marked(browser, ".debrief > .part:first-child li:first-child .pips i")
         assert dots == list(range(1, 16)), f"The dots that are lit are {dots}."
 
-        save_calls(browser, {1: CALLS})
+        save_queues(browser, {1: CALLS})
         browser.visit("/queues/1/report")
         expect_readable_report(browser)

@@ -1,11 +1,14 @@
 #!/usr/bin/env -S python3 -B
 """The report can be read when it's printed with no backgrounds."""
+from support.calls import CALLS, save_queues
 from support.chromium import new_browser
-from looking import (CALLS, contrast, emulate_printing, expect_readable_report, fill, picture,
-                     save_calls)
+from support.emulation import emulate_printing
+from support.pixels import fill, picture
+from support.report import expect_readable_report
+from support.rgb import contrast
 
 with new_browser() as browser:
-    save_calls(browser, {1: CALLS})
+    save_queues(browser, {1: CALLS})
     browser.visit("/queues/1/report")
     browser.wait_for("#log td")
     emulate_printing(browser)
