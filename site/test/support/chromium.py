@@ -94,12 +94,20 @@ class Browser:
     def visit(self, path):
         self.call("Page.navigate", url=origin() + path)
 
-    def wait_for(self, selector):
+    def wait_until(self, condition, complaint):
         deadline = time.monotonic() + 30
-        while not self.evaluate(f"document.querySelector({selector!r}) !== null"):
+        while not self.evaluate(condition):
             if time.monotonic() > deadline:
-                sys.exit(f"The page never showed {selector}.")
+                sys.exit(complaint)
             time.sleep(0.05)
+
+    def wait_for(self, selector):
+        self.wait_until(f"document.querySelector({selector!r}) !== null",
+                        f"The page never showed {selector}.")
+
+    def wait_for_text(self, selector, text):
+        self.wait_until(f"document.querySelector({selector!r})?.innerText === {text!r}",
+                        f"{selector} never said “{text}”.")
 
     def click(self, selector):
         self.wait_for(selector)
