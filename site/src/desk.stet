@@ -5,8 +5,9 @@ import page { StorageArea }
 import router
 import storage
 import ./rules/buoy { Half }
-import ./rules/catching_up { Logbooks, caught_up }
-import ./rules/logbook { Answer, Logbook, Progress, SecondAnswer, progress_in, read_logbook }
+import ./rules/catching_up { caught_up }
+import ./rules/logbook { Answer, Logbook, Progress, SecondAnswer, combined, read_logbook }
+import ./rules/logbooks { Logbooks, progress_from }
 import ./rules/queue { Queue, QueueNumber, queue_length }
 import ./rules/removals { Removals, listed }
 import ./rules/review { Review }
@@ -36,6 +37,10 @@ live before_buoy = @saved_before_buoy.value.with_missing(@saved_earliest.value)
 live saved =
   storage.slot(new_key, Logbook(), from_text: read_logbook, area: :unsent, shows_notice: false)
 
+fn logbooks() -> Logbooks {
+  Logbooks { before_buoy: @before_buoy, with_buoy: @saved.value }
+}
+
 // These have their own key too, so that no tab can undo a removal by saving a logbook.
 live removed = storage.slot(removals_key, Removals(), area: :unsent, shows_notice: false)
 
@@ -55,18 +60,23 @@ live has_lost_old_answers = @saved_before_buoy.value.was_damaged
 pub live has_lost_answers =
   @has_lost_old_answers or @saved.value.was_damaged or @saved.is_unreadable
 
-pub fn progress(queue: QueueNumber) -> Progress { progress_in(queue, @before_buoy, @saved.value) }
+// Pairing the logbooks copies both, which is too slow to do for each queue of a long history.
+pub fn progress(queue: QueueNumber) -> Progress {
+  claim result == logbooks().progress(queue)
+
+  progress_from(@before_buoy.answers(queue), @saved.value.answers(queue))
+}
 
 // The screens learn the weather here, and only for the mornings whose calls are all saved.
 pub fn reviews(dealt: Queue) -> List<Review> {
-  claim result == dealt.reviews(progress_in(dealt.number, @before_buoy, @saved.value))
+  claim result == dealt.reviews(logbooks().progress(dealt.number))
 
   dealt.reviews(progress(dealt.number))
 }
 
 // They learn its half here, and only for a morning whose delay is saved.
 pub fn buoy_report(dealt: Queue) -> Half? {
-  claim result == dealt.buoy_report(progress_in(dealt.number, @before_buoy, @saved.value))
+  claim result == dealt.buoy_report(logbooks().progress(dealt.number))
 
   dealt.buoy_report(progress(dealt.number))
 }
@@ -75,7 +85,8 @@ pub fn buoy_report(dealt: Queue) -> Half? {
 // That goes for a tab with an old page too, so the rules are read from the newest old logbook.
 pub fn answer(queue: QueueNumber, index: Int, given: Answer) {
   stored = stored_before_buoy()
-  rules = progress_in(queue, stored.with_missing(@saved_before_buoy.value), @saved.value).rules
+  earlier = combined(:before_buoy, stored.answers(queue), @saved_before_buoy.value.answers(queue))
+  rules = progress_from(earlier, @saved.value.answers(queue)).rules
   if rules == :with_buoy {
     if @has_lost_old_answers { set_damage_aside() }
     return save_with_buoy(queue, logbook => logbook.record(queue, rules, index, given))
@@ -194,7 +205,7 @@ fn stored_removals() -> Removals {
 }
 
 // The newest comes first.
-pub live listed_queues = listed(@before_buoy, @saved.value, @removed.value)
+pub live listed_queues = listed(logbooks(), @removed.value)
 
 // The newest of them that has mornings left.
 pub live unfinished_queue =

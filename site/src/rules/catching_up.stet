@@ -1,36 +1,31 @@
 // Putting the calls that a tab couldn't save together with those that others have saved since.
-import ./logbook { Answers, Logbook, Progress, combined, keeps_calls, progress_in }
+import ./logbook { Answers, combined, keeps_calls }
+import ./logbooks { Logbooks }
 import ./queue { QueueNumber }
 
-pub data Logbooks { before_buoy: Logbook, with_buoy: Logbook }
-
-pub fn Logbooks.progress(self, number: QueueNumber) -> Progress {
-  progress_in(number, @before_buoy, @with_buoy)
-}
-
-pub fn caught_up(saved: Logbooks, own: Logbooks) -> Logbooks {
+pub fn caught_up(stored: Logbooks, own: Logbooks) -> Logbooks {
   // No saved call is changed or dropped, or hidden by a change of rules.
   claim every number: QueueNumber {
-    (was, now) = (saved.progress(number), result.progress(number))
+    (was, now) = (stored.progress(number), result.progress(number))
     was.answers.is_empty() or (now.rules == was.rules and keeps_calls(now.answers, was.answers))
   }
 
   // The tab's own calls fill in the rest, unless another tab saved the queue under the other rules.
   claim every number: QueueNumber {
-    (was, mine, now) = (saved.progress(number), own.progress(number), result.progress(number))
+    (was, mine, now) = (stored.progress(number), own.progress(number), result.progress(number))
     if not mine.answers.is_empty() and (was.answers.is_empty() or was.rules == mine.rules) {
       now.rules == mine.rules and now.answers == combined(mine.rules, was.answers, mine.answers)
     }
   }
 
-  var all = Logbooks { ..saved, before_buoy: saved.before_buoy.with_missing(own.before_buoy) }
+  var all = Logbooks { ..stored, before_buoy: stored.before_buoy.with_missing(own.before_buoy) }
   for number, answers in own.with_buoy.queues {
     invariant every queue: QueueNumber {
       all.with_buoy.answers(queue)
-        == if _rest.has(queue) or saved.progress(queue).rules == :before_buoy {
-          saved.with_buoy.answers(queue)
+        == if _rest.has(queue) or stored.progress(queue).rules == :before_buoy {
+          stored.with_buoy.answers(queue)
         } else {
-          combined(:with_buoy, saved.with_buoy.answers(queue), own.with_buoy.answers(queue))
+          combined(:with_buoy, stored.with_buoy.answers(queue), own.with_buoy.answers(queue))
         }
     }
 
@@ -38,12 +33,12 @@ pub fn caught_up(saved: Logbooks, own: Logbooks) -> Logbooks {
       own.with_buoy.answers(queue).size > 0
         or all.before_buoy.answers(queue) == combined(
           :before_buoy,
-          saved.before_buoy.answers(queue),
+          stored.before_buoy.answers(queue),
           own.before_buoy.answers(queue),
         )
     }
 
-    was = saved.progress(number)
+    was = stored.progress(number)
     match was.rules {
       :with_buoy => all.with_buoy.add_missing(number, :with_buoy, answers)
       :before_buoy =>
@@ -62,8 +57,4 @@ fn until_a_delay(answers: Answers, already_saved: Size) -> Answers {
   }
 
   answers
-}
-
-pub fn Logbooks.lacks_a_morning_of(self, own: Logbook) -> Bool {
-  own.numbers().any(number => @progress(number).answers.size < own.answers(number).size)
 }

@@ -78,22 +78,6 @@ pub fn Logbook.answers(self, number: QueueNumber) -> Answers { @queues.get(numbe
 
 pub fn Logbook.has(self, number: QueueNumber) -> Bool { @queues.has(number) }
 
-// A queue is played by the rules of the logbook that has its answers, and a new one has the buoy.
-// Only a tab that still has the old page can put it in both, and that mustn't regrade it.
-pub fn progress_in(number: QueueNumber, before_buoy: Logbook, with_buoy: Logbook) -> Progress {
-  spec is_old = before_buoy.answers(number).size > 0 and with_buoy.answers(number).size == 0
-  claim (result.rules == :before_buoy) == is_old
-  claim result.answers
-    == if is_old { before_buoy.answers(number) } else { with_buoy.answers(number) }
-
-  (earlier, answers) = (before_buoy.answers(number), with_buoy.answers(number))
-  if answers.is_empty() and not earlier.is_empty() {
-    return Progress { rules: :before_buoy, answers: earlier }
-  }
-
-  Progress { rules: :with_buoy, answers }
-}
-
 // The queues that she has begun, with the newest first.
 pub fn Logbook.numbers(self) -> List<QueueNumber> {
   claim every number: QueueNumber { result.has(number) == @has(number) }

@@ -1,7 +1,7 @@
 // Which queues the first screen lists. A removed queue keeps its calls in the logbook, or she could
 // make them again after seeing the weather.
 import json { Json }
-import ./logbook { Logbook }
+import ./logbooks { Logbooks }
 import ./queue { QueueNumber }
 
 pub type Removals { queues: Set<QueueNumber> = Set() }
@@ -36,36 +36,27 @@ pub fn Removals.catch_up(edit self, own: Removals, unsaved: [QueueNumber]) {
 }
 
 // The queues that she has begun and not removed, with the newest first.
-pub fn listed(before_buoy: Logbook, with_buoy: Logbook, removals: Removals) -> List<QueueNumber> {
+pub fn listed(logbooks: Logbooks, removals: Removals) -> List<QueueNumber> {
   claim every queue: QueueNumber {
     result.has(queue)
-      == ((before_buoy.has(queue) or with_buoy.has(queue)) and not removals.has(queue))
+      == ((logbooks.before_buoy.has(queue) or logbooks.with_buoy.has(queue))
+        and not removals.has(queue))
   }
 
-  begun(before_buoy, with_buoy).filter(queue => not removals.has(queue))
-}
-
-fn begun(before_buoy: Logbook, with_buoy: Logbook) -> List<QueueNumber> {
-  claim every queue: QueueNumber {
-    result.has(queue) == (before_buoy.has(queue) or with_buoy.has(queue))
-  }
-
-  with_buoy.numbers() + before_buoy.numbers().filter(queue => not with_buoy.has(queue))
+  logbooks.begun().filter(queue => not removals.has(queue))
 }
 
 // Removing one queue costs no other its place in the list.
 pub proof fn others_keep_their_order(
-  before_buoy: Logbook,
-  with_buoy: Logbook,
+  logbooks: Logbooks,
   before: Removals,
   after: Removals,
   number: QueueNumber,
 ) {
   require every queue: QueueNumber { after.has(queue) == (queue == number or before.has(queue)) }
-  claim listed(before_buoy, with_buoy, after)
-    == listed(before_buoy, with_buoy, before).filter(queue => queue != number)
+  claim listed(logbooks, after) == listed(logbooks, before).filter(queue => queue != number)
 
-  proof filters_agree(begun(before_buoy, with_buoy), before, after, number)
+  proof filters_agree(logbooks.begun(), before, after, number)
 }
 
 proof fn filters_agree(
