@@ -2,13 +2,12 @@
 // `remove_queue`.
 import json
 import page { StorageArea }
-import router
 import storage
 import ./rules/buoy { Half }
 import ./rules/catching_up { caught_up }
 import ./rules/logbook { Answer, Logbook, Progress, SecondAnswer, combined, read_logbook }
 import ./rules/logbooks { Logbooks, progress_from }
-import ./rules/queue { Queue, QueueNumber, queue_length }
+import ./rules/queue { Queue, QueueNumber }
 import ./rules/removals { Removals, listed }
 import ./rules/review { Review }
 
@@ -206,24 +205,3 @@ fn stored_removals() -> Removals {
 
 // The newest comes first.
 pub live listed_queues = listed(logbooks(), @removed.value)
-
-// The newest of them that has mornings left.
-pub live unfinished_queue =
-  @listed_queues.first_where(queue => progress(queue).finished() < queue_length)
-
-// Leads to the next morning that needs a call, or to the report if there's none.
-pub fn resume_address(queue: QueueNumber) -> Href {
-  finished = progress(queue).finished()
-  if finished < queue_length {
-    "/queues/{queue}/mornings/{finished + 1}"
-  } else {
-    "/queues/{queue}/report"
-  }
-}
-
-pub fn start_new_queue() {
-  loop {
-    queue: QueueNumber = 100_000 + Random.below(900_000)
-    if progress(queue).answers.is_empty() { return router.push(resume_address(queue)) }
-  }
-}

@@ -5,6 +5,7 @@ import widgets/dialog
 import ../desk
 import ../rules/queue { QueueNumber, deal, queue_length }
 import ../rules/report { calibration, estimates, totals }
+import ./links
 import ./words
 
 data Entry {
@@ -55,7 +56,7 @@ pub view History() {
     <data_table.Table table={@table} label="Your latest queues">
       view cell(entry, field) {
         match field {
-          "queue" => <a class="row-link" href={desk.resume_address(entry.queue)}>
+          "queue" => <a class="row-link" href={links.resume_address(entry.queue)}>
             "Queue {entry.queue}"
           </a>
           "answered" => "{entry.answered} of {queue_length}"
@@ -73,7 +74,7 @@ pub view History() {
         <ul class="earlier" tabindex="-1">
           for queue in desk.listed_queues[scored..] {
             <li>
-              <a href={desk.resume_address(queue)}>"Queue {queue}"</a>
+              <a href={links.resume_address(queue)}>"Queue {queue}"</a>
               <RemoveButton queue={queue}/>
             </li>
           }

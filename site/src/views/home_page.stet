@@ -6,6 +6,7 @@ import ../rules/queue { QueueNumber, queue_length }
 import ./example { Example }
 import ./history { History }
 import ./layout { Layout }
+import ./links
 import ./seascape { Scene, Seascape }
 import ./top_bar { TopBar }
 
@@ -21,13 +22,13 @@ view HomePage() at "/" in Layout {
           "Make the weather call on {queue_length} mornings, and find out how much of your score was judgment and how much was luck."
         </p>
         <div class="row">
-          if desk.unfinished_queue is some(queue) {
-            <a class="button start" href={desk.resume_address(queue)}>
+          if links.unfinished_queue is some(queue) {
+            <a class="button start" href={links.resume_address(queue)}>
               "Carry on with morning {desk.progress(queue).finished() + 1}"
             </a>
-            <button class="other" on.click={desk.start_new_queue()}>"Start a new queue"</button>
+            <button class="other" on.click={links.start_new_queue()}>"Start a new queue"</button>
           } else {
-            <button class="start" on.click={desk.start_new_queue()}>"Start a new queue"</button>
+            <button class="start" on.click={links.start_new_queue()}>"Start a new queue"</button>
             <span>"It takes about ten minutes."</span>
           }
         </div>
@@ -75,7 +76,7 @@ view Steps() {
 view QueueForm() {
   var number: QueueNumber? = none
 
-  <form on.submit={if @number is some(queue) { router.push(desk.resume_address(queue)) }}>
+  <form on.submit={if @number is some(queue) { router.push(links.resume_address(queue)) }}>
     <label>
       "A friend's queue number" <input inputmode="numeric" required value={edit @number}/>
     </label>

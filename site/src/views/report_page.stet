@@ -9,6 +9,7 @@ import ../rules/scoring { Rules }
 import ./confidence_card { ConfidenceCard }
 import ./days_card { DaysCard }
 import ./layout { Layout }
+import ./links
 import ./log_card { LogCard }
 import ./luck_card { LuckCard, VerdictCard }
 import ./repeats_card { RepeatsCard }
@@ -72,7 +73,7 @@ view WhatNext(queue: QueueNumber) {
     <p role="status">{@notice}</p>
     <div class="row">
       <button on.click={copy_link()}>"Copy a link for a friend"</button>
-      <button class="primary" on.click={desk.start_new_queue()}>"Start a new queue"</button>
+      <button class="primary" on.click={links.start_new_queue()}>"Start a new queue"</button>
     </div>
   </div>
 }
