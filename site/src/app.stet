@@ -1,6 +1,6 @@
 import calls { CallError }
 import widgets/dialog
-import ./desk
+import ./desk/desk
 import ./rules/catching_up { caught_up }
 import ./rules/logbook { Logbook }
 import ./rules/queue { Queue }

@@ -1,6 +1,6 @@
 // Where she makes each call and says how sure she is.
 import icons { Icon }
-import ../desk
+import ../desk/desk
 import ../rules/briefing { run_count }
 import ../rules/buoy { Half, half_size }
 import ../rules/logbook { Answer, Confidence, SecondAnswer }

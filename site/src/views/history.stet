@@ -2,7 +2,7 @@
 import fields
 import extra/data_table
 import widgets/dialog
-import ../desk
+import ../desk/desk
 import ../rules/queue { QueueNumber, deal, queue_length }
 import ../rules/report { calibration, estimates, totals }
 import ./links

@@ -1,7 +1,7 @@
 // The first screen: what this is, a way in, and the queues that she has begun.
 import router
 import widgets/dialog
-import ../desk
+import ../desk/desk
 import ../rules/queue { QueueNumber, queue_length }
 import ./example { Example }
 import ./history { History }

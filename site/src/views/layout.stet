@@ -1,7 +1,7 @@
 // What's around every screen. It stays as she moves between them, so a screen reader doesn't
 // repeat the warning.
 import notices
-import ../desk
+import ../desk/desk
 
 pub view Layout(children: view()) {
   children()

@@ -1,6 +1,6 @@
 // Where the links into a queue lead.
 import router
-import ../desk
+import ../desk/desk
 import ../rules/queue { QueueNumber, queue_length }
 
 // The newest listed queue that has mornings left.

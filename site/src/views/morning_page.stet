@@ -1,5 +1,5 @@
 // The screen for one morning.
-import ../desk
+import ../desk/desk
 import ../rules/buoy { Half }
 import ../rules/queue { Morning, QueueNumber, deal, queue_length }
 import ../rules/review { Review }

@@ -1,7 +1,7 @@
 // The report on a queue, which covers the mornings that have been answered so far.
 import browser
 import widgets/tooltips
-import ../desk
+import ../desk/desk
 import ../rules/queue { QueueNumber, deal, queue_length }
 import ../rules/report { totals }
 import ../rules/review { Review }

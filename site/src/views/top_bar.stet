@@ -1,5 +1,5 @@
 // The bar along the top of every screen.
-import ../desk
+import ../desk/desk
 import ../rules/queue { QueueNumber, queue_length }
 import ../rules/review { Review }
 import ../rules/scoring { Rules }

@@ -1,15 +1,15 @@
 // What happens when the browser has no room for a call or a removal.
 import json
 import test_tabs { BrowserTab, css, open_tab, role }
-import ./rules/logbook { Answer, Logbook, SecondAnswer }
-import ./rules/removals { Removals }
-import ./testing/playing {
+import ../rules/logbook { Answer, Logbook, SecondAnswer }
+import ../rules/removals { Removals }
+import ../testing/playing {
   call_again, delay, go_to, make_call, make_call_and_watch, open_two_queues, play, remove,
 }
-import ./testing/saved {
+import ../testing/saved {
   Book, called, old_books, sailed, save_answers, saved_removals, saved_text, stayed, waited,
 }
-import ./testing/tables { QueueRow, latest, log_rows, queue_rows }
+import ../testing/tables { QueueRow, latest, log_rows, queue_rows }
 
 with test_tabs
 

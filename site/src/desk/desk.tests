@@ -1,13 +1,13 @@
 import test_tabs { css, open_blank_tab, open_tab, role }
-import ./rules/logbook { Answer }
-import ./rules/scoring { Call }
-import ./rules/second_call { SecondCall }
-import ./testing/playing { call_again, delay, go_to, make_call, make_call_and_watch, play }
-import ./testing/saved {
+import ../rules/logbook { Answer }
+import ../rules/scoring { Call }
+import ../rules/second_call { SecondCall }
+import ../testing/playing { call_again, delay, go_to, make_call, make_call_and_watch, play }
+import ../testing/saved {
   Book, called, like_queues, logbook_text, old_books, queues_text, sailed, save_answers,
   save_queues, save_text, saved_text, stayed, text_set_aside, todays_books, waited,
 }
-import ./testing/tables { latest, queue_rows }
+import ../testing/tables { latest, queue_rows }
 
 with test_tabs
 

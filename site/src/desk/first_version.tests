@@ -1,10 +1,10 @@
 // A tab that still has the very first version of the page. That saves under `logbook` in the local
 // area, and never sees what a later version has saved.
 import test_tabs { BrowserTab, css, open_tab }
-import ./rules/logbook { Answer }
-import ./testing/playing { go_to, make_call, make_call_and_watch }
-import ./testing/saved { called, save_answers, stayed }
-import ./testing/tables { log_rows }
+import ../rules/logbook { Answer }
+import ../testing/playing { go_to, make_call, make_call_and_watch }
+import ../testing/saved { called, save_answers, stayed }
+import ../testing/tables { log_rows }
 
 with test_tabs
 
