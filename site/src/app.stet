@@ -15,7 +15,7 @@ import ./views/top_bar { TopBar }
 
 // These cover every screen, including any that's added later.
 
-// A morning's weather comes only by way of the saved answers.
+// A morning's weather comes only by way of the calls that she has made.
 claim never uses Queue.reviews except [desk.reviews]
 claim never uses Review.new except [Queue.reviews]
 claim never uses Queue.buoy_report except [desk.buoy_report]
