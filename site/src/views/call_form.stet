@@ -33,13 +33,6 @@ pub view CallForm(
   var call: Call? = none
   var confidence: Confidence? = none
 
-  // A confidence is about one call, so it doesn't carry over to another.
-  fn choose(chosen: Call) {
-    if @call != chosen { @confidence = none }
-    @call = chosen
-    on.consider(chosen)
-  }
-
   fn filled_in() -> Answer? { Answer { call: try @call, confidence: try @confidence } }
 
   fn submit() {
@@ -50,25 +43,15 @@ pub view CallForm(
 
   <form class="panel" on.submit={submit()}>
     <blockquote>"“{setting.remark.words}”" <small>{setting.remark.speaker}</small></blockquote>
-    <fieldset class="calls">
-      <legend class="sr-only">"Your call"</legend>
-      for option in Call.all {
-        <CallChoice
-          name={words.call_name(option, setting)}
-          stakes={if option.waits_for_buoy(rules) { waiting_stakes() } else { stakes(option) }}
-          is_chosen={@call == option}
-          on.choose={choose(option)}
-        >
-          <CallIcon call={option}/>
-        </CallChoice>
-      }
-      <p class="hint">{rule_of_thumb(rules)}</p>
-    </fieldset>
-    <Sureness
+    <CallFields
+      legend="Your call"
+      choices={first_choices(rules, setting)}
+      hint={rule_of_thumb(rules)}
       question={question(@call, setting)}
       can_be_best_at_evens={@call == :stay or (@call == :delay and rules == :with_buoy)}
-      has_call={@call is not none}
+      call={edit @call}
       confidence={edit @confidence}
+      on.choose={on.consider(value)}
     />
   </form>
 }
@@ -77,11 +60,6 @@ pub view CallForm(
 pub view SecondCallForm(queue: QueueNumber, index: Int, setting: Setting, half: Half, on.answer) {
   var call: SecondCall? = none
   var confidence: Confidence? = none
-
-  fn choose(chosen: SecondCall) {
-    if @call != chosen { @confidence = none }
-    @call = chosen
-  }
 
   fn filled_in() -> SecondAnswer? {
     SecondAnswer { call: try @call, confidence: try @confidence }
@@ -98,44 +76,56 @@ pub view SecondCallForm(queue: QueueNumber, index: Int, setting: Setting, half: 
       <p class="eyebrow">"You delayed to {setting.clock(Departure.late.hour)}"</p>
       <h2 id="buoy-report">"The buoy reports the {half.name} half"</h2>
     </hgroup>
-    <fieldset class="calls">
-      <legend class="sr-only">"Your second call"</legend>
-      for option in SecondCall.all {
-        <CallChoice
-          name={words.second_call_name(option, setting)}
-          stakes={second_stakes(option)}
-          is_chosen={@call == option}
-          on.choose={choose(option)}
-        >
-          <CallIcon call={if option == :go { :sail } else { :stay }}/>
-        </CallChoice>
-      }
-      <p class="hint">"Going pays if {runs_to_go} of the {half_size} runs left work."</p>
-    </fieldset>
-    <Sureness
+    <CallFields
+      legend="Your second call"
+      choices={second_choices(setting)}
+      hint="Going pays if {runs_to_go} of the {half_size} runs left work."
       question={second_question(@call, setting)}
-      has_call={@call is not none}
+      call={edit @call}
       confidence={edit @confidence}
     />
   </form>
 }
 
-view CallChoice(name: Str, stakes: Str, is_chosen: Bool, on.choose, children: view()) {
-  <label class="choice call">
-    <input type="radio" name="call" aria-label={name} checked={is_chosen} on.change={on.choose()}/>
-    children()
-    <span><strong>{name}</strong><small>{stakes}</small></span>
-  </label>
-}
+// One call that a form offers. It has the icon of the first call that it's most like.
+data Choice<C> { call: C, name: Text, stakes: Text, icon: Call }
 
-// The foot of either form.
-view Sureness(
+// The body of either form, where C is its kind of call.
+view CallFields<C: Equal + Copy + Owned>(
+  legend: Str,
+  choices: [Choice<C>],
+  hint: Str,
   question: Str,
-  has_call: Bool,
+  edit call: C?,
   edit confidence: Confidence?,
   can_be_best_at_evens: Bool = false,
+  on.choose: C,
 ) {
-  <fieldset class="confidences" disabled={not has_call}>
+  // A confidence is about one call, so it doesn't carry over to another.
+  fn choose(chosen: C) {
+    if @call != chosen { @confidence = none }
+    @call = chosen
+    on.choose(chosen)
+  }
+
+  <fieldset class="calls">
+    <legend class="sr-only">{legend}</legend>
+    for index, choice in choices key index {
+      <label class="choice call">
+        <input
+          type="radio"
+          name="call"
+          aria-label={choice.name}
+          checked={@call == choice.call}
+          on.change={choose(choice.call)}
+        />
+        <CallIcon call={choice.icon}/>
+        <span><strong>{choice.name}</strong><small>{choice.stakes}</small></span>
+      </label>
+    }
+    <p class="hint">{hint}</p>
+  </fieldset>
+  <fieldset class="confidences" disabled={@call is none}>
     <legend>{question}</legend>
     if can_be_best_at_evens {
       <p class="hint evens">"This can be the best call even at 50%."</p>
@@ -152,7 +142,7 @@ view Sureness(
       </label>
     }
   </fieldset>
-  <button class="primary" disabled={not has_call or @confidence is none}>"Make the call"</button>
+  <button class="primary" disabled={@call is none or @confidence is none}>"Make the call"</button>
   <p class="sealed">
     <Icon name={icons.lock}/>"The weather is already sealed, and a call is final."
   </p>
@@ -164,6 +154,15 @@ view CallIcon(call: Call) {
     :delay => <Icon name={icons.clock}/>
     :stay => <Icon name={icons.anchor}/>
   }
+}
+
+fn first_choices(rules: Rules, setting: Setting) -> List<Choice<Call>> {
+  Call.all.map(call => Choice {
+    call,
+    name: words.call_name(call, setting),
+    stakes: if call.waits_for_buoy(rules) { waiting_stakes() } else { stakes(call) },
+    icon: call,
+  })
 }
 
 fn stakes(call: Call) -> Text {
@@ -187,6 +186,15 @@ fn question(call: Call?, setting: Setting) -> Text {
   chosen = call else return "Choose a call, then say how sure you are."
   departure = chosen.departure else return "How sure are you that neither trip works?"
   "How sure are you that the {setting.clock(departure.hour)} trip works?"
+}
+
+fn second_choices(setting: Setting) -> List<Choice<SecondCall>> {
+  SecondCall.all.map(call => Choice {
+    call,
+    name: words.second_call_name(call, setting),
+    stakes: second_stakes(call),
+    icon: if call == :go { :sail } else { :stay },
+  })
 }
 
 fn second_stakes(call: SecondCall) -> Text {
