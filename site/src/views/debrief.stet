@@ -14,12 +14,12 @@ import ./words
 // The outcome waits until the day has been played back to its end.
 pub view Debrief(review: Review, hour: F64, on.skip, children: view()) {
   live is_evening = hour >= voyage.end_of_day
+  live first = judge_first(review)
+  live second = review.second.map(made => judge_second(review.morning, made))
 
   <section class="panel debrief" id="debrief" tabindex="-1" aria-label="Debrief">
-    <Judgment review={review}/>
-    if review.second is some(second) {
-      <SecondJudgment morning={review.morning} second={second}/>
-    }
+    <Judgment judged={@first}/>
+    if @second is some(second) { <Judgment judged={second} is_second/> }
     <div class="part" role="status">
       if @is_evening {
         <Outcome review={review}/>
@@ -50,85 +50,87 @@ view Instruments(review: Review, hour: F64) {
   </div>
 }
 
-view Judgment(review: Review) {
-  live grade = review.grade
-  live briefing = review.morning.briefing
+// One of her calls, set against the others that she could have made, over `runs` runs.
+data Judged {
+  basis: Text,
+  points_given_up: Int,
+  is_sound: Bool,
+  runs: Int,
+  alternatives: List<Alternative>,
+  best_worth: Int,
+  halves: Text? = none,
+  sureness: Text,
+}
 
-  <div class="part">
-    <Heading
-      basis="On the forecast"
-      points_given_up={@grade.points_given_up()}
-      is_sound={@grade.is_sound()}
-    />
+data Alternative { name: Text, support: Int, worth: Int, is_chosen: Bool }
+
+fn judge_first(review: Review) -> Judged {
+  (morning, answer, grade) = (review.morning, review.answer, review.grade)
+  Judged {
+    basis: "On the forecast",
+    points_given_up: grade.points_given_up(),
+    is_sound: grade.is_sound(),
+    runs: run_count,
+    alternatives: Call.all.map(call => Alternative {
+      name: words.call_name(call, morning.setting),
+      support: call.support(morning.briefing),
+      worth: call.worth(morning.briefing, review.rules),
+      is_chosen: call == answer.call,
+    }),
+    best_worth: grade.best_worth,
+    halves: if review.rules == :with_buoy { story.halves(morning) } else { none },
+    sureness: "You were {answer.confidence}% sure, and the forecast gave it {grade.chance()}%.",
+  }
+}
+
+fn judge_second(morning: Morning, second: Second) -> Judged {
+  Second { half, confidence, grade, .. } = second
+  Judged {
+    basis: "On the buoy's report of the {half.name} half",
+    points_given_up: grade.points_given_up(),
+    is_sound: grade.is_sound(),
+    runs: half_size,
+    alternatives: SecondCall.all.map(call => Alternative {
+      name: words.second_call_name(call, morning.setting),
+      support: call.support(morning.briefing, half),
+      worth: call.worth(morning.briefing, half),
+      is_chosen: call == second.call,
+    }),
+    best_worth: grade.best_worth,
+    sureness: "You were {confidence}% sure, and the ten runs left gave it {grade.chance()}%.",
+  }
+}
+
+view Judgment(judged: Judged, is_second: Bool = false) {
+  <div class="part" class.second={is_second}>
+    <hgroup>
+      <p class="eyebrow">{judged.basis}</p>
+      <h2 class="grade" class.is-sound={judged.is_sound}>
+        {story.judgment(judged.points_given_up, judged.is_sound)}
+      </h2>
+    </hgroup>
+    <p class="headings" aria-hidden="true">
+      <span>"Runs it comes off in"</span><span>"Average points"</span>
+    </p>
     <ul>
-      for call in Call.all {
-        <Alternative
-          name={words.call_name(call, review.morning.setting)}
-          support={call.support(@briefing)}
-          runs={run_count}
-          worth={call.worth(@briefing, review.rules)}
-          best_worth={@grade.best_worth}
-          is_chosen={call == review.answer.call}
-        />
+      for index, call in judged.alternatives key index {
+        <li class.is-chosen={call.is_chosen}>
+          <span class="label">
+            {call.name}
+            if call.is_chosen { " " <span class="badge primary">"Yours"</span> }
+            if call.worth == judged.best_worth { " " <span class="badge success">"Best"</span> }
+          </span>
+          <span class="pips" aria-hidden="true">
+            for run in 0..judged.runs { <i class.is-lit={run < call.support}></i> }
+          </span>
+          <span class="support">"{call.support} of {judged.runs}"</span>
+          <span class="worth">{words.signed(call.worth)}</span>
+        </li>
       }
     </ul>
-    if review.rules == :with_buoy { <p class="halves muted">{story.halves(review.morning)}</p> }
-    <p class="sureness">
-      "You were {review.answer.confidence}% sure, and the forecast gave it {@grade.chance()}%."
-    </p>
+    if judged.halves is some(halves) { <p class="halves muted">{halves}</p> }
+    <p class="sureness">{judged.sureness}</p>
   </div>
-}
-
-view SecondJudgment(morning: Morning, second: Second) {
-  live grade = second.grade
-
-  <div class="part second">
-    <Heading
-      basis="On the buoy's report of the {second.half.name} half"
-      points_given_up={@grade.points_given_up()}
-      is_sound={@grade.is_sound()}
-    />
-    <ul>
-      for call in SecondCall.all {
-        <Alternative
-          name={words.second_call_name(call, morning.setting)}
-          support={call.support(morning.briefing, second.half)}
-          runs={half_size}
-          worth={call.worth(morning.briefing, second.half)}
-          best_worth={@grade.best_worth}
-          is_chosen={call == second.call}
-        />
-      }
-    </ul>
-    <p class="sureness">
-      "You were {second.confidence}% sure, and the ten runs left gave it {@grade.chance()}%."
-    </p>
-  </div>
-}
-
-view Heading(basis: Str, points_given_up: Int, is_sound: Bool) {
-  <hgroup>
-    <p class="eyebrow">{basis}</p>
-    <h2 class="grade" class.is-sound={is_sound}>{story.judgment(points_given_up, is_sound)}</h2>
-  </hgroup>
-  <p class="headings" aria-hidden="true">
-    <span>"Runs it comes off in"</span><span>"Average points"</span>
-  </p>
-}
-
-view Alternative(name: Str, support: Int, runs: Int, worth: Int, best_worth: Int, is_chosen: Bool) {
-  <li class.is-chosen={is_chosen}>
-    <span class="label">
-      {name}
-      if is_chosen { " " <span class="badge primary">"Yours"</span> }
-      if worth == best_worth { " " <span class="badge success">"Best"</span> }
-    </span>
-    <span class="pips" aria-hidden="true">
-      for run in 0..runs { <i class.is-lit={run < support}></i> }
-    </span>
-    <span class="support">"{support} of {runs}"</span>
-    <span class="worth">{words.signed(worth)}</span>
-  </li>
 }
 
 view Outcome(review: Review) {
