@@ -18,7 +18,8 @@ pub view Forecast(
   half: Half?,
   actual_run: RunIndex?,
   hour: F64,
-  edit departure: Departure,
+  departure: Departure,
+  on.select: Departure,
   children: view(),
 ) {
   live faded = faded_runs(morning.briefing, half)
@@ -36,20 +37,20 @@ pub view Forecast(
         id="departure"
         aria-label="Trip to show"
         items={Departure.all}
-        selected={@departure}
-        on.select={@departure = value}
+        selected={departure}
+        on.select={on.select(value)}
       >
         view label(tab) { "Leaving {morning.setting.clock(tab.hour)}" }
       </tabs.Tabs>
     </header>
     <tabs.Panel id="departure">
       <div class="charts">
-        <Timeline job={morning.briefing.job} setting={morning.setting} departure={@departure}/>
+        <Timeline job={morning.briefing.job} setting={morning.setting} departure={departure}/>
         for quantity in Quantity.all {
           <Plot
             quantity={quantity}
             briefing={morning.briefing}
-            departure={@departure}
+            departure={departure}
             faded={@faded}
             actual_run={actual_run}
             hour={hour}
@@ -66,7 +67,7 @@ pub view Forecast(
     children()
     <RunPicker
       briefing={morning.briefing}
-      departure={@departure}
+      departure={departure}
       faded={@faded}
       actual_run={if hour >= voyage.end_of_day { actual_run } else { none }}
       traced={edit @traced}

@@ -18,15 +18,15 @@ table choice_name(choice: Half?) -> Str {
 }
 
 // While she's at the second call, the buoy's half is the one that's picked.
-pub view HalfPicker(setting: Setting, is_waiting: Bool, edit picked: Half?) {
+pub view HalfPicker(setting: Setting, is_waiting: Bool, picked: Half?, on.pick: Half?) {
   <div class="halves">
     <div class="segmented" role="group" aria-label="Half to pick out">
       for index, choice in choices key index {
         <button
           class="small"
-          aria-pressed={@picked == choice}
-          disabled={is_waiting and @picked != choice}
-          on.click={@picked = choice}
+          aria-pressed={picked == choice}
+          disabled={is_waiting and picked != choice}
+          on.click={on.pick(choice)}
         >
           {choice_name(choice)}
         </button>

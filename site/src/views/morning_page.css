@@ -1,9 +1,9 @@
-.desk { display: grid; grid-template-columns: minmax(0, 1fr); gap: inherit }
+.board { display: grid; grid-template-columns: minmax(0, 1fr); gap: inherit }
 
 /* On a wide screen, the forecast has the left column to itself. */
 @media (min-width: 62rem) {
-  .desk { grid-template-columns: minmax(0, 1fr) 23rem; grid-template-rows: auto 1fr }
-  .desk > :global(:nth-child(2)) { grid-area: 1 / 1 / 3 / 2 }
+  .board { grid-template-columns: minmax(0, 1fr) 23rem; grid-template-rows: auto 1fr }
+  .board > :global(:nth-child(2)) { grid-area: 1 / 1 / 3 / 2 }
 }
 
 .job {

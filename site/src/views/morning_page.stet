@@ -4,6 +4,7 @@ import ../rules/buoy { Half }
 import ../rules/queue { Morning, QueueNumber, deal, queue_length }
 import ../rules/review { Review }
 import ../rules/scoring { Rules }
+import ../rules/setting { Setting }
 import ../rules/trip { Departure }
 import ./banner { Banner }
 import ./call_form { CallForm, SecondCallForm }
@@ -11,11 +12,9 @@ import ./debrief { Debrief }
 import ./forecast { Forecast }
 import ./half_picker { HalfPicker }
 import ./layout { Layout }
+import ./playback { day_playback }
 import ./top_bar { QueueLinks, TopBar }
-import ./voyage { end_of_day }
 import ./words
-
-const milliseconds_an_hour = 350.0
 
 type MorningNumber = Int where 1 <= it <= queue_length
 
@@ -37,7 +36,7 @@ view MorningPage(
       </p>
     }
     if number <= @due {
-      <MorningDesk
+      <MorningBoard
         queue={queue}
         rules={@rules}
         number={number}
@@ -57,7 +56,7 @@ view MorningPage(
 
 // Until the morning's last call, there's no review, and so nothing here can show the weather.
 // `buoy_report` is none except between a delay and the second call.
-view MorningDesk(
+view MorningBoard(
   queue: QueueNumber,
   rules: Rules,
   number: MorningNumber,
@@ -71,95 +70,108 @@ view MorningDesk(
     :late
   }
 
-  var departure = @graded_trip else Departure.early
-
-  // This follows the saved answer and not the form, since another tab may answer first.
-  task show_graded_trip {
-    restart on @graded_trip
-
-    @departure = @graded_trip else @departure
-  }
-
   live reported_half: Half? = if buoy_report is none { review?.second?.half } else { buoy_report }
-  var half = @reported_half
 
-  task show_reported_half {
-    restart on @reported_half
+  // These follow the call that stands and not the form, since another tab may answer first.
+  live trip = following(@graded_trip)
+  live half = following(@reported_half)
 
-    if @reported_half is not none { @half = @reported_half }
-  }
+  live playback = day_playback()
 
-  // How far the day has been played back. A morning that was answered earlier opens at its end.
-  var hour = end_of_day
-
-  action play_day() {
-    restart if running
-
-    if Window.matches_media("(prefers-reduced-motion: reduce)") { return }
-    @hour = 0.0
-    start = await Window.next_frame()
-    while @hour < end_of_day {
-      now = await Window.next_frame()
-      @hour = ((now - start) / milliseconds_an_hour).clamp(@hour, end_of_day)
-    }
-  }
-
-  fn show_what_follows() {
-    if desk.progress(queue).finished() < number { return Window.focus("buoy") }
-    play_day()
-    Window.focus("debrief")
-  }
-
-  fn skip_to_evening() {
-    @hour = end_of_day
-    Window.focus("debrief")
-  }
-
-  <Banner number={number} morning={morning} review={review} hour={@hour}/>
-  <div class="desk">
+  <Banner number={number} morning={morning} review={review} hour={@playback.hour}/>
+  <div class="board">
     <JobCard morning={morning}/>
     <Forecast
       morning={morning}
-      half={if rules == :with_buoy { @half } else { none }}
+      half={if rules == :with_buoy { @half.shown } else { none }}
       actual_run={review?.actual_run}
-      hour={@hour}
-      departure={edit @departure}
+      hour={@playback.hour}
+      departure={@trip.shown else :early}
+      on.select={@trip.show(value)}
     >
       if rules == :with_buoy {
         <HalfPicker
           setting={morning.setting}
           is_waiting={buoy_report is not none}
-          picked={edit @half}
+          picked={@half.shown}
+          on.pick={@half.show(value)}
         />
       }
     </Forecast>
-    if review is some(answered) {
-      <Debrief review={answered} hour={@hour} on.skip={skip_to_evening()}>
-        if number < queue_length {
-          <a class="button primary" href="/queues/{queue}/mornings/{number + 1}">"Next morning"</a>
-        } else {
-          <a class="button primary" href="/queues/{queue}/report">"See your report"</a>
-        }
-      </Debrief>
-    } else if buoy_report is some(half) {
-      <SecondCallForm
-        queue={queue}
-        index={number - 1}
-        setting={morning.setting}
-        half={half}
-        on.answer={show_what_follows()}
-      />
-    } else {
-      <CallForm
-        queue={queue}
-        rules={rules}
-        index={number - 1}
-        setting={morning.setting}
-        on.consider={@departure = value.departure else @departure}
-        on.answer={show_what_follows()}
-      />
-    }
+    <CallPanel
+      queue={queue}
+      rules={rules}
+      number={number}
+      setting={morning.setting}
+      buoy_report={buoy_report}
+      review={review}
+      playback={@playback}
+      on.consider={@trip.show(value)}
+    />
   </div>
+}
+
+// Something that she can pick to show on the charts, and that goes to whatever her calls settle.
+helper following<T: Equal + Copy + Owned>(settled: T?) {
+  pub var shown = settled
+
+  task follow {
+    restart on settled
+
+    if settled is not none { @shown = settled }
+  }
+
+  pub fn show(picked: T?) { @shown = picked }
+}
+
+// The form for the call that's due, or the debrief if there's none.
+view CallPanel(
+  queue: QueueNumber,
+  rules: Rules,
+  number: MorningNumber,
+  setting: Setting,
+  buoy_report: Half?,
+  review: Review?,
+  playback: day_playback,
+  on.consider: Departure,
+) {
+  fn show_what_follows() {
+    if desk.progress(queue).finished() < number { return Window.focus("buoy") }
+    playback.play()
+    Window.focus("debrief")
+  }
+
+  fn skip_to_evening() {
+    playback.skip_to_evening()
+    Window.focus("debrief")
+  }
+
+  if review is some(answered) {
+    <Debrief review={answered} hour={playback.hour} on.skip={skip_to_evening()}>
+      if number < queue_length {
+        <a class="button primary" href="/queues/{queue}/mornings/{number + 1}">"Next morning"</a>
+      } else {
+        <a class="button primary" href="/queues/{queue}/report">"See your report"</a>
+      }
+    </Debrief>
+  } else if buoy_report is some(half) {
+    <SecondCallForm
+      queue={queue}
+      index={number - 1}
+      setting={setting}
+      half={half}
+      on.answer={show_what_follows()}
+    />
+  } else {
+    <CallForm
+      queue={queue}
+      rules={rules}
+      index={number - 1}
+      setting={setting}
+      on.consider={if value.departure is some(departure) { on.consider(departure) }}
+      on.answer={show_what_follows()}
+    />
+  }
 }
 
 view JobCard(morning: Morning) {
