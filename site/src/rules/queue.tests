@@ -13,13 +13,13 @@ fn shapes(morning: Morning) -> List<List<Int>> {
 }
 
 fn expect_another_picture(original: Morning, repeat: Morning) {
-  (first, second) = (original.briefing, repeat.briefing)
-  expect first.job.work_hours != second.job.work_hours
-  expect second.job.is_home_in_time(:early)
-  expect first.job.is_home_in_time(:late) == second.job.is_home_in_time(:late)
-  expect Call.all.map(call => call.support(first)) == Call.all.map(call => call.support(second))
+  (earlier, later) = (original.briefing, repeat.briefing)
+  expect earlier.job.work_hours != later.job.work_hours
+  expect later.job.is_home_in_time(:early)
+  expect earlier.job.is_home_in_time(:late) == later.job.is_home_in_time(:late)
+  expect Call.all.map(call => call.support(earlier)) == Call.all.map(call => call.support(later))
   for half in Half.all {
-    expect half.workable_runs(first) == half.workable_runs(second)
+    expect half.workable_runs(earlier) == half.workable_runs(later)
   }
 
   seen = shapes(original)

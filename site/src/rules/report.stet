@@ -173,14 +173,15 @@ pub fn day_use(review: Review) -> DayUse {
   if review.points() > 0 { :worked } else { :not_workable }
 }
 
-pub data Repeat { first: Review, second: Review }
+// A morning and its disguised repeat.
+pub data Repeat { earlier: Review, later: Review }
 
 // A repeat is listed only once it's been answered, so the report can't warn her of one to come.
 pub fn repeats(reviews: [Review]) -> List<Repeat> {
-  claim every repeat in result { repeat.first.morning.puzzle == repeat.second.morning.puzzle }
+  claim every repeat in result { repeat.earlier.morning.puzzle == repeat.later.morning.puzzle }
   claim every repeat in result {
     any later in 0..reviews.size {
-      repeat.second == reviews[later] and reviews[..later].has(repeat.first)
+      repeat.later == reviews[later] and reviews[..later].has(repeat.earlier)
     }
   }
 
@@ -188,7 +189,7 @@ pub fn repeats(reviews: [Review]) -> List<Repeat> {
   claim every later in 0..reviews.size {
     every earlier in 0..later {
       if reviews[earlier].morning.puzzle == reviews[later].morning.puzzle {
-        result.any(repeat => repeat.second == reviews[later])
+        result.any(repeat => repeat.later == reviews[later])
       }
     }
   }
@@ -197,10 +198,10 @@ pub fn repeats(reviews: [Review]) -> List<Repeat> {
   claim result.size == repeats_among(reviews, reviews.size)
 
   var found = List<Repeat>()
-  for index, second in reviews {
-    if reviews[..index].first_where(other => other.morning.puzzle == second.morning.puzzle)
-        is some(first) {
-      found.push(Repeat { first, second })
+  for index, later in reviews {
+    if reviews[..index].first_where(other => other.morning.puzzle == later.morning.puzzle)
+        is some(earlier) {
+      found.push(Repeat { earlier, later })
     }
   }
 
@@ -232,26 +233,26 @@ const notable_swing = 30
 
 // Only the first calls are compared, since the buoy may report otherwise on the two mornings.
 pub fn Repeat.change(self) -> Change {
-  spec said_first = @first.answer.confidence
-  spec said_second = @second.answer.confidence
-  claim result.is_same_call == (@first.answer.call == @second.answer.call)
+  spec said_earlier = @earlier.answer.confidence
+  spec said_later = @later.answer.confidence
+  claim result.is_same_call == (@earlier.answer.call == @later.answer.call)
   claim if result.is_same_call {
-    (result == :much_surer) == (said_second >= said_first + 30)
-      and (result == :much_less_sure) == (said_second <= said_first - 30)
-      and (result == :same_call) == (said_first - 30 < said_second < said_first + 30)
+    (result == :much_surer) == (said_later >= said_earlier + 30)
+      and (result == :much_less_sure) == (said_later <= said_earlier - 30)
+      and (result == :same_call) == (said_earlier - 30 < said_later < said_earlier + 30)
   }
 
   claim if not result.is_same_call {
-    (result == :for_the_better) == (@second.grade.worth > @first.grade.worth)
-      and (result == :for_the_worse) == (@second.grade.worth < @first.grade.worth)
+    (result == :for_the_better) == (@later.grade.worth > @earlier.grade.worth)
+      and (result == :for_the_worse) == (@later.grade.worth < @earlier.grade.worth)
   }
 
-  if @first.answer.call == @second.answer.call {
-    swing = @second.answer.confidence - @first.answer.confidence
+  if @earlier.answer.call == @later.answer.call {
+    swing = @later.answer.confidence - @earlier.answer.confidence
     if swing.abs() < notable_swing { return :same_call }
     return if swing > 0 { :much_surer } else { :much_less_sure }
   }
 
-  if @second.grade.worth == @first.grade.worth { return :no_better }
-  if @second.grade.worth > @first.grade.worth { :for_the_better } else { :for_the_worse }
+  if @later.grade.worth == @earlier.grade.worth { return :no_better }
+  if @later.grade.worth > @earlier.grade.worth { :for_the_better } else { :for_the_worse }
 }

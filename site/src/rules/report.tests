@@ -103,6 +103,6 @@ test "a repeat is compared with its own original, on the forecast" {
 
 test "a change between two calls that are worth the same is no better" {
   tie = forecast(both: 14, only_late: 1)
-  expect Repeat { first: reviewed(tie, :sail, 0), second: reviewed(tie, :delay, 0) }.change()
+  expect Repeat { earlier: reviewed(tie, :sail, 0), later: reviewed(tie, :delay, 0) }.change()
     == :no_better
 }

@@ -28,11 +28,11 @@ pub view RepeatsCard(queue: QueueNumber, rules: Rules, reviews: [Review]) {
     </hgroup>
     if not @found.is_empty() {
       <ul>
-        for repeat in @found key repeat.second.number {
+        for repeat in @found key repeat.later.number {
           <li>
             <h3 class="change-{repeat.change().name}">{change_name(repeat.change())}</h3>
-            <Showing queue={queue} review={repeat.first}/>
-            <Showing queue={queue} review={repeat.second}/>
+            <Showing queue={queue} review={repeat.earlier}/>
+            <Showing queue={queue} review={repeat.later}/>
           </li>
         }
       </ul>

@@ -176,19 +176,19 @@ fn verdict(row: Row) -> Str {
 
 fn changes_of_mind(rows: [Row]) -> List<Text> {
   var changes = List<Text>()
-  for later, second in rows {
-    for first in rows[..later] {
-      if first.puzzle != second.puzzle { continue }
+  for at, later in rows {
+    for earlier in rows[..at] {
+      if earlier.puzzle != later.puzzle { continue }
       changes.push(
-        if first.call == second.call and second.calls[0].said - first.calls[0].said >= 30 {
+        if earlier.call == later.call and later.calls[0].said - earlier.calls[0].said >= 30 {
           "Same call, but much surer"
-        } else if first.call == second.call and first.calls[0].said - second.calls[0].said >= 30 {
+        } else if earlier.call == later.call and earlier.calls[0].said - later.calls[0].said >= 30 {
           "Same call, but much less sure"
-        } else if first.call == second.call {
+        } else if earlier.call == later.call {
           "Same call"
-        } else if first.worth == second.worth {
+        } else if earlier.worth == later.worth {
           "Changed to a call that's worth the same"
-        } else if first.worth < second.worth {
+        } else if earlier.worth < later.worth {
           "Changed for the better"
         } else {
           "Changed for the worse"
