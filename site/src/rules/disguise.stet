@@ -1,20 +1,12 @@
 // Makes a briefing look like another day without changing how often a call comes off.
 import ./briefing { Briefing, RunIndex }
-import ./scoring { Call, has_same_support }
+import ./likeness { has_same_support, is_same_picture }
+import ./scoring { Call }
 import ./trip { Departure, Job, Limits }
-import ./weather { Weather, is_moved }
+import ./weather { Weather }
 
 // The readings and their limits all rise by the same amounts, and the runs are renumbered.
 pub data Disguise { extra_waves: Int, extra_wind: Int, first_run: RunIndex }
-
-// The job is as long, and each run is one of the original's with other numbers on it.
-pub spec fn is_same_picture(shown: Briefing, original: Briefing) -> Bool {
-  shown.job.work_hours == original.job.work_hours and every run in shown.runs {
-    any source in original.runs {
-      is_moved(run.waves, source.waves) and is_moved(run.wind, source.wind)
-    }
-  }
-}
 
 // Each call comes off in as many runs as on the original.
 pub fn Disguise.apply(self, original: Briefing) -> Briefing {

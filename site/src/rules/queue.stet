@@ -2,15 +2,19 @@
 import random { Rng }
 import ./briefing { Briefing, RunIndex, run_count }
 import ./buoy { Half, half_of }
-import ./disguise { Disguise, is_same_picture }
+import ./disguise { Disguise }
 import ./forecaster { Day, Recipe, make_day }
+import ./likeness {
+  differs_from_its_disguise, has_same_halves, has_same_support, is_another_picture,
+  is_same_decision, is_same_picture, same_odds_make_the_same_decision,
+}
 import ./logbook { Progress }
 import ./patterns { Pattern }
 import ./review { Review }
-import ./scoring { Call, Rules, grade, has_same_support }
+import ./scoring { Call, Rules, grade }
 import ./setting { Setting, pick, setting_for }
 import ./trip { Departure }
-import ./twin { has_new_lines, make_twin }
+import ./twin { make_twin }
 
 pub const queue_length = 14
 const repeat_count = 4
@@ -28,31 +32,6 @@ type Sealed { morning: Morning, actual_run: RunIndex, is_repeat: Bool }
 
 spec fn Sealed.is_repeat_of(self, original: Sealed) -> Bool {
   @is_repeat and not original.is_repeat and @morning.puzzle == original.morning.puzzle
-}
-
-spec fn is_another_picture(repeat: Briefing, original: Briefing) -> Bool {
-  repeat.job.work_hours != original.job.work_hours
-    and every run in repeat.runs { has_new_lines(run, original) }
-}
-
-// A repeat is drawn to differ from the undisguised day, but it's the disguised one that she saw.
-proof fn differs_from_its_disguise(repeat: Briefing, shown: Briefing, day: Briefing) {
-  claim if is_another_picture(repeat, day) and is_same_picture(shown, day) {
-    is_another_picture(repeat, shown)
-  }
-}
-
-// Every first call has the same grade, and each report from the buoy leaves the same odds.
-spec fn is_same_decision(one: Briefing, other: Briefing) -> Bool {
-  has_same_halves(one, other) and every rules: Rules {
-    every call: Call { grade(one, rules, call) == grade(other, rules, call) }
-  }
-}
-
-proof fn same_odds_make_the_same_decision(one: Briefing, other: Briefing) {
-  claim if has_same_support(one, other) and has_same_halves(one, other) {
-    is_same_decision(one, other)
-  }
 }
 
 pub type Queue { pub readonly number: QueueNumber, sealed: List<Sealed> }
@@ -268,10 +247,4 @@ fn show_again(puzzle: Puzzle, original: Briefing, first_run: RunIndex, edit rng:
     repeat = disguise.apply(make_twin(puzzle.day, Half.calmer.workable_runs(original), edit rng))
     if has_same_halves(repeat, original) { return repeat }
   }
-}
-
-fn has_same_halves(one: Briefing, other: Briefing) -> Bool {
-  claim result == every half: Half { half.workable_runs(one) == half.workable_runs(other) }
-
-  Half.all.all(half => half.workable_runs(one) == half.workable_runs(other))
 }

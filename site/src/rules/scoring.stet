@@ -172,8 +172,3 @@ pub fn grade(briefing: Briefing, rules: Rules, call: Call) -> Grade {
     support: call.support(briefing),
   }
 }
-
-// Each first call comes off in as many runs of one briefing as of the other.
-pub spec fn has_same_support(one: Briefing, other: Briefing) -> Bool {
-  every call: Call { call.support(one) == call.support(other) }
-}

@@ -3,8 +3,8 @@ import random { Rng }
 import ./briefing { Briefing }
 import ./buoy { Half, HalfCount, height_at_buoy }
 import ./forecaster { Day, draw_quirks, redraw_one }
+import ./likeness { has_new_lines, has_same_support }
 import ./peaks { peaks }
-import ./scoring { has_same_support }
 import ./trip { Departure, Job, Limits }
 import ./weather { Readings, Weather, is_moved, last_hour }
 
@@ -42,12 +42,6 @@ pub fn make_twin(day: Day, calmer_workable: HalfCount, edit rng: Rng) -> Briefin
 spec fn ends_alike(job: Job, run: Weather, other_job: Job, other_run: Weather) -> Bool {
   job.is_workable(:early, run) == other_job.is_workable(:early, other_run)
     and job.is_workable(:late, run) == other_job.is_workable(:late, other_run)
-}
-
-pub spec fn has_new_lines(run: Weather, original: Briefing) -> Bool {
-  every seen in original.runs {
-    not is_moved(run.waves, seen.waves) and not is_moved(run.wind, seen.wind)
-  }
 }
 
 spec fn has_matching_runs(twin: Briefing, original: Briefing) -> Bool {
