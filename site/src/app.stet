@@ -2,6 +2,7 @@ import calls { CallError }
 import widgets/dialog
 import ./desk/desk
 import ./rules/catching_up { caught_up }
+import ./rules/dealer { deal }
 import ./rules/logbook { Logbook }
 import ./rules/queue { Queue }
 import ./rules/removals { Removals }
@@ -14,6 +15,9 @@ import ./views/report_page
 import ./views/top_bar { TopBar }
 
 // These cover every screen, including any that's added later.
+
+// Only the dealer makes a queue.
+claim never uses Queue.new except [deal]
 
 // A morning's weather comes only by way of the calls that she has made.
 claim never uses Queue.reviews except [desk.reviews]

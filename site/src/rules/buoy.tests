@@ -1,4 +1,4 @@
-import ./queue { deal }
+import ./dealer { deal }
 import ./samples { sample_job, waves_at }
 
 fn numbers(briefing: Briefing, half: Half) -> List<Int> {

@@ -1,7 +1,9 @@
 import codec
 import sha256
+import ./dealer { deal }
 import ./logbook { Answer, SecondAnswer }
-import ./scoring { best_call }
+import ./scoring { Call, Rules, best_call }
+import ./trip { Departure }
 
 fn Queue.mornings(self) -> List<Morning> { @sealed.map(day => day.morning) }
 

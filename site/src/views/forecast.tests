@@ -1,6 +1,6 @@
 import test_tabs { BoundingBox, BrowserTab, css, open_tab }
+import ../rules/dealer { deal }
 import ../rules/logbook { Answer, Progress }
-import ../rules/queue { deal }
 import ../testing/playing { heights, make_call, open_morning }
 import ../testing/saved { save_answers, stayed }
 

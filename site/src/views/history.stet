@@ -3,7 +3,8 @@ import fields
 import extra/data_table
 import widgets/dialog
 import ../desk/desk
-import ../rules/queue { QueueNumber, deal, queue_length }
+import ../rules/dealer { deal }
+import ../rules/queue { QueueNumber, queue_length }
 import ../rules/report { calibration, estimates, totals }
 import ./links
 import ./words

@@ -1,7 +1,8 @@
 // The screen for one morning.
 import ../desk/desk
 import ../rules/buoy { Half }
-import ../rules/queue { Morning, QueueNumber, deal, queue_length }
+import ../rules/dealer { deal }
+import ../rules/queue { Morning, QueueNumber, queue_length }
 import ../rules/review { Review }
 import ../rules/scoring { Rules }
 import ../rules/setting { Setting }

@@ -2,8 +2,9 @@
 // answers. Of the real scoring it uses only `is_workable`, which is proved.
 import random
 import test_tabs { css, open_tab }
+import ../rules/dealer { deal }
 import ../rules/logbook { Answer, Progress }
-import ../rules/queue { QueueNumber, deal }
+import ../rules/queue { QueueNumber }
 import ../rules/review { Review }
 import ../rules/scoring { Call, Rules }
 import ../rules/second_call { SecondCall }

@@ -2,7 +2,8 @@
 import browser
 import widgets/tooltips
 import ../desk/desk
-import ../rules/queue { QueueNumber, deal, queue_length }
+import ../rules/dealer { deal }
+import ../rules/queue { QueueNumber, queue_length }
 import ../rules/report { totals }
 import ../rules/review { Review }
 import ../rules/scoring { Rules }
