@@ -5,6 +5,17 @@ import ./testing/tables { latest }
 
 with test_tabs
 
+test "README.md's example plays as it says" {
+  tab = open_tab("/queues/1/mornings/1")
+  for target in ["Sail at 06:00", "80%", "Make the call", "Skip to the evening"] {
+    tab.click(target)
+  }
+
+  expect tab.texts(css(".debrief h2")) == ["The best call", "Earned"]
+  expect tab.texts(css(".is-chosen .support")) == ["15 of 20"]
+  expect tab.texts(css(".sum dd")) == ["+25", "+75", "+100"]
+}
+
 test "an address that isn't a morning leads back to the start" {
   for address in ["/nowhere", "/queues/0/mornings/1", "/queues/1/mornings/15"] {
     expect open_tab(address).texts(css("h1")) == ["That's off the chart"]
