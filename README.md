@@ -198,8 +198,9 @@ or that anything is saved. These hold for every input, and their claims are in s
   in 14 runs or more, and an old queue's delay in 15 or more. Neither is sound if it works in 12 or
   fewer. Nor is a wait for the buoy if you should stand down whatever it reports, or staying when a
   trip works in 16 or more. "Got away with it" always has good luck, and "Unlucky" bad.
-- A queue is dealt from its number alone. Whatever you answer, a morning's weather, points and luck,
-  and which trips would have worked, all come from the run that was dealt.
+- A queue is dealt from its number, and not from the clock or the browser's random numbers. Whatever
+  you answer, a morning's weather, points and luck, and which trips would have worked, all come from
+  the run that was dealt.
 - A call is accepted exactly when it's the one that's due, and never changes one that's been made.
 - Rule 4 holds under both sets of rules, even for lines that are moved up or down, and a repeat's
   late trip works in as many runs of each half. That a later showing is dealt as a repeat is only
